@@ -1,0 +1,125 @@
+// The outline of a dent or a patch is a shape that's stretched to fill its bounds. So moving or
+// resizing it changes only the bounds, and never wears the shape down.
+import json { Json }
+import ./fuselage { Bounds, Extent }
+
+// Corners are kept in tenths of a millimeter, so that an oval of any size has an exact middle.
+pub const per_mm = 10
+pub const full_turn = fuselage.girth * per_mm
+pub const max_corners = 48
+
+const half = 10_000
+
+pub data Point { x: Int, y: Int }
+
+// A place between two opposite edges of the bounds, where 0 is the middle.
+pub type Share = Int where -half <= it <= half
+pub type Trace = List<(Share, Share)> where 3 <= it.size <= max_corners
+pub type Shape = oval | rectangle | traced(Trace)
+pub Shape is Json
+
+pub data Outline { bounds: Bounds, shape: Shape }
+pub Outline is Json
+
+const rectangle_trace: Trace = [(-half, -half), (half, -half), (half, half), (-half, half)]
+const oval_trace: Trace = List.filled_by(32, step => on_circle(F64(step) * 360.0 / 32.0))
+
+fn on_circle(degrees: F64) -> (Share, Share) {
+  angle = degrees.to_radians()
+  (to_share(angle.cos()), to_share(angle.sin()))
+}
+
+// This rounds toward the middle, so that a 100 mm circle never measures more than 100 mm.
+fn to_share(fraction: F64) -> Share { (fraction * F64(half)).trunc().to_int_clamped(-half, half) }
+
+fn Shape.trace(self) -> Trace {
+  match self {
+    :oval => oval_trace
+    :rectangle => rectangle_trace
+    :traced(trace) => trace
+  }
+}
+
+pub fn is_within(point: Point, bounds: Bounds) -> Bool {
+  bounds.left * per_mm <= point.x <= bounds.right() * per_mm
+    and bounds.top * per_mm <= point.y <= bounds.bottom() * per_mm
+}
+
+// The polygon that's both drawn and measured.
+pub fn Outline.corners(self) -> List<Point> {
+  claim result.size >= 3
+  claim every corner in result { is_within(corner, @bounds) }
+
+  @shape.trace().map(((x, y)) => Point {
+    x: stretch(x, @bounds.left, @bounds.along),
+    y: stretch(y, @bounds.top, @bounds.around),
+  })
+}
+
+fn stretch(share: Share, start: Int, extent: Extent) -> Int {
+  claim start * per_mm <= result <= (start + extent) * per_mm
+
+  radius = extent * per_mm / 2
+  start * per_mm + radius + share * radius / half
+}
+
+// Twice the area of the triangle, with a sign that says which side of a-b the point is on.
+pub fn side_of(a: Point, b: Point, point: Point) -> Int {
+  (b.x - a.x) * (point.y - a.y) - (b.y - a.y) * (point.x - a.x)
+}
+
+pub fn Point.squared_distance(self, other: Point) -> Int {
+  (@x - other.x) * (@x - other.x) + (@y - other.y) * (@y - other.y)
+}
+
+// The narrowest opening of a caliper that the outline fits in, in millimeters, rounded down.
+pub fn Outline.width(self) -> Int {
+  if @shape is not :traced(_) { return min(@bounds.along, @bounds.around) }
+
+  hull = convex_hull(@corners())
+  var narrowest = Int.max_value()
+  for i, a in hull {
+    b = hull[(i + 1) % hull.size]
+    area = hull.map(corner => side_of(a, b, corner).abs()).max() else 0
+    if area == 0 { return 0 }
+    narrowest = min(narrowest, area * area / a.squared_distance(b))
+  }
+
+  narrowest.isqrt() / per_mm
+}
+
+fn convex_hull(points: [Point]) -> List<Point> {
+  ordered = points.sorted_by(point => (point.x, point.y))
+  half_hull(ordered) + half_hull(ordered.reversed())
+}
+
+fn half_hull(ordered: [Point]) -> List<Point> {
+  var hull = List<Point>()
+  for point in ordered {
+    while hull.size >= 2 and side_of(hull[hull.size - 2], hull[hull.size - 1], point) <= 0 {
+      _ = hull.pop()
+    }
+
+    hull.push(point)
+  }
+
+  // The other half starts with this point.
+  _ = hull.pop()
+  hull
+}
+
+// The distance between the two corners that are farthest apart, each pair being measured the
+// shorter way around the barrel. It's in millimeters, rounded up.
+pub fn span(outlines: [Outline]) -> Int {
+  corners = outlines.flat_map(outline => outline.corners())
+  var longest = 0
+  for i, a in corners {
+    for b in corners[..i] {
+      one_way = (a.y - b.y).abs() % full_turn
+      dy = min(one_way, full_turn - one_way)
+      longest = max(longest, (a.x - b.x) * (a.x - b.x) + dy * dy)
+    }
+  }
+
+  if longest == 0 { 0 } else { (longest - 1).isqrt() / per_mm + 1 }
+}
