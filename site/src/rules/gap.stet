@@ -28,6 +28,8 @@ pub fn between(a: Outline, b: Outline, reach: Reach) -> Gap? {
 
 // Returns the position of the nearest of `others`, if it's nearer than `reach`, and the gap to it.
 pub fn to_nearest(from: Outline, others: [Outline], reach: Reach) -> (Size, Gap)? {
+  claim if result is some((_, found)) { found.mm < reach }
+
   var nearest: (Size, Gap)? = none
   var limit = reach
   for i, other in others {
