@@ -1,0 +1,50 @@
+// Sorts things into groups, given which pairs of them are linked. A thing is known by its position.
+
+pub type Link = (Size, Size)
+
+// Whether the two ends of every link have the same value.
+pub spec fn keeps_together(values: [Int], links: [Link]) -> Bool {
+  every link in links { values.get(link.0) == values.get(link.1) }
+}
+
+// Gives each thing a label, which it shares with just those that a chain of links leads to.
+pub fn labels(count: Size, links: [Link]) -> List<Int> {
+  require links.all(link => link.0 < count and link.1 < count)
+  claim result.size == count and keeps_together(result, links)
+
+  // No group is larger than it has to be: any way to split one would cut a link.
+  claim every parts: List<Int> {
+    if keeps_together(parts, links) { splits_no_group(parts, result) }
+  }
+
+  var found: List<Int> = List.filled_by(count, i => i)
+  for done, link in links {
+    invariant found.size == count and keeps_together(found, links[..done])
+    invariant every parts: List<Int> {
+      if keeps_together(parts, links) { splits_no_group(parts, found) }
+    }
+
+    (kept, dropped) = (found[link.0], found[link.1])
+    if kept != dropped {
+      found = found.map(label => if label == dropped { kept } else { label })
+    }
+  }
+
+  found
+}
+
+spec fn splits_no_group(parts: [Int], groups: [Int]) -> Bool {
+  every i in 0..groups.size {
+    every j in 0..groups.size {
+      if groups[i] == groups[j] { parts.get(i) == parts.get(j) }
+    }
+  }
+}
+
+expect labels(0, []).is_empty()
+expect labels(3, []) == [0, 1, 2]
+expect labels(4, [(0, 1), (1, 3)]) == [0, 0, 2, 0]
+
+test "a late link joins two chains" {
+  expect labels(6, [(0, 1), (3, 4), (2, 3), (1, 4)]) == [0, 0, 0, 0, 0, 5]
+}
