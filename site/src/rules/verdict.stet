@@ -1,0 +1,61 @@
+// Judges a group of dents by its measurements. A dent with no neighbors is a group of one.
+import ./limits { Depth, Limits }
+
+// What's known about one dent, in millimeters. `to_repair` is none if the chart has no repairs.
+pub data Reading { depth: Depth?, width: Int, to_rivets: Int, to_repair: Int? }
+
+// The width over the depth, rounded down. A sharp dent has a low ratio.
+pub fn Reading.ratio(self) -> Int? { (@width * 100).floor_div((try @depth).units) }
+
+pub table Verdict | label: Str {
+  review          | "Engineer review"
+  incomplete      | "Depth missing"
+  pass            | "Within limits"
+}
+
+pub table Rule | label: Str      | fault: Str {
+  depth        | "Depth"         | "too deep"
+  span         | "Span"          | "too large"
+  ratio        | "Width ÷ depth" | "too sharp"
+  rivets       | "To rivets"     | "too near rivets"
+  repair       | "To a repair"   | "too near a repair"
+}
+
+fn Rule.is_broken(self, dent: Reading, span: Int, allowed: Limits) -> Bool {
+  match self {
+    :depth => dent.depth is some(depth) and depth > allowed.max_depth
+    :span => span > allowed.max_span
+    :ratio => dent.ratio() is some(ratio) and ratio < allowed.min_ratio
+    :rivets => dent.to_rivets < allowed.min_to_rivets
+    :repair => dent.to_repair is some(mm) and mm < allowed.min_to_repair
+  }
+}
+
+// The rules that any of the dents is known to break. `span` is that of the whole group.
+pub fn broken_rules(dents: [Reading], span: Int, allowed: Limits) -> List<Rule> {
+  Rule.all.filter(rule => dents.any(dent => rule.is_broken(dent, span, allowed)))
+}
+
+pub spec fn is_acceptable(dent: Reading, span: Int, allowed: Limits) -> Bool {
+  dent.depth is some(depth)
+    and depth <= allowed.max_depth
+    and dent.width * 100 >= allowed.min_ratio * depth.units
+    and span <= allowed.max_span
+    and dent.to_rivets >= allowed.min_to_rivets
+    and (dent.to_repair else allowed.min_to_repair) >= allowed.min_to_repair
+}
+
+// A broken limit outranks a missing depth, since no measurement could then save the group.
+pub fn judge(dents: [Reading], span: Int, allowed: Limits) -> Verdict {
+  claim (result == :pass) == (every dent in dents { is_acceptable(dent, span, allowed) })
+  claim every dent in dents {
+    if dent.depth is none { result != :pass }
+  }
+
+  claim if result == :incomplete {
+    any dent in dents { dent.depth is none }
+  }
+
+  if not broken_rules(dents, span, allowed).is_empty() { return :review }
+  if dents.any(dent => dent.depth is none) { :incomplete } else { :pass }
+}
