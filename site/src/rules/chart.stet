@@ -1,0 +1,74 @@
+// A chart is all that a person has entered. It's what gets saved, and what Undo steps through.
+import json { Json }
+import ./limits { Depth }
+import ./outline { Outline }
+
+// The whole chart is assessed again as an outline is dragged, so it can't grow without limit.
+pub const max_entries = 200
+const max_number = 999_999
+
+pub table Kind | label: Str | letter: Str {
+  dent         | "Dent"     | "D"
+  repair       | "Repair"   | "R"
+}
+
+pub Kind is Json
+
+pub data Entry {
+  key number: Int,
+  kind: Kind,
+  outline: Outline,
+  depth: Depth? = none,
+  remarks: Text = "",
+}
+
+pub Entry is Json
+
+pub fn Entry.tag(self) -> Text { "{@kind.letter}{@number}" }
+
+type Number = Int where 1 <= it <= max_number
+
+pub type Chart {
+  pub aircraft: Text = "",
+  pub inspector: Text = "",
+  pub limits: limits.Table,
+  pub readonly entries: List<Entry>,
+  next_number: Number,
+}
+  // No two entries share a number.
+  claim every later in 0..@entries.size {
+    every earlier in 0..later { @entries[earlier].number < @entries[later].number }
+  }
+  claim every entry in @entries { 1 <= entry.number < @next_number }
+  claim @entries.size <= max_entries
+
+pub Chart is Json
+
+pub fn Chart.new() -> Chart {
+  Chart { limits: limits.standard, entries: [], next_number: 1 }
+}
+
+pub fn Chart.find(self, number: Int) -> Entry? {
+  @entries.first_where(entry => entry.number == number)
+}
+
+// Returns the new entry's number, or none if the chart is full. A dent starts with no depth.
+pub fn Chart.add(edit self, kind: Kind, outline: Outline) -> Int? {
+  number = @next_number
+  if @entries.size == max_entries or number == max_number { return none }
+  @entries.push(Entry { number, kind, outline })
+  @next_number += 1
+  number
+}
+
+// Replaces the entry that has the same number, if there still is one.
+pub fn Chart.update(edit self, entry: Entry) {
+  position = @entries.find_where(other => other.number == entry.number) else return
+  @entries[position] = entry
+}
+
+// The number isn't used again, so an old printout can't be taken to mean another dent.
+pub fn Chart.remove(edit self, number: Int) {
+  position = @entries.find_where(entry => entry.number == number) else return
+  _ = @entries.remove(position)
+}
