@@ -35,12 +35,13 @@ pub type Chart {
   pub readonly entries: List<Entry>,
   next_number: Number,
 }
+  claim @entries.size <= max_entries
   // No two entries share a number.
+  // allow(slow-guard): The claim above keeps the list short.
   claim every later in 0..@entries.size {
     every earlier in 0..later { @entries[earlier].number < @entries[later].number }
   }
   claim every entry in @entries { 1 <= entry.number < @next_number }
-  claim @entries.size <= max_entries
 
 pub Chart is Json
 

@@ -63,8 +63,32 @@ pub fn Table.for_zone(self, zone: Zone) -> edit Limits {
   }
 }
 
-// The stricter of each limit.
-pub fn Limits.tightened(self, other: Limits) -> Limits {
+// Takes each limit from whichever of the zones has it strictest.
+pub fn Table.strictest(self, zones: [Zone]) -> Limits {
+  claim every zone in zones { is_as_strict(result, @for_zone(zone)) }
+
+  var allowed = loosest
+  for zone in zones { allowed = allowed.tightened(@for_zone(zone)) }
+  allowed
+}
+
+const loosest = Limits {
+  max_depth: 99.99,
+  max_span: max_limit,
+  min_ratio: 0,
+  min_to_rivets: 0,
+  min_to_repair: 0,
+}
+
+pub spec fn is_as_strict(a: Limits, b: Limits) -> Bool {
+  a.max_depth <= b.max_depth
+    and a.max_span <= b.max_span
+    and a.min_ratio >= b.min_ratio
+    and a.min_to_rivets >= b.min_to_rivets
+    and a.min_to_repair >= b.min_to_repair
+}
+
+fn Limits.tightened(self, other: Limits) -> Limits {
   Limits {
     max_depth: min(@max_depth, other.max_depth),
     max_span: min(@max_span, other.max_span),

@@ -2,10 +2,10 @@
 import ./limits { Depth, Limits }
 
 // What's known about one dent, in millimeters. `to_repair` is none if the chart has no repairs.
-pub data Reading { depth: Depth?, width: Int, to_rivets: Int, to_repair: Int? }
+pub data Reading { depth: Depth?, width: Size, to_rivets: Int, to_repair: Int? }
 
 // The width over the depth, rounded down. A sharp dent has a low ratio.
-pub fn Reading.ratio(self) -> Int? { (@width * 100).floor_div((try @depth).units) }
+pub fn Reading.ratio(self) -> Int? { @width * 100 / (try @depth).units }
 
 pub table Verdict | label: Str {
   review          | "Engineer review"
@@ -39,7 +39,7 @@ pub fn broken_rules(dents: [Reading], span: Int, allowed: Limits) -> List<Rule> 
 pub spec fn is_acceptable(dent: Reading, span: Int, allowed: Limits) -> Bool {
   dent.depth is some(depth)
     and depth <= allowed.max_depth
-    and dent.width * 100 >= allowed.min_ratio * depth.units
+    and dent.width * 100 / depth.units >= allowed.min_ratio
     and span <= allowed.max_span
     and dent.to_rivets >= allowed.min_to_rivets
     and (dent.to_repair else allowed.min_to_repair) >= allowed.min_to_repair

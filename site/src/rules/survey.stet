@@ -1,0 +1,72 @@
+// Measures dents, and assesses a group of them as one.
+import ./chart { Entry }
+import ./fuselage { Zone }
+import ./gap
+import ./limits { Limits }
+import ./outline
+import ./structure { Clearance }
+import ./verdict { Reading, Rule, Verdict }
+
+// A dent with its measurements. `repair` is the nearest one, if the chart has any.
+pub data Dent { entry: Entry, width: Int, rivets: Clearance, repair: Clearance? }
+
+pub fn measure(entry: Entry, repairs: [Entry]) -> Dent {
+  claim result.entry == entry
+
+  nearest = gap.to_nearest(entry.outline, repairs.map(repair => repair.outline), gap.anywhere)
+  Dent {
+    entry,
+    width: entry.outline.width(),
+    rivets: structure.rivet_clearance(entry.outline),
+    repair: nearest.map(((i, found)) => Clearance { name: repairs[i].tag(), gap: found }),
+  }
+}
+
+pub fn Dent.reading(self) -> Reading {
+  Reading {
+    depth: @entry.depth,
+    width: @width,
+    to_rivets: @rivets.gap.mm,
+    to_repair: @repair?.gap.mm,
+  }
+}
+
+pub fn Dent.touches(self, zone: Zone) -> Bool { @entry.outline.bounds.touches(zone) }
+
+// `allowed` has the strictest limits of the zones that the dents touch.
+pub data Group {
+  dents: List<Dent>,
+  span: Int,
+  zones: List<Zone>,
+  allowed: Limits,
+  broken: List<Rule>,
+  verdict: Verdict,
+}
+
+pub fn Group.has(self, number: Int) -> Bool { @dents.any(dent => dent.entry.number == number) }
+
+// Every dent meets the limits of every zone that any of them touches.
+pub spec fn deserves_pass(group: Group, table: limits.Table) -> Bool {
+  every zone: Zone {
+    if any dent in group.dents { dent.touches(zone) } {
+      every dent in group.dents {
+        verdict.is_acceptable(dent.reading(), group.span, table.for_zone(zone))
+      }
+    }
+  }
+}
+
+pub fn assess_together(take dents: List<Dent>, table: limits.Table) -> Group {
+  claim result.dents == old dents
+  claim if result.verdict == :pass { deserves_pass(result, table) }
+  claim every dent in result.dents {
+    if dent.entry.depth is none { result.verdict != :pass }
+  }
+
+  zones = Zone.all.filter(zone => dents.any(dent => dent.touches(zone)))
+  allowed = table.strictest(zones)
+  span = outline.span(dents.map(dent => dent.entry.outline))
+  readings = dents.map(dent => dent.reading())
+  broken = verdict.broken_rules(readings, span, allowed)
+  Group { dents, span, zones, allowed, broken, verdict: verdict.judge(readings, span, allowed) }
+}
