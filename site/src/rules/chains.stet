@@ -33,13 +33,45 @@ pub fn labels(count: Size, links: [Link]) -> List<Int> {
   found
 }
 
-spec fn splits_no_group(parts: [Int], groups: [Int]) -> Bool {
+pub spec fn splits_no_group(parts: [Int], groups: [Int]) -> Bool {
   every i in 0..groups.size {
     every j in 0..groups.size {
       if groups[i] == groups[j] { parts.get(i) == parts.get(j) }
     }
   }
 }
+
+// Returns a list of the things for each label, and which of those lists each thing went into.
+pub fn gather<T: Copy + Owned + Equal>(things: [T], labels: [Int]) -> (List<List<T>>, List<Int>) {
+  require labels.size == things.size
+  claim result.1.size == things.size
+  claim every i, thing in things { result.0[result.1[i]].has(thing) }
+  claim splits_no_group(labels, result.1) and splits_no_group(result.1, labels)
+
+  var distinct = List<Int>()
+  for label in labels {
+    if not distinct.has(label) { distinct.push(label) }
+  }
+
+  lists = distinct.map(label => labeled(things, labels, label))
+  (lists, labels.map(label => Int(distinct.find(label) else panic("a label was lost"))))
+}
+
+fn labeled<T: Copy + Owned + Equal>(things: [T], labels: [Int], label: Int) -> List<T> {
+  require labels.size == things.size
+  claim every i, thing in things {
+    if labels[i] == label { result.has(thing) }
+  }
+
+  var found = List<T>()
+  for i, thing in things {
+    if labels[i] == label { found.push(thing) }
+  }
+
+  found
+}
+
+expect gather([10, 20, 30], [7, 3, 7]) == ([[10, 30], [20]], [0, 1, 0])
 
 expect labels(0, []).is_empty()
 expect labels(3, []) == [0, 1, 2]

@@ -1,0 +1,109 @@
+// Assesses a whole chart. All that the page says about a dent comes from here.
+import ./chains
+import ./chart { Chart }
+import ./gap { Gap }
+import ./limits { Spacing }
+import ./survey { Dent, Group }
+import ./verdict { Verdict }
+
+// Two dents that are closer than the spacing limit, by their positions in the list of dents.
+pub data Neighbors { first: Size, second: Size, gap: Gap }
+
+// For each dent, `group_of` has the position of its group.
+pub data Assessment {
+  dents: List<Dent>,
+  neighbors: List<Neighbors>,
+  groups: List<Group>,
+  group_of: List<Int>,
+}
+
+// Whether every two dents that are closer than the spacing limit are in the same part.
+spec fn keeps_neighbors_together(parts: [Int], dents: [Dent], spacing: Spacing) -> Bool {
+  every j in 0..dents.size {
+    every i in 0..j {
+      if gap_under(spacing, dents[i], dents[j]) is not none { parts.get(i) == parts.get(j) }
+    }
+  }
+}
+
+pub fn assess(chart: Chart) -> Assessment {
+  // No dent is left out.
+  claim result.dents.map(dent => dent.entry) == chart.entries.filter(entry => entry.kind == :dent)
+  claim every i, dent in result.dents { result.groups[result.group_of[i]].dents.has(dent) }
+
+  // Close dents are in one group, and therefore so is a chain of them. No group could be smaller.
+  claim keeps_neighbors_together(result.group_of, result.dents, chart.limits.spacing)
+  claim every parts: List<Int> {
+    if keeps_neighbors_together(parts, result.dents, chart.limits.spacing) {
+      chains.splits_no_group(parts, result.group_of)
+    }
+  }
+
+  // A missing depth never yields a pass, and nor does a broken limit.
+  claim every group in result.groups {
+    every dent in group.dents {
+      if dent.entry.depth is none { group.verdict != :pass }
+    }
+  }
+
+  claim every group in result.groups {
+    if group.verdict == :pass { survey.deserves_pass(group, chart.limits) }
+  }
+
+  repairs = chart.entries.filter(entry => entry.kind == :repair)
+  entries = chart.entries.filter(entry => entry.kind == :dent)
+  dents = entries.map(entry => survey.measure(entry, repairs))
+  neighbors = find_neighbors(dents, chart.limits.spacing)
+  labels = chains.labels(dents.size, neighbors.map(pair => (pair.first, pair.second)))
+  (members, group_of) = chains.gather(dents, labels)
+  groups = members.map(together => survey.assess_together(together, chart.limits))
+  Assessment { dents, neighbors, groups, group_of }
+}
+
+fn gap_under(spacing: Spacing, a: Dent, b: Dent) -> Gap? {
+  gap.between(a.entry.outline, b.entry.outline, spacing)
+}
+
+// Whether `pairs` has each neighbor of dent `second` that's among the first `count` dents.
+spec fn lists(
+  pairs: [Neighbors],
+  dents: [Dent],
+  spacing: Spacing,
+  second: Int,
+  count: Int,
+) -> Bool {
+  require 0 <= count <= second < dents.size
+
+  every first in 0..count {
+    if gap_under(spacing, dents[first], dents[second]) is not none {
+      any pair in pairs { pair.first == first and pair.second == second }
+    }
+  }
+}
+
+fn find_neighbors(dents: [Dent], spacing: Spacing) -> List<Neighbors> {
+  claim every j in 0..dents.size { lists(result, dents, spacing, j, j) }
+  claim every pair in result {
+    pair.first < pair.second < dents.size
+      and gap_under(spacing, dents[pair.first], dents[pair.second]) == pair.gap
+  }
+
+  var pairs = List<Neighbors>()
+  for second in 0..dents.size {
+    invariant every j in 0..second { lists(pairs, dents, spacing, j, j) }
+
+    for first in 0..second {
+      invariant every j in 0..second { lists(pairs, dents, spacing, j, j) }
+      invariant lists(pairs, dents, spacing, second, first)
+
+      found = gap_under(spacing, dents[first], dents[second]) else continue
+      pairs.push(Neighbors { first, second, gap: found })
+    }
+  }
+
+  pairs
+}
+
+pub fn Assessment.count(self, verdict: Verdict) -> Int {
+  @group_of.count(position => @groups[position].verdict == verdict)
+}

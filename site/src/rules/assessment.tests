@@ -1,0 +1,56 @@
+import ./chart { Entry }
+import ./limits { Depth }
+import ./outline { Outline }
+import ./shapes { box, oval }
+
+fn chart_of(dents: [(Outline, Depth?)]) -> Chart {
+  var made = Chart()
+  for (outline, depth) in dents {
+    number = made.add(:dent, outline) else panic("the chart is full")
+    made.update(Entry { number, kind: :dent, outline, depth })
+  }
+
+  made
+}
+
+// Each group's dents, and its verdict.
+fn summary(made: Chart) -> List<Text> {
+  assess(made).groups.map(group => {
+    tags = group.dents.map(dent => dent.entry.tag()).join(" ")
+    "{tags}: {group.verdict.name}"
+  })
+}
+
+expect summary(Chart()).is_empty()
+
+test "dents at exactly the spacing limit are apart" {
+  first = oval(550, 720, 60, 60)
+  expect summary(chart_of([(first, 1.0), (oval(710, 720, 60, 60), 1.0)]))
+    == ["D1: pass", "D2: pass"]
+  expect summary(chart_of([(first, 1.0), (oval(709, 720, 60, 60), 1.0)])) == ["D1 D2: pass"]
+}
+
+test "a dent between two others makes a chain that's too long" {
+  var made = chart_of([550, 850, 700].map(x => (oval(x, 720, 60, 60), 1.0)))
+  expect summary(made) == ["D1 D2 D3: review"]
+  expect assess(made).count(:review) == 3
+  made.remove(3)
+  expect summary(made) == ["D1: pass", "D2: pass"]
+}
+
+test "a missing depth holds up a neighbor on the opposite edge of the drawing" {
+  made = chart_of([(oval(700, 10, 60, 60), 1.0), (oval(700, 3930, 60, 60), none)])
+  expect summary(made) == ["D1 D2: incomplete"]
+}
+
+test "a repair isn't a link in a chain" {
+  var made = chart_of([550, 850].map(x => (oval(x, 720, 60, 60), 1.0)))
+  _ = made.add(:repair, box(700, 720, 60, 60))
+  expect summary(made) == ["D1: pass", "D2: pass"]
+}
+
+test "a chain that goes right around the barrel is over the loosest limit on its span" {
+  var made = chart_of(List.filled_by(4, i => (oval(700, i * 1000, 40, 40), 0.5)))
+  made.limits.spacing = 1000
+  expect assess(made).groups.map(group => group.span > 1000) == [true]
+}
