@@ -107,3 +107,10 @@ fn find_neighbors(dents: [Dent], spacing: Spacing) -> List<Neighbors> {
 pub fn Assessment.count(self, verdict: Verdict) -> Int {
   @group_of.count(position => @groups[position].verdict == verdict)
 }
+
+// These return none for a repair, which isn't assessed.
+pub fn Assessment.group_with(self, number: Int) -> read Group? {
+  @groups.first_where(group => group.has(number))
+}
+
+pub fn Assessment.verdict_on(self, number: Int) -> Verdict? { @group_with(number)?.verdict }

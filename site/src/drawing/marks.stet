@@ -1,0 +1,62 @@
+// The dents and repairs on the skin. These are drawn in millimeters.
+import ../rules/assessment { Assessment }
+import ../rules/chart { Chart, Entry }
+import ../rules/verdict { Verdict }
+import ./skin { points, to_mm }
+
+pub view Marks(chart: Chart, assessed: Assessment) {
+  // Small outlines go on top, so that a large one can't hide them.
+  live entries =
+    chart.entries.sorted_by(entry => -entry.outline.bounds.along * entry.outline.bounds.around)
+
+  // A halo reaches half the spacing limit, so two of them overlap just when their dents are close.
+  for i, group in assessed.groups key i {
+    <g class="halo {group.verdict.name}" stroke-width={chart.limits.spacing}>
+      for dent in group.dents key dent.entry.number {
+        <polygon points={points(dent.entry.outline)}/>
+      }
+    </g>
+  }
+  for entry in @entries {
+    <g class="mark {tone(assessed.verdict_on(entry.number))}" data-entry={entry.number}>
+      <polygon class="outline" points={points(entry.outline)}/>
+      if entry.kind == :repair { <PatchRivets entry={entry}/> }
+    </g>
+  }
+}
+
+pub view Links(assessed: Assessment) {
+  for i, pair in assessed.neighbors key i {
+    (from, to) = (pair.gap.from, pair.gap.to)
+    <line
+      class="neighbors"
+      x1={to_mm(from.x)}
+      y1={to_mm(from.y)}
+      x2={to_mm(to.x)}
+      y2={to_mm(to.y)}
+    />
+  }
+}
+
+view PatchRivets(entry: Entry) {
+  bounds = entry.outline.bounds
+  inset = 18
+
+  if min(bounds.along, bounds.around) > 3 * inset {
+    <rect
+      class="patch-rivets"
+      x={bounds.left + inset}
+      y={bounds.top + inset}
+      width={bounds.along - 2 * inset}
+      height={bounds.around - 2 * inset}
+    />
+  }
+}
+
+// The class that gives an entry its color. A repair has no verdict.
+pub table tone(verdict: Verdict?) -> Literal {
+  some(:review)     => "review"
+  some(:incomplete) => "incomplete"
+  some(:pass)       => "pass"
+  none              => "recorded"
+}

@@ -1,0 +1,61 @@
+// Which part of the skin is in view. The view stops at the ends of the barrel, but it can roll
+// around it without end.
+import ./fuselage { Bounds }
+
+pub const max_zoom = 24.0
+
+const length = F64(fuselage.length)
+const girth = F64(fuselage.girth)
+
+// This many pixels are kept clear around the whole sheet, for the rulers.
+const margin = 54.0
+
+// `x` and `y` are the millimeters at the middle of a frame that's `width` by `height` pixels.
+pub data Camera {
+  width: F64,
+  height: F64,
+  x: F64 = length / 2.0,
+  y: F64 = girth / 2.0,
+  zoom: F64 = 1.0,
+}
+
+// How many millimeters one pixel covers.
+pub fn Camera.pixel(self) -> F64 { max(length / room(@width), girth / room(@height)) / @zoom }
+
+fn room(pixels: F64) -> F64 { max(pixels - 2.0 * margin, 100.0) }
+
+pub fn Camera.left(self) -> F64 { @x - @width / 2.0 * @pixel() }
+pub fn Camera.top(self) -> F64 { @y - @height / 2.0 * @pixel() }
+
+pub fn Camera.to_skin(self, x: F64, y: F64) -> (F64, F64) {
+  (@left() + x * @pixel(), @top() + y * @pixel())
+}
+
+pub fn Camera.screen_x(self, x: F64) -> F64 { (x - @left()) / @pixel() }
+pub fn Camera.screen_y(self, y: F64) -> F64 { (y - @top()) / @pixel() }
+
+pub fn Camera.whole(self) -> Camera { Camera { width: @width, height: @height } }
+
+// The nearest allowed view to this one.
+pub fn Camera.settled(self) -> Camera {
+  reach = min(room(@width) / 2.0 * @pixel(), length / 2.0)
+  Camera { ..self, x: @x.clamp(reach, length - reach), y: @y.floor_mod(girth) }
+}
+
+pub fn Camera.panned(self, dx: F64, dy: F64) -> Camera {
+  Camera { ..self, x: @x - dx * @pixel(), y: @y - dy * @pixel() }.settled()
+}
+
+// Zooms, keeping what's under this pixel where it is.
+pub fn Camera.zoomed(self, factor: F64, x: F64, y: F64) -> Camera {
+  next = Camera { ..self, zoom: (@zoom * factor).clamp(1.0, max_zoom) }
+  (before, after) = (@to_skin(x, y), next.to_skin(x, y))
+  Camera { ..next, x: @x + before.0 - after.0, y: @y + before.1 - after.1 }.settled()
+}
+
+// A view of the bounds, with enough around them to show the nearest frames.
+pub fn Camera.close_up(self, bounds: Bounds) -> Camera {
+  wanted = max(F64(bounds.along + 900) / room(@width), F64(bounds.around + 500) / room(@height))
+  zoom = (@whole().pixel() / wanted).clamp(1.0, max_zoom)
+  Camera { ..self, x: F64(bounds.center_x()), y: F64(bounds.center_y()), zoom }.settled()
+}
