@@ -1,5 +1,6 @@
 import icons { Icon }
 import ./views/board { Board }
+import ./views/toolbar { Toolbar }
 
 view Page() {
   <div class="app">
@@ -7,7 +8,7 @@ view Page() {
       <h1><Icon name={icons.plane}/>"Dent Chart"</h1>
     </header>
     <main class="workspace">
-      <section class="bench dark" aria-label="Chart"><Board/></section>
+      <section class="bench dark" aria-label="Chart"><Toolbar/><Board/></section>
     </main>
   </div>
 }

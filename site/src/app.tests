@@ -1,4 +1,5 @@
-import test_tabs { css, open_tab }
+import test_tabs { css, open_tab, wait }
+import ./steps { drag }
 
 with test_tabs
 
@@ -25,4 +26,21 @@ test "the rulers name the structure from nose to tail, and from seam to seam" {
   expect tab.texts(css("#sheet .frame-name")) == List.filled_by(13, i => "FR{i + 1}")
   expect tab.texts(css("#sheet .stringer-name")).join(" ")
     == "S8R S7R S6R S5R S4R S3R S2R S1R S1L S2L S3L S4L S5L S6L S7L S8L"
+}
+
+test "a tag gives the verdict without relying on color" {
+  expect open_tab("/").texts(css("#sheet .tag")).join(", ")
+    == "R1, D2 ✓, D3 !, D4 !, D5 !, D6 !, D7 ✓, D8 ✓, D9 ?, R10, D11 !, D12 !, D13 ✓"
+}
+
+test "dragging the skin rolls the seam into the middle, and a button rolls it back" {
+  tab = open_tab("/")
+  drag(tab, [(250, 1000), (250, 3000)])
+  expect tab.texts(css("#sheet .stringer-name"))[6..10] == ["S7L", "S8L", "S8R", "S7R"]
+  tab.click("Zoom in")
+  tab.click("Zoom in")
+  expect tab.texts(css("#sheet .stringer-name")) == ["S7L", "S8L", "S8R", "S7R"]
+  tab.click("Show the whole fuselage")
+  wait(1s)
+  expect tab.texts(css("#sheet .stringer-name"))[6..10] == ["S2R", "S1R", "S1L", "S2L"]
 }

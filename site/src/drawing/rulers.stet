@@ -4,7 +4,7 @@ import ../rules/fuselage { girth }
 import ../rules/structure
 
 const top_depth = 26.0
-const side_depth = 40.0
+const side_depth = 34.0
 
 pub view Rulers(camera: Camera) {
   <rect class="ruler" width={camera.width} height={top_depth}/>

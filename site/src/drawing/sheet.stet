@@ -4,6 +4,7 @@ import ../rules/assessment { Assessment }
 import ../rules/camera { Camera }
 import ../rules/chart { Chart }
 import ../rules/fuselage { girth, length }
+import ./lettering { Bearings, Tags }
 import ./marks { Links, Marks }
 import ./rulers { Rulers }
 import ./skin { Skin }
@@ -27,6 +28,8 @@ pub view Sheet(chart: Chart, assessed: Assessment, camera: Camera, ...svg) {
     <g transform="translate({camera.left()} {camera.top()}) scale({@pixel})">
       <Veil camera={camera} past={0.0} opacity={0.5}/>
       <Veil camera={camera} past={fade_mm} opacity={1.0}/>
+      <Bearings camera={camera}/>
+      <Tags chart={chart} assessed={assessed} camera={camera}/>
       <Rulers camera={camera}/>
     </g>
   </svg>

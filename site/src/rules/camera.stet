@@ -8,7 +8,7 @@ const length = F64(fuselage.length)
 const girth = F64(fuselage.girth)
 
 // This many pixels are kept clear around the whole sheet, for the rulers.
-const margin = 54.0
+pub const margin = 54.0
 
 // `x` and `y` are the millimeters at the middle of a frame that's `width` by `height` pixels.
 pub data Camera {
@@ -58,4 +58,17 @@ pub fn Camera.close_up(self, bounds: Bounds) -> Camera {
   wanted = max(F64(bounds.along + 900) / room(@width), F64(bounds.around + 500) / room(@height))
   zoom = (@whole().pixel() / wanted).clamp(1.0, max_zoom)
   Camera { ..self, x: F64(bounds.center_x()), y: F64(bounds.center_y()), zoom }.settled()
+}
+
+// The view that's this part of the way to the target, rolling by the shorter way.
+pub fn Camera.toward(self, target: Camera, part: F64) -> Camera {
+  if part >= 1.0 { return target }
+  roll = (target.y - @y + girth / 2.0).floor_mod(girth) - girth / 2.0
+  zoom = 1.0 / ((1.0 - part) / @zoom + part / target.zoom)
+  Camera { ..self, x: @x + (target.x - @x) * part, y: @y + roll * part, zoom }.settled()
+}
+
+// How many turns around the barrel bring the bounds nearest to the middle of the view.
+pub fn Camera.turns_to(self, bounds: Bounds) -> Int {
+  ((@y - F64(bounds.top + bounds.around / 2)) / girth).round().to_int_clamped(-1, 1)
 }

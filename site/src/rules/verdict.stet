@@ -7,10 +7,10 @@ pub data Reading { depth: Depth?, width: Size, to_rivets: Int, to_repair: Int? }
 // The width over the depth, rounded down. A sharp dent has a low ratio.
 pub fn Reading.ratio(self) -> Int? { @width * 100 / (try @depth).units }
 
-pub table Verdict | label: Str {
-  review          | "Engineer review"
-  incomplete      | "Depth missing"
-  pass            | "Within limits"
+pub table Verdict | label: Str        | sign: Str {
+  review          | "Engineer review" | "!"
+  incomplete      | "Depth missing"   | "?"
+  pass            | "Within limits"   | "✓"
 }
 
 pub table Rule | label: Str      | fault: Str {

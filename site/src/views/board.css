@@ -1,2 +1,2 @@
 #board { position: relative; flex: 1; min-height: 0; overflow: hidden }
-#board :global(#sheet) { position: absolute; inset: 0; height: 100% }
+#board :global(#sheet) { position: absolute; inset: 0; height: 100%; touch-action: none; cursor: grab }

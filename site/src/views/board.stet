@@ -3,6 +3,7 @@ import page
 import ../drawing/sheet { Sheet }
 import ../rules/assessment { assess }
 import ../rules/example { example_chart }
+import ../state/pointer
 import ../state/viewport
 
 pub view Board() {
@@ -21,6 +22,11 @@ pub view Board() {
       chart={@chart}
       assessed={assess(@chart)}
       camera={viewport.current}
+      on.pointerdown={pointer.press(event)}
+      on.pointermove={pointer.move(event)}
+      on.pointerup={pointer.lift(event)}
+      on.pointercancel={pointer.cancel(event)}
+      on.wheel={pointer.turn_wheel(event)}
     />
   </div>
 }

@@ -1,0 +1,38 @@
+// The words on the sheet. They're in pixels.
+import ../rules/assessment { Assessment }
+import ../rules/camera { Camera }
+import ../rules/chart { Chart }
+import ../rules/fuselage { girth, length }
+import ../rules/tags
+import ./marks { tone }
+
+pub view Tags(chart: Chart, assessed: Assessment, camera: Camera) {
+  for tag in tags.place(chart.entries, camera) {
+    verdict = assessed.verdict_on(tag.number)
+    <g class="tag {tone(verdict)}" transform="translate({tag.area.x} {tag.area.y})">
+      <rect width={tag.area.width} height={tag.area.height} rx="4"/>
+      <text x={tag.area.width / 2.0} y={tag.area.height / 2.0}>
+        if verdict is some(given) { "{tag.text} {given.sign}" } else { {tag.text} }
+      </text>
+    </g>
+  }
+}
+
+pub view Bearings(camera: Camera) {
+  middle = camera.height / 2.0
+  tail_x = camera.screen_x(F64(length))
+
+  <text class="bearing" transform="translate({camera.screen_x(0.0) - 12.0} {middle}) rotate(-90)">
+    "Nose"
+  </text>
+  <text class="bearing" transform="translate({tail_x + 16.0} {middle}) rotate(90)">"Tail"</text>
+  for y in [0, girth] {
+    <g
+      class="seam-name"
+      transform="translate({min(tail_x, camera.width) - 170.0} {camera.screen_y(F64(y))})"
+    >
+      <rect x="-92" y="-9" width="184" height="18" rx="9"/>
+      <text>"Keel seam: the edges join"</text>
+    </g>
+  }
+}

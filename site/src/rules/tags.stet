@@ -1,0 +1,62 @@
+// Finds a place on the screen for each entry's tag, where it covers as little as it can.
+import ./camera { Camera }
+import ./chart { Entry }
+import ./fuselage { Bounds, girth }
+
+const tag_height = 18.0
+const padding = 3.0
+
+// A rectangle of pixels.
+pub data Area { x: F64, y: F64, width: F64, height: F64 }
+
+pub data Tag { key number: Int, text: Text, area: Area }
+
+fn Area.overlaps(self, other: Area) -> Bool {
+  @x < other.x + other.width
+    and other.x < @x + @width
+    and @y < other.y + other.height
+    and other.y < @y + @height
+}
+
+pub fn on_screen(bounds: Bounds, camera: Camera) -> Area {
+  Area {
+    x: camera.screen_x(F64(bounds.left)),
+    y: camera.screen_y(F64(bounds.top + camera.turns_to(bounds) * girth)),
+    width: F64(bounds.along) / camera.pixel(),
+    height: F64(bounds.around) / camera.pixel(),
+  }
+}
+
+pub fn place(entries: [Entry], camera: Camera) -> List<Tag> {
+  frame = Area { x: 0.0, y: 0.0, width: camera.width, height: camera.height }
+  var taken = entries.map(entry => on_screen(entry.outline.bounds, camera))
+  var placed = List<Tag>()
+  for entry in entries {
+    owner = on_screen(entry.outline.bounds, camera)
+    if not owner.overlaps(frame) { continue }
+    text = entry.tag()
+    choices = places_beside(owner, 22.0 + 7.0 * F64(text.size))
+    area = choices.min_by(
+      choice => (is_on_ruler(choice), taken.count(other => other.overlaps(choice)))
+    ) else panic("a tag has nowhere to go")
+    taken.push(area)
+    placed.push(Tag { number: entry.number, text, area })
+  }
+
+  placed
+}
+
+fn is_on_ruler(area: Area) -> Bool { area.y < camera.margin }
+
+// The best place comes first.
+fn places_beside(owner: Area, width: F64) -> List<Area> {
+  x = owner.x + (owner.width - width) / 2.0
+  y = owner.y + (owner.height - tag_height) / 2.0
+  corners = [
+    (x, owner.y - padding - tag_height),
+    (x, owner.y + owner.height + padding),
+    (owner.x + owner.width + padding, y),
+    (owner.x - padding - width, y),
+  ]
+  corners.map(((left, top)) => Area { x: left, y: top, width, height: tag_height })
+}

@@ -1,0 +1,16 @@
+// What the page tests have in common. Positions on the sheet are in millimeters.
+import test_tabs { BrowserTab, css }
+
+pub fn point(tab: BrowserTab, x: Int, y: Int) { tab.point_at(css("#sheet"), F64(x), F64(y)) }
+
+// Presses at the first point and moves through the rest, without letting go.
+pub fn hold(tab: BrowserTab, path: [(Int, Int)]) {
+  point(tab, path[0].0, path[0].1)
+  tab.pointer_down()
+  for (x, y) in path[1..] { point(tab, x, y) }
+}
+
+pub fn drag(tab: BrowserTab, path: [(Int, Int)]) {
+  hold(tab, path)
+  tab.pointer_up()
+}

@@ -1,0 +1,11 @@
+.toolbar {
+  display: flex;
+  flex-wrap: wrap;
+  align-items: center;
+  gap: 0.25rem 0.75rem;
+  padding: 0.4rem 0.75rem;
+  border-bottom: 1px solid #ffffff1a;
+}
+
+.cluster { display: flex; gap: 0.15rem }
+.end { margin-inline-start: auto }

@@ -1,0 +1,34 @@
+// The buttons above the drawing.
+import icons { Icon }
+import ../rules/camera { max_zoom }
+import ../state/viewport
+
+pub view Toolbar() {
+  <div class="toolbar">
+    <div class="cluster end">
+      <IconButton
+        label="Zoom out"
+        disabled={viewport.current.zoom <= 1.0}
+        on.click={viewport.zoom_by(0.5)}
+      >
+        <Icon name={icons.zoom_out}/>
+      </IconButton>
+      <IconButton
+        label="Zoom in"
+        disabled={viewport.current.zoom >= max_zoom}
+        on.click={viewport.zoom_by(2.0)}
+      >
+        <Icon name={icons.zoom_in}/>
+      </IconButton>
+      <IconButton label="Show the whole fuselage" on.click={viewport.show_whole()}>
+        <Icon name={icons.maximize}/>
+      </IconButton>
+    </div>
+  </div>
+}
+
+pub view IconButton(label: Str, children: view(), ...button) {
+  <button type="button" class="icon ghost" aria-label={label} data-tip={label} ...>
+    children()
+  </button>
+}
