@@ -30,6 +30,28 @@
 .workspace { display: flex; flex: 1; min-height: 0 }
 .bench { display: flex; flex: 1; flex-direction: column; min-width: 0; background: var(--board) }
 
+.side-panel { display: flex; flex-direction: column; width: 23.5rem; background: var(--background) }
+.panel-body { display: flex; flex: 1; flex-direction: column; gap: 0.9rem; padding: 0.9rem 1rem; overflow-y: auto }
+
+h3 {
+  margin: 0 0 0.25rem;
+  color: var(--muted-foreground);
+  font-size: 0.72rem;
+  letter-spacing: 0.06em;
+  text-transform: uppercase;
+}
+
+.entry-tag {
+  min-width: 2.6rem;
+  padding: 0.2rem 0.4rem;
+  border-radius: 4px;
+  background: var(--ink);
+  color: white;
+  font-size: 0.8rem;
+  font-weight: 700;
+  text-align: center;
+}
+
 @media screen {
   .app { display: flex; flex-direction: column; height: 100dvh }
 }

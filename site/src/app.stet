@@ -1,5 +1,6 @@
 import icons { Icon }
 import ./views/board { Board }
+import ./views/side_panel { SidePanel }
 import ./views/toolbar { Toolbar }
 
 view Page() {
@@ -9,6 +10,7 @@ view Page() {
     </header>
     <main class="workspace">
       <section class="bench dark" aria-label="Chart"><Toolbar/><Board/></section>
+      <SidePanel/>
     </main>
   </div>
 }

@@ -14,3 +14,13 @@ pub fn drag(tab: BrowserTab, path: [(Int, Int)]) {
   hold(tab, path)
   tab.pointer_up()
 }
+
+// Chooses an entry by its tag on the sheet.
+pub fn pick(tab: BrowserTab, tag: Str) { tab.click(css("#sheet .tag", showing: tag)) }
+
+// How many dents need review, lack a depth and pass.
+pub fn totals(tab: BrowserTab) -> List<Text> { tab.texts(css(".side-panel .totals dd")) }
+
+pub fn verdict(tab: BrowserTab) -> Text { tab.texts(css(".banner [role=status]")).join("") }
+
+pub fn checks(tab: BrowserTab) -> List<Text> { tab.texts(css(".checks li")) }

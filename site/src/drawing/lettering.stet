@@ -6,10 +6,14 @@ import ../rules/fuselage { girth, length }
 import ../rules/tags
 import ./marks { tone }
 
-pub view Tags(chart: Chart, assessed: Assessment, camera: Camera) {
+pub view Tags(chart: Chart, assessed: Assessment, camera: Camera, on.touch: Int) {
   for tag in tags.place(chart.entries, camera) {
     verdict = assessed.verdict_on(tag.number)
-    <g class="tag {tone(verdict)}" transform="translate({tag.area.x} {tag.area.y})">
+    <g
+      class="tag {tone(verdict)}"
+      transform="translate({tag.area.x} {tag.area.y})"
+      on.pointerdown={on.touch(tag.number)}
+    >
       <rect width={tag.area.width} height={tag.area.height} rx="4"/>
       <text x={tag.area.width / 2.0} y={tag.area.height / 2.0}>
         if verdict is some(given) { "{tag.text} {given.sign}" } else { {tag.text} }

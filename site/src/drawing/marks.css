@@ -6,3 +6,6 @@
 .neighbors { stroke: var(--pencil); stroke-width: 2; stroke-linecap: round; pointer-events: none }
 
 .patch-rivets { fill: none; stroke: var(--ink); stroke-width: 9; stroke-linecap: round; stroke-dasharray: 0 28 }
+
+/* This unseen rim makes a small outline easier to hit. */
+.reach { fill: none; stroke: transparent; stroke-width: 10; vector-effect: non-scaling-stroke }

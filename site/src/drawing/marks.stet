@@ -4,7 +4,7 @@ import ../rules/chart { Chart, Entry }
 import ../rules/verdict { Verdict }
 import ./skin { points, to_mm }
 
-pub view Marks(chart: Chart, assessed: Assessment) {
+pub view Marks(chart: Chart, assessed: Assessment, on.touch: Int) {
   // Small outlines go on top, so that a large one can't hide them.
   live entries =
     chart.entries.sorted_by(entry => -entry.outline.bounds.along * entry.outline.bounds.around)
@@ -18,7 +18,12 @@ pub view Marks(chart: Chart, assessed: Assessment) {
     </g>
   }
   for entry in @entries {
-    <g class="mark {tone(assessed.verdict_on(entry.number))}" data-entry={entry.number}>
+    <g
+      class="mark {tone(assessed.verdict_on(entry.number))}"
+      data-entry={entry.number}
+      on.pointerdown={on.touch(entry.number)}
+    >
+      <polygon class="reach" points={points(entry.outline)}/>
       <polygon class="outline" points={points(entry.outline)}/>
       if entry.kind == :repair { <PatchRivets entry={entry}/> }
     </g>

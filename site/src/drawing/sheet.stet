@@ -11,7 +11,7 @@ import ./skin { Skin }
 
 const fade_mm = 190.0
 
-pub view Sheet(chart: Chart, assessed: Assessment, camera: Camera, ...svg) {
+pub view Sheet(chart: Chart, assessed: Assessment, camera: Camera, on.touch: Int, ...svg) {
   live pixel = camera.pixel()
 
   <svg
@@ -21,7 +21,7 @@ pub view Sheet(chart: Chart, assessed: Assessment, camera: Camera, ...svg) {
   >
     <EachTurn><Skin/></EachTurn>
     <EachTurn><line class="seam" x2={length}/></EachTurn>
-    <EachTurn><Marks chart={chart} assessed={assessed}/></EachTurn>
+    <EachTurn><Marks chart={chart} assessed={assessed} on.touch={on.touch(value)}/></EachTurn>
     <EachTurn><Links assessed={assessed}/></EachTurn>
 
     // Lettering is drawn in pixels, so that it keeps its size.
@@ -29,7 +29,7 @@ pub view Sheet(chart: Chart, assessed: Assessment, camera: Camera, ...svg) {
       <Veil camera={camera} past={0.0} opacity={0.5}/>
       <Veil camera={camera} past={fade_mm} opacity={1.0}/>
       <Bearings camera={camera}/>
-      <Tags chart={chart} assessed={assessed} camera={camera}/>
+      <Tags chart={chart} assessed={assessed} camera={camera} on.touch={on.touch(value)}/>
       <Rulers camera={camera}/>
     </g>
   </svg>

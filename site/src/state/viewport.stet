@@ -1,6 +1,7 @@
 // Where the person is looking.
 import extra/gestures { Motion }
 import ../rules/camera { Camera }
+import ../rules/fuselage { Bounds }
 
 const glide_ms = 320.0
 
@@ -21,6 +22,7 @@ pub fn zoom_by(factor: F64) {
   follow(Motion { x: @current.width / 2.0, y: @current.height / 2.0, scale: factor })
 }
 
+pub fn show(bounds: Bounds) { glide_to(@current.close_up(bounds)) }
 pub fn show_whole() { glide_to(@current.whole()) }
 
 action glide_to(target: Camera) {

@@ -1,14 +1,11 @@
 // The drawing that people work on.
 import page
 import ../drawing/sheet { Sheet }
-import ../rules/assessment { assess }
-import ../rules/example { example_chart }
+import ../state/logbook
 import ../state/pointer
 import ../state/viewport
 
 pub view Board() {
-  live chart = example_chart()
-
   task follow_size {
     await page.watch_rect("#board", box => if box is some(seen) {
       viewport.resize(seen.width, seen.height)
@@ -19,9 +16,10 @@ pub view Board() {
     <Sheet
       id="sheet"
       aria-label="Unrolled fuselage"
-      chart={@chart}
-      assessed={assess(@chart)}
+      chart={logbook.saved}
+      assessed={logbook.assessed}
       camera={viewport.current}
+      on.touch={pointer.touch(value)}
       on.pointerdown={pointer.press(event)}
       on.pointermove={pointer.move(event)}
       on.pointerup={pointer.lift(event)}

@@ -1,0 +1,96 @@
+// Puts a group's assessment into words.
+import ./survey { Dent, Group }
+import ./verdict { Rule, Verdict }
+
+// How a group fares against one limit. `source` says where its worst figure comes from.
+pub data Check { rule: Rule, measured: Text, source: Text, limit: Text, outcome: Verdict }
+
+pub fn checks(group: Group) -> List<Check> {
+  Rule.all.map(rule => {
+    (measured, source) = worst(group, rule) else (copy unknown(rule), "")
+    Check { rule, measured, source, limit: limit(group, rule), outcome: outcome(group, rule) }
+  })
+}
+
+table unknown(rule: Rule) -> Text {
+  :repair => "No repairs"
+  else    => "Unknown"
+}
+
+fn worst(group: Group, rule: Rule) -> (Text, Text)? {
+  match rule {
+    :depth => {
+      dent = try group.dents.max_by(each_one => each_one.entry.depth?.units else 0)
+      ("{try dent.entry.depth} mm", dent.entry.tag())
+    }
+    :span => ("{group.span} mm", if group.dents.size > 1 { "whole group" } else { "end to end" })
+    :ratio => {
+      dent = try group.dents.min_by(each_one => each_one.reading().ratio() else Int.max_value())
+      ("{try dent.reading().ratio()}", "{dent.entry.tag()} is {dent.width} mm wide")
+    }
+    :rivets => {
+      dent = try group.dents.min_by(each_one => each_one.rivets.gap.mm)
+      ("{dent.rivets.gap.mm} mm", "{dent.entry.tag()} to {dent.rivets.name}")
+    }
+    :repair => {
+      dent = try group.dents.min_by(each_one => each_one.repair?.gap.mm else 0)
+      nearest = try dent.repair
+      ("{nearest.gap.mm} mm", "{dent.entry.tag()} to {nearest.name}")
+    }
+  }
+}
+
+fn limit(group: Group, rule: Rule) -> Text {
+  match rule {
+    :depth => "max {group.allowed.max_depth}"
+    :span => "max {group.allowed.max_span}"
+    :ratio => "min {group.allowed.min_ratio}"
+    :rivets => "min {group.allowed.min_to_rivets}"
+    :repair => "min {group.allowed.min_to_repair}"
+  }
+}
+
+fn outcome(group: Group, rule: Rule) -> Verdict {
+  if group.broken.has(rule) { return :review }
+  if rule is :depth | :ratio and not unmeasured(group).is_empty() { :incomplete } else { :pass }
+}
+
+fn unmeasured(group: Group) -> List<Dent> { group.dents.filter(dent => dent.entry.depth is none) }
+
+pub fn tags(dents: [Dent]) -> Text { dents.map(dent => dent.entry.tag()).join(", ") }
+
+// Why the group has its verdict, in a sentence or two.
+pub fn reason(group: Group) -> Text {
+  subject = if group.dents.size > 1 { "The group" } else { "The dent" }
+  if group.verdict == :pass { return "{subject} meets every limit." }
+
+  var sentences = List<Text>()
+  if not group.broken.is_empty() {
+    sentences.push("{subject} is {in_words(group.broken.map(rule => "{rule.fault}"))}.")
+  }
+
+  missing = unmeasured(group)
+  if not missing.is_empty() {
+    sentences.push("Measure the depth of {in_words(missing.map(dent => dent.entry.tag()))}.")
+  }
+
+  sentences.join(" ")
+}
+
+pub fn limits_used(group: Group) -> Text {
+  zones = in_words(group.zones.map(zone => "{zone.name}"))
+  if group.zones.size > 1 {
+    "Strictest of the {zones} limits"
+  } else {
+    "Against the {zones} limits"
+  }
+}
+
+// Such as "a, b and c".
+fn in_words(items: [Text]) -> Text {
+  if items.size < 2 { return items.join("") }
+  "{items[..items.size - 1].join(", ")} and {items[items.size - 1]}"
+}
+
+expect in_words(["a"]) == "a"
+expect in_words(["a", "b", "c"]) == "a, b and c"

@@ -1,0 +1,17 @@
+// The entry that the person is working on.
+import ./logbook
+import ./viewport
+
+var number: Int? = none
+
+pub live entry = logbook.saved.find(@number else 0)
+
+pub fn choose(chosen: Int) { @number = chosen }
+pub fn clear() { @number = none }
+
+// Chooses an entry, and brings it into close view.
+pub fn go_to(chosen: Int) {
+  found = logbook.saved.find(chosen) else return
+  choose(chosen)
+  viewport.show(found.outline.bounds)
+}

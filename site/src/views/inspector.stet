@@ -1,0 +1,31 @@
+// What the side panel shows of the chosen entry.
+import icons { Icon }
+import ../rules/chart { Entry }
+import ../rules/structure
+import ../state/logbook
+import ../state/selection
+import ./finding { Banner, Checks }
+import ./toolbar { IconButton }
+
+pub view Inspector(entry: Entry) {
+  live group = logbook.assessed.group_with(entry.number)
+
+  <header class="row">
+    <IconButton label="All entries" on.click={selection.clear()}>
+      <Icon name={icons.arrow_left}/>
+    </IconButton>
+    <h2>"{entry.kind.label} {entry.tag()}"</h2>
+    <IconButton label="Zoom to it" on.click={selection.go_to(entry.number)}>
+      <Icon name={icons.scan_search}/>
+    </IconButton>
+  </header>
+  if @group is some(group) { <Banner group={group}/> }
+  if @group is some(group) { <Checks group={group}/> }
+  <section>
+    <h3>"Location"</h3>
+    <p class="location">
+      <strong>{structure.location(entry.outline.bounds)}</strong>
+      "The center is {structure.directions(entry.outline.bounds)}."
+    </p>
+  </section>
+}

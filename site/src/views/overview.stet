@@ -1,0 +1,38 @@
+// What the side panel shows while no entry is chosen.
+import ../drawing/marks { tone }
+import ../rules/structure
+import ../rules/verdict { Verdict }
+import ../state/logbook
+import ../state/selection
+
+pub view Overview() {
+  <Totals/>
+  if logbook.saved.entries.is_empty() {
+    <p class="empty">
+      "The skin is clean. Choose a tool above the drawing, and mark the first dent."
+    </p>
+  }
+  <ul class="entries" aria-label="Entries">
+    for entry in logbook.saved.entries {
+      given = logbook.assessed.verdict_on(entry.number)
+      <li>
+        <button class="plain {tone(given)}" on.click={selection.go_to(entry.number)}>
+          <b class="entry-tag">{entry.tag()}</b>
+          <span>
+            <strong>{given?.label else "Old repair"}</strong>
+            <small>{structure.location(entry.outline.bounds)}</small>
+          </span>
+          if entry.kind == :dent and entry.depth is some(depth) { <small>"{depth} mm deep"</small> }
+        </button>
+      </li>
+    }
+  </ul>
+}
+
+pub view Totals() {
+  <dl class="totals">
+    for given in Verdict.all {
+      <div class={tone(given)}><dt>{given.label}</dt><dd>{logbook.assessed.count(given)}</dd></div>
+    }
+  </dl>
+}
