@@ -1,4 +1,5 @@
 import icons { Icon }
+import widgets/tooltips
 import ./views/board { Board }
 import ./views/side_panel { SidePanel }
 import ./views/toolbar { Toolbar }
@@ -12,5 +13,6 @@ view Page() {
       <section class="bench dark" aria-label="Chart"><Toolbar/><Board/></section>
       <SidePanel/>
     </main>
+    <tooltips.Tooltips/>
   </div>
 }

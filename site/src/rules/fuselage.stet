@@ -21,8 +21,8 @@ pub Bounds is Json
 
 pub fn Bounds.right(self) -> Int { @left + @along }
 pub fn Bounds.bottom(self) -> Int { @top + @around }
-pub fn Bounds.center_x(self) -> Int { @left + @along / 2 }
-pub fn Bounds.center_y(self) -> Int { (@top + @around / 2) % girth }
+pub fn Bounds.center_x(self) -> X { @left + @along / 2 }
+pub fn Bounds.center_y(self) -> Y { (@top + @around / 2) % girth }
 
 // Bounds of this size, which stop at the ends of the barrel and wrap around it.
 pub fn Bounds.at(left: Int, top: Int, along: Extent, around: Extent) -> Bounds {

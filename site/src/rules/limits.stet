@@ -7,6 +7,16 @@ pub type Hundredths = Decimal(2)
 // Zero isn't a depth, so that it can't be typed for "not measured" and then pass.
 pub type Depth = Hundredths where 0 < it < 100, "Enter 0.01 to 99.99."
 
+// Reads a depth as a person might type it, such as "1.5", "1,5" or ".8".
+pub fn read_depth(text: Str) -> Depth? {
+  plain = text.trim().replace(",", ".")
+  (whole, fraction) = plain.cut('.')
+  Depth.of(try Hundredths.read("0{whole}.{(fraction else "").pad_end(2, fill: '0')}"))
+}
+
+expect ["1.5", " 1,5", ".8", "2."].map(text => read_depth(text)?.units) == [150, 150, 80, 200]
+expect read_depth(each("", ".", "0", "-1", "1.505", "1.5.", "1e1", "100", "deep")) is none
+
 // Keeping this under a third of the girth means that a chain of dents which goes right around the
 // barrel is always over the limit on its span, though that's measured by the shorter way.
 pub const max_limit = 1000

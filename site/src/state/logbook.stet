@@ -1,9 +1,57 @@
-// The chart, which is saved in the browser.
+// The chart, which is saved in the browser at every change, and its history for Undo.
 import storage
+import extra/undo { History }
 import ../rules/assessment { assess }
+import ../rules/chart { Chart, Entry }
 import ../rules/example { example_chart }
 
-live store = storage.slot("dent-chart", example_chart())
+var history = History<Chart>.new(max_steps: 200)
+
+// What's typed in one field without leaving it is one step for Undo.
+var is_typing = false
+
+// Undo would erase what another tab has done, so such a change clears the history.
+live store = storage.slot("dent-chart", example_chart(), on.outside_change: forget_history())
 
 pub live saved = @store.value
 pub live assessed = assess(@saved)
+pub live can_undo = @history.can_undo()
+pub live can_redo = @history.can_redo()
+
+pub fn change(make_change: fn(edit Chart), is_keystroke: Bool = false) {
+  // A tab that has been asleep may not have heard of another's changes.
+  @store.read_again()
+  var next = copy @saved
+  make_change(edit next)
+  if next == @saved { return }
+
+  if not (is_keystroke and @is_typing) { @history.record(@saved) }
+  @is_typing = is_keystroke
+  @store.set(next)
+}
+
+pub fn change_entry(number: Int, make_change: fn(edit Entry), is_keystroke: Bool = false) {
+  change(chart => {
+    var entry = chart.find(number) else return
+    make_change(edit entry)
+    chart.update(entry)
+  }, is_keystroke: is_keystroke)
+}
+
+pub fn end_typing() { @is_typing = false }
+
+pub fn step_back() { travel(is_back: true) }
+pub fn step_forward() { travel(is_back: false) }
+
+fn travel(is_back: Bool) {
+  @store.read_again()
+  end_typing()
+  var next = copy @saved
+  has_moved = if is_back { @history.undo(edit next) } else { @history.redo(edit next) }
+  if has_moved { @store.set(next) }
+}
+
+fn forget_history() {
+  @history.clear()
+  end_typing()
+}

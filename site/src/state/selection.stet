@@ -15,3 +15,8 @@ pub fn go_to(chosen: Int) {
   choose(chosen)
   viewport.show(found.outline.bounds)
 }
+
+pub fn delete() {
+  chosen = @number.take() else return
+  logbook.change(chart => chart.remove(chosen))
+}

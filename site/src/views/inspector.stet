@@ -4,6 +4,7 @@ import ../rules/chart { Entry }
 import ../rules/structure
 import ../state/logbook
 import ../state/selection
+import ./entry_fields { BoundsFields, DepthField, RemarksField }
 import ./finding { Banner, Checks }
 import ./toolbar { IconButton }
 
@@ -18,8 +19,13 @@ pub view Inspector(entry: Entry) {
     <IconButton label="Zoom to it" on.click={selection.go_to(entry.number)}>
       <Icon name={icons.scan_search}/>
     </IconButton>
+    <IconButton label="Delete" on.click={selection.delete()}><Icon name={icons.trash}/></IconButton>
   </header>
-  if @group is some(group) { <Banner group={group}/> }
+  if @group is some(group) {
+    <Banner group={group}/>
+    <DepthField entry={entry}/>
+  }
+  <RemarksField entry={entry}/>
   if @group is some(group) { <Checks group={group}/> }
   <section>
     <h3>"Location"</h3>
@@ -27,5 +33,9 @@ pub view Inspector(entry: Entry) {
       <strong>{structure.location(entry.outline.bounds)}</strong>
       "The center is {structure.directions(entry.outline.bounds)}."
     </p>
+  </section>
+  <section>
+    <h3>"Center and size, in millimeters"</h3>
+    <BoundsFields entry={entry}/>
   </section>
 }

@@ -1,11 +1,20 @@
 // The buttons above the drawing.
 import icons { Icon }
 import ../rules/camera { max_zoom }
+import ../state/logbook
 import ../state/viewport
 
 pub view Toolbar() {
   <div class="toolbar">
     <div class="cluster end">
+      <IconButton label="Undo" disabled={not logbook.can_undo} on.click={logbook.step_back()}>
+        <Icon name={icons.undo_2}/>
+      </IconButton>
+      <IconButton label="Redo" disabled={not logbook.can_redo} on.click={logbook.step_forward()}>
+        <Icon name={icons.redo_2}/>
+      </IconButton>
+    </div>
+    <div class="cluster">
       <IconButton
         label="Zoom out"
         disabled={viewport.current.zoom <= 1.0}
