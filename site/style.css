@@ -7,6 +7,7 @@
   --font-figures: ui-monospace, "SF Mono", Menlo, Consolas, "DejaVu Sans Mono", monospace;
   --board: #14283a;
   --board-text: #b4c8da;
+  --highlight: #ffc94d;
   --pencil: #14283a;
 }
 
@@ -25,7 +26,7 @@
 }
 
 .masthead h1 { display: flex; align-items: center; gap: 0.5rem; margin: 0; font-size: 1.15rem; white-space: nowrap }
-.masthead h1 svg { color: #ffc94d }
+.masthead h1 svg { color: var(--highlight) }
 
 .workspace { display: flex; flex: 1; min-height: 0 }
 .bench { display: flex; flex: 1; flex-direction: column; min-width: 0; background: var(--board) }

@@ -1,4 +1,5 @@
 import icons { Icon }
+import widgets/toasts
 import widgets/tooltips
 import ./views/board { Board }
 import ./views/side_panel { SidePanel }
@@ -13,6 +14,7 @@ view Page() {
       <section class="bench dark" aria-label="Chart"><Toolbar/><Board/></section>
       <SidePanel/>
     </main>
+    <toasts.ToastList/>
     <tooltips.Tooltips/>
   </div>
 }

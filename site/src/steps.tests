@@ -24,3 +24,8 @@ pub fn totals(tab: BrowserTab) -> List<Text> { tab.texts(css(".side-panel .total
 pub fn verdict(tab: BrowserTab) -> Text { tab.texts(css(".banner [role=status]")).join("") }
 
 pub fn checks(tab: BrowserTab) -> List<Text> { tab.texts(css(".checks li")) }
+
+// The chosen entry's center and size.
+pub fn bounds_fields(tab: BrowserTab) -> List<Text> {
+  ["Aft of FR1", "Around from seam", "Size along", "Size around"].map(field => tab.value(field))
+}

@@ -32,6 +32,13 @@ fn on_circle(degrees: F64) -> (Share, Share) {
 // This rounds toward the middle, so that a 100 mm circle never measures more than 100 mm.
 fn to_share(fraction: F64) -> Share { (fraction * F64(half)).trunc().to_int_clamped(-half, half) }
 
+// Where a position lies between two edges.
+pub fn share(position: Int, low: Int, high: Int) -> Share {
+  require low <= position <= high and low < high
+
+  (2 * position - low - high) * half / (high - low)
+}
+
 fn Shape.trace(self) -> Trace {
   match self {
     :oval => oval_trace
@@ -56,11 +63,11 @@ pub fn Outline.corners(self) -> List<Point> {
   })
 }
 
-fn stretch(share: Share, start: Int, extent: Extent) -> Int {
+fn stretch(part: Share, start: Int, extent: Extent) -> Int {
   claim start * per_mm <= result <= (start + extent) * per_mm
 
   radius = extent * per_mm / 2
-  start * per_mm + radius + share * radius / half
+  start * per_mm + radius + part * radius / half
 }
 
 // Twice the area of the triangle, with a sign that says which side of a-b the point is on.

@@ -1,33 +1,84 @@
 // What the mouse or the fingers are doing on the sheet.
 import extra/gestures
+import widgets/toasts
+import ../rules/chart { max_entries }
+import ../rules/fuselage
+import ../rules/gesture { Job, Pen, Spot }
+import ./draft
 import ./selection
 import ./viewport
+
+// With no pen, a press chooses an entry or moves the view.
+pub var pen: Pen? = none
 
 var pointers = gestures.Pointers.new()
 
 // A press reaches the thing that's under it first, which calls `touch`, and then the sheet.
 var touched: Int? = none
-var pressed: Int? = none
+var chosen: Int? = none
+
+// What the press that's being held will do, and where it began.
+var held: (Job, Spot)? = none
+
+pub fn take_up(new_pen: Pen?) {
+  abandon()
+  @pen = new_pen
+}
 
 pub fn touch(number: Int) { @touched = number }
 
 pub fn press(event: PointerEvent) {
-  @pressed = @touched.take()
+  @chosen = @touched.take()
   if event.button != 0 { return }
   viewport.hold_still()
   @pointers.press(event)
+  draft.discard()
+  @held = none
+
+  // A second finger turns whatever the first was doing into a pinch.
+  if @pointers.count() > 1 { return }
+  spot = spot_under(event)
+  if @pen is some(pen) and 0 <= spot.x <= fuselage.length { @held = (:draw(pen), spot) }
 }
 
-pub fn move(event: PointerEvent) { viewport.follow(@pointers.move(event) else return) }
+pub fn move(event: PointerEvent) {
+  motion = @pointers.move(event) else return
+  (job, start) = @held else return viewport.follow(motion)
+  if not draft.is_open { draft.begin(job, start) }
+  draft.extend(spot_under(event))
+}
 
 pub fn lift(event: PointerEvent) {
-  if not @pointers.lift(event) { return }
-  if @pressed is some(number) { selection.choose(number) } else { selection.clear() }
+  was_tap = @pointers.lift(event)
+  if @held.take() is some((job, start)) {
+    if not draft.is_open { draft.begin(job, start) }
+    finish()
+  } else if was_tap {
+    if @chosen is some(number) { selection.choose(number) } else { selection.clear() }
+  }
 }
 
-pub fn cancel(event: PointerEvent) { @pointers.cancel(event) }
+fn finish() {
+  @pen = none
+  number = draft.keep()
+    else return toasts.show("A chart holds up to {max_entries} entries.", kind: :warning)
+  selection.choose(number)
+  Window.focus("depth")
+}
+
+// Drops the press, and leaves the chart as it was.
+pub fn abandon() {
+  @pointers = gestures.Pointers.new()
+  @held = none
+  draft.discard()
+}
 
 pub fn turn_wheel(event: PointerEvent) {
   event.prevent_default()
-  viewport.follow(gestures.wheel(event, always_zooms: true))
+  if @held is none { viewport.follow(gestures.wheel(event, always_zooms: true)) }
+}
+
+fn spot_under(event: PointerEvent) -> Spot {
+  (x, y) = viewport.current.to_skin(event.x, event.y)
+  Spot { x: x.round().to_int_clamped(), y: y.round().to_int_clamped() }
 }

@@ -1,10 +1,11 @@
 // The entry that the person is working on.
+import ./draft
 import ./logbook
 import ./viewport
 
 var number: Int? = none
 
-pub live entry = logbook.saved.find(@number else 0)
+pub live entry = draft.shown.find(draft.number else @number else 0)
 
 pub fn choose(chosen: Int) { @number = chosen }
 pub fn clear() { @number = none }

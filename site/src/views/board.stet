@@ -1,7 +1,7 @@
 // The drawing that people work on.
 import page
 import ../drawing/sheet { Sheet }
-import ../state/logbook
+import ../state/draft
 import ../state/pointer
 import ../state/viewport
 
@@ -12,18 +12,18 @@ pub view Board() {
     })
   }
 
-  <div id="board">
+  <div id="board" class.drawing={pointer.pen is not none}>
     <Sheet
       id="sheet"
       aria-label="Unrolled fuselage"
-      chart={logbook.saved}
-      assessed={logbook.assessed}
+      chart={draft.shown}
+      assessed={draft.assessed}
       camera={viewport.current}
       on.touch={pointer.touch(value)}
       on.pointerdown={pointer.press(event)}
       on.pointermove={pointer.move(event)}
       on.pointerup={pointer.lift(event)}
-      on.pointercancel={pointer.cancel(event)}
+      on.pointercancel={pointer.abandon()}
       on.wheel={pointer.turn_wheel(event)}
     />
   </div>

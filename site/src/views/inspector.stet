@@ -2,14 +2,14 @@
 import icons { Icon }
 import ../rules/chart { Entry }
 import ../rules/structure
-import ../state/logbook
+import ../state/draft
 import ../state/selection
 import ./entry_fields { BoundsFields, DepthField, RemarksField }
 import ./finding { Banner, Checks }
 import ./toolbar { IconButton }
 
 pub view Inspector(entry: Entry) {
-  live group = logbook.assessed.group_with(entry.number)
+  live group = draft.assessed.group_with(entry.number)
 
   <header class="row">
     <IconButton label="All entries" on.click={selection.clear()}>

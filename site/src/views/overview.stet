@@ -2,19 +2,19 @@
 import ../drawing/marks { tone }
 import ../rules/structure
 import ../rules/verdict { Verdict }
-import ../state/logbook
+import ../state/draft
 import ../state/selection
 
 pub view Overview() {
   <Totals/>
-  if logbook.saved.entries.is_empty() {
+  if draft.shown.entries.is_empty() {
     <p class="empty">
       "The skin is clean. Choose a tool above the drawing, and mark the first dent."
     </p>
   }
   <ul class="entries" aria-label="Entries">
-    for entry in logbook.saved.entries {
-      given = logbook.assessed.verdict_on(entry.number)
+    for entry in draft.shown.entries {
+      given = draft.assessed.verdict_on(entry.number)
       <li>
         <button class="plain {tone(given)}" on.click={selection.go_to(entry.number)}>
           <b class="entry-tag">{entry.tag()}</b>
@@ -32,7 +32,7 @@ pub view Overview() {
 pub view Totals() {
   <dl class="totals">
     for given in Verdict.all {
-      <div class={tone(given)}><dt>{given.label}</dt><dd>{logbook.assessed.count(given)}</dd></div>
+      <div class={tone(given)}><dt>{given.label}</dt><dd>{draft.assessed.count(given)}</dd></div>
     }
   </dl>
 }

@@ -9,3 +9,6 @@
 
 .cluster { display: flex; gap: 0.15rem }
 .end { margin-inline-start: auto }
+
+.toolbar button { color: #e3edf5 }
+.toolbar .tool[aria-pressed="true"] { background: var(--highlight); color: var(--pencil) }

@@ -1,11 +1,19 @@
 // The buttons above the drawing.
 import icons { Icon }
 import ../rules/camera { max_zoom }
+import ../rules/gesture { Pen }
 import ../state/logbook
+import ../state/pointer
 import ../state/viewport
 
 pub view Toolbar() {
   <div class="toolbar">
+    <div class="cluster" role="group" aria-label="Tools">
+      <Tool pen={none}><Icon name={icons.mouse_pointer_2}/>"Select"</Tool>
+      <Tool pen={Pen.oval}><Icon name={icons.circle_dot}/>"Dent"</Tool>
+      <Tool pen={Pen.freehand}><Icon name={icons.lasso}/>"Trace"</Tool>
+      <Tool pen={Pen.patch}><Icon name={icons.bandage}/>"Repair"</Tool>
+    </div>
     <div class="cluster end">
       <IconButton label="Undo" disabled={not logbook.can_undo} on.click={logbook.step_back()}>
         <Icon name={icons.undo_2}/>
@@ -34,6 +42,12 @@ pub view Toolbar() {
       </IconButton>
     </div>
   </div>
+}
+
+view Tool(pen: Pen?, children: view()) {
+  <button class="ghost tool" aria-pressed={pointer.pen == pen} on.click={pointer.take_up(pen)}>
+    children()
+  </button>
 }
 
 pub view IconButton(label: Str, children: view(), ...button) {

@@ -1,0 +1,35 @@
+fn perform(edit target: Chart, job: Job, path: [(Int, Int)]) -> Outline {
+  var made = Gesture(job, Spot { x: path[0].0, y: path[0].1 })
+  for (x, y) in path { made.extend(Spot { x, y }) }
+  number = made.apply(edit target) else panic("the gesture did nothing")
+  target.find(number)?.outline else panic("the entry is missing")
+}
+
+fn draw(pen: Pen, path: [(Int, Int)]) -> Outline {
+  var blank = Chart()
+  perform(edit blank, :draw(pen), path)
+}
+
+expect draw(:oval, [(300, 300)]).bounds == Bounds.at(260, 260, 80, 80)
+expect draw(:oval, [(300, 40), (200, -30)]).bounds == Bounds.at(200, 3970, 100, 70)
+expect draw(:patch, [(5900, 0), (7000, 3000)]).bounds == Bounds.at(5900, 0, 100, 2000)
+expect draw(:freehand, [(0, 9), (50, 9), (90, 9)]).bounds == Bounds.at(0, 9, 90, 5)
+
+test "a long trace keeps the corners that matter" {
+  across = List.filled_by(300, i => (1000 + i, 3900))
+  down = List.filled_by(401, i => (1300, 3900 + i))
+  triangle = draw(:freehand, across + down)
+  expect triangle.bounds == Bounds.at(1000, 3900, 300, 400)
+  expect outline.span([triangle]) == 500 and triangle.width() == 240
+}
+
+test "any drag makes an outline that reaches each side of its bounds" (
+  pen: Pen,
+  start: (i16, i16),
+  rest: [(i16, i16)],
+) {
+  made = draw(pen, ([start] + rest).map(((x, y)) => (Int(x), Int(y))))
+  (xs, ys) = (made.corners().map(corner => corner.x), made.corners().map(corner => corner.y))
+  expect xs.min() == made.bounds.left * 10 and xs.max() == made.bounds.right() * 10
+  expect ys.min() == made.bounds.top * 10 and ys.max() == made.bounds.bottom() * 10
+}

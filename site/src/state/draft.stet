@@ -1,0 +1,35 @@
+// The chart as it's shown. That includes a drag that's under way, which isn't saved until it ends.
+import ../rules/assessment { assess }
+import ../rules/chart { Chart }
+import ../rules/gesture { Gesture, Job, Spot }
+import ./logbook
+
+var current: Gesture? = none
+
+live preview = preview_of(logbook.saved, @current)
+
+pub live is_open = @current is not none
+pub live shown = @preview.0
+pub live number = @preview.1
+pub live assessed = if @is_open { assess(@shown) } else { logbook.assessed }
+
+fn preview_of(take chart: Chart, pending: Gesture?) -> (Chart, Int?) {
+  changed = if pending is some(drag) { drag.apply(edit chart) } else { none }
+  (chart, changed)
+}
+
+pub fn begin(job: Job, start: Spot) { @current = Gesture(job, start) }
+
+pub fn extend(spot: Spot) {
+  if edit @current is some(drag) { drag.extend(spot) }
+}
+
+pub fn discard() { @current = none }
+
+// Saves the drag, and returns the number of the entry that it made or changed.
+pub fn keep() -> Int? {
+  drag = try @current.take()
+  var changed: Int? = none
+  logbook.change(chart => changed = drag.apply(edit chart))
+  changed
+}

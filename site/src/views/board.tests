@@ -1,0 +1,73 @@
+import test_tabs { css, open_tab }
+import ../steps { checks, drag, hold, totals, verdict, bounds_fields }
+
+with test_tabs
+
+test "a new dent is located at once, and waits for its depth" {
+  tab = open_tab("/")
+  tab.click("Dent")
+  drag(tab, [(650, 1690), (810, 1810)])
+  expect tab.texts(css(".side-panel h2")) == ["Dent D14"]
+  expect bounds_fields(tab) == ["730", "1750", "160", "120"]
+  expect tab.texts(css(".location strong")) == ["FR2–FR3, S2R–S1R"]
+  expect verdict(tab) == "Depth missing Measure the depth of D14."
+  expect tab.is_focused("Depth (mm)")
+  tab.type("Depth (mm)", "1.5")
+  expect verdict(tab) == "Within limits The dent meets every limit."
+}
+
+test "dents on opposite edges of the drawing are assessed together" {
+  tab = open_tab("/")
+  for y in [60, 3940] {
+    tab.click("Dent")
+    drag(tab, [(750, y)])
+  }
+
+  expect verdict(tab) == "Depth missing Measure the depth of D14 and D15."
+  expect checks(tab)[1] == "✓ Span whole group 200 mm max 300"
+}
+
+test "a trace can run off the edge of the drawing" {
+  tab = open_tab("/")
+  tab.click("Trace")
+  drag(tab, [(650, 60), (810, 60), (810, -60)])
+  tab.type("Depth (mm)", "2")
+  expect bounds_fields(tab) == ["730", "0", "160", "120"]
+  expect checks(tab)[1..3]
+    == ["✓ Span end to end 200 mm max 300", "✓ Width ÷ depth D14 is 96 mm wide 48 min 25"]
+}
+
+test "a repair beside a dent that had passed sends it for review" {
+  tab = open_tab("/")
+  tab.click("Repair")
+  drag(tab, [(1380, 900), (1600, 1100)])
+  expect tab.texts(css(".side-panel h2")) == ["Repair R14"]
+  tab.click("All entries")
+  expect totals(tab) == ["7", "1", "3"]
+}
+
+test "an outline is assessed while it's drawn, but isn't saved until it's let go" {
+  tab = open_tab("/")
+  tab.click("Dent")
+  hold(tab, [(650, 1700), (1100, 1800)])
+  expect verdict(tab)
+    == "Engineer review The dent is too large and too near rivets. Measure the depth of D14."
+  expect tab.stored(:local, "dent-chart") is none
+}
+
+test "an interrupted touch, or a second finger, leaves no mark" {
+  tab = open_tab("/")
+  tab.click("Dent")
+  tab.finger_down(css("#sheet"), 650.0, 1700.0)
+  tab.finger_move(css("#sheet"), 900.0, 1850.0)
+  expect tab.count(css("#sheet .tag")) == 14
+  if each(true, false) {
+    tab.cancel_touch()
+  } else {
+    tab.finger_down(css("#sheet"), 2000.0, 2200.0, finger: 2)
+    tab.finger_up()
+    tab.finger_up(finger: 2)
+  }
+
+  expect totals(tab) == ["6", "1", "4"] and tab.is_disabled("Undo")
+}
