@@ -11,7 +11,15 @@ import ./skin { Skin }
 
 const fade_mm = 190.0
 
-pub view Sheet(chart: Chart, assessed: Assessment, camera: Camera, on.touch: Int, ...svg) {
+// The children are drawn over the skin, in pixels.
+pub view Sheet(
+  chart: Chart,
+  assessed: Assessment,
+  camera: Camera,
+  on.touch: Int,
+  children: view(),
+  ...svg,
+) {
   live pixel = camera.pixel()
 
   <svg
@@ -30,6 +38,7 @@ pub view Sheet(chart: Chart, assessed: Assessment, camera: Camera, on.touch: Int
       <Veil camera={camera} past={fade_mm} opacity={1.0}/>
       <Bearings camera={camera}/>
       <Tags chart={chart} assessed={assessed} camera={camera} on.touch={on.touch(value)}/>
+      children()
       <Rulers camera={camera}/>
     </g>
   </svg>

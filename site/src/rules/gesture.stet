@@ -13,7 +13,14 @@ pub table Pen | kind: Kind | along: Extent | around: Extent {
   patch       | :repair    | 200           | 150
 }
 
-pub type Job = draw(Pen)
+pub table Corner | is_right: Bool | is_bottom: Bool {
+  top_left       | false          | false
+  top_right      | true           | false
+  bottom_left    | false          | true
+  bottom_right   | true           | true
+}
+
+pub type Job = draw(Pen) | move(number: Int) | resize(number: Int, corner: Corner)
 
 pub type Gesture { job: Job, path: List<Spot> }
   claim 1 <= @path.size <= outline.max_corners
@@ -36,8 +43,33 @@ fn slightest_bend(path: [Spot]) -> Int {
 
 // Returns the number of the entry that's made or changed, or none if that can't be done.
 pub fn Gesture.apply(self, edit target: Chart) -> Int? {
+  end = @path[@path.size - 1]
+  (dx, dy) = (end.x - @path[0].x, end.y - @path[0].y)
   match @job {
     :draw(pen) => target.add(pen.kind, drawn(pen, @path))
+    :move(number) => reshape(edit target, number, bounds => bounds.moved(dx, dy))
+    :resize(number, corner) =>
+      reshape(edit target, number, bounds => resized(bounds, corner, dx, dy))
+  }
+}
+
+fn reshape(edit target: Chart, number: Int, new_bounds: fn(Bounds) -> Bounds) -> Int? {
+  var entry = try target.find(number)
+  entry.outline.bounds = new_bounds(entry.outline.bounds)
+  target.update(entry)
+  number
+}
+
+fn resized(bounds: Bounds, corner: Corner, dx: Int, dy: Int) -> Bounds {
+  held = corner_of(bounds, corner.is_right, corner.is_bottom)
+  opposite = corner_of(bounds, not corner.is_right, not corner.is_bottom)
+  spanning(opposite, Spot { x: held.x + dx, y: held.y + dy })
+}
+
+fn corner_of(bounds: Bounds, is_right: Bool, is_bottom: Bool) -> Spot {
+  Spot {
+    x: if is_right { bounds.right() } else { bounds.left },
+    y: if is_bottom { bounds.bottom() } else { bounds.top },
   }
 }
 

@@ -33,3 +33,10 @@ test "any drag makes an outline that reaches each side of its bounds" (
   expect xs.min() == made.bounds.left * 10 and xs.max() == made.bounds.right() * 10
   expect ys.min() == made.bounds.top * 10 and ys.max() == made.bounds.bottom() * 10
 }
+
+test "a corner that's dragged past its opposite turns the bounds over" {
+  var made = Chart()
+  _ = perform(edit made, :draw(:patch), [(100, 20), (200, 120)])
+  after = perform(edit made, :resize(1, :bottom_right), [(203, 123), (53, -37)])
+  expect after.bounds == Bounds.at(50, 3960, 50, 60)
+}

@@ -8,14 +8,13 @@ import ./draft
 import ./selection
 import ./viewport
 
-// With no pen, a press chooses an entry or moves the view.
+// With no pen, a press takes hold of an entry, or else of the view.
 pub var pen: Pen? = none
 
 var pointers = gestures.Pointers.new()
 
 // A press reaches the thing that's under it first, which calls `touch`, and then the sheet.
-var touched: Int? = none
-var chosen: Int? = none
+var touched: Job? = none
 
 // What the press that's being held will do, and where it began.
 var held: (Job, Spot)? = none
@@ -25,10 +24,10 @@ pub fn take_up(new_pen: Pen?) {
   @pen = new_pen
 }
 
-pub fn touch(number: Int) { @touched = number }
+pub fn touch(job: Job) { @touched = job }
 
 pub fn press(event: PointerEvent) {
-  @chosen = @touched.take()
+  offered = @touched.take()
   if event.button != 0 { return }
   viewport.hold_still()
   @pointers.press(event)
@@ -38,7 +37,11 @@ pub fn press(event: PointerEvent) {
   // A second finger turns whatever the first was doing into a pinch.
   if @pointers.count() > 1 { return }
   spot = spot_under(event)
-  if @pen is some(pen) and 0 <= spot.x <= fuselage.length { @held = (:draw(pen), spot) }
+  if @pen is some(pen) and 0 <= spot.x <= fuselage.length {
+    @held = (:draw(pen), spot)
+  } else if offered is some(job) {
+    @held = (job, spot)
+  }
 }
 
 pub fn move(event: PointerEvent) {
@@ -50,20 +53,24 @@ pub fn move(event: PointerEvent) {
 
 pub fn lift(event: PointerEvent) {
   was_tap = @pointers.lift(event)
-  if @held.take() is some((job, start)) {
-    if not draft.is_open { draft.begin(job, start) }
-    finish()
-  } else if was_tap {
-    if @chosen is some(number) { selection.choose(number) } else { selection.clear() }
+  (job, start) = @held.take() else {
+    if was_tap { selection.clear() }
+    return
   }
+
+  if not draft.is_open { draft.begin(job, start) }
+  changed = draft.keep()
+  if changed is some(number) { selection.choose(number) }
+  if job is :draw(used) { put_down(used, has_drawn: changed is not none) }
 }
 
-fn finish() {
+fn put_down(used: Pen, has_drawn: Bool) {
   @pen = none
-  number = draft.keep()
-    else return toasts.show("A chart holds up to {max_entries} entries.", kind: :warning)
-  selection.choose(number)
-  Window.focus("depth")
+  if not has_drawn {
+    toasts.show("A chart holds up to {max_entries} entries.", kind: :warning)
+  } else if used.kind == :dent {
+    Window.focus("depth")
+  }
 }
 
 // Drops the press, and leaves the chart as it was.

@@ -1,8 +1,10 @@
 // The drawing that people work on.
 import page
+import ../drawing/handles { Handles }
 import ../drawing/sheet { Sheet }
 import ../state/draft
 import ../state/pointer
+import ../state/selection
 import ../state/viewport
 
 pub view Board() {
@@ -19,12 +21,20 @@ pub view Board() {
       chart={draft.shown}
       assessed={draft.assessed}
       camera={viewport.current}
-      on.touch={pointer.touch(value)}
+      on.touch={pointer.touch(:move(value))}
       on.pointerdown={pointer.press(event)}
       on.pointermove={pointer.move(event)}
       on.pointerup={pointer.lift(event)}
       on.pointercancel={pointer.abandon()}
       on.wheel={pointer.turn_wheel(event)}
-    />
+    >
+      if selection.entry is some(entry) {
+        <Handles
+          entry={entry}
+          camera={viewport.current}
+          on.touch={pointer.touch(:resize(entry.number, value))}
+        />
+      }
+    </Sheet>
   </div>
 }

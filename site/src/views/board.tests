@@ -71,3 +71,27 @@ test "an interrupted touch, or a second finger, leaves no mark" {
 
   expect totals(tab) == ["6", "1", "4"] and tab.is_disabled("Undo")
 }
+
+test "dragging a dent out of a chain frees the others, as one step to undo" {
+  tab = open_tab("/")
+  drag(tab, [(4240, 2280), (4250, 2000), (4250, 1750)])
+  expect bounds_fields(tab) == ["4250", "1750", "70", "70"]
+  tab.click("All entries")
+  expect totals(tab) == ["3", "1", "7"]
+  tab.click("Undo")
+  expect totals(tab) == ["6", "1", "4"] and tab.is_disabled("Undo")
+}
+
+test "a dent that's dragged off one edge comes back at the other" {
+  tab = open_tab("/")
+  drag(tab, [(1250, 1000), (1250, -40)])
+  expect bounds_fields(tab) == ["1250", "3960", "140", "100"]
+}
+
+test "a click changes nothing, and a handle resizes" {
+  tab = open_tab("/")
+  drag(tab, [(2750, 2000)])
+  expect tab.is_disabled("Undo")
+  drag(tab, [(2930, 2120), (3030, 2180)])
+  expect bounds_fields(tab) == ["2800", "2030", "420", "260"]
+}
