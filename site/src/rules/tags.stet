@@ -29,7 +29,8 @@ pub fn on_screen(bounds: Bounds, camera: Camera) -> Area {
 
 pub fn place(entries: [Entry], camera: Camera) -> List<Tag> {
   frame = Area { x: 0.0, y: 0.0, width: camera.width, height: camera.height }
-  var taken = entries.map(entry => on_screen(entry.outline.bounds, camera))
+  var taken =
+    entries.flat_map(entry => with_repeats(on_screen(entry.outline.bounds, camera), camera))
   var placed = List<Tag>()
   for entry in entries {
     owner = on_screen(entry.outline.bounds, camera)
@@ -44,6 +45,11 @@ pub fn place(entries: [Entry], camera: Camera) -> List<Tag> {
   }
 
   placed
+}
+
+// An outline near one edge of the sheet also shows past the other.
+fn with_repeats(area: Area, camera: Camera) -> List<Area> {
+  [-girth, 0, girth].map(shift => Area { ..area, y: area.y + F64(shift) / camera.pixel() })
 }
 
 fn is_on_ruler(area: Area) -> Bool { area.y < camera.margin }

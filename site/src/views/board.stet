@@ -1,5 +1,6 @@
 // The drawing that people work on.
 import page
+import ../drawing/dimensions { Dimensions }
 import ../drawing/handles { Handles }
 import ../drawing/sheet { Sheet }
 import ../state/draft
@@ -29,6 +30,7 @@ pub view Board() {
       on.wheel={pointer.turn_wheel(event)}
     >
       if selection.entry is some(entry) {
+        <Dimensions assessed={draft.assessed} number={entry.number} camera={viewport.current}/>
         <Handles
           entry={entry}
           camera={viewport.current}

@@ -1,4 +1,4 @@
-import test_tabs { css, open_tab }
+import test_tabs { css, open_tab, wait }
 import ../steps { checks, drag, hold, totals, verdict, bounds_fields }
 
 with test_tabs
@@ -94,4 +94,20 @@ test "a click changes nothing, and a handle resizes" {
   expect tab.is_disabled("Undo")
   drag(tab, [(2930, 2120), (3030, 2180)])
   expect bounds_fields(tab) == ["2800", "2030", "420", "260"]
+}
+
+test "a close-up shows the measured gaps, each as long as its figure says" {
+  tab = open_tab("/")
+  (tag, along, figures) = each(("D8", 120.0, [30, 50]), ("D11", 100.0, [80, 40]))
+  tab.click(css(".entries button", showing: tag))
+  wait(1s)
+  expect tab.texts(css(".dimension text")) == figures.map(mm => "{mm}")
+
+  // The frame stands three pixels off each side of the dent.
+  scale = ((tab.attribute(css(".chosen"), "width")?.to_float() else 0.0) - 6.0) / along
+  for i, mm in figures {
+    ends = tab.bounding_boxes(css(".dimension circle"))[2 * i..]
+    expect (ends[0].x - ends[1].x).hypot(ends[0].y - ends[1].y).is_near(F64(mm) * scale, 0.5)
+    expect ends[0].overlaps(tab.bounding_box(css("#sheet")))
+  }
 }
