@@ -32,7 +32,15 @@
 .bench { display: flex; flex: 1; flex-direction: column; min-width: 0; background: var(--board) }
 
 .side-panel { display: flex; flex-direction: column; width: 23.5rem; background: var(--background) }
-.panel-body { display: flex; flex: 1; flex-direction: column; gap: 0.9rem; padding: 0.9rem 1rem; overflow-y: auto }
+.panel-body { display: flex; flex: 1; flex-direction: column; gap: 0.9rem; margin: 0; padding: 0.9rem 1rem; overflow-y: auto }
+
+.panel-body > * { flex: none }
+.side-panel > [role="tablist"] { flex: none; margin: 0; padding-inline: 1rem }
+.note { margin: -0.4rem 0 0; color: var(--muted-foreground); font-size: 0.8rem }
+
+.limits-table table { width: 100%; min-width: 0 }
+.limits-table :is(th, td) { min-width: 0; padding: 0.3rem 0.25rem }
+.limits-table input { width: 4rem; padding-inline: 0.4rem; text-align: end }
 
 h3 {
   margin: 0 0 0.25rem;

@@ -29,3 +29,9 @@ pub fn checks(tab: BrowserTab) -> List<Text> { tab.texts(css(".checks li")) }
 pub fn bounds_fields(tab: BrowserTab) -> List<Text> {
   ["Aft of FR1", "Around from seam", "Size along", "Size around"].map(field => tab.value(field))
 }
+
+// Types in a field, and leaves it.
+pub fn enter(tab: BrowserTab, field: Str, text: Str) {
+  tab.type(field, text)
+  tab.press("tab")
+}

@@ -1,13 +1,25 @@
-// The entry that the person is working on.
+// The entry that the person is working on, and what the side panel shows.
 import ./draft
 import ./logbook
 import ./viewport
 
+pub table Panel | label: Str {
+  damage        | "Damage"
+  limits        | "Limits"
+}
+
+pub var panel = Panel.damage
 var number: Int? = none
 
 pub live entry = draft.shown.find(draft.number else @number else 0)
 
-pub fn choose(chosen: Int) { @number = chosen }
+pub fn open(wanted: Panel) { @panel = wanted }
+
+pub fn choose(chosen: Int) {
+  @number = chosen
+  @panel = :damage
+}
+
 pub fn clear() { @number = none }
 
 // Chooses an entry, and brings it into close view.

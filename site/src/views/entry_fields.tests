@@ -1,5 +1,5 @@
 import test_tabs { css, open_tab }
-import ../steps { checks, pick, totals, verdict }
+import ../steps { checks, enter, pick, totals, verdict }
 
 with test_tabs
 
@@ -60,8 +60,7 @@ test "a dent can be placed and sized by numbers" {
     ("Aft of FR1", "1100"), ("Around from seam", "0"), ("Size along", "180"), ("Size around", "50"),
     ("Size along", "0"),
   ] {
-    tab.type(field, text)
-    tab.press("tab")
+    enter(tab, field, text)
   }
 
   expect checks(tab)[1..4] == [

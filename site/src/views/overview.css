@@ -1,4 +1,4 @@
-.totals { display: grid; grid-template-columns: repeat(3, 1fr); gap: 0.5rem; margin: 0 }
+.totals { display: grid; grid-template-columns: repeat(3, auto); gap: 0.5rem; margin: 0 }
 
 .totals div {
   display: flex;

@@ -1,0 +1,97 @@
+// The limits table, which has a row for each rule and a column for each zone.
+import fields
+import extra/data_table
+import ../rules/fuselage { Zone }
+import ../rules/limits { Limits }
+import ../rules/verdict { Rule }
+import ../state/logbook
+import ./overview { Totals }
+
+pub data RuleRow { rule: Rule, title: Text }
+pub RuleRow is fields.Fields
+
+const rows: List<RuleRow> = [
+  RuleRow { rule: :depth, title: "Max depth" },
+  RuleRow { rule: :span, title: "Max span" },
+  RuleRow { rule: :ratio, title: "Min width ÷ depth" },
+  RuleRow { rule: :rivets, title: "Min to rivets" },
+  RuleRow { rule: :repair, title: "Min to a repair" },
+]
+
+pub view LimitsTable(figure: view(RuleRow, Zone)) {
+  live columns = [data_table.column("title", "Limit", sortable: false, cell_class: "wrap")]
+    + Zone.all.map(zone => data_table.column(zone.name, zone.label, numeric: true, has_data: false))
+  live table = data_table.table(rows, row => row.title, @columns)
+
+  <data_table.Table table={@table} label="Limits" cards={false} class="limits-table">
+    view cell(row, field) {
+      if Zone.from_name(field) is some(zone) { figure(row, zone) } else { {row.title} }
+    }
+  </data_table.Table>
+}
+
+pub view LimitsEditor() {
+  live current = logbook.saved.limits
+
+  <Totals/>
+  <label>
+    "Spacing limit (mm)"
+    <input
+      inputmode="numeric"
+      value={@current.spacing}
+      on.change={logbook.change(it => it.limits.spacing = value)}
+    />
+  </label>
+  <p class="note">
+    "Dents closer than this are assessed as one, and so are chains of them. Each halo on the drawing reaches half this far."
+  </p>
+  <LimitsTable>
+    view figure(row, zone) { <LimitField row={row} zone={zone}/> }
+  </LimitsTable>
+  <p class="note">
+    "Lengths are in millimeters, and a figure that equals its limit passes. A group that touches several zones gets the strictest of each limit. All of these are made up."
+  </p>
+  <button
+    disabled={@current == limits.standard}
+    on.click={logbook.change(it => it.limits = limits.standard)}
+  >
+    "Restore the standard limits"
+  </button>
+}
+
+view LimitField(row: RuleRow, zone: Zone) {
+  live allowed = logbook.saved.limits.for_zone(zone)
+
+  fn set(change: fn(edit Limits)) { logbook.change(it => change(edit it.limits.for_zone(zone))) }
+
+  <label>
+    <span class="sr-only">"{row.title}, {zone.name}"</span>
+    match row.rule {
+      :depth => <input
+        inputmode="decimal"
+        value={@allowed.max_depth}
+        on.change={set(it => it.max_depth = value)}
+      />
+      :span => <input
+        inputmode="numeric"
+        value={@allowed.max_span}
+        on.change={set(it => it.max_span = value)}
+      />
+      :ratio => <input
+        inputmode="numeric"
+        value={@allowed.min_ratio}
+        on.change={set(it => it.min_ratio = value)}
+      />
+      :rivets => <input
+        inputmode="numeric"
+        value={@allowed.min_to_rivets}
+        on.change={set(it => it.min_to_rivets = value)}
+      />
+      :repair => <input
+        inputmode="numeric"
+        value={@allowed.min_to_repair}
+        on.change={set(it => it.min_to_repair = value)}
+      />
+    }
+  </label>
+}

@@ -1,0 +1,57 @@
+import test_tabs { css, open_tab, role }
+import ../steps { enter, pick, totals, verdict }
+
+with test_tabs
+
+test "the spacing limit decides which dents are grouped" {
+  tab = open_tab("/")
+  tab.click(role(:tab, "Limits"))
+
+  // The hail dents are 91 mm and 94 mm apart, and either pair alone is too large.
+  enter(tab, "Spacing limit (mm)", "92")
+  expect totals(tab) == ["5", "1", "5"]
+  enter(tab, "Spacing limit (mm)", "91")
+  expect totals(tab) == ["3", "1", "7"]
+  tab.click("Restore the standard limits")
+  expect totals(tab) == ["6", "1", "4"] and tab.value("Spacing limit (mm)") == "100"
+}
+
+test "each cell of the table sets its own limit" {
+  tab = open_tab("/")
+  tab.click(role(:tab, "Limits"))
+  for z, zone in Zone.all {
+    for r, row in rows { enter(tab, "{row.title}, {zone.name}", "{z + 1}{r}") }
+  }
+
+  tab.reload()
+  for (tag, z) in [("D4", 1), ("D2", 2), ("D7", 3)] {
+    pick(tab, tag)
+    expect tab.texts(css(".checks .figure small"))
+      == ["max {z}0.00", "max {z}1", "min {z}2", "min {z}3", "min {z}4"]
+  }
+
+  tab.click(role(:tab, "Limits"))
+  expect rows.map(row => tab.value("{row.title}, side")) == ["20.00", "21", "22", "23", "24"]
+}
+
+test "a limit that's blank or out of range is turned down" {
+  tab = open_tab("/")
+  tab.click(role(:tab, "Limits"))
+  for text in ["", "0", "-3", "lots", "1001"] {
+    enter(tab, "Spacing limit (mm)", text)
+    enter(tab, "Max depth, side", text)
+    expect tab.value("Spacing limit (mm)") == "100" and tab.value("Max depth, side") == "2.00"
+  }
+
+  expect tab.is_disabled("Undo")
+}
+
+test "the loosest limits don't pass a dent that has no depth" {
+  tab = open_tab("/")
+  tab.click(role(:tab, "Limits"))
+  enter(tab, "Max depth, side", "99.99")
+  enter(tab, "Min width ÷ depth, side", "0")
+  expect totals(tab) == ["5", "1", "5"]
+  pick(tab, "D9")
+  expect verdict(tab) == "Depth missing Measure the depth of D9."
+}
