@@ -36,7 +36,7 @@ pub fn place(entries: [Entry], camera: Camera) -> List<Tag> {
     owner = on_screen(entry.outline.bounds, camera)
     if not owner.overlaps(frame) { continue }
     text = entry.tag()
-    choices = places_beside(owner, 22.0 + 7.0 * F64(text.size))
+    choices = places_for(owner, 22.0 + 7.0 * F64(text.size))
     area = choices.min_by(
       choice => (is_on_ruler(choice), taken.count(other => other.overlaps(choice)))
     ) else panic("a tag has nowhere to go")
@@ -54,10 +54,15 @@ fn with_repeats(area: Area, camera: Camera) -> List<Area> {
 
 fn is_on_ruler(area: Area) -> Bool { area.y < camera.margin }
 
-// The best place comes first.
-fn places_beside(owner: Area, width: F64) -> List<Area> {
+// The best place comes first. A tag goes inside its outline if it fits, which keeps it off the
+// dimension lines of a close-up.
+fn places_for(owner: Area, width: F64) -> List<Area> {
   x = owner.x + (owner.width - width) / 2.0
   y = owner.y + (owner.height - tag_height) / 2.0
+  if owner.width > width + padding and owner.height > 2.0 * tag_height {
+    return [Area { x, y, width, height: tag_height }]
+  }
+
   corners = [
     (x, owner.y - padding - tag_height),
     (x, owner.y + owner.height + padding),

@@ -10,3 +10,11 @@ test "the example's tags cover neither each other nor an outline" {
     expect not entries.any(entry => on_screen(entry.outline.bounds, view).overlaps(tag.area))
   }
 }
+
+test "in a close-up, a tag is in the middle of its outline" {
+  entries = example_chart().entries
+  view = Camera { width: 900.0, height: 640.0 }.close_up(entries[1].outline.bounds)
+  area = place(entries, view)[0].area
+  expect (area.x + area.width / 2.0).is_near(450.0, 0.01)
+  expect (area.y + area.height / 2.0).is_near(320.0, 0.01)
+}

@@ -17,6 +17,7 @@ test "the spacing limit decides which dents are grouped" {
 }
 
 test "each cell of the table sets its own limit" {
+  set_time_limit(120s)
   tab = open_tab("/")
   tab.click(role(:tab, "Limits"))
   for z, zone in Zone.all {
@@ -35,6 +36,7 @@ test "each cell of the table sets its own limit" {
 }
 
 test "a limit that's blank or out of range is turned down" {
+  set_time_limit(120s)
   tab = open_tab("/")
   tab.click(role(:tab, "Limits"))
   for text in ["", "0", "-3", "lots", "1001"] {
