@@ -21,14 +21,18 @@
   display: flex;
   align-items: center;
   gap: 0.5rem 1.5rem;
-  padding: 0.5rem 1rem;
+  padding: 0.4rem 1rem;
   background: #0c1a27;
 }
 
 .masthead h1 { display: flex; align-items: center; gap: 0.5rem; margin: 0; font-size: 1.15rem; white-space: nowrap }
 .masthead h1 svg { color: var(--highlight) }
 
-.workspace { display: flex; flex: 1; min-height: 0 }
+.masthead [role="tablist"] { margin: 0; border: 0; box-shadow: none }
+.masthead .actions { display: flex; gap: 0.35rem; margin-inline-start: auto }
+
+main, .screen { margin: 0; padding: 0 }
+.workspace { display: flex; height: 100% }
 .bench { display: flex; flex: 1; flex-direction: column; min-width: 0; background: var(--board) }
 
 .side-panel { display: flex; flex-direction: column; width: 23.5rem; background: var(--background) }
@@ -41,6 +45,9 @@
 .limits-table table { width: 100%; min-width: 0 }
 .limits-table :is(th, td) { min-width: 0; padding: 0.3rem 0.25rem }
 .limits-table input { width: 4rem; padding-inline: 0.4rem; text-align: end }
+
+.register-table :is(th, td) { padding: 0.35rem 0.6rem; line-height: 1.3 }
+.register-table tr { break-inside: avoid }
 
 h3 {
   margin: 0 0 0.25rem;
@@ -63,4 +70,14 @@ h3 {
 
 @media screen {
   .app { display: flex; flex-direction: column; height: 100dvh }
+  main { flex: 1; min-height: 0 }
+  .screen { position: relative; height: 100%; overflow-y: auto }
+  .paper-only { display: none }
+}
+
+@page { size: landscape; margin: 12mm }
+
+@media print {
+  .masthead, .workspace { display: none }
+  .app { print-color-adjust: exact }
 }

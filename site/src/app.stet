@@ -1,18 +1,28 @@
-import icons { Icon }
+import widgets/tabs
 import widgets/toasts
 import widgets/tooltips
+import ./state/screen
 import ./views/board { Board }
+import ./views/masthead { Masthead }
+import ./views/report { Report }
 import ./views/side_panel { SidePanel }
 import ./views/toolbar { Toolbar }
 
 view Page() {
   <div class="app">
-    <header class="masthead dark">
-      <h1><Icon name={icons.plane}/>"Dent Chart"</h1>
-    </header>
-    <main class="workspace">
-      <section class="bench dark" aria-label="Chart"><Toolbar/><Board/></section>
-      <SidePanel/>
+    <Masthead/>
+    <main>
+      <tabs.Panel id="screens" class="screen">
+        if screen.current == :chart {
+          <div class="workspace">
+            <div class="bench dark"><Toolbar/><Board/></div>
+            <SidePanel/>
+          </div>
+        }
+
+        // The register is always drawn, since it's what gets printed from either screen.
+        <div class.paper-only={screen.current != :register}><Report/></div>
+      </tabs.Panel>
     </main>
     <toasts.ToastList/>
     <tooltips.Tooltips/>

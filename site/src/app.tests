@@ -39,7 +39,7 @@ test "dragging the skin rolls the seam into the middle, and a button rolls it ba
   expect tab.texts(css("#sheet .stringer-name"))[6..10] == ["S7L", "S8L", "S8R", "S7R"]
   tab.click("Zoom in")
   tab.click("Zoom in")
-  expect tab.texts(css("#sheet .stringer-name")) == ["S6L", "S7L", "S8L", "S8R", "S7R", "S6R"]
+  expect tab.texts(css("#sheet .frame-name")) == ["FR6", "FR7", "FR8"]
   tab.click("Show the whole fuselage")
   wait(1s)
   expect tab.texts(css("#sheet .stringer-name"))[6..10] == ["S2R", "S1R", "S1L", "S2L"]

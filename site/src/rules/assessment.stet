@@ -104,8 +104,10 @@ fn find_neighbors(dents: [Dent], spacing: Spacing) -> List<Neighbors> {
   pairs
 }
 
-pub fn Assessment.count(self, verdict: Verdict) -> Int {
-  @group_of.count(position => @groups[position].verdict == verdict)
+// The dents that have this verdict, in the chart's order.
+pub fn Assessment.judged(self, verdict: Verdict) -> List<Dent> {
+  groups = @groups.filter(group => group.verdict == verdict)
+  groups.flat_map(group => group.dents).sorted_by(dent => dent.entry.number)
 }
 
 // These return none for a repair, which isn't assessed.

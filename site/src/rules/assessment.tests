@@ -33,7 +33,7 @@ test "dents at exactly the spacing limit are apart" {
 test "a dent between two others makes a chain that's too long" {
   var made = chart_of([550, 850, 700].map(x => (oval(x, 720, 60, 60), 1.0)))
   expect summary(made) == ["D1 D2 D3: review"]
-  expect assess(made).count(:review) == 3
+  expect assess(made).judged(:review).size == 3
   made.remove(3)
   expect summary(made) == ["D1: pass", "D2: pass"]
 }

@@ -1,4 +1,5 @@
 // Puts a group's assessment into words.
+import ./limits { Limits }
 import ./survey { Dent, Group }
 import ./verdict { Rule, Verdict }
 
@@ -8,7 +9,14 @@ pub data Check { rule: Rule, measured: Text, source: Text, limit: Text, outcome:
 pub fn checks(group: Group) -> List<Check> {
   Rule.all.map(rule => {
     (measured, source) = worst(group, rule) else (copy unknown(rule), "")
-    Check { rule, measured, source, limit: limit(group, rule), outcome: outcome(group, rule) }
+    bound = if rule is :depth | :span { "max" } else { "min" }
+    Check {
+      rule,
+      measured,
+      source,
+      limit: "{bound} {limit(group.allowed, rule)}",
+      outcome: outcome(group, rule),
+    }
   })
 }
 
@@ -40,13 +48,13 @@ fn worst(group: Group, rule: Rule) -> (Text, Text)? {
   }
 }
 
-fn limit(group: Group, rule: Rule) -> Text {
+pub fn limit(allowed: Limits, rule: Rule) -> Text {
   match rule {
-    :depth => "max {group.allowed.max_depth}"
-    :span => "max {group.allowed.max_span}"
-    :ratio => "min {group.allowed.min_ratio}"
-    :rivets => "min {group.allowed.min_to_rivets}"
-    :repair => "min {group.allowed.min_to_repair}"
+    :depth => "{allowed.max_depth}"
+    :span => "{allowed.max_span}"
+    :ratio => "{allowed.min_ratio}"
+    :rivets => "{allowed.min_to_rivets}"
+    :repair => "{allowed.min_to_repair}"
   }
 }
 

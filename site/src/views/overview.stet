@@ -32,7 +32,9 @@ pub view Overview() {
 pub view Totals() {
   <dl class="totals">
     for given in Verdict.all {
-      <div class={tone(given)}><dt>{given.label}</dt><dd>{draft.assessed.count(given)}</dd></div>
+      <div class={tone(given)}>
+        <dt>{given.label}</dt><dd>{draft.assessed.judged(given).size}</dd>
+      </div>
     }
   </dl>
 }

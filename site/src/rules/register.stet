@@ -1,0 +1,71 @@
+// The damage register has a line for each entry on the chart.
+import fields
+import ./assessment { Assessment }
+import ./chart { Chart, Entry }
+import ./findings
+import ./limits { Depth }
+import ./structure
+import ./survey { Dent, Group }
+import ./verdict { Verdict }
+
+// The clearances are the dent's own. The span, the verdict and the reason are its group's.
+pub data Line {
+  number: Int,
+  tag: Text,
+  location: Text,
+  directions: Text,
+  size: Text,
+  remarks: Text,
+  depth: Depth? = none,
+  to_rivets: Int? = none,
+  rivet_row: Text = "",
+  to_repair: Int? = none,
+  repair: Text = "",
+  group: Text = "",
+  span: Int? = none,
+  verdict: Verdict? = none,
+  reason: Text = "",
+}
+
+pub Line is fields.Fields
+
+pub fn lines(chart: Chart, assessed: Assessment) -> List<Line> {
+  var found = chart.entries.filter(entry => entry.kind == :repair).map(entry_line)
+  var named = 0
+  for group in assessed.groups {
+    is_shared = group.dents.size > 1
+    if is_shared { named += 1 }
+    for dent in group.dents {
+      found.push(dent_line(dent, group, if is_shared { "G{named}" } else { "Alone" }))
+    }
+  }
+
+  found.sorted_by(line => line.number)
+}
+
+fn entry_line(entry: Entry) -> Line {
+  bounds = entry.outline.bounds
+  Line {
+    number: entry.number,
+    tag: entry.tag(),
+    location: structure.location(bounds),
+    directions: structure.directions(bounds),
+    size: "{bounds.along} × {bounds.around}",
+    remarks: entry.remarks,
+  }
+}
+
+fn dent_line(dent: Dent, group: Group, group_name: Str) -> Line {
+  Line {
+    ..entry_line(dent.entry),
+    depth: dent.entry.depth,
+    to_rivets: dent.rivets.gap.mm,
+    rivet_row: dent.rivets.name,
+    to_repair: dent.repair?.gap.mm,
+    repair: dent.repair?.name else "",
+    group: group_name,
+    span: group.span,
+    verdict: group.verdict,
+    reason: findings.reason(group),
+  }
+}

@@ -1,0 +1,5 @@
+small { display: block; color: var(--muted-foreground); font-size: 0.75rem }
+strong { color: var(--tone) }
+strong, .place { white-space: nowrap }
+
+.remarks { white-space: pre-wrap; overflow-wrap: anywhere }

@@ -1,0 +1,89 @@
+// The damage register, as it's printed.
+import locale
+import ../drawing/marks { tone }
+import ../drawing/sheet { Sheet }
+import ../rules/camera { Camera }
+import ../rules/findings
+import ../rules/verdict { Verdict }
+import ../state/logbook
+import ./limits_table { LimitsTable }
+import ./register_table { RegisterTable }
+
+pub view Report() {
+  <article class="report">
+    <Heading/>
+    <dl class="summary">
+      for given in Verdict.all {
+        dents = logbook.assessed.judged(given)
+        <div class={tone(given)}>
+          <dt>"{given.sign} {given.label}"</dt>
+          <dd>
+            if dents.is_empty() { "None" } else { {findings.tags(dents)} }
+          </dd>
+        </div>
+      }
+    </dl>
+    <RegisterTable/>
+    <div class="appendix">
+      <Sheet
+        role="img"
+        aria-label="The whole chart"
+        chart={logbook.saved}
+        assessed={logbook.assessed}
+        camera={Camera { width: 860.0, height: 610.0 }}
+      />
+      <section>
+        <AppliedLimits/>
+        <p class="signature">"Trainee's signature"</p>
+        <p class="signature">"Engineer's signature"</p>
+      </section>
+    </div>
+  </article>
+}
+
+view Heading() {
+  var today = locale.local_date(Clock.now())
+
+  task keep_date {
+    loop {
+      await sleep(1m)
+      @today = locale.local_date(Clock.now())
+    }
+  }
+
+  <header>
+    <hgroup>
+      <h2>"Damage register"</h2>
+      <p>
+        if @today is some(day) { "{locale.date(day)} · " }
+        "Lengths in millimeters · For training only, with made-up limits"
+      </p>
+    </hgroup>
+    <label>
+      "Aircraft"
+      <input
+        value={logbook.saved.aircraft}
+        on.input={logbook.change(it => it.aircraft = copy value, is_keystroke: true)}
+        on.blur={logbook.end_typing()}
+      />
+    </label>
+    <label>
+      "Inspected by"
+      <input
+        value={logbook.saved.inspector}
+        on.input={logbook.change(it => it.inspector = copy value, is_keystroke: true)}
+        on.blur={logbook.end_typing()}
+      />
+    </label>
+  </header>
+}
+
+view AppliedLimits() {
+  live applied = logbook.saved.limits
+
+  <h3>"Limits applied"</h3>
+  <LimitsTable>
+    view figure(row, zone) { {findings.limit(@applied.for_zone(zone), row.rule)} }
+  </LimitsTable>
+  <p class="spacing">"Dents closer than {@applied.spacing} mm are assessed as one group."</p>
+}
