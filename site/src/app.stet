@@ -1,15 +1,17 @@
 import widgets/tabs
 import widgets/toasts
 import widgets/tooltips
+import ./state/commands
 import ./state/screen
 import ./views/board { Board }
+import ./views/help { Help }
 import ./views/masthead { Masthead }
 import ./views/report { Report }
 import ./views/side_panel { SidePanel }
 import ./views/toolbar { Toolbar }
 
 view Page() {
-  <div class="app">
+  <div class="app" on.keydown={commands.press(event)}>
     <Masthead/>
     <main>
       <tabs.Panel id="screens" class="screen">
@@ -24,6 +26,7 @@ view Page() {
         <div class.paper-only={screen.current != :register}><Report/></div>
       </tabs.Panel>
     </main>
+    if screen.is_help_open { <Help on.close={screen.show_help(false)}/> }
     <toasts.ToastList/>
     <tooltips.Tooltips/>
   </div>

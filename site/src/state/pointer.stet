@@ -22,6 +22,7 @@ var held: (Job, Spot)? = none
 pub fn take_up(new_pen: Pen?) {
   abandon()
   @pen = new_pen
+  if new_pen is not none { Window.focus("sheet") }
 }
 
 pub fn touch(job: Job) { @touched = job }
@@ -58,6 +59,16 @@ pub fn lift(event: PointerEvent) {
     return
   }
 
+  finish(job, start)
+}
+
+// Does what a click in the middle of the view would do with the pen.
+pub fn mark_middle() {
+  (x, y) = (viewport.current.x.to_int_clamped(), viewport.current.y.to_int_clamped())
+  finish(:draw(@pen else return), Spot { x, y })
+}
+
+fn finish(job: Job, start: Spot) {
   if not draft.is_open { draft.begin(job, start) }
   changed = draft.keep()
   if changed is some(number) { selection.choose(number) }

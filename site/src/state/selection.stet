@@ -16,6 +16,7 @@ pub live entry = draft.shown.find(draft.number else @number else 0)
 pub fn open(wanted: Panel) { @panel = wanted }
 
 pub fn choose(chosen: Int) {
+  logbook.end_typing()
   @number = chosen
   @panel = :damage
 }

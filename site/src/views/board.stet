@@ -3,7 +3,9 @@ import page
 import ../drawing/dimensions { Dimensions }
 import ../drawing/handles { Handles }
 import ../drawing/sheet { Sheet }
+import ../state/commands
 import ../state/draft
+import ../state/logbook
 import ../state/pointer
 import ../state/selection
 import ../state/viewport
@@ -18,10 +20,14 @@ pub view Board() {
   <div id="board" class.drawing={pointer.pen is not none}>
     <Sheet
       id="sheet"
+      role="application"
+      tabindex="0"
       aria-label="Unrolled fuselage"
       chart={draft.shown}
       assessed={draft.assessed}
       camera={viewport.current}
+      on.keydown={commands.press_on_sheet(event)}
+      on.blur={logbook.end_typing()}
       on.touch={pointer.touch(:move(value))}
       on.pointerdown={pointer.press(event)}
       on.pointermove={pointer.move(event)}

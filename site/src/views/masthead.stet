@@ -2,6 +2,7 @@
 import icons { Icon }
 import widgets/tabs
 import ../state/screen { Screen }
+import ./toolbar { IconButton }
 
 pub view Masthead() {
   <header class="masthead dark">
@@ -16,6 +17,9 @@ pub view Masthead() {
       view label(item) { {item.label} }
     </tabs.Tabs>
     <div class="actions">
+      <IconButton label="Help" on.click={screen.show_help(true)}>
+        <Icon name={icons.circle_question_mark}/>
+      </IconButton>
       <button class="primary" aria-label="Print register" on.click={Window.print()}>
         <Icon name={icons.printer}/>
         <span class="wide-only">"Print register"</span>

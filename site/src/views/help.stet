@@ -1,0 +1,43 @@
+// Explains the drawing, the rules and the keys.
+import widgets/dialog
+import widgets/shortcuts
+import ../rules/structure { frame_pitch, stringer_pitch }
+import ../state/commands
+
+pub view Help(on.close) {
+  <dialog.Dialog aria-label="How the chart works" class="help" on.close={on.close()}>
+    <header class="row">
+      <h2>"How the chart works"</h2>
+      <button class="end" on.click={on.close()}>"Close"</button>
+    </header>
+    <div class="columns">
+      <div>
+        <h3>"The drawing"</h3>
+        <p>
+          "The fuselage is slit along its keel and laid flat, so the top and bottom edges are the "
+          "same line. Frames (FR) are the rings under the skin, every {frame_pitch} mm. Stringers "
+          "(S) are the lengthwise ribs, every {stringer_pitch} mm, numbered down the left and right "
+          "from the crown. Rivets run along both, and around the windows and doors."
+        </p>
+        <h3>"Groups"</h3>
+        <p>
+          "Dents whose halos overlap are closer than the spacing limit. They share one verdict, "
+          "which goes by the worst of their figures and by the span of them all."
+        </p>
+        <h3>"Verdicts"</h3>
+        <p>
+          "Any broken limit needs an engineer's review. Nothing passes until every dent in its "
+          "group has a depth. The aircraft and its limits are made up, so use this only to practice."
+        </p>
+      </div>
+      <div>
+        <h3>"Keys"</h3>
+        <shortcuts.Sheet commands={commands.all}/>
+        <p>
+          "On the drawing, Enter marks the middle with the tool in hand, and + and − zoom. The "
+          "arrows move the chosen entry by 5 mm, or 50 mm with Shift, and otherwise move the view."
+        </p>
+      </div>
+    </div>
+  </dialog.Dialog>
+}
