@@ -1,7 +1,9 @@
+import widgets/dialog
 import widgets/tabs
 import widgets/toasts
 import widgets/tooltips
 import ./state/commands
+import ./state/logbook
 import ./state/screen
 import ./views/board { Board }
 import ./views/help { Help }
@@ -13,6 +15,11 @@ import ./views/toolbar { Toolbar }
 view Page() {
   <div class="app" on.keydown={commands.press(event)}>
     <Masthead/>
+    if logbook.is_unreadable {
+      <p class="alert warning unreadable" role="alert">
+        "The chart that was saved in this browser couldn't be read, so this is the example."
+      </p>
+    }
     <main>
       <tabs.Panel id="screens" class="screen">
         if screen.current == :chart {
@@ -27,6 +34,7 @@ view Page() {
       </tabs.Panel>
     </main>
     if screen.is_help_open { <Help on.close={screen.show_help(false)}/> }
+    <dialog.ConfirmDialog/>
     <toasts.ToastList/>
     <tooltips.Tooltips/>
   </div>

@@ -1,4 +1,5 @@
 // The damage register has a line for each entry on the chart.
+import csv
 import fields
 import ./assessment { Assessment }
 import ./chart { Chart, Entry }
@@ -28,6 +29,8 @@ pub data Line {
 }
 
 pub Line is fields.Fields
+
+pub fn Line.result(self) -> Text { @verdict?.label else "Old repair" }
 
 pub fn lines(chart: Chart, assessed: Assessment) -> List<Line> {
   var found = chart.entries.filter(entry => entry.kind == :repair).map(entry_line)
@@ -68,4 +71,28 @@ fn dent_line(dent: Dent, group: Group, group_name: Str) -> Line {
     verdict: group.verdict,
     reason: findings.reason(group),
   }
+}
+
+const headings: List<Text> = [
+  "Entry", "Result", "Reason", "Location", "Center", "Size (mm)", "Depth (mm)", "To rivets (mm)",
+  "Rivet row", "To repair (mm)", "Repair", "Group", "Span (mm)", "Remarks",
+]
+
+pub fn to_csv(register: [Line]) -> Text {
+  var writer = csv.Writer.for_people(',')
+  writer.write_row(headings)
+  for line in register {
+    writer.write_row([
+      line.tag, line.result(), line.reason, line.location, line.directions, line.size,
+      line.depth?.text() else "", or_blank(line.to_rivets), line.rivet_row,
+      or_blank(line.to_repair), line.repair, line.group, or_blank(line.span), line.remarks,
+    ])
+  }
+
+  // Excel needs this mark to read the file as UTF-8.
+  "\u{feff}{writer.take_text()}"
+}
+
+fn or_blank(mm: Int?) -> Text {
+  if mm is some(known) { "{known}" } else { "" }
 }

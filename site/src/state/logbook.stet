@@ -15,6 +15,7 @@ live store = storage.slot("dent-chart", example_chart(), on.outside_change: forg
 
 pub live saved = @store.value
 pub live assessed = assess(@saved)
+pub live is_unreadable = @store.is_unreadable
 pub live can_undo = @history.can_undo()
 pub live can_redo = @history.can_redo()
 

@@ -52,7 +52,7 @@ view Cell(line: Line, field: Str) {
       {line.tag}
     </button>
     "verdict" => {
-      <strong class={tone(line.verdict)}>{line.verdict?.label else "Old repair"}</strong>
+      <strong class={tone(line.verdict)}>{line.result()}</strong>
       <small>{line.reason}</small>
     }
     "location" => {

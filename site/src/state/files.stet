@@ -1,0 +1,66 @@
+// Starting afresh, and moving charts in and out of the browser.
+import browser
+import json
+import widgets/dialog
+import widgets/toasts
+import ../rules/chart { Chart }
+import ../rules/example { example_chart }
+import ../rules/register
+import ./logbook
+import ./pointer
+import ./selection
+import ./viewport
+
+// A browser has no room to save a chart that's larger than this.
+const max_file_bytes = 5_000_000
+
+pub fn download_chart() {
+  Files.download(File([json.encode(logbook.saved)], "dent-chart.json"))
+}
+
+pub fn download_register() {
+  text = register.to_csv(register.lines(logbook.saved, logbook.assessed))
+  Files.download(File([text], "damage-register.csv"))
+}
+
+// The limits are kept, since an instructor may have set them for the whole class.
+pub fn start_blank() {
+  var blank = Chart()
+  blank.limits = logbook.saved.limits
+  replace_with(blank)
+}
+
+pub fn start_example() { replace_with(example_chart()) }
+
+pub action open(file: File) {
+  restart if running
+
+  text = if Files.size(file) <= max_file_bytes { await Files.read_text(file) } else { none }
+  if json.try_decode<Chart>(text else "") is some(opened) {
+    replace_with(opened)
+  } else {
+    toasts.show("That file isn't a dent chart, so nothing has changed.", kind: :error)
+  }
+}
+
+action replace_with(next: Chart) {
+  skip if running
+
+  if logbook.saved != example_chart() and logbook.saved != Chart() {
+    detail =
+      "Undo can bring it back until you leave the page. To keep it for longer, download it first."
+    if not await dialog.confirm(
+      "Replace this chart?",
+      detail: detail,
+      accept: "Replace",
+      is_destructive: true,
+    ) {
+      return
+    }
+  }
+
+  pointer.take_up(none)
+  selection.clear()
+  logbook.change(it => it = copy next)
+  viewport.show_whole()
+}
