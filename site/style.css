@@ -7,6 +7,9 @@
   --font-figures: ui-monospace, "SF Mono", Menlo, Consolas, "DejaVu Sans Mono", monospace;
   --board: #14283a;
   --board-text: #b4c8da;
+  --crown: #f3f6f8;
+  --side: #dae7f1;
+  --belly: #cfd6dc;
   --highlight: #ffc94d;
   --pencil: #14283a;
 }

@@ -1,7 +1,7 @@
 .zone { shape-rendering: crispEdges }
-.crown { fill: #f3f6f8 }
-.side { fill: #dae7f1 }
-.belly { fill: #cfd6dc }
+.crown { fill: var(--crown) }
+.side { fill: var(--side) }
+.belly { fill: var(--belly) }
 
 .stringer { stroke: #5c748a22; stroke-width: 24 }
 .frame { stroke: #5c748a38; stroke-width: 40 }

@@ -38,7 +38,7 @@ pub const doors: List<Opening> = [
 ]
 
 pub const windows: List<Opening> = window_row("R", 1250) + window_row("L", 2750)
-const openings = doors + windows
+pub const openings = doors + windows
 const opening_outlines = openings.map(each_one => each_one.outline)
 
 fn opening(name: Str, x: Int, y: Int, along: Extent, around: Extent) -> Opening {

@@ -1,5 +1,6 @@
 // What the side panel shows of the chosen entry.
 import icons { Icon }
+import ../drawing/airframe { Airframe }
 import ../rules/chart { Entry }
 import ../rules/structure
 import ../state/draft
@@ -33,6 +34,12 @@ pub view Inspector(entry: Entry) {
       <strong>{structure.location(entry.outline.bounds)}</strong>
       "The center is {structure.directions(entry.outline.bounds)}."
     </p>
+    <Airframe
+      chart={draft.shown}
+      assessed={draft.assessed}
+      facing={F64(entry.outline.bounds.center_y())}
+      chosen={entry.number}
+    />
   </section>
   <section>
     <h3>"Center and size, in millimeters"</h3>

@@ -1,11 +1,14 @@
 // What the side panel shows while no entry is chosen.
+import ../drawing/airframe { Airframe }
 import ../drawing/marks { tone }
 import ../rules/structure
 import ../rules/verdict { Verdict }
 import ../state/draft
 import ../state/selection
+import ../state/viewport
 
 pub view Overview() {
+  <Airframe chart={draft.shown} assessed={draft.assessed} facing={viewport.current.y}/>
   <Totals/>
   if draft.shown.entries.is_empty() {
     <p class="empty">
