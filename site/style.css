@@ -78,6 +78,22 @@ h3 {
   .paper-only { display: none }
 }
 
+@media screen and (max-width: 52rem) {
+  .masthead { gap: 0.75rem; padding-inline: 0.6rem }
+  .masthead .actions { gap: 0 }
+  .masthead .actions > button { padding-inline: 0.5rem }
+}
+
+@media screen and (max-width: 52rem) and (orientation: portrait), screen and (max-width: 40rem) {
+  .workspace { flex-direction: column; min-height: 36rem }
+  .bench { flex: 0 0 52% }
+  .side-panel { flex: 1; width: auto; min-height: 0 }
+}
+
+@media screen and (max-width: 30rem) {
+  .masthead h1 span { position: absolute; clip-path: inset(50%) }
+}
+
 @page { size: landscape; margin: 12mm }
 
 @media print {

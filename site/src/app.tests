@@ -1,4 +1,4 @@
-import test_tabs { css, open_tab, wait }
+import test_tabs { css, open_tab, role, wait }
 import ./steps { drag }
 
 with test_tabs
@@ -43,4 +43,13 @@ test "dragging the skin rolls the seam into the middle, and a button rolls it ba
   tab.click("Show the whole fuselage")
   wait(1s)
   expect tab.texts(css("#sheet .stringer-name"))[6..10] == ["S2R", "S1R", "S1L", "S2L"]
+}
+
+test "each screen fits a phone" {
+  tab = open_tab("/")
+  tab.resize(375, 740)
+  for name in ["Damage", "Limits", "Register"] {
+    tab.click(role(:tab, name))
+    expect not tab.overflows_horizontally(css("html, .screen, .panel-body"))
+  }
 }

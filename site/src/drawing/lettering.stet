@@ -30,6 +30,9 @@ pub view Bearings(camera: Camera) {
     "Nose"
   </text>
   <text class="bearing" transform="translate({tail_x + 16.0} {middle}) rotate(90)">"Tail"</text>
+
+  // On a small sheet, the seam's name would hide too much.
+  if tail_x - camera.screen_x(0.0) < 600.0 { return }
   for y in [0, girth] {
     <g
       class="seam-name"

@@ -1,6 +1,7 @@
 // The dents and repairs on the skin. These are drawn in millimeters.
 import ../rules/assessment { Assessment }
 import ../rules/chart { Chart, Entry }
+import ../rules/fuselage { Bounds }
 import ../rules/verdict { Verdict }
 import ./skin { points, to_mm }
 
@@ -25,7 +26,7 @@ pub view Marks(chart: Chart, assessed: Assessment, on.touch: Int) {
     >
       <polygon class="reach" points={points(entry.outline)}/>
       <polygon class="outline" points={points(entry.outline)}/>
-      if entry.kind == :repair { <PatchRivets entry={entry}/> }
+      if entry.kind == :repair { <PatchRivets bounds={entry.outline.bounds}/> }
     </g>
   }
 }
@@ -43,18 +44,16 @@ pub view Links(assessed: Assessment) {
   }
 }
 
-view PatchRivets(entry: Entry) {
-  bounds = entry.outline.bounds
+view PatchRivets(bounds: Bounds) {
   inset = 18
-
-  if min(bounds.along, bounds.around) > 3 * inset {
-    <rect
-      class="patch-rivets"
-      x={bounds.left + inset}
-      y={bounds.top + inset}
-      width={bounds.along - 2 * inset}
-      height={bounds.around - 2 * inset}
-    />
+  if min(bounds.along, bounds.around) < 4 * inset { return }
+  (left, right) = (bounds.left + inset, bounds.right() - inset)
+  (top, bottom) = (bounds.top + inset, bounds.bottom() - inset)
+  corners = [(left, top), (right, top), (right, bottom), (left, bottom)]
+  for i, (x1, y1) in corners key i {
+    (x2, y2) = corners[(i + 1) % 4]
+    rivet_count = (x2 - x1 + y2 - y1).abs() / 28
+    <line class="patch-rivets" x1={x1} y1={y1} x2={x2} y2={y2} pathLength={rivet_count}/>
   }
 }
 

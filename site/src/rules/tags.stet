@@ -63,11 +63,11 @@ fn places_for(owner: Area, width: F64) -> List<Area> {
     return [Area { x, y, width, height: tag_height }]
   }
 
+  (above, below) = (owner.y - padding - tag_height, owner.y + owner.height + padding)
+  (left, right) = (owner.x - padding - width, owner.x + owner.width + padding)
   corners = [
-    (x, owner.y - padding - tag_height),
-    (x, owner.y + owner.height + padding),
-    (owner.x + owner.width + padding, y),
-    (owner.x - padding - width, y),
+    (x, above), (x, below), (right, y), (left, y),
+    (right, above), (left, above), (right, below), (left, below),
   ]
-  corners.map(((left, top)) => Area { x: left, y: top, width, height: tag_height })
+  corners.map(corner => Area { x: corner.0, y: corner.1, width, height: tag_height })
 }

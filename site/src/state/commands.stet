@@ -52,6 +52,9 @@ pub fn press_on_sheet(event: KeyEvent) {
   if draft.is_open or event.ctrl or event.meta or event.alt { return }
   if event.key == "Enter" {
     pointer.mark_middle()
+  } else if event.key == "Backspace" {
+    // This is the key that a Mac calls Delete.
+    selection.delete()
   } else if selection.entry is some(entry)
       and pointer.pen is none
       and arrow(event.key) is some((x, y)) {

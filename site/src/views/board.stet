@@ -3,6 +3,7 @@ import page
 import ../drawing/dimensions { Dimensions }
 import ../drawing/handles { Handles }
 import ../drawing/sheet { Sheet }
+import ../rules/gesture { Pen }
 import ../state/commands
 import ../state/draft
 import ../state/logbook
@@ -45,4 +46,12 @@ pub view Board() {
       }
     </Sheet>
   </div>
+  <p class="hint">{hint(pointer.pen)}</p>
+}
+
+table hint(pen: Pen?) -> Str {
+  none            => "Choose a mark to inspect it, or drag it. Drag bare skin to roll the fuselage. Scroll or pinch to zoom."
+  some(:oval)     => "Drag across the dent, or just click to place one. Then enter its depth."
+  some(:freehand) => "Drag all the way around the edge of the dent. Then enter its depth."
+  some(:patch)    => "Drag from one corner of the patch to the other."
 }

@@ -12,7 +12,7 @@ pub view RegisterTable() {
   var query = Query { page_size: max_entries }
 
   live columns = [
-    column("number", "Entry", cell_class: "card-top"),
+    column("number", "Entry"),
     column("verdict", "Result", cell_class: "wrap"),
     column("location", "Location", sortable: false, cell_class: "wrap"),
     column("size", "Size", sortable: false, numeric: true),
@@ -36,7 +36,7 @@ pub view RegisterTable() {
     table={@table}
     label="Damage register"
     empty="No damage has been recorded."
-    class="register-table"
+    cards={false} class="register-table pin-first"
   >
     view cell(line, field) { <Cell line={line} field={field}/> }
   </data_table.Table>

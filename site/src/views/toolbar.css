@@ -12,3 +12,9 @@
 
 .toolbar button { color: #e3edf5 }
 .toolbar .tool[aria-pressed="true"] { background: var(--highlight); color: var(--pencil) }
+
+@media (max-width: 40rem) {
+  .toolbar { gap: 0; padding-inline: 0.4rem }
+  .cluster { gap: 0 }
+  .toolbar .tool { flex-direction: column; gap: 0; height: auto; padding: 0.25rem 0.45rem; font-size: 0.68rem }
+}
