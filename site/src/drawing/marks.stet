@@ -46,10 +46,13 @@ pub view Links(assessed: Assessment) {
 
 view PatchRivets(bounds: Bounds) {
   inset = 18
+
   if min(bounds.along, bounds.around) < 4 * inset { return }
+
   (left, right) = (bounds.left + inset, bounds.right() - inset)
   (top, bottom) = (bounds.top + inset, bounds.bottom() - inset)
   corners = [(left, top), (right, top), (right, bottom), (left, bottom)]
+
   for i, (x1, y1) in corners key i {
     (x2, y2) = corners[(i + 1) % 4]
     rivet_count = (x2 - x1 + y2 - y1).abs() / 28

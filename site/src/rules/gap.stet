@@ -32,13 +32,20 @@ pub fn to_nearest(from: Outline, others: [Outline], reach: Reach) -> (Size, Gap)
 
   var nearest: (Size, Gap)? = none
   var limit = reach
-  for i, other in others {
-    found = between(from, other, limit) else continue
+
+  // With the likeliest first, the rest can usually be ruled out by their bounds.
+  positions: List<Size> = List.filled_by(others.size, i => i)
+  for i in positions.sorted_by(at => rough_distance(from.bounds, others[at].bounds)) {
+    found = between(from, others[i], limit) else continue
     limit = found.mm
     nearest = (i, found)
   }
 
   nearest
+}
+
+fn rough_distance(a: Bounds, b: Bounds) -> Int {
+  (a.center_x() - b.center_x()).abs() + fuselage.distance_around(a.center_y(), b.center_y())
 }
 
 spec fn have_close_corners(a: Outline, b: Outline, turns: Int, reach: Int) -> Bool {

@@ -118,15 +118,34 @@ fn half_hull(ordered: [Point]) -> List<Point> {
 // The distance between the two corners that are farthest apart, each pair being measured the
 // shorter way around the barrel. It's in millimeters, rounded up.
 pub fn span(outlines: [Outline]) -> Int {
-  corners = outlines.flat_map(outline => outline.corners())
   var longest = 0
-  for i, a in corners {
-    for b in corners[..i] {
+  for i, a in outlines {
+    for b in outlines[..i + 1] {
+      // In a large group, the bounds show that most pairs can't be the longest.
+      if squared_span_at_most(a.bounds, b.bounds) > longest {
+        longest = max(longest, squared_span(a.corners(), b.corners()))
+      }
+    }
+  }
+
+  if longest == 0 { 0 } else { (longest - 1).isqrt() / per_mm + 1 }
+}
+
+fn squared_span(first: [Point], second: [Point]) -> Int {
+  var longest = 0
+  for a in first {
+    for b in second {
       one_way = (a.y - b.y).abs() % full_turn
       dy = min(one_way, full_turn - one_way)
       longest = max(longest, (a.x - b.x) * (a.x - b.x) + dy * dy)
     }
   }
 
-  if longest == 0 { 0 } else { (longest - 1).isqrt() / per_mm + 1 }
+  longest
+}
+
+fn squared_span_at_most(a: Bounds, b: Bounds) -> Int {
+  along = max(a.right() - b.left, b.right() - a.left) * per_mm
+  around = (fuselage.distance_around(a.top, b.top) + max(a.around, b.around)) * per_mm
+  along * along + around * around
 }

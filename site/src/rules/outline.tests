@@ -27,3 +27,16 @@ test "an outline with no area has no width" {
 test "no outline is wider than its bounds" (outline: Outline) {
   expect 0 <= outline.width() <= min(outline.bounds.along, outline.bounds.around)
 }
+
+test "a span matches a search of every pair of corners" (a: Outline, b: Outline, c: Outline) {
+  corners = a.corners() + b.corners() + c.corners()
+  var longest = 0.0
+  for p in corners {
+    for q in corners {
+      dy = (F64(p.y - q.y) / 10.0 + 2000.0).floor_mod(4000.0) - 2000.0
+      longest = max(longest, dy.hypot(F64(p.x - q.x) / 10.0))
+    }
+  }
+
+  expect -0.000001 < F64(span([a, b, c])) - longest < 1.0
+}

@@ -36,7 +36,8 @@ pub view RegisterTable() {
     table={@table}
     label="Damage register"
     empty="No damage has been recorded."
-    cards={false} class="register-table pin-first"
+    cards={false}
+    class="register-table pin-first"
   >
     view cell(line, field) { <Cell line={line} field={field}/> }
   </data_table.Table>

@@ -24,14 +24,16 @@ pub view Toolbar() {
     </div>
     <div class="cluster">
       <IconButton
-        label="Zoom out" class="wide-only"
+        label="Zoom out"
+        class="wide-only"
         disabled={viewport.current.zoom <= 1.0}
         on.click={viewport.zoom_by(0.5)}
       >
         <Icon name={icons.zoom_out}/>
       </IconButton>
       <IconButton
-        label="Zoom in" class="wide-only"
+        label="Zoom in"
+        class="wide-only"
         disabled={viewport.current.zoom >= max_zoom}
         on.click={viewport.zoom_by(2.0)}
       >
