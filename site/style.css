@@ -98,5 +98,8 @@ h3 {
 
 @media print {
   .masthead, .workspace { display: none }
+  :root { color-scheme: light }
   .app { print-color-adjust: exact }
+  .register-table :is(th, td) { height: auto; padding: 0.2rem 0.4rem; font-size: 0.72rem }
+  .register-table th svg { display: none }
 }

@@ -53,3 +53,8 @@ test "each screen fits a phone" {
     expect not tab.overflows_horizontally(css("html, .screen, .panel-body"))
   }
 }
+
+test "clicking and typing at random doesn't break the page" {
+  set_time_limit(180s)
+  open_tab("/").run_random_steps(60)
+}

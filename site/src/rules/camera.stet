@@ -55,7 +55,9 @@ pub fn Camera.zoomed(self, factor: F64, x: F64, y: F64) -> Camera {
 
 // A view of the bounds, with enough around them to show the nearest frames.
 pub fn Camera.close_up(self, bounds: Bounds) -> Camera {
-  wanted = max(F64(bounds.along + 900) / room(@width), F64(bounds.around + 500) / room(@height))
+  along = F64(bounds.along) + min(900.0, 1.5 * room(@width))
+  around = F64(bounds.around) + min(500.0, 1.5 * room(@height))
+  wanted = max(along / room(@width), around / room(@height))
   zoom = (@whole().pixel() / wanted).clamp(1.0, max_zoom)
   Camera { ..self, x: F64(bounds.center_x()), y: F64(bounds.center_y()), zoom }.settled()
 }

@@ -3,6 +3,9 @@ import ./limits { Limits }
 import ./survey { Dent, Group }
 import ./verdict { Rule, Verdict }
 
+// The register repeats a group's reason on each of its lines, so that can't list many dents.
+const max_named = 5
+
 // How a group fares against one limit. `source` says where its worst figure comes from.
 pub data Check { rule: Rule, measured: Text, source: Text, limit: Text, outcome: Verdict }
 
@@ -78,7 +81,9 @@ pub fn reason(group: Group) -> Text {
   }
 
   missing = unmeasured(group)
-  if not missing.is_empty() {
+  if missing.size > max_named {
+    sentences.push("Measure the depth of {missing.size} of its dents.")
+  } else if not missing.is_empty() {
     sentences.push("Measure the depth of {in_words(missing.map(dent => dent.entry.tag()))}.")
   }
 

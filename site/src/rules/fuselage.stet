@@ -11,9 +11,9 @@ pub const crown_y = girth / 2
 pub const min_extent = 5
 pub const max_extent = girth / 2
 
-pub type X = Int where 0 <= it <= length
-pub type Y = Int where 0 <= it < girth
-pub type Extent = Int where min_extent <= it <= max_extent
+pub type X = Int where 0 <= it <= length, "Enter a whole number from 0 to 6000."
+pub type Y = Int where 0 <= it < girth, "Enter a whole number from 0 to 3999."
+pub type Extent = Int where min_extent <= it <= max_extent, "Enter a whole number from 5 to 2000."
 
 // A rectangle of skin. If it lies over the seam, its bottom is beyond `girth`.
 pub data Bounds { left: X, top: Y, along: Extent, around: Extent } where left + along <= length

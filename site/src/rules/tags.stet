@@ -52,7 +52,7 @@ fn with_repeats(area: Area, camera: Camera) -> List<Area> {
   [-girth, 0, girth].map(shift => Area { ..area, y: area.y + F64(shift) / camera.pixel() })
 }
 
-fn is_on_ruler(area: Area) -> Bool { area.y < camera.margin }
+fn is_on_ruler(area: Area) -> Bool { area.y < camera.margin / 2.0 }
 
 // The best place comes first. A tag goes inside its outline if it fits, which keeps it off the
 // dimension lines of a close-up.

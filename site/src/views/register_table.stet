@@ -73,7 +73,7 @@ view Cell(line: Line, field: Str) {
 
 view Figure(figure: Text?, note: Str) {
   {figure else "–"}
-  <small>{note}</small>
+  <small class="source">{note}</small>
 }
 
 fn show(number: Int) {

@@ -1,0 +1,28 @@
+import ./chart { Entry }
+import ./limits { Depth }
+import ./shapes { oval }
+
+// A row of dents on the border between the belly and the side.
+fn group_of(depths: [Depth?]) -> Group {
+  dents = List.filled_by(depths.size, i => {
+    outline = oval(100 + 30 * i, 600, 60, 60)
+    survey.measure(Entry { number: i + 1, kind: :dent, outline, depth: depths[i] }, [])
+  })
+
+  survey.assess_together(dents, limits.standard)
+}
+
+expect limits_used(group_of([1.0])) == "Strictest of the side and belly limits"
+
+test "a reason gives every fault, and says which depths are missing" {
+  expect reason(group_of([3.0, none]))
+    == "The group is too deep, too sharp and too near rivets. Measure the depth of D2."
+  expect reason(group_of([none, none, none, 1.0, none, none, none]))
+    == "The group is too near rivets. Measure the depth of 6 of its dents."
+}
+
+test "a known depth isn't ticked while a neighbor's is missing" {
+  found = checks(group_of([none, 1.0]))
+  expect found.map(check => check.measured) == ["1.00 mm", "90 mm", "60", "0 mm", "No repairs"]
+  expect found.map(check => check.outcome) == [:incomplete, :pass, :incomplete, :review, :pass]
+}
