@@ -27,9 +27,12 @@ spec fn keeps_neighbors_together(parts: [Int], dents: [Dent], spacing: Spacing) 
 }
 
 pub fn assess(chart: Chart) -> Assessment {
-  // No dent is left out.
+  // No dent is left out, and each group has just the dents that `group_of` puts in it.
   claim result.dents.map(dent => dent.entry) == chart.entries.filter(entry => entry.kind == :dent)
   claim every i, dent in result.dents { result.groups[result.group_of[i]].dents.has(dent) }
+  claim every position, group in result.groups {
+    chains.are_all_labeled(group.dents, result.dents, result.group_of, position)
+  }
 
   // Close dents are in one group, and therefore so is a chain of them. No group could be smaller.
   claim keeps_neighbors_together(result.group_of, result.dents, chart.limits.spacing)

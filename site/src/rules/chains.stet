@@ -46,10 +46,15 @@ pub fn gather<T: Copy + Owned + Equal>(things: [T], labels: [Int]) -> (List<List
   require labels.size == things.size
   claim result.1.size == things.size
   claim every i, thing in things { result.0[result.1[i]].has(thing) }
+  claim every position, list in result.0 { are_all_labeled(list, things, result.1, position) }
   claim splits_no_group(labels, result.1) and splits_no_group(result.1, labels)
 
   var distinct = List<Int>()
   for label in labels {
+    invariant every j in 0..distinct.size {
+      every i in 0..j { distinct[i] != distinct[j] }
+    }
+
     if not distinct.has(label) { distinct.push(label) }
   }
 
@@ -57,11 +62,20 @@ pub fn gather<T: Copy + Owned + Equal>(things: [T], labels: [Int]) -> (List<List
   (lists, labels.map(label => Int(distinct.find(label) else panic("a label was lost"))))
 }
 
+// Whether each of `chosen` is one of the things that have this label.
+pub spec fn are_all_labeled<T: Equal>(chosen: [T], things: [T], labels: [Int], label: Int) -> Bool {
+  every one in chosen {
+    any i, thing in things { thing == one and labels.get(i) == label }
+  }
+}
+
 fn labeled<T: Copy + Owned + Equal>(things: [T], labels: [Int], label: Int) -> List<T> {
   require labels.size == things.size
   claim every i, thing in things {
     if labels[i] == label { result.has(thing) }
   }
+
+  claim are_all_labeled(result, things, labels, label)
 
   var found = List<T>()
   for i, thing in things {
