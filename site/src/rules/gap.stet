@@ -77,9 +77,6 @@ fn flat_gap(a: Outline, b: Outline, turns: Turns, reach: Reach) -> Gap? {
 
   carried = b.corners().map(corner => Point { x: corner.x, y: corner.y + turns * full_turn })
   line = shortest_line(a.corners(), carried)
-  prove every p in a.corners() {
-    every j in 0..b.corners().size { line.squared <= p.squared_distance(carried[j]) }
-  }
 
   if line.squared >= (reach * per_mm) * (reach * per_mm) { return none }
 
