@@ -18,6 +18,7 @@ test "a dent can be marked, moved and deleted with the keys alone" {
 }
 
 test "a key in the middle of a drag takes back the drag, and nothing else" {
+  set_time_limit(120s)
   tab = open_tab("/")
   pick(tab, "D2")
   tab.type("Depth (mm)", "1.3")

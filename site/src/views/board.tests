@@ -111,3 +111,30 @@ test "a close-up shows the measured gaps, each as long as its figure says" {
     expect ends[0].overlaps(tab.bounding_box(css("#sheet")))
   }
 }
+
+test "halos and links show the groups, and a link over the seam is drawn the short way" {
+  tab = open_tab("/")
+  turn = "#sheet [data-turn='0']"
+  expect tab.count(css("{turn} .halo[stroke-width='100']")) == 8
+  expect tab.count(css("{turn} .neighbors")) == 3
+  ends = ["x1", "y1", "x2", "y2"].map(
+    name => tab.attribute(css("{turn} .neighbors:last-child"), name) else ""
+  )
+  expect ends == ["2250", "25", "2250", "-25"]
+}
+
+test "the wheel and a pinch both zoom, and change nothing" {
+  tab = open_tab("/")
+  expect tab.is_disabled("Zoom out")
+  if each(true, false) {
+    tab.scroll_by(css("#sheet"), 0.0, -300.0)
+  } else {
+    tab.finger_down(css("#sheet"), 2750.0, 2000.0)
+    tab.finger_down(css("#sheet"), 3300.0, 2000.0, finger: 2)
+    tab.finger_move(css("#sheet"), 2200.0, 2000.0)
+    tab.finger_up()
+    tab.finger_up(finger: 2)
+  }
+
+  expect tab.is_enabled("Zoom out") and tab.is_disabled("Undo")
+}
