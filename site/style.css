@@ -98,7 +98,7 @@ h3 {
 
 @media print {
   .masthead, .workspace { display: none }
-  :root { color-scheme: light }
+  :root { color-scheme: light; --background: white }
   .app { print-color-adjust: exact }
   .register-table :is(th, td) { height: auto; padding: 0.2rem 0.4rem; font-size: 0.72rem }
   .register-table th svg { display: none }

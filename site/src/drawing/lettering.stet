@@ -30,16 +30,17 @@ pub view Bearings(camera: Camera) {
     "Nose"
   </text>
   <text class="bearing" transform="translate({tail_x + 16.0} {middle}) rotate(90)">"Tail"</text>
+}
 
-  // On a small sheet, the seam's name would hide too much.
-  if tail_x - camera.screen_x(0.0) < 600.0 { return }
-  for y in [0, girth] {
-    <g
-      class="seam-name"
-      transform="translate({min(tail_x, camera.width) - 170.0} {camera.screen_y(F64(y))})"
-    >
-      <rect x="-92" y="-9" width="184" height="18" rx="9"/>
-      <text>"Keel seam: the edges join"</text>
-    </g>
+pub view SeamName(camera: Camera) {
+  // A small sheet has no room for it.
+  if F64(length) / camera.pixel() < 600.0 { return }
+
+  x = min(camera.screen_x(F64(length)), camera.width) - 200.0
+
+  for (y, inward) in [(0, 9.0), (girth, -9.0)] key y {
+    <text class="seam-name" x={x} y={camera.screen_y(F64(y)) + inward}>
+      "Keel seam: the two edges join here"
+    </text>
   }
 }

@@ -4,7 +4,7 @@ import ../rules/assessment { Assessment }
 import ../rules/camera { Camera }
 import ../rules/chart { Chart }
 import ../rules/fuselage { girth, length }
-import ./lettering { Bearings, Tags }
+import ./lettering { Bearings, SeamName, Tags }
 import ./marks { Links, Marks }
 import ./rulers { Rulers }
 import ./skin { Skin }
@@ -29,19 +29,24 @@ pub view Sheet(
   >
     <EachTurn><Skin/></EachTurn>
     <EachTurn><line class="seam" x2={length}/></EachTurn>
+    <InPixels camera={camera}><SeamName camera={camera}/></InPixels>
     <EachTurn><Marks chart={chart} assessed={assessed} on.touch={on.touch(value)}/></EachTurn>
     <EachTurn><Links assessed={assessed}/></EachTurn>
 
-    // Lettering is drawn in pixels, so that it keeps its size.
-    <g transform="translate({camera.left()} {camera.top()}) scale({@pixel})">
+    <InPixels camera={camera}>
       <Veil camera={camera} past={0.0} opacity={0.5}/>
       <Veil camera={camera} past={fade_mm} opacity={1.0}/>
       <Bearings camera={camera}/>
       <Tags chart={chart} assessed={assessed} camera={camera} on.touch={on.touch(value)}/>
       children()
       <Rulers camera={camera}/>
-    </g>
+    </InPixels>
   </svg>
+}
+
+// Lettering is drawn in pixels, so that it keeps its size.
+view InPixels(camera: Camera, children: view()) {
+  <g transform="translate({camera.left()} {camera.top()}) scale({camera.pixel()})">children()</g>
 }
 
 view EachTurn(children: view()) {
@@ -57,7 +62,7 @@ view Veil(camera: Camera, past: F64, opacity: F64) {
   if height > 0.0 {
     <g class="veil" opacity={opacity}>
       <rect width={camera.width} height={height}/>
-      <rect y={camera.height - height} width={camera.width} height={height}/>
+      <rect y={camera.height - height} width={camera.width} height={camera.height}/>
     </g>
   }
 }
