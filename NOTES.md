@@ -8,18 +8,22 @@
   dents, the span of them all, and the strictest limits of the zones that they touch.
 - **Are old repairs assessed?** Here they're located and listed, but get no verdict, and don't link
   dents into a chain. Clearance is to a patch's edge, and its own rivets aren't a rivet row.
+- **What about a dent on a door or a window?** Here it goes to an engineer whatever the limits are,
+  since they're for plain skin. A dent that's less than 1 mm from the edge counts as on it.
 
 ## Rules that must always hold
 
 - Distances wrap around the fuselage, and never from nose to tail.
 - Dents that are closer than the spacing limit are one group, and so are chains of them.
 - A missing depth never yields a pass, for a dent or for its group.
+- A dent on a door or a window sends its group to an engineer, whatever the limits are.
 - The register lists every entry, and has no filter that could leave one off a printout.
 
 ## Other rules that a user would notice
 
 - Gaps are measured edge to edge along the skin, and to the center line of a rivet row. The edge of
-  a window or a door counts as a rivet row. An oval is drawn and measured as a 32-sided polygon.
+  a window or a door counts as a rivet row, and a dent that's anywhere on one measures 0 mm to it.
+- An oval is drawn and measured as a 32-sided polygon.
 - Gaps, widths and ratios round down to whole numbers, and spans round up.
 - A figure that equals its limit passes. Dents at exactly the spacing limit are apart.
 - A depth is 0.01 to 99.99 mm. Anything else in its field, including 0, makes it missing.

@@ -54,3 +54,23 @@ test "a chain that goes right around the barrel is over the loosest limit on its
   made.limits.spacing = 1000
   expect assess(made).groups.map(group => group.span > 1000) == [true]
 }
+
+test "a dent on a door or a window needs an engineer, even if no clearance to rivets is asked for" {
+  // These are inside the cargo door, inside a window, over a stringer on the cabin door, and just
+  // touching the cargo door's edge.
+  outline = each(
+    oval(5220, 720, 60, 60),
+    oval(1720, 1220, 60, 60),
+    oval(720, 2850, 60, 60),
+    box(5450, 720, 40, 60),
+  )
+  var made = chart_of([(outline, each(some(Depth(0.5)), none))])
+  made.limits.side.min_to_rivets = each(20, 0)
+  expect summary(made) == ["D1: review"]
+}
+
+test "a dent beside a door, or over a frame, passes if no clearance to rivets is asked for" {
+  var made = chart_of([(each(box(5451, 720, 40, 60), oval(2970, 720, 60, 60)), 0.5)])
+  made.limits.side.min_to_rivets = 0
+  expect summary(made) == ["D1: pass"]
+}

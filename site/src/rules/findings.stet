@@ -75,10 +75,11 @@ pub fn reason(group: Group) -> Text {
   subject = if group.dents.size > 1 { "The group" } else { "The dent" }
   if group.verdict == :pass { return "{subject} meets every limit." }
 
+  var faults = group.broken.map(rule => "{rule.fault}")
+  if group.dents.any(dent => dent.is_on_opening) { faults.insert(0, "on a door or a window") }
+
   var sentences = List<Text>()
-  if not group.broken.is_empty() {
-    sentences.push("{subject} is {in_words(group.broken.map(rule => "{rule.fault}"))}.")
-  }
+  if not faults.is_empty() { sentences.push("{subject} is {in_words(faults)}.") }
 
   missing = unmeasured(group)
   if missing.size > max_named {

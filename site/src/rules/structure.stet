@@ -50,6 +50,11 @@ fn window_row(side: Str, y: Int) -> List<Opening> {
   List.filled_by(7, i => opening("Window {i + 1}{side}", 1750 + frame_x(i), y, 190, 170))
 }
 
+// Whether any part of the dent touches a door or a window.
+pub fn is_on_opening(dent: Outline) -> Bool {
+  opening_outlines.any(other => gap.between(dent, other, 1) is not none)
+}
+
 // The nearest two frames that have the whole of the bounds between them.
 pub fn frames_around(bounds: Bounds) -> (Int, Int) {
   claim frame_x(result.0) <= bounds.left < frame_x(result.0) + frame_pitch
@@ -84,6 +89,7 @@ pub fn directions(bounds: Bounds) -> Text {
 // The gap to something, and that thing's name.
 pub data Clearance { name: Text, gap: Gap }
 
+// A dent that's on a door or a window has no clearance, however far inside its edge it is.
 pub fn rivet_clearance(dent: Outline) -> Clearance {
   spec bounds = dent.bounds
   claim every x in bounds.left..=bounds.right() {

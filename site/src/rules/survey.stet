@@ -8,7 +8,13 @@ import ./structure { Clearance }
 import ./verdict { Reading, Rule, Verdict }
 
 // A dent with its measurements. `repair` is the nearest one, if the chart has any.
-pub data Dent { entry: Entry, width: Int, rivets: Clearance, repair: Clearance? }
+pub data Dent {
+  entry: Entry,
+  width: Int,
+  rivets: Clearance,
+  repair: Clearance?,
+  is_on_opening: Bool,
+}
 
 pub fn measure(entry: Entry, repairs: [Entry]) -> Dent {
   claim result.entry == entry
@@ -19,6 +25,7 @@ pub fn measure(entry: Entry, repairs: [Entry]) -> Dent {
     width: entry.outline.width(),
     rivets: structure.rivet_clearance(entry.outline),
     repair: nearest.map(((i, found)) => Clearance { name: repairs[i].tag(), gap: found }),
+    is_on_opening: structure.is_on_opening(entry.outline),
   }
 }
 
@@ -28,6 +35,7 @@ pub fn Dent.reading(self) -> Reading {
     width: @width,
     to_rivets: @rivets.gap.mm,
     to_repair: @repair?.gap.mm,
+    is_on_opening: @is_on_opening,
   }
 }
 

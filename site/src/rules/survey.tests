@@ -13,7 +13,8 @@ test "the nearest repair may be over the seam" {
   ]
   measured = measure(Entry { number: 1, kind: :dent, outline: oval(120, 20, 60, 60) }, repairs)
   expect measured.repair?.name == "R3"
-  expect measured.reading() == Reading { depth: none, width: 60, to_rivets: 45, to_repair: 40 }
+  expect measured.reading()
+    == Reading { depth: none, width: 60, to_rivets: 45, to_repair: 40, is_on_opening: false }
 }
 
 test "a group that's in two zones has the stricter of each limit" {

@@ -2,7 +2,13 @@
 import ./limits { Depth, Limits }
 
 // What's known about one dent, in millimeters. `to_repair` is none if the chart has no repairs.
-pub data Reading { depth: Depth?, width: Size, to_rivets: Int, to_repair: Int? }
+pub data Reading {
+  depth: Depth?,
+  width: Size,
+  to_rivets: Int,
+  to_repair: Int?,
+  is_on_opening: Bool,
+}
 
 // The width over the depth, rounded down. A sharp dent has a low ratio.
 pub fn Reading.ratio(self) -> Int? { @width * 100 / (try @depth).units }
@@ -43,6 +49,7 @@ pub spec fn is_acceptable(dent: Reading, span: Int, allowed: Limits) -> Bool {
     and span <= allowed.max_span
     and dent.to_rivets >= allowed.min_to_rivets
     and (dent.to_repair else allowed.min_to_repair) >= allowed.min_to_repair
+    and not dent.is_on_opening
 }
 
 // A broken limit outranks a missing depth, since no measurement could then save the group.
@@ -56,6 +63,8 @@ pub fn judge(dents: [Reading], span: Int, allowed: Limits) -> Verdict {
     any dent in dents { dent.depth is none }
   }
 
+  // The limits are for plain skin, so none of them can pass a dent on a door or a window.
+  if dents.any(dent => dent.is_on_opening) { return :review }
   if not broken_rules(dents, span, allowed).is_empty() { return :review }
   if dents.any(dent => dent.depth is none) { :incomplete } else { :pass }
 }

@@ -1,7 +1,14 @@
 const side = limits.standard.side
 
 // Each of these is exactly at the limit for the side of the fuselage.
-const borderline = Reading { depth: 2.0, width: 60, to_rivets: 20, to_repair: 80 }
+const borderline = Reading {
+  depth: 2.0,
+  width: 60,
+  to_rivets: 20,
+  to_repair: 80,
+  is_on_opening: false,
+}
+
 const unmeasured = Reading { ..borderline, depth: none }
 
 expect judge([borderline], 250, side) == :pass

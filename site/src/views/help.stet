@@ -26,8 +26,9 @@ pub view Help(on.close) {
         </p>
         <h3>"Verdicts"</h3>
         <p>
-          "Any broken limit needs an engineer's review. Nothing passes until every dent in its "
-          "group has a depth. The aircraft and its limits are made up, so use this only to practice."
+          "Any broken limit needs an engineer's review, and so does a dent on a door or a window. "
+          "Nothing passes until every dent in its group has a depth. The aircraft and its limits "
+          "are made up, so use this only to practice."
         </p>
       </div>
       <div>

@@ -57,3 +57,14 @@ test "the loosest limits don't pass a dent that has no depth" {
   pick(tab, "D9")
   expect verdict(tab) == "Depth missing Measure the depth of D9."
 }
+
+test "no limit passes a dent on a door" {
+  tab = open_tab("/")
+  pick(tab, "D13")
+  enter(tab, "Around from seam", "750")
+  expect verdict(tab) == "Engineer review The dent is on a door or a window and too near rivets."
+  tab.click(role(:tab, "Limits"))
+  enter(tab, "Min to rivets, side", "0")
+  pick(tab, "D13")
+  expect verdict(tab) == "Engineer review The dent is on a door or a window."
+}
