@@ -42,6 +42,10 @@ pub fn assess(chart: Chart) -> Assessment {
     }
   }
 
+  claim every group in result.groups {
+    group.verdict == survey.deserved_verdict(group, chart.limits)
+  }
+
   // A missing depth never yields a pass, and nor does a broken limit.
   claim every group in result.groups {
     every dent in group.dents {

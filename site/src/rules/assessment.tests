@@ -74,3 +74,9 @@ test "a dent beside a door, or over a frame, passes if no clearance to rivets is
   made.limits.side.min_to_rivets = 0
   expect summary(made) == ["D1: pass"]
 }
+
+test "a missing depth doesn't hide a neighbor's broken limit, or call for an engineer by itself" {
+  (first, second) = (oval(550, 720, 60, 60), oval(650, 720, 60, 60))
+  expect summary(chart_of([(first, 2.01), (second, none)])) == ["D1 D2: review"]
+  expect summary(chart_of([(first, 2.0), (second, none)])) == ["D1 D2: incomplete"]
+}

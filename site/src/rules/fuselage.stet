@@ -61,6 +61,15 @@ pub fn Bounds.touches(self, zone: Zone) -> Bool {
     if zone.holds(y) { result }
   }
 
+  claim if result {
+    any y in @top..=@bottom() { zone.holds(y) }
+  }
+
+  // Bounds that don't start in the zone come into it at one of these borders.
+  prove zone.holds(crown_y - zone.to) and zone.holds(crown_y + zone.from)
+  prove zone.holds(crown_y - zone.to + girth)
+  prove zone.holds(@top) == (zone.from <= distance_around(@top, crown_y) <= zone.to)
+
   (upper, lower) = (distance_around(@top, crown_y), distance_around(@bottom(), crown_y))
   nearest = if @top <= crown_y <= @bottom() { 0 } else { min(upper, lower) }
   farthest = if @bottom() >= girth { girth / 2 } else { max(upper, lower) }

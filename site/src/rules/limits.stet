@@ -77,6 +77,15 @@ pub fn Table.for_zone(self, zone: Zone) -> edit Limits {
 pub fn Table.strictest(self, zones: [Zone]) -> Limits {
   claim every zone in zones { is_as_strict(result, @for_zone(zone)) }
 
+  // No limit is stricter than all of the zones have it.
+  claim if not zones.is_empty() {
+    (any zone in zones { @for_zone(zone).max_depth == result.max_depth })
+      and (any zone in zones { @for_zone(zone).max_span == result.max_span })
+      and (any zone in zones { @for_zone(zone).min_ratio == result.min_ratio })
+      and (any zone in zones { @for_zone(zone).min_to_rivets == result.min_to_rivets })
+      and (any zone in zones { @for_zone(zone).min_to_repair == result.min_to_repair })
+  }
+
   var allowed = loosest
   for zone in zones { allowed = allowed.tightened(@for_zone(zone)) }
   allowed

@@ -64,8 +64,23 @@ pub spec fn deserves_pass(group: Group, table: limits.Table) -> Bool {
   }
 }
 
+// Some dent is at fault by the limits of a zone that one of them touches.
+pub spec fn deserves_review(group: Group, table: limits.Table) -> Bool {
+  any zone: Zone {
+    (any dent in group.dents { dent.touches(zone) }) and any dent in group.dents {
+      verdict.is_at_fault(dent.reading(), group.span, table.for_zone(zone))
+    }
+  }
+}
+
+pub spec fn deserved_verdict(group: Group, table: limits.Table) -> Verdict {
+  if deserves_review(group, table) { return :review }
+  if any dent in group.dents { dent.entry.depth is none } { :incomplete } else { :pass }
+}
+
 pub fn assess_together(take dents: List<Dent>, table: limits.Table) -> Group {
   claim result.dents == old dents
+  claim result.verdict == deserved_verdict(result, table)
   claim if result.verdict == :pass { deserves_pass(result, table) }
   claim every dent in result.dents {
     if dent.entry.depth is none { result.verdict != :pass }

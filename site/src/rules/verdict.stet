@@ -52,8 +52,19 @@ pub spec fn is_acceptable(dent: Reading, span: Int, allowed: Limits) -> Bool {
     and not dent.is_on_opening
 }
 
+// What's known about the dent is already enough to rule out a pass.
+pub spec fn is_at_fault(dent: Reading, span: Int, allowed: Limits) -> Bool {
+  dent.is_on_opening
+    or span > allowed.max_span
+    or dent.to_rivets < allowed.min_to_rivets
+    or (dent.to_repair else allowed.min_to_repair) < allowed.min_to_repair
+    or (dent.depth is some(depth)
+      and (depth > allowed.max_depth or dent.width * 100 < allowed.min_ratio * depth.units))
+}
+
 // A broken limit outranks a missing depth, since no measurement could then save the group.
 pub fn judge(dents: [Reading], span: Int, allowed: Limits) -> Verdict {
+  claim (result == :review) == (any dent in dents { is_at_fault(dent, span, allowed) })
   claim (result == :pass) == (every dent in dents { is_acceptable(dent, span, allowed) })
   claim every dent in dents {
     if dent.depth is none { result != :pass }
