@@ -10,12 +10,22 @@ import ./verdict { Verdict }
 pub data Neighbors { first: Size, second: Size, gap: Gap }
 
 // For each dent, `group_of` has the position of its group.
-pub data Assessment {
-  dents: List<Dent>,
-  neighbors: List<Neighbors>,
-  groups: List<Group>,
-  group_of: List<Int>,
+pub type Assessment {
+  pub readonly dents: List<Dent>,
+  pub readonly neighbors: List<Neighbors>,
+  pub readonly groups: List<Group>,
+  pub readonly group_of: List<Int>,
 }
+  claim every later in 0..@dents.size {
+    every earlier in 0..later { @dents[earlier].entry.number < @dents[later].entry.number }
+  }
+  // Each group has just the dents that `group_of` puts in it.
+  claim @group_of.size == @dents.size
+  claim every position in @group_of { 0 <= position < @groups.size }
+  claim every i, dent in @dents { @groups[@group_of[i]].dents.has(dent) }
+  claim every position, group in @groups {
+    chains.are_all_labeled(group.dents, @dents, @group_of, position)
+  }
 
 // Whether every two dents that are closer than the spacing limit are in the same part.
 spec fn keeps_neighbors_together(parts: [Int], dents: [Dent], spacing: Spacing) -> Bool {
@@ -27,12 +37,8 @@ spec fn keeps_neighbors_together(parts: [Int], dents: [Dent], spacing: Spacing) 
 }
 
 pub fn assess(chart: Chart) -> Assessment {
-  // No dent is left out, and each group has just the dents that `group_of` puts in it.
+  // No dent is left out.
   claim result.dents.map(dent => dent.entry) == chart.entries.filter(entry => entry.kind == :dent)
-  claim every i, dent in result.dents { result.groups[result.group_of[i]].dents.has(dent) }
-  claim every position, group in result.groups {
-    chains.are_all_labeled(group.dents, result.dents, result.group_of, position)
-  }
 
   // Close dents are in one group, and therefore so is a chain of them. No group could be smaller.
   claim keeps_neighbors_together(result.group_of, result.dents, chart.limits.spacing)
@@ -113,13 +119,31 @@ fn find_neighbors(dents: [Dent], spacing: Spacing) -> List<Neighbors> {
 
 // The dents that have this verdict, in the chart's order.
 pub fn Assessment.judged(self, verdict: Verdict) -> List<Dent> {
-  groups = @groups.filter(group => group.verdict == verdict)
-  groups.flat_map(group => group.dents).sorted_by(dent => dent.entry.number)
+  claim result == @dents.filter(dent => @verdict_on(dent.entry.number) == verdict)
+
+  var found = List<Dent>()
+  for i, dent in @dents {
+    if @groups[@group_of[i]].verdict == verdict { found.push(dent) }
+  }
+
+  found
 }
 
 // These return none for a repair, which isn't assessed.
 pub fn Assessment.group_with(self, number: Int) -> read Group? {
+  claim (result is none) == (every dent in @dents { dent.entry.number != number })
+  claim every i, dent in @dents {
+    if dent.entry.number == number { result == @groups[@group_of[i]] }
+  }
+
   @groups.first_where(group => group.has(number))
 }
 
-pub fn Assessment.verdict_on(self, number: Int) -> Verdict? { @group_with(number)?.verdict }
+pub fn Assessment.verdict_on(self, number: Int) -> Verdict? {
+  claim (result is none) == (every dent in @dents { dent.entry.number != number })
+  claim every i, dent in @dents {
+    if dent.entry.number == number { result == @groups[@group_of[i]].verdict }
+  }
+
+  @group_with(number)?.verdict
+}

@@ -80,3 +80,14 @@ test "a missing depth doesn't hide a neighbor's broken limit, or call for an eng
   expect summary(chart_of([(first, 2.01), (second, none)])) == ["D1 D2: review"]
   expect summary(chart_of([(first, 2.0), (second, none)])) == ["D1 D2: incomplete"]
 }
+
+test "a verdict is looked up by a dent's number, and listed in the chart's order" {
+  var made = chart_of([550, 2050, 3050, 650].map(x => (oval(x, 720, 60, 60), 1.0)))
+  _ = made.add(:repair, box(4000, 720, 60, 60))
+  _ = made.add(:dent, oval(3150, 720, 60, 60))
+  assessed = assess(made)
+  expect assessed.judged(:pass).map(dent => dent.entry.number) == [1, 2, 4]
+  expect assessed.judged(:incomplete).map(dent => dent.entry.number) == [3, 6]
+  expect assessed.verdict_on(3) == :incomplete and assessed.verdict_on(4) == :pass
+  expect assessed.verdict_on(each(0, 5, 7)) is none
+}

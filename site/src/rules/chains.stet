@@ -45,6 +45,7 @@ pub spec fn splits_no_group(parts: [Int], groups: [Int]) -> Bool {
 pub fn gather<T: Copy + Owned + Equal>(things: [T], labels: [Int]) -> (List<List<T>>, List<Int>) {
   require labels.size == things.size
   claim result.1.size == things.size
+  claim every position in result.1 { 0 <= position < result.0.size }
   claim every i, thing in things { result.0[result.1[i]].has(thing) }
   claim every position, list in result.0 { are_all_labeled(list, things, result.1, position) }
   claim splits_no_group(labels, result.1) and splits_no_group(result.1, labels)
