@@ -1,17 +1,5 @@
-import ./chart { Entry }
 import ./limits { Depth }
-import ./outline { Outline }
-import ./shapes { box, oval }
-
-fn chart_of(dents: [(Outline, Depth?)]) -> Chart {
-  var made = Chart()
-  for (outline, depth) in dents {
-    number = made.add(:dent, outline) else panic("the chart is full")
-    made.update(Entry { number, kind: :dent, outline, depth })
-  }
-
-  made
-}
+import ./shapes { box, chart_of, oval }
 
 // Each group's dents, and its verdict.
 fn summary(made: Chart) -> List<Text> {

@@ -33,17 +33,59 @@ pub Line is fields.Fields
 pub fn Line.result(self) -> Text { @verdict?.label else "Old repair" }
 
 pub fn lines(chart: Chart, assessed: Assessment) -> List<Line> {
-  var found = chart.entries.filter(entry => entry.kind == :repair).map(entry_line)
-  var named = 0
-  for group in assessed.groups {
-    is_shared = group.dents.size > 1
-    if is_shared { named += 1 }
-    for dent in group.dents {
-      found.push(dent_line(dent, group, if is_shared { "G{named}" } else { "Alone" }))
+  // Each entry has one line, in the chart's order, with the verdict that the drawing shows.
+  claim result.size == chart.entries.size
+  claim every i, entry in chart.entries {
+    is_about(result[i], entry) and result[i].verdict == assessed.verdict_on(entry.number)
+  }
+
+  claim every i, entry in chart.entries {
+    every position, dent in assessed.dents {
+      if dent.entry == entry {
+        reports(result[i], dent, assessed.groups[assessed.group_of[position]])
+      }
     }
   }
 
-  found.sorted_by(line => line.number)
+  names = group_names(assessed.groups)
+  chart.entries.map(entry => line_for(entry, assessed, names))
+}
+
+spec fn is_about(line: Line, entry: Entry) -> Bool {
+  line.number == entry.number and line.remarks == entry.remarks
+}
+
+spec fn reports(line: Line, dent: Dent, group: Group) -> Bool {
+  line.verdict == group.verdict
+    and line.span == group.span
+    and line.depth == dent.entry.depth
+    and line.to_rivets == dent.rivets.gap.mm
+    and line.to_repair == dent.repair?.gap.mm
+}
+
+fn group_names(groups: [Group]) -> List<Text> {
+  var names = List<Text>(), named = 0
+  for group in groups {
+    is_shared = group.dents.size > 1
+    if is_shared { named += 1 }
+    names.push(if is_shared { "G{named}" } else { "Alone" })
+  }
+
+  names
+}
+
+fn line_for(entry: Entry, assessed: Assessment, names: [Text]) -> Line {
+  claim is_about(result, entry) and result.verdict == assessed.verdict_on(entry.number)
+  claim every position, dent in assessed.dents {
+    if dent.entry == entry {
+      reports(result, dent, assessed.groups[assessed.group_of[position]])
+    }
+  }
+
+  line = entry_line(entry)
+  found = assessed.dents.find_where(dent => dent.entry.number == entry.number) else return line
+  group = assessed.group_of[found]
+  dent_line(line, assessed.dents[found], assessed.groups[group], names[group])
 }
 
 fn entry_line(entry: Entry) -> Line {
@@ -58,9 +100,9 @@ fn entry_line(entry: Entry) -> Line {
   }
 }
 
-fn dent_line(dent: Dent, group: Group, group_name: Str) -> Line {
+fn dent_line(take line: Line, dent: Dent, group: Group, group_name: Str) -> Line {
   Line {
-    ..entry_line(dent.entry),
+    ..line,
     depth: dent.entry.depth,
     to_rivets: dent.rivets.gap.mm,
     rivet_row: dent.rivets.name,

@@ -1,5 +1,7 @@
-// Short ways for tests to write outlines.
+// Short ways for tests to write outlines and charts.
+import ./chart { Chart, Entry }
 import ./fuselage { Bounds, Extent }
+import ./limits { Depth }
 import ./outline { Outline }
 
 pub fn box(left: Int, top: Int, along: Extent, around: Extent) -> Outline {
@@ -8,4 +10,14 @@ pub fn box(left: Int, top: Int, along: Extent, around: Extent) -> Outline {
 
 pub fn oval(left: Int, top: Int, along: Extent, around: Extent) -> Outline {
   Outline { bounds: Bounds.at(left, top, along, around), shape: :oval }
+}
+
+pub fn chart_of(dents: [(Outline, Depth?)]) -> Chart {
+  var made = Chart()
+  for (outline, depth) in dents {
+    number = made.add(:dent, outline) else panic("the chart is full")
+    made.update(Entry { number, kind: :dent, outline, depth })
+  }
+
+  made
 }
