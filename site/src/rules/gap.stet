@@ -1,7 +1,9 @@
 // The gap between two outlines is the shortest line on the skin from one to the other. It may cross
 // the seam.
+import ./edges
 import ./fuselage { Bounds }
 import ./outline { Outline, Point, full_turn, per_mm, side_of }
+import ./polygons { Rectangle, after }
 
 // `mm` is rounded down, so it's under a limit just when the exact gap is. `from` is on the first
 // outline, and `to` is on the second, which may have been carried a turn around the barrel.
@@ -13,9 +15,27 @@ pub const anywhere = fuselage.length + fuselage.girth
 pub type Reach = Int where 0 <= it <= anywhere
 pub type Turns = Int where -1 <= it <= 1
 
+// Whether any place on one outline is under `mm` from the other, directly or across the seam.
+pub spec fn are_closer(a: Outline, b: Outline, mm: Int) -> Bool {
+  opaque
+
+  are_closer_flat(a, b, -1, mm) or are_closer_flat(a, b, 0, mm) or are_closer_flat(a, b, 1, mm)
+}
+
+spec fn are_closer_flat(a: Outline, b: Outline, turns: Turns, mm: Int) -> Bool {
+  opaque
+
+  polygons.are_closer(a.corners(), carried(b, turns), (mm * per_mm) * (mm * per_mm))
+}
+
 // Returns the gap if it's less than `reach`.
 pub fn between(a: Outline, b: Outline, reach: Reach) -> Gap? {
   claim if result is some(found) { 0 <= found.mm < reach }
+
+  // The figure is exact: it's under a limit just when the outlines are closer than that.
+  claim every mm in 0..=reach {
+    (result is some(found) and found.mm < mm) == are_closer(a, b, mm)
+  }
 
   // Outlines are never taken to be apart if two of their corners are close, whichever way around.
   claim every turns: Turns {
@@ -71,16 +91,50 @@ fn shorter(a: Gap?, b: Gap?) -> Gap? {
 fn flat_gap(a: Outline, b: Outline, turns: Turns, reach: Reach) -> Gap? {
   claim if result is some(found) { 0 <= found.mm < reach }
   claim if have_close_corners(a, b, turns, reach) { result is not none }
+  claim every mm in 0..=reach {
+    (result is some(found) and found.mm < mm) == are_closer_flat(a, b, turns, mm)
+  }
 
   // Most pairs are far apart, and their bounds are enough to show it.
-  if bounds_gap(a.bounds, b.bounds, turns) >= reach { return none }
+  if bounds_gap(a.bounds, b.bounds, turns) >= reach {
+    prove every mm in 0..=reach { not are_closer_flat(a, b, turns, mm) } by {
+      polygons.far_is_not_close(
+        a.corners(),
+        carried(b, turns),
+        around(a.bounds, 0),
+        around(b.bounds, turns),
+        mm * per_mm,
+      )
+    }
 
-  carried = b.corners().map(corner => Point { x: corner.x, y: corner.y + turns * full_turn })
-  line = shortest_line(a.corners(), carried)
+    return none
+  }
 
-  if line.squared >= (reach * per_mm) * (reach * per_mm) { return none }
+  line = shortest_line(a.corners(), carried(b, turns))
+  whole_mm = to_whole_mm(line.squared)
+  if whole_mm >= reach { return none }
 
-  Gap { mm: line.squared.isqrt() / per_mm, from: line.from, to: line.to }
+  Gap { mm: whole_mm, from: line.from, to: line.to }
+}
+
+fn to_whole_mm(squared: Size) -> Int {
+  claim result >= 0
+  claim every mm in 0..=anywhere { (result < mm) == (squared < (mm * per_mm) * (mm * per_mm)) }
+
+  squared.isqrt() / per_mm
+}
+
+fn carried(shape: Outline, turns: Turns) -> List<Point> {
+  shape.corners().map(corner => Point { x: corner.x, y: corner.y + turns * full_turn })
+}
+
+spec fn around(bounds: Bounds, turns: Int) -> Rectangle {
+  Rectangle {
+    left: bounds.left * per_mm,
+    right: bounds.right() * per_mm,
+    top: bounds.top * per_mm + turns * full_turn,
+    bottom: bounds.bottom() * per_mm + turns * full_turn,
+  }
 }
 
 fn bounds_gap(a: Bounds, b: Bounds, turns: Turns) -> Int {
@@ -95,7 +149,18 @@ data Line { squared: Size, from: Point, to: Point }
 
 fn shortest_line(a: [Point], b: [Point]) -> Line {
   claim every p in a {
-    every q in b { result.squared <= p.squared_distance(q) }
+    every q in b { result.squared <= edges.squared_gap(p, q) }
+  }
+
+  claim every limit: Int { (result.squared < limit) == polygons.are_closer(a, b, limit) }
+
+  prove every limit: Int {
+    polygons.have_closer_edges(a, b, limit)
+      == (polygons.has_near_corner(a, b, limit)
+        or polygons.has_near_corner(b, a, limit)
+        or (limit > 0 and polygons.cross(a, b)))
+  } by {
+    polygons.corners_and_crossings_decide(a, b, limit)
   }
 
   if shared_point(a, b) is some(point) { return Line { squared: 0, from: point, to: point } }
@@ -106,7 +171,11 @@ fn shortest_line(a: [Point], b: [Point]) -> Line {
 
 fn corners_to_edges(corners: [Point], polygon: [Point]) -> Line {
   claim every p in corners {
-    every q in polygon { result.squared <= p.squared_distance(q) }
+    every q in polygon { result.squared <= edges.squared_gap(p, q) }
+  }
+
+  claim every limit: Int {
+    (result.squared < limit) == polygons.has_near_corner(corners, polygon, limit)
   }
 
   lines = corners.map(corner => to_edges(corner, polygon))
@@ -114,10 +183,24 @@ fn corners_to_edges(corners: [Point], polygon: [Point]) -> Line {
 }
 
 fn to_edges(from: Point, polygon: [Point]) -> Line {
-  claim every corner in polygon { result.squared <= from.squared_distance(corner) }
+  claim every corner in polygon { result.squared <= edges.squared_gap(from, corner) }
+  claim every limit: Int {
+    (result.squared < limit) == polygons.is_near(from, polygon, limit)
+  }
 
   var best = Line { squared: from.squared_distance(polygon[0]), from, to: polygon[0] }
   for i, corner in polygon {
+    invariant every limit: Int {
+      if best.squared < limit { polygons.is_near(from, polygon, limit) }
+    }
+
+    invariant every j in 0..i { best.squared <= edges.squared_gap(from, polygon[j]) }
+    invariant every limit: Int {
+      every j in 0..i {
+        if edges.is_alongside(from, polygon[j], after(polygon, j), limit) { best.squared < limit }
+      }
+    }
+
     squared = from.squared_distance(corner)
     if squared < best.squared { best = Line { squared, from, to: corner } }
     line = perpendicular(from, corner, polygon[(i + 1) % polygon.size]) else continue
@@ -129,6 +212,10 @@ fn to_edges(from: Point, polygon: [Point]) -> Line {
 
 // Returns none if the perpendicular misses the edge.
 fn perpendicular(from: Point, start: Point, end: Point) -> Line? {
+  claim every limit: Int {
+    (result is some(line) and line.squared < limit) == edges.is_alongside(from, start, end, limit)
+  }
+
   (dx, dy) = (end.x - start.x, end.y - start.y)
   whole = dx * dx + dy * dy
   part = (from.x - start.x) * dx + (from.y - start.y) * dy
@@ -136,18 +223,37 @@ fn perpendicular(from: Point, start: Point, end: Point) -> Line? {
 
   area = side_of(start, end, from)
   to = Point { x: start.x + dx * part / whole, y: start.y + dy * part / whole }
-  squared = area.mul_div(area, whole, :down) else panic("a line is longer than the fuselage")
-  Line { squared, from, to }
+  Line { squared: squared_height(area, whole), from, to }
+}
+
+fn squared_height(area: Int, squared_base: Int) -> Size {
+  require squared_base > 0
+  claim every limit: Int { (result < limit) == (area * area < limit * squared_base) }
+
+  area.mul_div(area, squared_base, :down) else panic("a line is longer than the fuselage")
 }
 
 // If the polygons overlap, this returns a corner that's at or beside the overlap.
 fn shared_point(a: [Point], b: [Point]) -> Point? {
+  claim (result is not none)
+    == (polygons.starts_inside(a, b) or polygons.starts_inside(b, a) or polygons.cross(a, b))
+
   if encloses(b, a[0]) { return a[0] }
   if encloses(a, b[0]) { return b[0] }
   for i, p in a {
+    invariant every earlier in 0..i {
+      every j in 0..b.size {
+        not edges.cross(a[earlier], after(a, earlier), b[j], after(b, j))
+      }
+    }
+
     q = a[(i + 1) % a.size]
     for j, r in b {
+      invariant every earlier in 0..j { not edges.cross(p, q, b[earlier], after(b, earlier)) }
+
       s = b[(j + 1) % b.size]
+      prove q == after(a, i) and s == after(b, j)
+      prove edges.cross(p, q, r, s) == edges.cross(a[i], after(a, i), b[j], after(b, j))
       if separates(p, q, r, s) and separates(r, s, p, q) { return p }
     }
   }
@@ -157,13 +263,19 @@ fn shared_point(a: [Point], b: [Point]) -> Point? {
 
 // Whether r and s are on opposite sides of the line through p and q.
 fn separates(p: Point, q: Point, r: Point, s: Point) -> Bool {
+  claim result == edges.are_opposite(edges.across(p, q, r), edges.across(p, q, s))
+
   side_of(p, q, r).sign() * side_of(p, q, s).sign() < 0
 }
 
 // This counts windings, so a hand that goes around twice still encloses the middle.
 fn encloses(polygon: [Point], point: Point) -> Bool {
+  claim result == (polygons.windings(polygon, point, polygon.size) != 0)
+
   var windings = 0
   for i, start in polygon {
+    invariant windings == polygons.windings(polygon, point, i)
+
     end = polygon[(i + 1) % polygon.size]
     if start.y <= point.y < end.y and side_of(start, end, point) > 0 { windings += 1 }
     if end.y <= point.y < start.y and side_of(start, end, point) < 0 { windings -= 1 }

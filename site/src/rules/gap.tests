@@ -29,6 +29,32 @@ test "outlines that touch, cross or enclose each other have no gap" {
   expect mm(oval(100, 20, 20, 20), box(0, 3900, 300, 300)) == 0
 }
 
+test "a corner is measured to the middle of an edge across the seam" {
+  // The diamond's point is 30 mm from the bar, whose own corners are a meter away.
+  diamond = Shape.traced([(0, -10_000), (10_000, 0), (0, 10_000), (-10_000, 0)])
+  dent = Outline { bounds: Bounds.at(950, 20, 100, 100), shape: diamond }
+  expect mm(dent, box(0, 3950, 2000, 40)) == 30
+}
+
+test "an outline in the hollow of another isn't taken to be inside it" {
+  cup = Shape.traced([
+    (-10_000, -10_000), (-5000, -10_000), (-5000, 5000), (5000, 5000),
+    (5000, -10_000), (10_000, -10_000), (10_000, 10_000), (-10_000, 10_000),
+  ])
+  expect mm(box(180, 3950, 40, 40), Outline { bounds: Bounds.at(0, 3900, 400, 400), shape: cup })
+    == 80
+}
+
+test "a trace that goes around twice encloses its middle" {
+  square = [(-10_000, -10_000), (10_000, -10_000), (10_000, 10_000), (-10_000, 10_000)]
+  twice = Outline {
+    bounds: Bounds.at(0, 0, 400, 400),
+    shape: :traced(List.filled_by(8, i => square[i % 4])),
+  }
+
+  expect mm(box(180, 180, 40, 40), twice) == 0
+}
+
 test "a gap that equals the reach is out of reach" {
   (a, b) = (box(0, 0, 50, 50), box(80, 90, 50, 50))
   expect between(a, b, 50) is none and between(a, b, 51) is not none
@@ -75,4 +101,26 @@ test "a gap over the seam matches a search of the edges" (seed: u64) {
 
   // Rounding down loses under 1 mm, and a sample is at most 0.71 mm from the best point.
   expect -0.001 < searched - F64(mm(a, b)) < 1.71
+}
+
+// The claims take it that one corner tells whether an outline is inside another.
+test "a gap doesn't depend on where a trace was begun, or which way it went" (seed: u64) {
+  var rng = random.new(seed)
+  large = Outline { ..scribble(edit rng, 0), bounds: Bounds.at(0, 3800, 400, 400) }
+  bounds = Bounds.at(rng.below(400), 3800 + rng.below(400), 40, 40)
+  small = Outline { ..scribble(edit rng, 0), bounds }
+  :traced(trace) = small.shape else panic("a scribble is traced")
+  for start in 0..5 {
+    shape = Shape.traced(List.filled_by(5, i => trace[(start + 5 - i) % 5]))
+    expect mm(Outline { bounds, shape }, large) == mm(small, large)
+  }
+}
+
+test "the line that's drawn for a gap is as long as its figure" (a: Outline, b: Outline) {
+  found = between(a, b, anywhere) else panic("there's no gap")
+  drawn = F64(found.from.x - found.to.x).hypot(F64(found.from.y - found.to.y)) / 10.0
+
+  // Its ends are rounded to a tenth of a millimeter each way.
+  expect -0.15 < drawn - F64(found.mm) < 1.15
+  expect outline.is_within(found.from, a.bounds)
 }

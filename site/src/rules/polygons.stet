@@ -52,6 +52,38 @@ spec fn level(corner: Point, point: Point) -> Int {
   if corner.y > point.y { 1 } else { 0 }
 }
 
+// The code looks only at corners and crossings, which is enough.
+pub proof fn corners_and_crossings_decide(a: [Point], b: [Point], squared: Int) {
+  claim have_closer_edges(a, b, squared)
+    == (has_near_corner(a, b, squared)
+      or has_near_corner(b, a, squared)
+      or (squared > 0 and cross(a, b)))
+
+  prove every i in 0..a.size {
+    every j in 0..b.size {
+      (p, q, r, s) = (a[i], after(a, i), b[j], after(b, j))
+      edges.are_closer(p, q, r, s, squared)
+        == (edges.has_near_end(p, q, r, s, squared) or (squared > 0 and edges.cross(p, q, r, s)))
+    }
+  } by {
+    edges.ends_and_crossings_decide(a[i], after(a, i), b[j], after(b, j), squared)
+  }
+}
+
+pub spec fn has_near_corner(corners: [Point], polygon: [Point], squared: Int) -> Bool {
+  any corner in corners { is_near(corner, polygon, squared) }
+}
+
+pub spec fn is_near(point: Point, polygon: [Point], squared: Int) -> Bool {
+  any i in 0..polygon.size { edges.is_near(point, polygon[i], after(polygon, i), squared) }
+}
+
+pub spec fn cross(a: [Point], b: [Point]) -> Bool {
+  any i in 0..a.size {
+    any j in 0..b.size { edges.cross(a[i], after(a, i), b[j], after(b, j)) }
+  }
+}
+
 pub spec data Rectangle { left: Int, right: Int, top: Int, bottom: Int }
 
 pub spec fn is_in(point: Point, rectangle: Rectangle) -> Bool {
