@@ -40,6 +40,10 @@ pub fn assess(chart: Chart) -> Assessment {
   // No dent is left out.
   claim result.dents.map(dent => dent.entry) == chart.entries.filter(entry => entry.kind == :dent)
 
+  claim every dent in result.dents {
+    survey.has_nearest_repair(dent, chart.entries.filter(entry => entry.kind == :repair))
+  }
+
   // Close dents are in one group, and therefore so is a chain of them. No group could be smaller.
   claim keeps_neighbors_together(result.group_of, result.dents, chart.limits.spacing)
   claim every parts: List<Int> {

@@ -79,3 +79,12 @@ test "a verdict is looked up by a dent's number, and listed in the chart's order
   expect assessed.verdict_on(3) == :incomplete and assessed.verdict_on(4) == :pass
   expect assessed.verdict_on(each(0, 5, 7)) is none
 }
+
+test "a long repair is the nearest by its edge, though a small one's center is nearer" {
+  var made = chart_of([(oval(2220, 1970, 60, 60), 0.5)])
+  _ = made.add(:repair, box(2040, 1970, 60, 60))
+  expect summary(made) == ["D1: pass"]
+  _ = made.add(:repair, box(2300, 1900, 600, 200))
+  expect summary(made) == ["D1: review"]
+  expect assess(made).dents.map(dent => dent.repair?.gap.mm) == [20]
+}

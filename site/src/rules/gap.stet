@@ -28,6 +28,11 @@ spec fn are_closer_flat(a: Outline, b: Outline, turns: Turns, mm: Int) -> Bool {
   polygons.are_closer(a.corners(), carried(b, turns), (mm * per_mm) * (mm * per_mm))
 }
 
+// Whether this is the distance between the outlines, rounded down.
+pub spec fn is_gap(a: Outline, b: Outline, figure: Int) -> Bool {
+  every mm in 0..=anywhere { (figure < mm) == are_closer(a, b, mm) }
+}
+
 // Returns the gap if it's less than `reach`.
 pub fn between(a: Outline, b: Outline, reach: Reach) -> Gap? {
   claim if result is some(found) { 0 <= found.mm < reach }
@@ -36,6 +41,8 @@ pub fn between(a: Outline, b: Outline, reach: Reach) -> Gap? {
   claim every mm in 0..=reach {
     (result is some(found) and found.mm < mm) == are_closer(a, b, mm)
   }
+
+  claim if result is some(found) { is_gap(a, b, found.mm) }
 
   // Outlines are never taken to be apart if two of their corners are close, whichever way around.
   claim every turns: Turns {
@@ -50,12 +57,34 @@ pub fn between(a: Outline, b: Outline, reach: Reach) -> Gap? {
 pub fn to_nearest(from: Outline, others: [Outline], reach: Reach) -> (Size, Gap)? {
   claim if result is some((_, found)) { found.mm < reach }
 
+  // None of the others is nearer, and the gap is to the one that's named.
+  claim every mm in 0..=reach {
+    (result is some((_, found)) and found.mm < mm)
+      == (any other in others { are_closer(from, other, mm) })
+  }
+
+  claim if result is some((i, found)) { i < others.size and is_gap(from, others[i], found.mm) }
+
   var nearest: (Size, Gap)? = none
   var limit = reach
 
   // With the likeliest first, the rest can usually be ruled out by their bounds.
   positions: List<Size> = List.filled_by(others.size, i => i)
-  for i in positions.sorted_by(at => rough_distance(from.bounds, others[at].bounds)) {
+  spec unsorted = positions
+  order = positions.sorted_by(at => rough_distance(from.bounds, others[at].bounds))
+  prove every at in 0..others.size { order.has(unsorted[at]) }
+  for done, i in order {
+    invariant limit <= reach
+    invariant if nearest is some((at, best)) {
+      best.mm == limit and limit < reach and at < others.size and is_gap(from, others[at], limit)
+    } else {
+      limit == reach
+    }
+
+    invariant every earlier in order[..done] {
+      every mm in 0..=limit { not are_closer(from, others[earlier], mm) }
+    }
+
     found = between(from, others[i], limit) else continue
     limit = found.mm
     nearest = (i, found)
@@ -93,6 +122,10 @@ fn flat_gap(a: Outline, b: Outline, turns: Turns, reach: Reach) -> Gap? {
   claim if have_close_corners(a, b, turns, reach) { result is not none }
   claim every mm in 0..=reach {
     (result is some(found) and found.mm < mm) == are_closer_flat(a, b, turns, mm)
+  }
+
+  claim every mm in reach..=anywhere {
+    if result is not none { are_closer_flat(a, b, turns, mm) }
   }
 
   // Most pairs are far apart, and their bounds are enough to show it.

@@ -16,8 +16,22 @@ pub data Dent {
   is_on_opening: Bool,
 }
 
+// The dent's clearance is under a limit just when one of the repairs is closer than that.
+pub spec fn has_nearest_repair(dent: Dent, repairs: [Entry]) -> Bool {
+  every mm in 0..=gap.anywhere {
+    (dent.repair is some(nearest) and nearest.gap.mm < mm)
+      == (any repair in repairs { gap.are_closer(dent.entry.outline, repair.outline, mm) })
+  }
+}
+
 pub fn measure(entry: Entry, repairs: [Entry]) -> Dent {
   claim result.entry == entry
+  claim has_nearest_repair(result, repairs)
+  claim if result.repair is some(nearest) {
+    any repair in repairs {
+      repair.tag() == nearest.name and gap.is_gap(entry.outline, repair.outline, nearest.gap.mm)
+    }
+  }
 
   nearest = gap.to_nearest(entry.outline, repairs.map(repair => repair.outline), gap.anywhere)
   Dent {
