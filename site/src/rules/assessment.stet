@@ -41,7 +41,7 @@ pub fn assess(chart: Chart) -> Assessment {
   claim result.dents.map(dent => dent.entry) == chart.entries.filter(entry => entry.kind == :dent)
 
   claim every dent in result.dents {
-    survey.has_nearest_repair(dent, chart.entries.filter(entry => entry.kind == :repair))
+    survey.is_measured(dent, chart.entries.filter(entry => entry.kind == :repair))
   }
 
   // Close dents are in one group, and therefore so is a chain of them. No group could be smaller.

@@ -50,8 +50,14 @@ fn window_row(side: Str, y: Int) -> List<Opening> {
   List.filled_by(7, i => opening("Window {i + 1}{side}", 1750 + frame_x(i), y, 190, 170))
 }
 
+pub spec fn is_near_opening(dent: Outline, mm: Int) -> Bool {
+  any other in opening_outlines { gap.are_closer(dent, other, mm) }
+}
+
 // Whether any part of the dent touches a door or a window.
 pub fn is_on_opening(dent: Outline) -> Bool {
+  claim result == is_near_opening(dent, 1)
+
   opening_outlines.any(other => gap.between(dent, other, 1) is not none)
 }
 
@@ -89,8 +95,32 @@ pub fn directions(bounds: Bounds) -> Text {
 // The gap to something, and that thing's name.
 pub data Clearance { name: Text, gap: Gap }
 
+// Whether a rivet row is under `mm` from the dent.
+pub spec fn is_near_rivets(dent: Outline, mm: Int) -> Bool {
+  opaque
+
+  is_near_frame(dent.bounds, mm) or is_near_stringer(dent.bounds, mm) or is_near_opening(dent, mm)
+}
+
+spec fn is_near_frame(bounds: Bounds, mm: Int) -> Bool {
+  any frame in 0..frame_count { is_near(frame_x(frame), bounds.left, bounds.right(), mm) }
+}
+
+// The stringers are counted past the seam, both ways.
+spec fn is_near_stringer(bounds: Bounds, mm: Int) -> Bool {
+  any stringer in -stringer_count..2 * stringer_count {
+    is_near(stringer_y(stringer), bounds.top, bounds.bottom(), mm)
+  }
+}
+
+spec fn is_near(row: Int, low: Int, high: Int, mm: Int) -> Bool {
+  mm > 0 and low - mm < row < high + mm
+}
+
 // A dent that's on a door or a window has no clearance, however far inside its edge it is.
 pub fn rivet_clearance(dent: Outline) -> Clearance {
+  claim every mm in 0..=gap.anywhere { (result.gap.mm < mm) == is_near_rivets(dent, mm) }
+
   spec bounds = dent.bounds
   claim every x in bounds.left..=bounds.right() {
     every frame in 0..frame_count { result.gap.mm <= max(x - frame_x(frame), frame_x(frame) - x) }
@@ -109,6 +139,8 @@ pub fn rivet_clearance(dent: Outline) -> Clearance {
 }
 
 fn frame_clearance(dent: Outline) -> Clearance {
+  claim every mm in 0..=gap.anywhere { (result.gap.mm < mm) == is_near_frame(dent.bounds, mm) }
+
   (left, right) = (dent.bounds.left, dent.bounds.right())
   frame = frame_before((left + right + frame_pitch) / 2)
   x = frame_x(frame)
@@ -118,6 +150,8 @@ fn frame_clearance(dent: Outline) -> Clearance {
 }
 
 fn stringer_clearance(dent: Outline) -> Clearance {
+  claim every mm in 0..=gap.anywhere { (result.gap.mm < mm) == is_near_stringer(dent.bounds, mm) }
+
   (top, bottom) = (dent.bounds.top, dent.bounds.bottom())
   stringer = stringer_before((top + bottom + stringer_pitch) / 2)
   y = stringer_y(stringer)

@@ -34,3 +34,15 @@ test "windows and doors have rivet rows too" {
   expect nearest(box(1855, 1230, 40, 40)) == "10 to Window 1R"
   expect nearest(box(730, 2980, 40, 40)) == "0 to Cabin door"
 }
+
+test "a dent that's well inside a door has no clearance, and one beside it has its distance" {
+  expect nearest(oval(5220, 720, 60, 60)) == "0 to Cargo door"
+  expect nearest(box(5455, 720, 30, 60)) == "5 to Cargo door"
+}
+
+test "every door and window that's drawn is measured to" {
+  for drawn in doors + windows {
+    middle = oval(drawn.outline.bounds.center_x(), drawn.outline.bounds.center_y(), 10, 10)
+    expect is_on_opening(middle) and nearest(middle) == "0 to {drawn.name}"
+  }
+}

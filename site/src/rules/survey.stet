@@ -17,16 +17,29 @@ pub data Dent {
 }
 
 // The dent's clearance is under a limit just when one of the repairs is closer than that.
-pub spec fn has_nearest_repair(dent: Dent, repairs: [Entry]) -> Bool {
+spec fn has_nearest_repair(dent: Dent, repairs: [Entry]) -> Bool {
   every mm in 0..=gap.anywhere {
     (dent.repair is some(nearest) and nearest.gap.mm < mm)
       == (any repair in repairs { gap.are_closer(dent.entry.outline, repair.outline, mm) })
   }
 }
 
+// Each of the dent's figures is that of its outline.
+pub spec fn is_measured(dent: Dent, repairs: [Entry]) -> Bool {
+  opaque
+
+  shape = dent.entry.outline
+  has_nearest_repair(dent, repairs)
+    and dent.is_on_opening == structure.is_near_opening(shape, 1)
+    and dent.width == shape.width()
+    and every mm in 0..=gap.anywhere {
+      (dent.rivets.gap.mm < mm) == structure.is_near_rivets(shape, mm)
+    }
+}
+
 pub fn measure(entry: Entry, repairs: [Entry]) -> Dent {
   claim result.entry == entry
-  claim has_nearest_repair(result, repairs)
+  claim is_measured(result, repairs)
   claim if result.repair is some(nearest) {
     any repair in repairs {
       repair.tag() == nearest.name and gap.is_gap(entry.outline, repair.outline, nearest.gap.mm)
