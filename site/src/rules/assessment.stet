@@ -53,7 +53,7 @@ pub fn assess(chart: Chart) -> Assessment {
   }
 
   claim every group in result.groups {
-    group.verdict == survey.deserved_verdict(group, chart.limits)
+    survey.has_its_span(group) and group.verdict == survey.deserved_verdict(group, chart.limits)
   }
 
   // A missing depth never yields a pass, and nor does a broken limit.

@@ -115,28 +115,105 @@ fn half_hull(ordered: [Point]) -> List<Point> {
   hull
 }
 
+// Whether no two corners of the outlines are more than `mm` apart.
+pub spec fn fit_within(outlines: [Outline], mm: Int) -> Bool {
+  opaque
+
+  all_fit(outlines, outlines.size, (mm * per_mm) * (mm * per_mm))
+}
+
+spec fn all_fit(outlines: [Outline], count: Int, squared: Int) -> Bool {
+  require 0 <= count <= outlines.size
+
+  every i in 0..count {
+    every j in 0..=i {
+      corners_fit(outlines[i].corners(), outlines[j].corners(), squared)
+    }
+  }
+}
+
+spec fn corners_fit(first: [Point], second: [Point], squared: Int) -> Bool {
+  opaque
+
+  every a in first {
+    every b in second { squared_on_skin(a, b) <= squared }
+  }
+}
+
+spec fn squared_on_skin(a: Point, b: Point) -> Int {
+  opaque
+
+  (a.x - b.x) * (a.x - b.x) + shorter_way(a.y - b.y) * shorter_way(a.y - b.y)
+}
+
+// No two corners are more than a turn and a half apart on the drawing.
+spec fn shorter_way(dy: Int) -> Int {
+  direct = max(dy, -dy)
+  min(direct, max(direct - full_turn, full_turn - direct))
+}
+
 // The distance between the two corners that are farthest apart, each pair being measured the
 // shorter way around the barrel. It's in millimeters, rounded up.
 pub fn span(outlines: [Outline]) -> Int {
-  var longest = 0
+  claim every mm: Size { (result <= mm) == fit_within(outlines, mm) }
+
+  var longest: Size = 0
   for i, a in outlines {
-    for b in outlines[..i + 1] {
-      // In a large group, the bounds show that most pairs can't be the longest.
-      if squared_span_at_most(a.bounds, b.bounds) > longest {
-        longest = max(longest, squared_span(a.corners(), b.corners()))
+    invariant every mm: Size {
+      (longest <= (mm * per_mm) * (mm * per_mm))
+        == all_fit(outlines, i, (mm * per_mm) * (mm * per_mm))
+    }
+
+    for j, b in outlines[..i + 1] {
+      invariant every mm: Size {
+        limit = (mm * per_mm) * (mm * per_mm)
+        (longest <= limit)
+          == (all_fit(outlines, i, limit) and every earlier in 0..j {
+            corners_fit(a.corners(), outlines[earlier].corners(), limit)
+          })
       }
+
+      longest = longer(longest, a, b)
     }
   }
 
-  if longest == 0 { 0 } else { (longest - 1).isqrt() / per_mm + 1 }
+  rounded_up(longest)
+}
+
+fn longer(longest: Size, a: Outline, b: Outline) -> Size {
+  claim every mm: Size {
+    limit = (mm * per_mm) * (mm * per_mm)
+    (result <= limit) == (longest <= limit and corners_fit(a.corners(), b.corners(), limit))
+  }
+
+  // In a large group, the bounds show that most pairs can't be the longest.
+  if squared_span_at_most(a.bounds, b.bounds) <= longest { return longest }
+  max(longest, squared_span(a.corners(), b.corners()))
+}
+
+fn rounded_up(squared: Size) -> Int {
+  claim every mm: Size { (result <= mm) == (squared <= (mm * per_mm) * (mm * per_mm)) }
+
+  if squared == 0 { 0 } else { (squared - 1).isqrt() / per_mm + 1 }
 }
 
 fn squared_span(first: [Point], second: [Point]) -> Int {
+  proved require every a in first {
+    every b in second { max(a.y - b.y, b.y - a.y) <= full_turn * 3 / 2 }
+  }
+
+  claim corners_fit(first, second, result)
+  claim result == 0 or any a in first {
+    any b in second { squared_on_skin(a, b) == result }
+  }
+
   var longest = 0
   for a in first {
     for b in second {
       one_way = (a.y - b.y).abs() % full_turn
       dy = min(one_way, full_turn - one_way)
+      prove dy == shorter_way(a.y - b.y)
+      prove (a.x - b.x) * (a.x - b.x) + dy * dy == squared_on_skin(a, b)
       longest = max(longest, (a.x - b.x) * (a.x - b.x) + dy * dy)
     }
   }
@@ -145,7 +222,24 @@ fn squared_span(first: [Point], second: [Point]) -> Int {
 }
 
 fn squared_span_at_most(a: Bounds, b: Bounds) -> Int {
+  claim every p: Point {
+    every q: Point {
+      if is_within(p, a) and is_within(q, b) { squared_on_skin(p, q) <= result }
+    }
+  }
+
   along = max(a.right() - b.left, b.right() - a.left) * per_mm
   around = (fuselage.distance_around(a.top, b.top) + max(a.around, b.around)) * per_mm
+  prove every p: Point {
+    every q: Point {
+      if is_within(p, a) and is_within(q, b) {
+        squared_on_skin(p, q) <= along * along + around * around
+      }
+    }
+  } by {
+    product_grows(max(p.x - q.x, q.x - p.x), max(p.x - q.x, q.x - p.x), along, along)
+    product_grows(shorter_way(p.y - q.y), shorter_way(p.y - q.y), around, around)
+  }
+
   along * along + around * around
 }

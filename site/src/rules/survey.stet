@@ -105,8 +105,15 @@ pub spec fn deserved_verdict(group: Group, table: limits.Table) -> Verdict {
   if any dent in group.dents { dent.entry.depth is none } { :incomplete } else { :pass }
 }
 
+pub spec fn has_its_span(group: Group) -> Bool {
+  opaque
+
+  outlines = group.dents.map(dent => dent.entry.outline)
+  every mm: Size { (group.span <= mm) == outline.fit_within(outlines, mm) }
+}
+
 pub fn assess_together(take dents: List<Dent>, table: limits.Table) -> Group {
-  claim result.dents == old dents
+  claim result.dents == old dents and has_its_span(result)
   claim result.verdict == deserved_verdict(result, table)
   claim if result.verdict == :pass { deserves_pass(result, table) }
   claim every dent in result.dents {
