@@ -31,7 +31,9 @@ pub type Assessment {
 spec fn keeps_neighbors_together(parts: [Int], dents: [Dent], spacing: Spacing) -> Bool {
   every j in 0..dents.size {
     every i in 0..j {
-      if gap_under(spacing, dents[i], dents[j]) is not none { parts.get(i) == parts.get(j) }
+      if gap.are_closer(dents[i].entry.outline, dents[j].entry.outline, spacing) {
+        parts.get(i) == parts.get(j)
+      }
     }
   }
 }
@@ -92,7 +94,7 @@ spec fn lists(
   require 0 <= count <= second < dents.size
 
   every first in 0..count {
-    if gap_under(spacing, dents[first], dents[second]) is not none {
+    if gap.are_closer(dents[first].entry.outline, dents[second].entry.outline, spacing) {
       any pair in pairs { pair.first == first and pair.second == second }
     }
   }
@@ -103,6 +105,7 @@ fn find_neighbors(dents: [Dent], spacing: Spacing) -> List<Neighbors> {
   claim every pair in result {
     pair.first < pair.second < dents.size
       and gap_under(spacing, dents[pair.first], dents[pair.second]) == pair.gap
+      and gap.are_closer(dents[pair.first].entry.outline, dents[pair.second].entry.outline, spacing)
   }
 
   var pairs = List<Neighbors>()
