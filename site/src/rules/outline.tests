@@ -1,3 +1,4 @@
+import random
 import ./shapes { box, oval }
 
 expect span([box(0, 0, 30, 40)]) == 50
@@ -39,4 +40,31 @@ test "a span matches a search of every pair of corners" (a: Outline, b: Outline,
   }
 
   expect -0.000001 < F64(span([a, b, c])) - longest < 1.0
+}
+
+test "a trace's width matches a caliper that's laid along every pair of corners" (
+  seed: u64,
+  bounds: Bounds,
+) {
+  // A coarse grid gives corners that repeat, or lie in a line.
+  var rng = random.new(seed)
+  trace: Trace =
+    List.filled_by(3 + rng.below(8), _ => (rng.below(9) * 2500 - half, rng.below(9) * 2500 - half))
+  traced = Outline { bounds, shape: :traced(trace) }
+  corners = traced.corners().map(corner => (F64(corner.x) / 10.0, F64(corner.y) / 10.0))
+  var narrowest = F64.infinity()
+  for (x, y) in corners {
+    for (u, v) in corners {
+      angle = (v - y).atan2(u - x)
+      var low = F64.infinity(), high = -F64.infinity()
+      for (p, q) in corners {
+        height = q * angle.cos() - p * angle.sin()
+        (low, high) = (min(low, height), max(high, height))
+      }
+
+      narrowest = min(narrowest, high - low)
+    }
+  }
+
+  expect -0.000001 < narrowest - F64(traced.width()) < 1.0
 }

@@ -1,0 +1,173 @@
+// A slow register for charts of rectangles, written from SPEC.md and NOTES.md. It calls none of the
+// code that it checks, and none of the definitions that the claims use.
+import random
+import ./assessment
+import ./chart { Chart, Entry }
+import ./fuselage { Bounds }
+import ./limits { Depth, Hundredths, Limits }
+import ./register
+import ./shapes { box }
+
+fn gap_between(first: Entry, second: Entry) -> Int {
+  (a, b) = (first.outline.bounds, second.outline.bounds)
+  along = max(0, max(a.left - b.left - b.along, b.left - a.left - a.along))
+  var around = 4000
+  for top in [b.top - 4000, b.top, b.top + 4000] {
+    around = min(around, max(0, max(a.top - top - b.around, top - a.top - a.around)))
+  }
+
+  (along * along + around * around).isqrt()
+}
+
+fn chain_of(dent: Entry, made: Chart) -> List<Entry> {
+  var chain: List<Entry> = [dent]
+  loop {
+    longer = made.entries.filter(other => {
+      other.kind == :dent and chain.any(link => gap_between(link, other) < made.limits.spacing)
+    })
+
+    if longer.size == chain.size { return longer }
+    chain = longer
+  }
+}
+
+fn span_of(chain: [Entry]) -> Int {
+  var corners = List<(Int, Int)>(), span = 0
+  for dent in chain {
+    Bounds { left, top, along, around } = dent.outline.bounds
+    corners.extend([
+      (left, top),
+      (left + along, top),
+      (left, top + around),
+      (left + along, top + around),
+    ])
+  }
+
+  for (x, y) in corners {
+    for (u, v) in corners {
+      dy = (y - v + 2000).floor_mod(4000) - 2000
+      while span * span < (x - u) * (x - u) + dy * dy { span += 1 }
+    }
+  }
+
+  span
+}
+
+fn to_rivets(dent: Entry) -> Int {
+  Bounds { left, top, along, around } = dent.outline.bounds
+  var least = 500
+  for x in left..=left + along { least = min(least, min(x % 500, 500 - x % 500)) }
+  for y in top..=top + around { least = min(least, (y % 250 - 125).abs()) }
+  least
+}
+
+fn to_repair(dent: Entry, made: Chart) -> Int? {
+  made.entries.filter(other => other.kind == :repair).map(other => gap_between(dent, other)).min()
+}
+
+// The S3 stringers are at 1375 and 2625, and the S6s are at 625 and 3375.
+fn limits_under(dent: Entry, made: Chart) -> List<Limits> {
+  bounds = dent.outline.bounds
+  rows = List.filled_by(bounds.around + 1, i => (bounds.top + i) % 4000)
+  var found = List<Limits>()
+  if rows.any(y => y is 1375..=2625) { found.push(made.limits.crown) }
+  if rows.any(y => y is 625..=1375 | 2625..=3375) { found.push(made.limits.side) }
+  if rows.any(y => y <= 625 or y >= 3375) { found.push(made.limits.belly) }
+  found
+}
+
+// Each fault's words, and whether the chain has it.
+fn faults_of(chain: [Entry], made: Chart) -> List<(Text, Bool)> {
+  (applied, span) = (chain.flat_map(dent => limits_under(dent, made)), span_of(chain))
+  var is_deep = false, is_sharp = false, is_by_rivets = false, is_by_repair = false
+  for dent in chain {
+    depth = dent.depth?.units else 0
+    width = min(dent.outline.bounds.along, dent.outline.bounds.around)
+    for allowed in applied {
+      if depth > allowed.max_depth.units { is_deep = true }
+      if width * 100 < allowed.min_ratio * depth { is_sharp = true }
+      if to_rivets(dent) < allowed.min_to_rivets { is_by_rivets = true }
+      if to_repair(dent, made) is some(mm) and mm < allowed.min_to_repair { is_by_repair = true }
+    }
+  }
+
+  [
+    ("too deep", is_deep),
+    ("too large", applied.any(allowed => span > allowed.max_span)),
+    ("too sharp", is_sharp),
+    ("too near rivets", is_by_rivets),
+    ("too near a repair", is_by_repair),
+  ]
+}
+
+fn some_limits(edit rng: random.Rng) -> Limits {
+  Limits {
+    max_depth: Depth(Hundredths.units(150 + rng.below(100))),
+    max_span: 100 + rng.below(500),
+    min_ratio: rng.below(20),
+    min_to_rivets: max(0, rng.below(40) - 20),
+    min_to_repair: rng.below(100),
+  }
+}
+
+// The entries crowd around the seam or a border of two zones, clear of the doors and windows.
+fn crowded_chart(seed: u64) -> Chart {
+  var rng = random.new(seed), made = Chart()
+  made.limits.spacing = 1 + rng.below(200)
+  made.limits.crown = some_limits(edit rng)
+  made.limits.side = some_limits(edit rng)
+  made.limits.belly = some_limits(edit rng)
+  middle = [0, 0, 625, 1375, 2625, 3375][rng.below(6)]
+  for _ in 0..rng.below(13) {
+    (left, top) = (1000 + rng.below(460), middle - 400 + rng.below(700))
+    along = 5 + rng.below(95)
+    outline = box(left, top, along, 5 + rng.below(95))
+    kind: chart.Kind = if rng.below(4) == 0 { :repair } else { :dent }
+    depth = if rng.below(6) == 0 { none } else { Depth.of(Hundredths.units(1 + rng.below(180))) }
+    number = made.add(kind, outline) else panic("the chart is full")
+    made.update(Entry { number, kind, outline, depth })
+  }
+
+  made.remove(rng.below(13))
+  made
+}
+
+test "the register agrees with a slow one" (seed: u64) {
+  made = crowded_chart(seed)
+  lines = register.lines(made, assessment.assess(made))
+  expect lines.map(line => line.number) == made.entries.map(entry => entry.number)
+  for i, entry in made.entries {
+    line = lines[i]
+    if entry.kind == :repair {
+      expect line.result() == "Old repair" and line.depth is none
+      continue
+    }
+
+    chain = chain_of(entry, made)
+    expect line.span == span_of(chain) and line.depth == entry.depth
+    expect line.to_rivets == to_rivets(entry) and line.to_repair == to_repair(entry, made)
+    if chain.size == 1 {
+      expect line.group == "Alone"
+    } else {
+      expect lines.filter(other => other.group == line.group).map(other => other.number)
+        == chain.map(link => link.number)
+    }
+
+    (faults, lacks_depth) = (faults_of(chain, made), chain.any(link => link.depth is none))
+    for (words, is_found) in faults { expect line.reason.contains(words) == is_found }
+    expect line.reason.contains("Measure the depth") == lacks_depth
+    if faults.any(fault => fault.1) {
+      expect line.result() == "Engineer review"
+    } else {
+      expect line.result() == if lacks_depth { "Depth missing" } else { "Within limits" }
+    }
+  }
+}
+
+test "the crowded charts have chains with every verdict, and each fault by itself" {
+  charts = List.filled_by(100, seed => crowded_chart(u64(seed)))
+  groups = charts.flat_map(made => assessment.assess(made).groups)
+  expect Set.of(groups.filter(group => group.dents.size > 2).map(group => group.verdict)).size == 3
+  expect Set.of(groups.filter(group => group.broken.size == 1).map(group => group.broken[0])).size
+    == 5
+}
