@@ -55,6 +55,15 @@ pub fn Chart.find(self, number: Int) -> Entry? {
 
 // Returns the new entry's number, or none if the chart is full. A dent starts with no depth.
 pub fn Chart.add(edit self, kind: Kind, outline: Outline) -> Int? {
+  claim (result is none) == (old @entries.size == max_entries or old @next_number == max_number)
+  claim if result is some(added) {
+    added == old @next_number
+      and @next_number == added + 1
+      and @entries == old @entries + [Entry { number: added, kind, outline, depth: none }]
+  } else {
+    identical(self, old self)
+  }
+
   number = @next_number
   if @entries.size == max_entries or number == max_number { return none }
   @entries.push(Entry { number, kind, outline })
@@ -64,12 +73,20 @@ pub fn Chart.add(edit self, kind: Kind, outline: Outline) -> Int? {
 
 // Replaces the entry that has the same number, if there still is one.
 pub fn Chart.update(edit self, entry: Entry) {
+  claim @entries
+    == (old @entries).map(other => if other.number == entry.number { entry } else { other })
+  claim @next_number == old @next_number
+
   position = @entries.find_where(other => other.number == entry.number) else return
   @entries[position] = entry
 }
 
 // The number isn't used again, so an old printout can't be taken to mean another dent.
 pub fn Chart.remove(edit self, number: Int) {
+  claim every entry in old @entries { @entries.has(entry) == (entry.number != number) }
+  claim every entry in @entries { (old @entries).has(entry) }
+  claim @next_number == old @next_number
+
   position = @entries.find_where(entry => entry.number == number) else return
   _ = @entries.remove(position)
 }

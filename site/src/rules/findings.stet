@@ -10,6 +10,15 @@ const max_named = 5
 pub data Check { rule: Rule, measured: Text, source: Text, limit: Text, outcome: Verdict }
 
 pub fn checks(group: Group) -> List<Check> {
+  // The panel never ticks a broken limit, or one that needs a depth which is missing.
+  claim every check in result { (check.outcome == :review) == group.broken.has(check.rule) }
+
+  claim every check in result {
+    if check.rule is :depth | :ratio and check.outcome == :pass {
+      every dent in group.dents { dent.entry.depth is not none }
+    }
+  }
+
   Rule.all.map(rule => {
     (measured, source) = worst(group, rule) else (copy unknown(rule), "")
     bound = if rule is :depth | :span { "max" } else { "min" }
