@@ -10,6 +10,9 @@ pub type Depth = Hundredths where 0 < it < 100, "Enter 0.01 to 99.99."
 // Reads a depth as a person might type it, such as "1.5", "1,5" or ".8".
 pub fn read_depth(text: Str) -> Depth? {
   plain = text.trim().replace(",", ".")
+
+  // The decimal reader would also take an exponent.
+  if not plain.bytes.all(byte => byte is '0'..='9' | '.') { return none }
   (whole, fraction) = plain.cut('.')
   Depth.of(try Hundredths.read("0{whole}.{(fraction else "").pad_end(2, fill: '0')}"))
 }
