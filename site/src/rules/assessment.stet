@@ -110,8 +110,6 @@ fn find_neighbors(dents: [Dent], spacing: Spacing) -> List<Neighbors> {
 
   var pairs = List<Neighbors>()
   for second in 0..dents.size {
-    invariant every j in 0..second { lists(pairs, dents, spacing, j, j) }
-
     for first in 0..second {
       invariant every j in 0..second { lists(pairs, dents, spacing, j, j) }
       invariant lists(pairs, dents, spacing, second, first)

@@ -19,6 +19,7 @@ pub fn labels(count: Size, links: [Link]) -> List<Int> {
 
   var found: List<Int> = List.filled_by(count, i => i)
   for done, link in links {
+    // Each link joins the labels at its ends, and nothing else joins any.
     invariant found.size == count and keeps_together(found, links[..done])
     invariant every parts: List<Int> {
       if keeps_together(parts, links) { splits_no_group(parts, found) }

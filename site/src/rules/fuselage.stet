@@ -68,7 +68,6 @@ pub fn Bounds.touches(self, zone: Zone) -> Bool {
   // Bounds that don't start in the zone come into it at one of these borders.
   prove zone.holds(crown_y - zone.to) and zone.holds(crown_y + zone.from)
   prove zone.holds(crown_y - zone.to + girth)
-  prove zone.holds(@top) == (zone.from <= distance_around(@top, crown_y) <= zone.to)
 
   (upper, lower) = (distance_around(@top, crown_y), distance_around(@bottom(), crown_y))
   nearest = if @top <= crown_y <= @bottom() { 0 } else { min(upper, lower) }

@@ -70,11 +70,8 @@ pub fn to_nearest(from: Outline, others: [Outline], reach: Reach) -> (Size, Gap)
 
   // With the likeliest first, the rest can usually be ruled out by their bounds.
   positions: List<Size> = List.filled_by(others.size, i => i)
-  spec unsorted = positions
   order = positions.sorted_by(at => rough_distance(from.bounds, others[at].bounds))
-  prove every at in 0..others.size { order.has(unsorted[at]) }
   for done, i in order {
-    invariant limit <= reach
     invariant if nearest is some((at, best)) {
       best.mm == limit and limit < reach and at < others.size and is_gap(from, others[at], limit)
     } else {
@@ -145,6 +142,7 @@ fn flat_gap(a: Outline, b: Outline, turns: Turns, reach: Reach) -> Gap? {
 
   line = shortest_line(a.corners(), carried(b, turns))
   whole_mm = to_whole_mm(line.squared)
+  prove (whole_mm < reach) == (line.squared < (reach * per_mm) * (reach * per_mm))
   if whole_mm >= reach { return none }
 
   Gap { mm: whole_mm, from: line.from, to: line.to }
@@ -286,7 +284,6 @@ fn shared_point(a: [Point], b: [Point]) -> Point? {
 
       s = b[(j + 1) % b.size]
       prove q == after(a, i) and s == after(b, j)
-      prove edges.cross(p, q, r, s) == edges.cross(a[i], after(a, i), b[j], after(b, j))
       if separates(p, q, r, s) and separates(r, s, p, q) { return p }
     }
   }

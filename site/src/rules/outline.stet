@@ -159,11 +159,6 @@ pub fn span(outlines: [Outline]) -> Int {
 
   var longest: Size = 0
   for i, a in outlines {
-    invariant every mm: Size {
-      (longest <= (mm * per_mm) * (mm * per_mm))
-        == all_fit(outlines, i, (mm * per_mm) * (mm * per_mm))
-    }
-
     for j, b in outlines[..i + 1] {
       invariant every mm: Size {
         limit = (mm * per_mm) * (mm * per_mm)
@@ -212,7 +207,6 @@ fn squared_span(first: [Point], second: [Point]) -> Int {
     for b in second {
       one_way = (a.y - b.y).abs() % full_turn
       dy = min(one_way, full_turn - one_way)
-      prove dy == shorter_way(a.y - b.y)
       prove (a.x - b.x) * (a.x - b.x) + dy * dy == squared_on_skin(a, b)
       longest = max(longest, (a.x - b.x) * (a.x - b.x) + dy * dy)
     }

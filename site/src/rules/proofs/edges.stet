@@ -46,7 +46,6 @@ proof fn leading_away(p: Point, q: Point, r: Point, s: Point, steps: Steps, squa
   } else if along(q, p, r) <= 0 {
     passing_an_end(q, p, r, s, Steps { ..steps, first: steps.count - steps.first }, squared)
   } else {
-    prove along(p, q, r) + along(q, p, r) == squared_gap(q, p)
     stays_by_the_line(p, q, r, s, steps, 0, 1, squared)
   }
 }
@@ -66,13 +65,11 @@ proof fn passing_an_end(p: Point, q: Point, r: Point, s: Point, steps: Steps, sq
   } else {
     // This is the place that's level with p.
     (x, y) = offset(p, r, s, -from, to - from)
-    passes_zero(from, to, step, count)
     prove dx != 0 or dy != 0
     has_length(dx, dy)
     stays_by_the_line(p, q, r, s, steps, -from, to - from, squared)
     height = partway(across(p, q, r), across(p, q, s), -from, to - from)
     splits(x, y, dx, dy, 0, height)
-    scales(squared_length(x, y), squared * (to - from) * (to - from), squared_length(dx, dy))
     near_a_place(p, r, s, -from, to - from, squared)
   }
 }
@@ -137,9 +134,7 @@ proof fn near_a_place(point: Point, start: Point, end: Point, step: Int, count: 
   } else {
     area = across(start, end, point)
     (x, y) = offset(point, start, end, step, count)
-    prove along(start, end, point) + along(end, start, point) == squared_length(dx, dy)
     side_is_shorter(x, y, dx, dy, -area * count, squared * count * count)
-    scales(area * area, squared * squared_length(dx, dy), count * count)
   }
 }
 
@@ -202,9 +197,6 @@ proof fn meeting(p: Point, q: Point, r: Point, s: Point, steps: Steps, squared: 
   require partway(p.y, q.y, steps.first, steps.count)
     == partway(r.y, s.y, steps.second, steps.count)
   claim are_closer(p, q, r, s, squared)
-
-  scales(0, squared, steps.count * steps.count)
-  prove are_closer_at(p, q, r, s, steps, squared)
 }
 
 // The rest is algebra.
@@ -218,40 +210,22 @@ proof fn stay_apart(p: Int, q: Int, r: Int, s: Int, steps: Steps, width: Int) {
     distance * distance >= width * width * steps.count * steps.count
   }
 
-  has_length(distance, 0)
-  stays_between(p, q, steps.first, steps.count)
-  stays_between(r, s, steps.second, steps.count)
-  mul_nonnegative(width, steps.count)
   if max(p, q) + width <= min(r, s) {
-    mul_monotonic(max(p, q) + width, min(r, s), steps.count)
     squares_grow(width * steps.count, -distance)
   } else if max(r, s) + width <= min(p, q) {
-    mul_monotonic(max(r, s) + width, min(p, q), steps.count)
     squares_grow(width * steps.count, distance)
   }
-}
-
-proof fn stays_between(start: Int, end: Int, step: Int, count: Int) {
-  require 0 <= step <= count
-  claim min(start, end) * count <= partway(start, end, step, count) <= max(start, end) * count
 }
 
 proof fn behind(x: Int, y: Int, dx: Int, dy: Int, step: Int, count: Int, squared: Int) {
   require count > 0 and step >= 0 and x * dx + y * dy <= 0
   require squared_length(x * count - dx * step, y * count - dy * step) < squared * count * count
   claim squared_length(x, y) < squared
-
-  mul_monotonic(x * dx + y * dy, 0, count)
-  start_is_nearest(x * count, y * count, dx, dy, step)
-  scales(squared_length(x, y), squared, count * count)
 }
 
 proof fn start_is_nearest(x: Int, y: Int, dx: Int, dy: Int, step: Int) {
   require step >= 0 and x * dx + y * dy <= 0
   claim squared_length(x, y) <= squared_length(x - dx * step, y - dy * step)
-
-  mul_monotonic(x * dx + y * dy, 0, step)
-  has_length(dx * step, dy * step)
 }
 
 proof fn has_length(x: Int, y: Int) {
@@ -269,13 +243,6 @@ proof fn side_is_shorter(x: Int, y: Int, dx: Int, dy: Int, aside: Int, limit: In
   claim aside * aside < limit * squared_length(dx, dy)
 
   splits(x, y, dx, dy, x * dx + y * dy, aside)
-  has_length(x * dx + y * dy, 0)
-  scales(squared_length(x, y), limit, squared_length(dx, dy))
-}
-
-proof fn passes_zero(from: Int, to: Int, step: Int, count: Int) {
-  require count > 0 and 0 <= step <= count and from <= 0 < partway(from, to, step, count)
-  claim to > 0
 }
 
 proof fn grows(from: Int, to: Int, step: Int, count: Int, later: Int, later_count: Int) {
@@ -285,10 +252,6 @@ proof fn grows(from: Int, to: Int, step: Int, count: Int, later: Int, later_coun
     partway(from, to, step, count) * later_count,
     partway(from, to, later, later_count) * count,
   )
-
-  mul_monotonic(step * later_count, later * count, max(to - from, from - to))
-  mul_nonnegative(step * later_count, max(to - from, from - to))
-  mul_nonnegative(count * later_count, max(from, -from))
 }
 
 proof fn smaller_fraction(a: Int, a_count: Int, b: Int, b_count: Int, limit: Int) {
@@ -298,7 +261,6 @@ proof fn smaller_fraction(a: Int, a_count: Int, b: Int, b_count: Int, limit: Int
 
   squares_grow(a * b_count, b * a_count)
   scales(b * b, limit * b_count * b_count, a_count * a_count)
-  scales(a * a, limit * a_count * a_count, b_count * b_count)
 }
 
 proof fn squares_grow(a: Int, b: Int) {

@@ -30,14 +30,4 @@ proof fn passes_to_one_side(start: Point, end: Point, point: Point) {
   claim if point.x < min(start.x, end.x) {
     passing(start, end, point) == level(end, point) - level(start, point)
   }
-
-  prove edges.across(start, end, point)
-    == (start.x - point.x) * (end.y - point.y) - (end.x - point.x) * (start.y - point.y)
-
-  has_sign(start.x - point.x, end.y - point.y)
-  has_sign(end.x - point.x, start.y - point.y)
-}
-
-proof fn has_sign(a: Int, b: Int) {
-  claim (a * b < 0) == edges.are_opposite(a, b) and (a * b > 0) == edges.are_opposite(a, -b)
 }

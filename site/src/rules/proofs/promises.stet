@@ -21,12 +21,6 @@ proof fn a_repair_is_not_assessed(assessed: Assessment, chart: Chart, i: Int) {
   require has_the_dents(assessed, chart)
   require 0 <= i < chart.entries.size and chart.entries[i].kind == :repair
   claim every dent in assessed.dents { dent.entry.number != chart.entries[i].number }
-
-  prove every at, dent in assessed.dents {
-    chart.entries.has(dent.entry) and dent.entry.kind == :dent
-  } by {
-    prove assessed.dents.map(one => one.entry)[at] == dent.entry
-  }
 }
 
 proof fn a_fault_is_the_groups(chart: Chart, dent: Dent, group: Group) {
