@@ -156,6 +156,12 @@ fn to_whole_mm(squared: Size) -> Int {
 }
 
 fn carried(shape: Outline, turns: Turns) -> List<Point> {
+  // The claims above call this too, so they wouldn't notice a slip here.
+  claim result.size == shape.corners().size
+  claim every i, corner in shape.corners() {
+    result[i].x == corner.x and result[i].y - corner.y == turns * fuselage.girth * per_mm
+  }
+
   shape.corners().map(corner => Point { x: corner.x, y: corner.y + turns * full_turn })
 }
 
