@@ -24,14 +24,17 @@
 - Gaps are measured edge to edge along the skin, and to the center line of a rivet row. The edge of
   a window or a door counts as a rivet row, and a dent that's anywhere on one measures 0 mm to it.
 - An oval is drawn and measured as a 32-sided polygon.
+- Zones, frames and stringers go by the rectangle around an outline. A trace in a file that was
+  edited by hand may not fill its rectangle, and then measures nearer to them than it's drawn.
 - Gaps, widths and ratios round down to whole numbers, and spans round up.
 - A figure that equals its limit passes. Dents at exactly the spacing limit are apart.
-- A depth is 0.01 to 99.99 mm. Anything else in its field, including 0, makes it missing.
+- A depth is 0.01 to 99.99 mm, in digits with a point or a comma. Anything else in its field,
+  including 0 or an exponent, makes it missing.
 - A limit, a position or a size that isn't valid is turned down, and the old one stays.
 - The crown is above the S3 stringers, and the belly is below the S6s. A border is in both zones.
 - An outline is 5 to 2,000 mm each way, and a trace stays within 1,000 mm of its start each way.
 - A chart holds 200 entries. Dents and repairs share one run of numbers, and a deleted entry's
-  number isn't used again.
+  number isn't used again. Undoing an entry's creation does free its number.
 - Escape, a second finger or an interrupted touch drops a drag, and leaves the chart as it was.
 - Undo goes back 200 steps. A reload, or a change in another tab, clears its history.
 - A blank chart keeps the limits. The example, or an opened file, brings its own.

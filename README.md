@@ -28,25 +28,42 @@ The chart is saved in the browser, and can be downloaded and opened elsewhere. `
 
 These are proved for every chart, whenever its assessment finishes:
 
+- **The register has one line for each entry.** A dent's line has its group's verdict and span, and
+  its own depth and clearances. A repair's has no verdict. The verdicts that are looked up for the
+  drawing and the totals are the same ones.
 - **A missing depth never yields a pass,** for that dent or for any other in its group.
-- **Dents that measure closer than the spacing limit are one group, and so are chains of them.** No
-  dent is left out, and no group has a dent that its chain doesn't reach.
-- **Distances wrap around the fuselage.** Two outlines measure closer than a limit whenever a corner
-  of each is that close, whether directly or across the seam. The rest of measuring a gap, such as
-  edges, overlaps and the exact figure, is only tested.
-- A group passes only if its measurements meet every limit of every zone that it touches.
-- A rivet clearance is never more than the distance to any frame or stringer. That it's no less, and
-  the clearance to windows and doors, are only tested.
-- The frames and stringers that locate an entry are the nearest ones on either side of it. Their
-  names are only tested.
-- No two entries have the same number.
+- **Dents that are closer than the spacing limit are one group, and so are chains of them.** No dent
+  is left out, and no group has a dent that its chain doesn't reach.
+- **Distances wrap around the fuselage,** and not from nose to tail. A gap is the least distance
+  between any two places on the outlines' edges, directly or across the seam, rounded down. It's 0
+  if they cross, or if one starts inside the other.
+- **A group goes to an engineer just when** it's known to break a limit of a zone that it touches,
+  or has a dent on a door or a window. Otherwise it passes if it has all its depths.
+- A dent's clearance to repairs is its gap to the nearest one. Its clearance to rivets is that to the
+  nearest frame, stringer, door or window.
+- A span is the distance between a group's two farthest corners, by the shorter way, rounded up.
+- The frames and stringers that locate an entry are the nearest ones on either side of it.
+- No two entries have the same number. A new dent has no depth, and adding, changing or deleting an
+  entry leaves the others alone.
 
-These are only tested:
+The proofs stop at these, which are only tested:
 
-- Widths, spans and the clearance to repairs. Gaps and spans are also compared with slow searches.
-- That a group in several zones gets limits no stricter than theirs.
-- All that the page shows and does: the drawing, the panel, the register and its printout, dragging,
-  typing, Undo, files, saving and a second tab. Printing is tested by its styles, and not on paper.
+- **A dent's width,** which decides whether it's too sharp. It's compared with a slow search.
+- **What the claims share with the code:** an outline's corners, where the structure, zones, doors
+  and windows are, which column of the table is a zone's, and the copying of a dent's figures into
+  the reading that's judged.
+- That an outline's first corner is enough to tell whether it's inside one that it doesn't cross.
+- **Words and names:** a result's label, its reason, the panel's figures and which limits it marks as
+  broken, the names of groups, frames, stringers and rivet rows, and the spreadsheet's text.
+- Reading a typed depth.
+- **All that the page shows and does:** the drawing, the panel, the register's table and its
+  printout, dragging, typing, Undo, files, saving and a second tab. That includes giving the register
+  the right chart's assessment. Printing is tested by its styles, and not on paper.
+
+The whole register is also compared with a slow one, on generated charts of rectangles.
+
+A chart that's opened or read from the browser is checked at run time, and refused if its numbers,
+sizes, depths or limits aren't valid. No claim says that the code never panics.
 
 The whole chart is assessed again at each move of a drag. With 180 dents in one group, a test build
 managed about four frames a second.
@@ -54,7 +71,9 @@ managed about four frames a second.
 ## The code
 
 In site/src, rules/ has plain functions and their claims, and rules/assessment.stet is the place to
-start. state/ has what the page remembers, drawing/ has the SVG, and views/ has the rest.
+start. rules/promises.stet has the claims that go from a chart to its register, edges.stet and
+polygons.stet define "close", and rules/proofs/ has their lemmas. state/ has what the page
+remembers, drawing/ has the SVG, and views/ has the rest.
 
 It uses Stet's look, icons, data_table, gestures, undo, uploads, dialog, menus, tabs, toasts,
 tooltips and shortcuts. It leaves out three parts that might have fitted:
