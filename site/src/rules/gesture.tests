@@ -40,3 +40,11 @@ test "a corner that's dragged past its opposite turns the bounds over" {
   after = perform(edit made, :resize(1, :bottom_right), [(203, 123), (53, -37)])
   expect after.bounds == Bounds.at(50, 3960, 50, 60)
 }
+
+test "a long trace keeps a thin tail, which was traced out and back along one line" {
+  tail = List.filled_by(21, i => (800 + i * 10, 1000))
+  down = List.filled_by(60, i => (800, 1000 + i))
+  across = List.filled_by(101, i => (800 - i, 1060))
+  expect draw(:freehand, tail + tail.reversed() + down + across).bounds
+    == Bounds.at(700, 1000, 300, 60)
+}
