@@ -1,3 +1,7 @@
+import random
+import ./gap
+import ./shapes { box }
+
 fn perform(edit target: Chart, job: Job, path: [(Int, Int)]) -> Outline {
   var made = Gesture(job, Spot { x: path[0].0, y: path[0].1 })
   for (x, y) in path { made.extend(Spot { x, y }) }
@@ -47,4 +51,24 @@ test "a long trace keeps a thin tail, which was traced out and back along one li
   across = List.filled_by(101, i => (800 - i, 1060))
   expect draw(:freehand, tail + tail.reversed() + down + across).bounds
     == Bounds.at(700, 1000, 300, 60)
+}
+
+test "a trace of a few straight strokes reaches the end of each, however slowly it's drawn" (
+  seed: u64,
+) {
+  var rng = random.new(seed)
+  var path: List<(Int, Int)> = [(3000, 3950), (3050, 3950), (3050, 4000)]
+  var ends = copy path
+  for _ in 0..rng.below(16) {
+    dx = rng.below(5) - 2
+    dy = rng.below(5) - 2
+    (x, y) = path[path.size - 1]
+    path.extend(List.filled_by(1 + rng.below(30), i => (x + i * dx, y + i * dy)))
+    ends.push(path[path.size - 1])
+  }
+
+  made = draw(:freehand, path)
+  for (x, y) in ends {
+    expect gap.between(made, box(x - 3, y - 3, 6, 6), 1) is not none
+  }
 }
