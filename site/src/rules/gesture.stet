@@ -33,11 +33,15 @@ pub fn Gesture.extend(edit self, spot: Spot) {
   @path.push(spot)
 }
 
-// The spot whose loss would change the path's area least. It's never one of the ends.
+// The spot whose loss would change the path least. It's never one of the ends.
 fn slightest_bend(path: [Spot]) -> Int {
   List.filled_by(path.size - 2, i => i + 1).min_by(i => {
     (a, b, c) = (path[i - 1], path[i], path[i + 1])
-    ((b.x - a.x) * (c.y - a.y) - (b.y - a.y) * (c.x - a.x)).abs()
+    area = ((b.x - a.x) * (c.y - a.y) - (b.y - a.y) * (c.x - a.x)).abs()
+
+    // The tip of a thin tail has no area, but the path turns back there.
+    turning_back = (a.x - b.x) * (c.x - b.x) + (a.y - b.y) * (c.y - b.y)
+    area + max(turning_back, 0)
   }) else panic("the path has no bends")
 }
 
