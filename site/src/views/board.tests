@@ -1,4 +1,4 @@
-import test_tabs { css, open_tab, wait }
+import test_tabs { css, open_tab, role, wait }
 import ../steps { checks, drag, hold, totals, verdict, bounds_fields }
 
 with test_tabs
@@ -137,4 +137,13 @@ test "the wheel and a pinch both zoom, and change nothing" {
   }
 
   expect tab.is_enabled("Zoom out") and tab.is_disabled("Undo")
+}
+
+test "a limit that has just been typed applies to the dent that's tapped next" {
+  tab = open_tab("/")
+  tab.click(role(:tab, "Limits"))
+  tab.type("Max depth, side", "1")
+  tab.finger_down(css("#sheet"), 1250.0, 1000.0)
+  tab.finger_up()
+  expect verdict(tab) == "Engineer review The dent is too deep."
 }
