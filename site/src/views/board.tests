@@ -1,5 +1,5 @@
 import test_tabs { css, open_tab, role, wait }
-import ../steps { checks, drag, hold, totals, verdict, bounds_fields }
+import ../steps { checks, drag, hold, pick, totals, verdict, bounds_fields }
 
 with test_tabs
 
@@ -146,4 +146,38 @@ test "a limit that has just been typed applies to the dent that's tapped next" {
   tab.finger_down(css("#sheet"), 1250.0, 1000.0)
   tab.finger_up()
   expect verdict(tab) == "Engineer review The dent is too deep."
+}
+
+test "what's typed in a field is kept, whatever a finger then does on the drawing" {
+  set_time_limit(300s)
+  (panel, field) = each(
+    ("Limits", "Spacing limit (mm)"),
+    ("Limits", "Max span, side"),
+    ("Damage", "Size along"),
+    ("Damage", "Remarks"),
+  )
+
+  // It taps another dent, taps bare skin, or drags the chosen dent.
+  (x, y, slide) = each((4750.0, 750.0, 0.0), (250.0, 2000.0, 0.0), (1250.0, 1000.0, 500.0))
+  tab = open_tab("/")
+  pick(tab, "D2")
+  tab.click(role(:tab, panel))
+  tab.type(field, "180")
+  tab.finger_down(css("#sheet"), x, y)
+  tab.finger_move(css("#sheet"), x, y + slide)
+  tab.finger_up()
+  tab.reload()
+  pick(tab, "D2")
+  expect tab.value("Around from seam") == (1000.0 + slide).to_fixed(0)
+  tab.click(role(:tab, panel))
+  expect tab.value(field) == "180"
+}
+
+test "a dent that's marked with a finger asks for its depth" {
+  tab = open_tab("/")
+  tab.tap("Dent")
+  tab.finger_down(css("#sheet"), 650.0, 1700.0)
+  if each(true, false) { tab.finger_move(css("#sheet"), 800.0, 1800.0) }
+  tab.finger_up()
+  expect tab.is_focused("Depth (mm)")
 }
