@@ -30,6 +30,7 @@ pub fn touch(job: Job) { @touched = job }
 pub fn press(event: PointerEvent) {
   offered = @touched.take()
   if event.button != 0 { return }
+  if event.touch or event.pen { take_focus(event) }
   viewport.hold_still()
   @pointers.press(event)
   draft.discard()
@@ -43,6 +44,13 @@ pub fn press(event: PointerEvent) {
   } else if offered is some(job) {
     @held = (job, spot)
   }
+}
+
+// The browser would move the focus only after a tap has ended. By then, a field that was being
+// typed in may have gone without reporting its change.
+fn take_focus(event: PointerEvent) {
+  event.prevent_default()
+  Window.focus("sheet")
 }
 
 pub fn move(event: PointerEvent) {
