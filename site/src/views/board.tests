@@ -181,3 +181,10 @@ test "a dent that's marked with a finger asks for its depth" {
   tab.finger_up()
   expect tab.is_focused("Depth (mm)")
 }
+
+test "dragging the blank board below the skin doesn't move a dent" {
+  tab = open_tab("/")
+  tab.resize(900, 1200)
+  drag(tab, [(1250, 5000), (1500, 5000)])
+  expect tab.is_disabled("Undo") and totals(tab) == ["6", "1", "4"]
+}
