@@ -188,3 +188,21 @@ test "dragging the blank board below the skin doesn't move a dent" {
   drag(tab, [(1250, 5000), (1500, 5000)])
   expect tab.is_disabled("Undo") and totals(tab) == ["6", "1", "4"]
 }
+
+test "a press chooses or marks something just where the skin shows" {
+  set_time_limit(180s)
+  (tool, heading) = each(("Select", "Dent D7"), ("Dent", "Dent D14"))
+  tab = open_tab("/")
+  tab.resize(900, 1200)
+  tab.click(tool)
+
+  // These are a turn away from D3, R10, D13 and D9, and then past each end.
+  for spot in [(4750, 4750), (3150, 4500), (5250, -1000), (3250, -750), (-90, 900), (6090, 900)] {
+    drag(tab, [spot])
+    expect tab.texts(css(".side-panel h2")).is_empty()
+  }
+
+  // D7 shows again in the faded strip past the seam.
+  drag(tab, [(2250, 4080)])
+  expect tab.texts(css(".side-panel h2")) == [heading]
+}
