@@ -1,15 +1,13 @@
 // The unrolled fuselage, as a camera sees it. The skin repeats above and below itself. One turn of
 // it is clear, and what lies past each edge fades away.
 import ../rules/assessment { Assessment }
-import ../rules/camera { Camera }
+import ../rules/camera { Camera, fade_mm }
 import ../rules/chart { Chart }
 import ../rules/fuselage { girth, length }
 import ./lettering { Bearings, SeamName, Tags }
 import ./marks { Links, Marks }
 import ./rulers { Rulers }
 import ./skin { Skin }
-
-const fade_mm = 190.0
 
 // The children are drawn over the skin, in pixels.
 pub view Sheet(
@@ -60,7 +58,7 @@ view Veil(camera: Camera, past: F64, opacity: F64) {
   height = camera.screen_y(camera.y - F64(girth / 2) - past)
 
   if height > 0.0 {
-    <g class="veil" opacity={opacity}>
+    <g class="veil" class.sheer={opacity < 1.0} opacity={opacity}>
       <rect width={camera.width} height={height}/>
       <rect y={camera.height - height} width={camera.width} height={camera.height}/>
     </g>

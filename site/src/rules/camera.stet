@@ -10,6 +10,9 @@ const girth = F64(fuselage.girth)
 // This many pixels are kept clear around the whole sheet, for the rulers.
 pub const margin = 54.0
 
+// One turn of the skin is clear. This much more shows past each edge of it, faded.
+pub const fade_mm = 190.0
+
 // `x` and `y` are the millimeters at the middle of a frame that's `width` by `height` pixels.
 pub data Camera {
   width: F64,
@@ -29,6 +32,11 @@ pub fn Camera.top(self) -> F64 { @y - @height / 2.0 * @pixel() }
 
 pub fn Camera.to_skin(self, x: F64, y: F64) -> (F64, F64) {
   (@left() + x * @pixel(), @top() + y * @pixel())
+}
+
+// Whether there's skin at this place, and not the blank board around it.
+pub fn Camera.has_skin_at(self, x: Int, y: Int) -> Bool {
+  0 <= x <= fuselage.length and (F64(y) - @y).abs() <= girth / 2.0 + fade_mm
 }
 
 pub fn Camera.screen_x(self, x: F64) -> F64 { (x - @left()) / @pixel() }

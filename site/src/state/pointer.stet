@@ -2,7 +2,6 @@
 import extra/gestures
 import widgets/toasts
 import ../rules/chart { max_entries }
-import ../rules/fuselage
 import ../rules/gesture { Job, Pen, Spot }
 import ./draft
 import ./selection
@@ -39,7 +38,7 @@ pub fn press(event: PointerEvent) {
   // A second finger turns whatever the first was doing into a pinch.
   if @pointers.count() > 1 { return }
   spot = spot_under(event)
-  if @pen is some(pen) and 0 <= spot.x <= fuselage.length {
+  if @pen is some(pen) and viewport.current.has_skin_at(spot.x, spot.y) {
     @held = (:draw(pen), spot)
   } else if offered is some(job) {
     @held = (job, spot)
