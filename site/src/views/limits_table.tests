@@ -68,3 +68,12 @@ test "no limit passes a dent on a door" {
   pick(tab, "D13")
   expect verdict(tab) == "Engineer review The dent is on a door or a window."
 }
+
+test "a depth limit can have a comma, but not an exponent" {
+  tab = open_tab("/")
+  tab.click(role(:tab, "Limits"))
+  for text in ["1,5", "1e1"] {
+    enter(tab, "Max depth, side", text)
+    expect totals(tab) == ["7", "1", "3"]
+  }
+}
