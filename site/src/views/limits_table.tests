@@ -77,3 +77,26 @@ test "a depth limit can have a comma, but not an exponent" {
     expect totals(tab) == ["7", "1", "3"]
   }
 }
+
+test "every field for a depth reads the same text as the same depth" {
+  set_time_limit(180s)
+  (text, depth): (Text, Text?) = each(
+    ("0,75", "0.75"),
+    (" .8", "0.80"),
+    ("3.", "3.00"),
+    ("2.5e-1", none),
+    ("+1", none),
+    ("1.505", none),
+  )
+  tab = open_tab("/")
+  tab.click(css(".entries button", showing: "D9"))
+  enter(tab, "Depth (mm)", text)
+  tab.click(role(:tab, "Limits"))
+  for zone in Zone.all { enter(tab, "Max depth, {zone.name}", text) }
+  expect tab.has_text(css("body"), "0.01 to 99.99") == (depth is none)
+
+  tab.click(role(:tab, "Register"))
+  expect tab.texts(css("tr", showing: "D9"))[0].contains("200 × 130 {depth else "–"}")
+  expect tab.texts(css(".limits-table tbody tr"))[0]
+    == "Max depth {depth.map(it => "{it} {it} {it}") else "1.50 2.00 2.50"}"
+}
