@@ -1,8 +1,9 @@
 // The limits table, which has a row for each rule and a column for each zone.
 import fields
 import extra/data_table
+import widgets/toasts
 import ../rules/fuselage { Zone }
-import ../rules/limits { Limits }
+import ../rules/limits { Limits, read_depth }
 import ../rules/verdict { Rule }
 import ../state/logbook
 import ./overview { Totals }
@@ -64,13 +65,21 @@ view LimitField(row: RuleRow, zone: Zone) {
 
   fn set(change: fn(edit Limits)) { logbook.change(it => change(edit it.limits.for_zone(zone))) }
 
+  fn set_depth(text: Str) {
+    if read_depth(text) is some(depth) {
+      set(it => it.max_depth = depth)
+    } else {
+      toasts.show("The limit hasn't changed. Enter 0.01 to 99.99.", kind: :warning)
+    }
+  }
+
   <label>
     <span class="sr-only">"{row.title}, {zone.name}"</span>
     match row.rule {
       :depth => <input
         inputmode="decimal"
-        value={@allowed.max_depth}
-        on.change={set(it => it.max_depth = value)}
+        value={@allowed.max_depth.text()}
+        on.change={set_depth(value)}
       />
       :span => <input
         inputmode="numeric"
