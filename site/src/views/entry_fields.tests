@@ -1,4 +1,4 @@
-import test_tabs { css, open_tab }
+import test_tabs { css, open_tab, role }
 import ../steps { checks, enter, pick, totals, verdict }
 
 with test_tabs
@@ -89,4 +89,16 @@ test "two tabs keep each other's work, and can't undo it" {
   pick(first, "D3")
   first.click("Delete")
   expect totals(second) == ["5", "0", "5"]
+}
+
+test "undoing a name leaves the depth that was typed before Escape" {
+  tab = open_tab("/")
+  pick(tab, "D2")
+  tab.type("Depth (mm)", "3")
+  tab.press("escape")
+  tab.click(role(:tab, "Register"))
+  tab.type("Inspected by", "Ines")
+  tab.click(role(:tab, "Chart"))
+  tab.click("Undo")
+  expect totals(tab) == ["7", "1", "3"]
 }
