@@ -13,7 +13,7 @@ import ./views/side_panel { SidePanel }
 import ./views/toolbar { Toolbar }
 
 view Page() {
-  <div class="app" on.keydown={commands.press(event)}>
+  <div class="app" on.keydown={commands.press(event)} on.focusin={logbook.end_typing()}>
     <Masthead/>
     if logbook.is_unreadable {
       <p class="alert warning unreadable" role="alert">

@@ -28,7 +28,6 @@ pub view Board() {
       assessed={draft.assessed}
       camera={viewport.current}
       on.keydown={commands.press_on_sheet(event)}
-      on.blur={logbook.end_typing()}
       on.touch={pointer.touch(:move(value))}
       on.pointerdown={pointer.press(event)}
       on.pointermove={pointer.move(event)}

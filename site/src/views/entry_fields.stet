@@ -30,7 +30,6 @@ pub view DepthField(entry: Entry) {
         aria-describedby="depth-problem"
         value={@text}
         on.input={enter(value)}
-        on.blur={logbook.end_typing()}
       />
     </label>
     <small id="depth-problem" class="danger">
@@ -53,7 +52,6 @@ pub view RemarksField(entry: Entry) {
         it => it.remarks = copy value,
         is_keystroke: true,
       )}
-      on.blur={logbook.end_typing()}
     ></textarea>
   </label>
 }

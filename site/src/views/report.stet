@@ -64,7 +64,6 @@ view Heading() {
       <input
         value={logbook.saved.aircraft}
         on.input={logbook.change(it => it.aircraft = copy value, is_keystroke: true)}
-        on.blur={logbook.end_typing()}
       />
     </label>
     <label>
@@ -72,7 +71,6 @@ view Heading() {
       <input
         value={logbook.saved.inspector}
         on.input={logbook.change(it => it.inspector = copy value, is_keystroke: true)}
-        on.blur={logbook.end_typing()}
       />
     </label>
   </header>
