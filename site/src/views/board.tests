@@ -206,3 +206,14 @@ test "a press chooses or marks something just where the skin shows" {
   drag(tab, [(2250, 4080)])
   expect tab.texts(css(".side-panel h2")) == [heading]
 }
+
+test "a dent in the middle of a large patch can be clicked" {
+  tab = open_tab("/")
+  tab.click("Repair")
+  drag(tab, [(400, 1500), (1200, 2100)])
+  tab.click("Dent")
+  drag(tab, [(800, 1800)])
+  tab.click("All entries")
+  drag(tab, [(800, 1800)])
+  expect tab.texts(css(".side-panel h2")) == ["Dent D15"]
+}
