@@ -36,10 +36,7 @@ pub fn place(entries: [Entry], camera: Camera) -> List<Tag> {
     owner = on_screen(entry.outline.bounds, camera)
     if not owner.overlaps(frame) { continue }
     text = entry.tag()
-    choices = places_for(owner, 22.0 + 7.0 * F64(text.size))
-    area = choices.min_by(
-      choice => (is_on_ruler(choice), taken.count(other => other.overlaps(choice)))
-    ) else panic("a tag has nowhere to go")
+    area = best_place(owner, 22.0 + 7.0 * F64(text.size), taken)
     taken.push(area)
     placed.push(Tag { number: entry.number, text, area })
   }
@@ -54,13 +51,19 @@ fn with_repeats(area: Area, camera: Camera) -> List<Area> {
 
 fn is_on_ruler(area: Area) -> Bool { area.y < camera.margin / 2.0 }
 
-// The best place comes first. A tag goes inside its outline if it fits, which keeps it off the
+fn Area.has_room_for_tag(self, width: F64) -> Bool {
+  @width > width + padding and @height > 2.0 * tag_height
+}
+
+// A tag goes inside its outline if it fits and hides nothing small, which keeps it off the
 // dimension lines of a close-up.
-fn places_for(owner: Area, width: F64) -> List<Area> {
+fn best_place(owner: Area, width: F64, taken: [Area]) -> Area {
   x = owner.x + (owner.width - width) / 2.0
   y = owner.y + (owner.height - tag_height) / 2.0
-  if owner.width > width + padding and owner.height > 2.0 * tag_height {
-    return [Area { x, y, width, height: tag_height }]
+  inside = Area { x, y, width, height: tag_height }
+  if owner.has_room_for_tag(width)
+      and taken.all(other => other.has_room_for_tag(width) or not other.overlaps(inside)) {
+    return inside
   }
 
   (above, below) = (owner.y - padding - tag_height, owner.y + owner.height + padding)
@@ -69,5 +72,7 @@ fn places_for(owner: Area, width: F64) -> List<Area> {
     (x, above), (x, below), (right, y), (left, y),
     (right, above), (left, above), (right, below), (left, below),
   ]
-  corners.map(corner => Area { x: corner.0, y: corner.1, width, height: tag_height })
+  choices = corners.map(corner => Area { ..inside, x: corner.0, y: corner.1 })
+  choices.min_by(choice => (is_on_ruler(choice), taken.count(other => other.overlaps(choice))))
+    else panic("a tag has nowhere to go")
 }
