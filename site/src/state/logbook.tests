@@ -40,3 +40,10 @@ test "each burst of typing is its own step to undo, however the one before was l
     expect register(tab) == earlier
   }
 }
+
+// A test can't kill its browser, so this checks that the chart is in the area that outlasts that.
+test "a change is saved where a crash can't take it" {
+  tab = open_tab("/")
+  type_a_burst(tab, "Aircraft")
+  expect (tab.stored(:unsent, "dent-chart") else "").contains(`"aircraft":"12"`)
+}
