@@ -59,9 +59,9 @@ test "the spreadsheet has the register's figures, and no live formula" {
 }
 
 test "a saved chart that can't be read is reported" {
-  tab = open_blank_tab()
-  tab.store(:local, "dent-chart", "[broken")
-  tab.visit("/")
+  tab = open_tab("/")
+  tab.store(each(:local, :unsent), "dent-chart", "[broken")
+  tab.reload()
   expect tab.has_text(css(".unreadable"), "couldn't be read")
 }
 

@@ -10,12 +10,18 @@ var history = History<Chart>.new(max_steps: 200)
 // What's typed in one field without leaving it is one step for Undo.
 var is_typing = false
 
-// Undo would erase what another tab has done, so such a change clears the history.
-live store = storage.slot("dent-chart", example_chart(), on.outside_change: forget_history())
+// The area is the one that outlasts a crash of the browser. Undo would erase what another tab has
+// done, so such a change clears the history.
+live store =
+  storage.slot("dent-chart", example_chart(), area: :unsent, on.outside_change: forget_history())
 
-pub live saved = @store.value
+// Earlier versions saved the chart here. It stands in until the first change.
+live earlier = storage.slot("dent-chart", example_chart())
+live is_stored = @store.found is not none or @store.is_unreadable
+
+pub live saved = if @is_stored { @store.value } else { @earlier.value }
 pub live assessed = assess(@saved)
-pub live is_unreadable = @store.is_unreadable
+pub live is_unreadable = if @is_stored { @store.is_unreadable } else { @earlier.is_unreadable }
 pub live can_undo = @history.can_undo()
 pub live can_redo = @history.can_redo()
 

@@ -1,4 +1,7 @@
-import test_tabs { BrowserTab, css, open_tab, role }
+import json
+import test_tabs { BrowserTab, css, open_blank_tab, open_tab, role }
+import ../rules/shapes { chart_of, oval }
+import ../steps { totals }
 
 with test_tabs
 
@@ -46,4 +49,45 @@ test "a change is saved where a crash can't take it" {
   tab = open_tab("/")
   type_a_burst(tab, "Aircraft")
   expect (tab.stored(:unsent, "dent-chart") else "").contains(`"aircraft":"12"`)
+}
+
+test "a chart that an earlier version saved still opens, and its changes are kept" {
+  set_time_limit(120s)
+  earlier_chart = chart_of([(oval(200, 950, 90, 90), none), (oval(1200, 950, 90, 90), 1.0)])
+  tab = open_blank_tab()
+  tab.store(:local, "dent-chart", json.encode(earlier_chart))
+  tab.visit("/")
+  expect totals(tab) == ["0", "1", "1"]
+  is_replaced = each(false, true)
+  if is_replaced {
+    for button in ["New", "Example chart", "Replace"] { tab.click(button) }
+  } else {
+    type_a_burst(tab, "Depth (mm)")
+  }
+
+  tab.reload()
+  expect totals(tab) == if is_replaced { ["6", "1", "4"] } else { ["1", "1", "0"] }
+  expect tab.browser_messages().is_empty()
+}
+
+test "a change that can't be saved is reported, and is saved with the next one that can" {
+  set_time_limit(120s)
+  tab = open_tab("/")
+  tab.set_storage_full(true)
+  type_a_burst(tab, "Depth (mm)")
+  expect tab.has_text(role(:alert), "couldn't be saved")
+  tab.set_storage_full(false)
+  type_a_burst(tab, "Remarks")
+  tab.reload()
+  expect totals(tab) == ["7", "1", "3"]
+}
+
+test "a tab that has been asleep doesn't erase what another has saved" {
+  tab = open_tab("/")
+  type_a_burst(tab, "Remarks")
+  other = chart_of([(oval(200, 950, 90, 90), none)])
+  tab.store(:unsent, "dent-chart", json.encode(other), is_heard: false)
+  tab.click(each("Undo", "Delete"))
+  tab.reload()
+  expect totals(tab) == ["0", "1", "0"]
 }

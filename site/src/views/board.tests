@@ -52,7 +52,7 @@ test "an outline is assessed while it's drawn, but isn't saved until it's let go
   hold(tab, [(650, 1700), (1100, 1800)])
   expect verdict(tab)
     == "Engineer review The dent is too large and too near rivets. Measure the depth of D14."
-  expect tab.stored(:local, "dent-chart") is none
+  expect tab.stored(:unsent, "dent-chart") is none
 }
 
 test "an interrupted touch, or a second finger, leaves no mark" {
