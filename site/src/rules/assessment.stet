@@ -58,6 +58,8 @@ pub fn assess(chart: Chart) -> Assessment {
     survey.has_its_span(group) and group.verdict == survey.deserved_verdict(group, chart.limits)
   }
 
+  claim every group in result.groups { survey.lists_its_faults(group, chart.limits) }
+
   // A missing depth never yields a pass, and nor does a broken limit.
   claim every group in result.groups {
     every dent in group.dents {

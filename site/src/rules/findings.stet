@@ -10,6 +10,8 @@ const max_named = 5
 pub data Check { rule: Rule, measured: Text, source: Text, limit: Text, outcome: Verdict }
 
 pub fn checks(group: Group) -> List<Check> {
+  claim result.map(check => check.rule) == Rule.all
+
   // The panel never ticks a broken limit, or one that needs a depth which is missing.
   claim every check in result { (check.outcome == :review) == group.broken.has(check.rule) }
 

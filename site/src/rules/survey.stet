@@ -105,6 +105,19 @@ pub spec fn deserved_verdict(group: Group, table: limits.Table) -> Verdict {
   if any dent in group.dents { dent.entry.depth is none } { :incomplete } else { :pass }
 }
 
+// A rule is listed as broken just when some dent breaks it in a zone that one of them touches.
+pub spec fn lists_its_faults(group: Group, table: limits.Table) -> Bool {
+  opaque
+
+  every rule: Rule {
+    group.broken.has(rule) == (any zone: Zone {
+      (any dent in group.dents { dent.touches(zone) }) and any dent in group.dents {
+        rule.is_broken(dent.reading(), group.span, table.for_zone(zone))
+      }
+    })
+  }
+}
+
 pub spec fn has_its_span(group: Group) -> Bool {
   opaque
 
@@ -115,6 +128,7 @@ pub spec fn has_its_span(group: Group) -> Bool {
 pub fn assess_together(take dents: List<Dent>, table: limits.Table) -> Group {
   claim result.dents == old dents and has_its_span(result)
   claim result.verdict == deserved_verdict(result, table)
+  claim lists_its_faults(result, table)
   claim if result.verdict == :pass { deserves_pass(result, table) }
   claim every dent in result.dents {
     if dent.entry.depth is none { result.verdict != :pass }
@@ -125,5 +139,16 @@ pub fn assess_together(take dents: List<Dent>, table: limits.Table) -> Group {
   span = outline.span(dents.map(dent => dent.entry.outline))
   readings = dents.map(dent => dent.reading())
   broken = verdict.broken_rules(readings, span, allowed)
+  prove every rule: Rule {
+    broken.has(rule) == (any dent in dents { rule.is_broken(dent.reading(), span, allowed) })
+  }
+
+  prove every rule: Rule {
+    every dent in dents {
+      rule.is_broken(dent.reading(), span, allowed)
+        == (any zone in zones { rule.is_broken(dent.reading(), span, table.for_zone(zone)) })
+    }
+  }
+
   Group { dents, span, zones, allowed, broken, verdict: verdict.judge(readings, span, allowed) }
 }

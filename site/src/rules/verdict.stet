@@ -27,7 +27,7 @@ pub table Rule | label: Str      | fault: Str {
   repair       | "To a repair"   | "too near a repair"
 }
 
-fn Rule.is_broken(self, dent: Reading, span: Int, allowed: Limits) -> Bool {
+pub fn Rule.is_broken(self, dent: Reading, span: Int, allowed: Limits) -> Bool {
   match self {
     :depth => dent.depth is some(depth) and depth > allowed.max_depth
     :span => span > allowed.max_span
