@@ -53,9 +53,14 @@ pub fn Chart.find(self, number: Int) -> Entry? {
   @entries.first_where(entry => entry.number == number)
 }
 
+spec fn have_same_heading_and_limits(a: Chart, b: Chart) -> Bool {
+  a.aircraft == b.aircraft and a.inspector == b.inspector and a.limits == b.limits
+}
+
 // Returns the new entry's number, or none if the chart is full. A dent starts with no depth.
 pub fn Chart.add(edit self, kind: Kind, outline: Outline) -> Int? {
   claim (result is none) == (old @entries.size == max_entries or old @next_number == max_number)
+  claim have_same_heading_and_limits(self, old self)
   claim if result is some(added) {
     added == old @next_number
       and @next_number == added + 1
@@ -75,7 +80,7 @@ pub fn Chart.add(edit self, kind: Kind, outline: Outline) -> Int? {
 pub fn Chart.update(edit self, entry: Entry) {
   claim @entries
     == (old @entries).map(other => if other.number == entry.number { entry } else { other })
-  claim @next_number == old @next_number
+  claim @next_number == old @next_number and have_same_heading_and_limits(self, old self)
 
   position = @entries.find_where(other => other.number == entry.number) else return
   @entries[position] = entry
@@ -85,7 +90,7 @@ pub fn Chart.update(edit self, entry: Entry) {
 pub fn Chart.remove(edit self, number: Int) {
   claim every entry in old @entries { @entries.has(entry) == (entry.number != number) }
   claim every entry in @entries { (old @entries).has(entry) }
-  claim @next_number == old @next_number
+  claim @next_number == old @next_number and have_same_heading_and_limits(self, old self)
 
   position = @entries.find_where(entry => entry.number == number) else return
   _ = @entries.remove(position)
