@@ -61,6 +61,19 @@ fn to_rivets(dent: Entry) -> Int {
   least
 }
 
+// The nearest stringer that's at `y` or beyond it, going this way.
+fn stringer_from(y: Int, step: Int) -> Text {
+  if y.floor_mod(250) != 125 { return stringer_from(y + step, step) }
+  from_crown = y.floor_mod(4000) - 2000
+  "S{from_crown.abs() / 250 + 1}{if from_crown < 0 { "R" } else { "L" }}"
+}
+
+fn location_of(entry: Entry) -> Text {
+  Bounds { left, top, along, around } = entry.outline.bounds
+  frames = "FR{left / 500 + 1}–FR{(left + along).ceil_div(500) + 1}"
+  "{frames}, {stringer_from(top, -1)}–{stringer_from(top + around, 1)}"
+}
+
 fn to_repair(dent: Entry, made: Chart) -> Int? {
   made.entries.filter(other => other.kind == :repair).map(other => gap_between(dent, other)).min()
 }
@@ -138,6 +151,7 @@ test "the register agrees with a slow one" (seed: u64) {
   expect lines.map(line => line.number) == made.entries.map(entry => entry.number)
   for i, entry in made.entries {
     line = lines[i]
+    expect line.location == location_of(entry)
     if entry.kind == :repair {
       expect line.result() == "Old repair" and line.depth is none
       continue

@@ -52,7 +52,9 @@ pub fn lines(chart: Chart, assessed: Assessment) -> List<Line> {
 }
 
 spec fn is_about(line: Line, entry: Entry) -> Bool {
-  line.number == entry.number and line.remarks == entry.remarks
+  line.number == entry.number
+    and line.remarks == entry.remarks
+    and line.location == structure.location(entry.outline.bounds)
 }
 
 spec fn reports(line: Line, dent: Dent, group: Group) -> Bool {
