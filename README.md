@@ -39,34 +39,39 @@ These are proved for every chart, whenever its assessment finishes:
   if they cross, or if one starts inside the other.
 - **A group goes to an engineer just when** it's known to break a limit of a zone that it touches,
   or has a dent on a door or a window. Otherwise it passes if it has all its depths.
+- A group has a check for each of the five limits, which is marked as broken just when one of its
+  dents breaks that limit in a zone that the group touches.
 - A dent's clearance to repairs is its gap to the nearest one. Its clearance to rivets is that to the
   nearest frame, stringer, door or window.
 - A span is the distance between a group's two farthest corners, by the shorter way, rounded up.
-- The frames and stringers that locate an entry are the nearest ones on either side of it.
+- The frames and stringers that are found for an entry are the nearest ones on either side of it, and
+  each line has its own entry's location. Putting those into words is only tested.
 - No two entries have the same number. A new dent has no depth, and adding, changing or deleting an
-  entry leaves the others alone.
+  entry leaves the others, and the limits, alone.
 
 The proofs stop at these, which are only tested:
 
-- **A dent's width,** which decides whether it's too sharp. It's compared with a slow search.
+- **A dent's width,** which decides whether it's too sharp. It's compared with a slow search. A
+  bent crease measures far wider than it is, which is the first question in NOTES.md.
 - **What the claims share with the code:** an outline's corners, where the structure, zones, doors
   and windows are, which column of the table is a zone's, and the copying of a dent's figures into
   the reading that's judged.
 - That an outline's first corner is enough to tell whether it's inside one that it doesn't cross.
-- **Words and names:** a result's label, its reason, the panel's figures and which limits it marks as
-  broken, the names of groups, frames, stringers and rivet rows, and the spreadsheet's text.
-- Reading a typed depth.
+- **Words and names:** a result's label, its reason, the panel's figures, the names of groups,
+  frames, stringers and rivet rows, and the spreadsheet's text.
+- Reading a typed depth, and turning a drag into an outline.
 - **All that the page shows and does:** the drawing, the panel, the register's table and its
   printout, dragging, typing, Undo, files, saving and a second tab. That includes giving the register
-  the right chart's assessment. Printing is tested by its styles, and not on paper.
+  the right chart's assessment. Printing is tested by its styles, and not on paper. That a chart
+  outlasts a crash was tried by hand, and the tests check only where it's saved.
 
 The whole register is also compared with a slow one, on generated charts of rectangles.
 
 A chart that's opened or read from the browser is checked at run time, and refused if its numbers,
 sizes, depths or limits aren't valid. No claim says that the code never panics.
 
-The whole chart is assessed again at each move of a drag. With 180 dents in one group, a test build
-managed about four frames a second.
+The whole chart is assessed again at each key, and each move of a drag. With 200 dents in one group, a
+key took about 0.2 seconds, or 2.4 seconds with the spacing limit at its greatest.
 
 ## The code
 
