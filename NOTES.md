@@ -11,7 +11,7 @@ The first three can let a dent pass that perhaps shouldn't, so settle them befor
 - **Should a limit of 0 pass a dent that's on a patch, or across a rivet row?** Here it does, since 0
   switches that limit off. It could go to an engineer whatever the limit, as a dent on a door does.
 - **Is a 32-sided polygon near enough for an oval?** Here an oval is drawn and measured as one. Its
-  sides are up to 0.5% of the radius inside the curve, so two 200 mm circles that are 99.6 mm apart
+  sides are up to 0.5% of the radius inside the curve, so two 200 mm circles that are 99.5 mm apart
   can measure 100, and be assessed apart. A polygon outside the curve would err the strict way.
 - **Does a missing depth need an engineer?** Here it's a third result, "Depth missing", which the
   trainee clears by measuring. If another limit is already broken, the result is "Engineer review".

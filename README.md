@@ -54,8 +54,8 @@ The proofs stop at these, which are only tested:
 - **A dent's width,** which decides whether it's too sharp. It's compared with a slow search. A
   bent crease measures far wider than it is, which is the first question in NOTES.md.
 - **What the claims share with the code:** an outline's corners, where the structure, zones, doors
-  and windows are, which column of the table is a zone's, and the copying of a dent's figures into
-  the reading that's judged.
+  and windows are, which column of the table is a zone's, which of the five checks a broken limit
+  goes under, and the copying of a dent's figures into the reading that's judged.
 - That an outline's first corner is enough to tell whether it's inside one that it doesn't cross.
 - **Words and names:** a result's label, its reason, the panel's figures, the names of groups,
   frames, stringers and rivet rows, and the spreadsheet's text.
