@@ -24,7 +24,53 @@ skin until D7 and D8 meet in the middle.
 
 The chart is saved in the browser, and can be downloaded and opened elsewhere. `?` lists the keys.
 
-## The rules, and how they're checked
+## Rules that must always hold
+
+- Distances wrap around the fuselage, and never from nose to tail.
+- Dents that are closer than the spacing limit are one group, and so are chains of them.
+- A missing depth never yields a pass, for a dent or for its group.
+- A dent on a door or a window sends its group to an engineer, whatever the limits are.
+- The register lists every entry, and has no filter that could leave one off a printout.
+
+## Other rules that a user would notice
+
+- A missing depth is a third result, "Depth missing", which the trainee clears by measuring. If
+  another limit is already broken, the result is "Engineer review".
+- A group has the worst depth, sharpness and clearances of its dents, the span of them all, and the
+  strictest limits of the zones that they touch.
+- Old repairs are located and listed, but get no verdict, and don't link dents into a chain.
+  Clearance is to a patch's edge, and its own rivets aren't a rivet row.
+- A dent that's less than 1 mm from the edge of a door or a window counts as on it.
+- A minimum of 0 switches that limit off, even for a dent on a patch or across a frame.
+- An oval is the 32-sided outline that's drawn.
+- A trace's width is the narrowest caliper that fits over its whole outline.
+- Gaps are measured edge to edge along the skin, and to the center line of a rivet row. The edge of
+  a window or a door counts as a rivet row, and a dent that's anywhere on one measures 0 mm to it.
+- Zones, frames and stringers go by the rectangle around an outline. A trace that was edited by hand
+  so as not to fill its rectangle still opens, and its size, location and rivet rows go by that too.
+- Tracing needs a pointer. The keys mark only ovals and rectangles.
+- A trace keeps at most 48 corners. It drops its slightest bends first, and keeps a thin tail.
+- Gaps, widths and ratios round down to whole numbers, and spans round up.
+- A figure that equals its limit passes. Dents at exactly the spacing limit are apart.
+- A depth is 0.01 to 99.99 mm, in digits with a point or a comma. Anything else in its field,
+  including 0 or an exponent, makes it missing. A depth limit is written in the same way.
+- A limit, a position or a size takes effect at Enter, or when its field is left. One that isn't
+  valid is turned down, and the old one stays. One that's typed but not entered is lost at a reload.
+- An outline that would stick out past the nose or the tail is moved back onto the skin.
+- A press on the blank board around the skin only moves the view.
+- The crown is above the S3 stringers, and the belly is below the S6s. A border is in both zones.
+- An outline is 5 to 2,000 mm each way, and a trace stays within 1,000 mm of its start each way.
+- A chart holds 200 entries. Dents and repairs share one run of numbers, and a deleted entry's
+  number isn't used again. Undoing an entry's creation does free its number.
+- Escape, a second finger or an interrupted touch drops a drag, and leaves the chart as it was.
+- Undo goes back 200 steps, and what's typed in one field without leaving it is one step. A reload,
+  or a change in another tab, clears its history.
+- A saved chart outlasts a crash of the browser. If one can't be read, the example shows with a
+  warning, and the first change takes its place.
+- A blank chart keeps the limits. The example, or an opened file, brings its own.
+- Printing gives the register, whichever screen is showing. An open dialog is printed in its place.
+
+## How the rules are checked
 
 These are proved for every chart, whenever its assessment finishes:
 
@@ -51,8 +97,7 @@ These are proved for every chart, whenever its assessment finishes:
 
 The proofs stop at these, which are only tested:
 
-- **A dent's width,** which decides whether it's too sharp. It's compared with a slow search. A
-  bent crease measures far wider than it is, which is the first question in NOTES.md.
+- **A dent's width,** which decides whether it's too sharp. It's compared with a slow search.
 - **What the claims share with the code:** an outline's corners, where the structure, zones, doors
   and windows are, which column of the table is a zone's, which of the five checks a broken limit
   goes under, and the copying of a dent's figures into the reading that's judged.

@@ -1,4 +1,4 @@
-// A slow register for charts of rectangles, written from SPEC.md and NOTES.md. It calls none of the
+// A slow register for charts of rectangles, written from SPEC.md and README.md. It calls none of the
 // code that it checks, and none of the definitions that the claims use.
 import random
 import ./assessment
