@@ -1,5 +1,14 @@
 // What the page tests have in common. Positions on the sheet are in millimeters.
-import test_tabs { BrowserTab, css }
+import json
+import test_tabs { BrowserTab, css, open_blank_tab }
+import ./rules/chart { Chart }
+
+pub fn open_chart(saved: Chart) -> BrowserTab {
+  tab = open_blank_tab()
+  tab.store(:local, "dent-chart", json.encode(saved))
+  tab.visit("/")
+  tab
+}
 
 pub fn point(tab: BrowserTab, x: Int, y: Int) { tab.point_at(css("#sheet"), F64(x), F64(y)) }
 

@@ -1,5 +1,5 @@
-// A slow register for charts of rectangles, written from SPEC.md and README.md. It calls none of the
-// code that it checks, and none of the definitions that the claims use.
+// A slow register for charts of rectangles, written from SPEC.md and README.md. It calls none of
+// the code that it checks, and none of the definitions that the claims use.
 import random
 import ./assessment
 import ./chart { Chart, Entry }

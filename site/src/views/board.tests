@@ -1,5 +1,6 @@
 import test_tabs { css, open_tab, role, wait }
-import ../steps { checks, drag, hold, pick, totals, verdict, bounds_fields }
+import ../rules/chart { Chart }
+import ../steps { checks, drag, hold, open_chart, pick, totals, verdict, bounds_fields }
 
 with test_tabs
 
@@ -216,4 +217,32 @@ test "a dent in the middle of a large patch can be clicked" {
   tab.click("All entries")
   drag(tab, [(800, 1800)])
   expect tab.texts(css(".side-panel h2")) == ["Dent D15"]
+}
+
+test "a bent crease is as sharp as its arms" {
+  tab = open_chart(Chart())
+  tab.click("Trace")
+  drag(tab, [(2190, 1940), (2310, 1940), (2310, 1950), (2200, 1950), (2200, 2060), (2190, 2060)])
+  tab.type("Depth (mm)", "1")
+  expect verdict(tab) == "Engineer review The dent is too sharp."
+  expect checks(tab)[2] == "! Width ÷ depth D1 is 11 mm wide 11 min 40"
+}
+
+test "a triangle is as wide as the circle inside it" {
+  tab = open_chart(Chart())
+  tab.click("Trace")
+  drag(tab, [(2210, 1970), (2290, 1970), (2210, 2030)])
+  tab.type("Depth (mm)", "1.1")
+  expect verdict(tab) == "Engineer review The dent is too sharp."
+  expect tab.texts(css(".checks small"))[4] is "D1 is 40 mm wide" | "D1 is 39 mm wide"
+  tab.type("Depth (mm)", "0.9")
+  expect verdict(tab) == "Within limits The dent meets every limit."
+}
+
+test "a trace that's one straight stroke has no width" {
+  tab = open_chart(Chart())
+  tab.click("Trace")
+  drag(tab, [(2210, 1970), (2290, each(1970, 2030))])
+  tab.type("Depth (mm)", "0.1")
+  expect checks(tab)[2] == "! Width ÷ depth D1 is 0 mm wide 0 min 40"
 }
