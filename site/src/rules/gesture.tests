@@ -72,3 +72,12 @@ test "a trace of a few straight strokes reaches the end of each, however slowly 
     expect gap.between(made, box(x - 3, y - 3, 6, 6), 1) is not none
   }
 }
+
+test "a trace that goes out, or out and back, along one line has no width" (
+  step: (i8, i8),
+  comes_back: Bool,
+) {
+  if step == (0, 0) { return }
+  out = List.filled_by(each(2, 3, 8), i => (3000 + i * step.0, 3950 + i * step.1))
+  expect draw(:freehand, if comes_back { out + out.reversed() } else { out }).width() == 0
+}

@@ -2,6 +2,7 @@
 // resizing it changes only the bounds, and never wears the shape down.
 import json { Json }
 import ./fuselage { Bounds, Extent }
+import ./polygons
 
 // Corners are kept in tenths of a millimeter, so that an oval of any size has an exact middle.
 pub const per_mm = 10
@@ -81,6 +82,11 @@ pub fn Point.squared_distance(self, other: Point) -> Int {
 
 // The narrowest opening of a caliper that the outline fits in, in millimeters, rounded down.
 pub fn Outline.width(self) -> Int {
+  // A trace never measures wider than the largest circle inside it.
+  claim if @shape is :traced(_) and result != 0 {
+    polygons.has_room_for_circle(@corners(), result * per_mm / 2)
+  }
+
   if @shape is not :traced(_) { return min(@bounds.along, @bounds.around) }
 
   hull = convex_hull(@corners())

@@ -46,12 +46,9 @@ test "a trace's width matches a caliper that's laid along every pair of corners"
   seed: u64,
   bounds: Bounds,
 ) {
-  // A coarse grid gives corners that repeat, or lie in a line.
   var rng = random.new(seed)
-  trace: Trace =
-    List.filled_by(3 + rng.below(8), _ => (rng.below(9) * 2500 - half, rng.below(9) * 2500 - half))
-  traced = Outline { bounds, shape: :traced(trace) }
-  corners = traced.corners().map(corner => (F64(corner.x) / 10.0, F64(corner.y) / 10.0))
+  traced = scribble(edit rng, bounds)
+  corners = corners_in_mm(traced)
   var narrowest = F64.infinity()
   for (x, y) in corners {
     for (u, v) in corners {
@@ -67,4 +64,63 @@ test "a trace's width matches a caliper that's laid along every pair of corners"
   }
 
   expect -0.000001 < narrowest - F64(traced.width()) < 1.0
+}
+
+// A coarse grid gives corners that repeat or lie in a line, and edges that cross or are retraced.
+fn scribble(edit rng: random.Rng, bounds: Bounds) -> Outline {
+  trace: Trace =
+    List.filled_by(3 + rng.below(8), _ => (rng.below(9) * 2500 - half, rng.below(9) * 2500 - half))
+  Outline { bounds, shape: :traced(trace) }
+}
+
+fn corners_in_mm(shape: Outline) -> List<(F64, F64)> {
+  shape.corners().map(corner => (F64(corner.x) / 10.0, F64(corner.y) / 10.0))
+}
+
+// The diameter of the largest circle with this center. It's inside if the edges turn around it.
+fn circle_at(x: F64, y: F64, corners: [(F64, F64)]) -> F64 {
+  var radius = F64.infinity(), turned = 0.0
+  for i, start in corners {
+    end = corners[(i + 1) % corners.size]
+    (ax, ay, bx, by) = (start.0 - x, start.1 - y, end.0 - x, end.1 - y)
+    (cross, dot) = (ax * by - ay * bx, ax * bx + ay * by)
+    turned += cross.atan2(dot)
+    radius = min(radius, ax.hypot(ay))
+    if dot < min(ax * ax + ay * ay, bx * bx + by * by) {
+      radius = min(radius, cross.abs() / (ax - bx).hypot(ay - by))
+    }
+  }
+
+  if turned.abs() > 3.0 { 2.0 * radius } else { 0.0 }
+}
+
+test "a trace's width matches a search of every center for the largest circle" (seed: u64) {
+  set_time_limit(120s)
+  var rng = random.new(seed)
+  (along, around) = (5 + rng.below(36), 5 + rng.below(26))
+  traced = scribble(edit rng, Bounds.at(100, 3990, along, around))
+  corners = corners_in_mm(traced)
+  var largest = 0.0
+  for i in 0..=along * 3 {
+    for j in 0..=around * 3 {
+      largest = max(largest, circle_at(100.0 + F64(i) / 3.0, 3990.0 + F64(j) / 3.0, corners))
+    }
+  }
+
+  // The best center is at most 0.24 mm from one that was tried.
+  expect largest.floor() - 1.0 <= F64(traced.width()) <= largest + 0.48
+}
+
+test "a triangle of any size is as wide as its incircle" (
+  bounds: Bounds,
+  a: (Share, Share),
+  b: (Share, Share),
+  c: (Share, Share),
+) {
+  triangle = Outline { bounds, shape: :traced([a, b, c]) }
+  [p, q, r] = corners_in_mm(triangle)[..] else panic("a triangle has three corners")
+  area = ((q.0 - p.0) * (r.1 - p.1) - (q.1 - p.1) * (r.0 - p.0)).abs() / 2.0
+  perimeter = [(p, q), (q, r), (r, p)].sum(((from, to)) => (from.0 - to.0).hypot(from.1 - to.1))
+  diameter = 4.0 * area / max(perimeter, 0.1)
+  expect diameter.floor() - 1.0 <= F64(triangle.width()) <= diameter + 0.000001
 }

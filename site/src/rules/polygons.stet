@@ -1,4 +1,5 @@
-// What it means for two polygons on the flat drawing to be close. Nothing here runs.
+// What it means for two polygons on the flat drawing to be close, and for a circle to fit in one.
+// Nothing here runs.
 import ./edges
 import ./outline { Point }
 
@@ -30,6 +31,17 @@ pub spec fn after(polygon: [Point], corner: Int) -> Point {
 
 pub spec fn starts_inside(inner: [Point], outer: [Point]) -> Bool {
   inner.size > 0 and windings(outer, inner[0], outer.size) != 0
+}
+
+// Whether some circle has its center inside the polygon, and no place on an edge within its radius.
+pub spec fn has_room_for_circle(polygon: [Point], radius: Int) -> Bool {
+  any center: Point { holds_circle(polygon, center, radius) }
+}
+
+pub spec fn holds_circle(polygon: [Point], center: Point, radius: Int) -> Bool {
+  windings(polygon, center, polygon.size) != 0 and every i in 0..polygon.size {
+    not edges.are_closer(center, center, polygon[i], after(polygon, i), radius * radius)
+  }
 }
 
 // How often the first `count` edges wind around the point.
