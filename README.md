@@ -29,6 +29,7 @@ The chart is saved in the browser, and can be downloaded and opened elsewhere. `
 - Distances wrap around the fuselage, and never from nose to tail.
 - Dents that are closer than the spacing limit are one group, and so are chains of them.
 - A missing depth never yields a pass, for a dent or for its group.
+- A traced dent never measures wider than the largest circle inside it.
 - A dent on a door or a window sends its group to an engineer, whatever the limits are.
 - The register lists every entry, and has no filter that could leave one off a printout.
 
@@ -43,7 +44,11 @@ The chart is saved in the browser, and can be downloaded and opened elsewhere. `
 - A dent that's less than 1 mm from the edge of a door or a window counts as on it.
 - A minimum of 0 switches that limit off, even for a dent on a patch or across a frame.
 - An oval is the 32-sided outline that's drawn.
-- A trace's width is the narrowest caliper that fits over its whole outline.
+- An oval's or a rectangle's width is its shorter side. A trace's is the diameter of the largest
+  circle that fits inside it without crossing any line of its outline, and may read 1 mm less. So **a
+  broad dent with a thin tail goes by its broad part,** however sharp the tail is.
+- A trace that encloses nothing, such as one straight stroke, is 0 wide. A click with Trace still
+  makes an oval.
 - Gaps are measured edge to edge along the skin, and to the center line of a rivet row. The edge of
   a window or a door counts as a rivet row, and a dent that's anywhere on one measures 0 mm to it.
 - Zones, frames and stringers go by the rectangle around an outline. A trace that was edited by hand
@@ -89,6 +94,8 @@ These are proved for every chart, whenever its assessment finishes:
   dents breaks that limit in a zone that the group touches.
 - A dent's clearance to repairs is its gap to the nearest one. Its clearance to rivets is that to the
   nearest frame, stringer, door or window.
+- **A trace never measures wider than the largest circle inside it.** Unless its width is 0, a circle
+  of that width has its center inside the outline as it's drawn, and crosses none of its edges.
 - A span is the distance between a group's two farthest corners, by the shorter way, rounded up.
 - The frames and stringers that are found for an entry are the nearest ones on either side of it, and
   each line has its own entry's location. Putting those into words is only tested.
@@ -97,7 +104,8 @@ These are proved for every chart, whenever its assessment finishes:
 
 The proofs stop at these, which are only tested:
 
-- **A dent's width,** which decides whether it's too sharp. It's compared with a slow search.
+- **That a trace's width is at most 1 mm short.** It's compared with a slow search, and with the
+  incircles of triangles. An oval's or a rectangle's width is only tested too.
 - **What the claims share with the code:** an outline's corners, where the structure, zones, doors
   and windows are, which column of the table is a zone's, which of the five checks a broken limit
   goes under, and the copying of a dent's figures into the reading that's judged.

@@ -182,7 +182,7 @@ fn bounds_gap(a: Bounds, b: Bounds, turns: Turns) -> Int {
 }
 
 // `squared` is the square of the length, rounded down.
-data Line { squared: Size, from: Point, to: Point }
+pub data Line { squared: Size, from: Point, to: Point }
 
 fn shortest_line(a: [Point], b: [Point]) -> Line {
   claim every p in a {
@@ -219,7 +219,7 @@ fn corners_to_edges(corners: [Point], polygon: [Point]) -> Line {
   lines.min_by(line => line.squared) else panic("an outline has no corners")
 }
 
-fn to_edges(from: Point, polygon: [Point]) -> Line {
+pub fn to_edges(from: Point, polygon: [Point]) -> Line {
   claim every corner in polygon { result.squared <= edges.squared_gap(from, corner) }
   claim every limit: Int {
     (result.squared < limit) == polygons.is_near(from, polygon, limit)
@@ -305,7 +305,7 @@ fn separates(p: Point, q: Point, r: Point, s: Point) -> Bool {
 }
 
 // This counts windings, so a hand that goes around twice still encloses the middle.
-fn encloses(polygon: [Point], point: Point) -> Bool {
+pub fn encloses(polygon: [Point], point: Point) -> Bool {
   claim result == (polygons.windings(polygon, point, polygon.size) != 0)
 
   var windings = 0

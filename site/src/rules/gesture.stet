@@ -96,12 +96,13 @@ fn traced(path: [Spot]) -> Outline {
   }
 
   bounds = spanning(low, high)
-  if spots.size < 3 or low.x == high.x or low.y == high.y {
-    return Outline { bounds, shape: :oval }
-  }
+  if low.x == high.x or low.y == high.y { return Outline { bounds, shape: outline.stroke } }
 
-  trace =
+  var trace =
     spots.map(spot => (outline.share(spot.x, low.x, high.x), outline.share(spot.y, low.y, high.y)))
+
+  // A polygon needs a third corner, so a single stroke goes back to its start.
+  if trace.size == 2 { trace.push(trace[0]) }
   Outline { bounds, shape: :traced(trace) }
 }
 

@@ -24,7 +24,7 @@ test "a long trace keeps the corners that matter" {
   down = List.filled_by(401, i => (1300, 3900 + i))
   triangle = draw(:freehand, across + down)
   expect triangle.bounds == Bounds.at(1000, 3900, 300, 400)
-  expect outline.span([triangle]) == 500 and triangle.width() == 240
+  expect outline.span([triangle]) == 500 and triangle.width() is 199 | 200
 }
 
 test "any drag makes an outline that reaches each side of its bounds" (

@@ -1,6 +1,7 @@
 // The outline of a dent or a patch is a shape that's stretched to fill its bounds. So moving or
 // resizing it changes only the bounds, and never wears the shape down.
 import json { Json }
+import ./circle
 import ./fuselage { Bounds, Extent }
 import ./polygons
 
@@ -21,6 +22,9 @@ pub Shape is Json
 
 pub data Outline { bounds: Bounds, shape: Shape }
 pub Outline is Json
+
+// A line that encloses nothing. It slants, since a shape has to reach each side of its bounds.
+pub const stroke = Shape.traced([(-half, -half), (half, half), (-half, -half)])
 
 const rectangle_trace: Trace = [(-half, -half), (half, -half), (half, half), (-half, half)]
 const oval_trace: Trace = List.filled_by(32, step => on_circle(F64(step) * 360.0 / 32.0))
@@ -80,7 +84,8 @@ pub fn Point.squared_distance(self, other: Point) -> Int {
   (@x - other.x) * (@x - other.x) + (@y - other.y) * (@y - other.y)
 }
 
-// The narrowest opening of a caliper that the outline fits in, in millimeters, rounded down.
+// An oval or a rectangle is as wide as its shorter side, and a trace as the largest circle inside
+// it.
 pub fn Outline.width(self) -> Int {
   // A trace never measures wider than the largest circle inside it.
   claim if @shape is :traced(_) and result != 0 {
@@ -89,36 +94,7 @@ pub fn Outline.width(self) -> Int {
 
   if @shape is not :traced(_) { return min(@bounds.along, @bounds.around) }
 
-  hull = convex_hull(@corners())
-  var narrowest = Int.max_value()
-  for i, a in hull {
-    b = hull[(i + 1) % hull.size]
-    area = hull.map(corner => side_of(a, b, corner).abs()).max() else 0
-    if area == 0 { return 0 }
-    narrowest = min(narrowest, area * area / a.squared_distance(b))
-  }
-
-  narrowest.isqrt() / per_mm
-}
-
-fn convex_hull(points: [Point]) -> List<Point> {
-  ordered = points.sorted_by(point => (point.x, point.y))
-  half_hull(ordered) + half_hull(ordered.reversed())
-}
-
-fn half_hull(ordered: [Point]) -> List<Point> {
-  var hull = List<Point>()
-  for point in ordered {
-    while hull.size >= 2 and side_of(hull[hull.size - 2], hull[hull.size - 1], point) <= 0 {
-      _ = hull.pop()
-    }
-
-    hull.push(point)
-  }
-
-  // The other half starts with this point.
-  _ = hull.pop()
-  hull
+  circle.largest_in(@corners(), @bounds)
 }
 
 // Whether no two corners of the outlines are more than `mm` apart.

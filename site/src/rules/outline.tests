@@ -25,6 +25,23 @@ test "an outline with no area has no width" {
   expect Outline { bounds: Bounds.at(0, 0, 100, 100), shape }.width() == 0
 }
 
+test "a trace that goes around twice is as wide as once, and one that goes back has no width" {
+  (square, bounds) = (rectangle_trace, Bounds.at(0, 0, 100, 100))
+  expect Outline { bounds, shape: :traced(square[..] + square[..]) }.width() == 100
+  back = [square[0]] + square.reversed()
+  expect Outline { bounds, shape: :traced(square[..] + back) }.width() == 0
+}
+
+test "a bent crease of any length is as wide as its elbow" {
+  // The arms are a hundredth of its length wide, and the elbow is 1.17 times that.
+  (length, elbow) = each((100, 1), (1000, 11), (2000, 23))
+  shape = Shape.traced([
+    (-10_000, -10_000), (10_000, -10_000), (10_000, -9800),
+    (-9800, -9800), (-9800, 10_000), (-10_000, 10_000),
+  ])
+  expect elbow - 1 <= Outline { bounds: Bounds.at(0, 3950, length, length), shape }.width() <= elbow
+}
+
 test "no outline is wider than its bounds" (outline: Outline) {
   expect 0 <= outline.width() <= min(outline.bounds.along, outline.bounds.around)
 }
@@ -42,7 +59,8 @@ test "a span matches a search of every pair of corners" (a: Outline, b: Outline,
   expect -0.000001 < F64(span([a, b, c])) - longest < 1.0
 }
 
-test "a trace's width matches a caliper that's laid along every pair of corners" (
+// Widths were once taken by caliper, so a dent that was too sharp by that is too sharp still.
+test "a trace is no wider than a caliper that's laid along any pair of corners" (
   seed: u64,
   bounds: Bounds,
 ) {
@@ -63,7 +81,7 @@ test "a trace's width matches a caliper that's laid along every pair of corners"
     }
   }
 
-  expect -0.000001 < narrowest - F64(traced.width()) < 1.0
+  expect F64(traced.width()) < narrowest + 0.000001
 }
 
 // A coarse grid gives corners that repeat or lie in a line, and edges that cross or are retraced.

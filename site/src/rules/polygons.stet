@@ -44,6 +44,19 @@ pub spec fn holds_circle(polygon: [Point], center: Point, radius: Int) -> Bool {
   }
 }
 
+// The code looks only at each edge's ends, and at the perpendicular to it, which is enough.
+pub proof fn nearest_edge_decides(polygon: [Point], center: Point, radius: Int) {
+  require windings(polygon, center, polygon.size) != 0
+  require not is_near(center, polygon, radius * radius)
+  claim holds_circle(polygon, center, radius)
+
+  prove every i in 0..polygon.size {
+    not edges.are_closer(center, center, polygon[i], after(polygon, i), radius * radius)
+  } by {
+    edges.ends_and_crossings_decide(center, center, polygon[i], after(polygon, i), radius * radius)
+  }
+}
+
 // How often the first `count` edges wind around the point.
 pub spec fn windings(polygon: [Point], point: Point, count: Int) -> Int {
   require 0 <= count <= polygon.size

@@ -44,6 +44,7 @@ test "help opens by its key or its button" {
   tab = open_tab("/")
   if each(true, false) { tab.press("?") } else { tab.click("Help") }
   expect tab.is_visible(role(:dialog, "How the chart works"))
+  expect tab.has_text(role(:dialog), "the largest circle that fits inside it")
   tab.click("Close")
   expect tab.count(role(:dialog)) == 0
 }

@@ -35,7 +35,7 @@ test "a trace can run off the edge of the drawing" {
   tab.type("Depth (mm)", "2")
   expect bounds_fields(tab) == ["730", "0", "160", "120"]
   expect checks(tab)[1..3]
-    == ["✓ Span end to end 200 mm max 300", "✓ Width ÷ depth D14 is 96 mm wide 48 min 25"]
+    == ["✓ Span end to end 200 mm max 300", "✓ Width ÷ depth D14 is 79 mm wide 39 min 25"]
 }
 
 test "a repair beside a dent that had passed sends it for review" {

@@ -24,6 +24,12 @@ pub view Help(on.close) {
           "Dents whose halos overlap are closer than the spacing limit. They share one verdict, "
           "which goes by the worst of their figures and by the span of them all."
         </p>
+        <h3>"Width"</h3>
+        <p>
+          "A traced dent's width is the diameter of the largest circle that fits inside it without "
+          "crossing its outline, rounded down to whole millimeters. It may read 1 mm less, but "
+          "never more. An oval's or a rectangle's is its shorter side."
+        </p>
         <h3>"Verdicts"</h3>
         <p>
           "Any broken limit needs an engineer's review, and so does a dent on a door or a window. "
