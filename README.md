@@ -95,7 +95,8 @@ These are proved for every chart, whenever its assessment finishes:
 - A dent's clearance to repairs is its gap to the nearest one. Its clearance to rivets is that to the
   nearest frame, stringer, door or window.
 - **A trace never measures wider than the largest circle inside it.** Unless its width is 0, a circle
-  of that width has its center inside the outline as it's drawn, and crosses none of its edges.
+  of that width has its center inside the outline as it's drawn, and crosses none of its edges. A
+  width that's remembered from before a change is the one that would be measured afresh.
 - A span is the distance between a group's two farthest corners, by the shorter way, rounded up.
 - The frames and stringers that are found for an entry are the nearest ones on either side of it, and
   each line has its own entry's location. Putting those into words is only tested.

@@ -5,6 +5,7 @@ import ./gap { Gap }
 import ./limits { Spacing }
 import ./survey { Dent, Group }
 import ./verdict { Verdict }
+import ./widths { Widths }
 
 // Two dents that are closer than the spacing limit, by their positions in the list of dents.
 pub data Neighbors { first: Size, second: Size, gap: Gap }
@@ -38,7 +39,8 @@ spec fn keeps_neighbors_together(parts: [Int], dents: [Dent], spacing: Spacing) 
   }
 }
 
-pub fn assess(chart: Chart) -> Assessment {
+// What's in `known` only saves time.
+pub fn assess(chart: Chart, known: Widths = Widths()) -> Assessment {
   // No dent is left out.
   claim result.dents.map(dent => dent.entry) == chart.entries.filter(entry => entry.kind == :dent)
 
@@ -73,7 +75,7 @@ pub fn assess(chart: Chart) -> Assessment {
 
   repairs = chart.entries.filter(entry => entry.kind == :repair)
   entries = chart.entries.filter(entry => entry.kind == :dent)
-  dents = entries.map(entry => survey.measure(entry, repairs))
+  dents = entries.map(entry => survey.measure(entry, repairs, known: known))
   neighbors = find_neighbors(dents, chart.limits.spacing)
   labels = chains.labels(dents.size, neighbors.map(pair => (pair.first, pair.second)))
   (members, group_of) = chains.gather(dents, labels)

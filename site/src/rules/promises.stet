@@ -10,11 +10,12 @@ import ./register { Line }
 import ./structure
 import ./survey { Dent, Group }
 import ./verdict
+import ./widths { Widths }
 
 part proofs/promises
 
-pub proof fn the_register_can_be_trusted(chart: Chart) {
-  claim if assess(chart) returns assessed {
+pub proof fn the_register_can_be_trusted(chart: Chart, known: Widths) {
+  claim if assess(chart, known: known) returns assessed {
     if register.lines(chart, assessed) returns lines {
       lists_each_entry(lines, chart)
         and judges_neighbors_alike(lines, chart)
@@ -23,7 +24,7 @@ pub proof fn the_register_can_be_trusted(chart: Chart) {
     }
   }
 
-  if assess(chart) returns assessed {
+  if assess(chart, known: known) returns assessed {
     if register.lines(chart, assessed) returns lines {
       prove every i, entry in chart.entries {
         if entry.kind == :repair { lines[i].verdict is none }

@@ -6,6 +6,7 @@ import ./limits { Limits }
 import ./outline
 import ./structure { Clearance }
 import ./verdict { Reading, Rule, Verdict }
+import ./widths { Widths }
 
 // A dent with its measurements. `repair` is the nearest one, if the chart has any.
 pub data Dent {
@@ -37,7 +38,7 @@ pub spec fn is_measured(dent: Dent, repairs: [Entry]) -> Bool {
     }
 }
 
-pub fn measure(entry: Entry, repairs: [Entry]) -> Dent {
+pub fn measure(entry: Entry, repairs: [Entry], known: Widths = Widths()) -> Dent {
   claim result.entry == entry
   claim is_measured(result, repairs)
   claim if result.repair is some(nearest) {
@@ -49,7 +50,7 @@ pub fn measure(entry: Entry, repairs: [Entry]) -> Dent {
   nearest = gap.to_nearest(entry.outline, repairs.map(repair => repair.outline), gap.anywhere)
   Dent {
     entry,
-    width: entry.outline.width(),
+    width: known.of(entry.outline),
     rivets: structure.rivet_clearance(entry.outline),
     repair: nearest.map(((i, found)) => Clearance { name: repairs[i].tag(), gap: found }),
     is_on_opening: structure.is_on_opening(entry.outline),

@@ -11,7 +11,12 @@ live preview = preview_of(logbook.saved, @current)
 pub live is_open = @current is not none
 pub live shown = @preview.0
 pub live number = @preview.1
-pub live assessed = if @is_open { assess(@shown) } else { logbook.assessed }
+
+pub live assessed = if @is_open {
+  assess(@shown, known: logbook.known_widths)
+} else {
+  logbook.assessed
+}
 
 fn preview_of(take chart: Chart, pending: Gesture?) -> (Chart, Int?) {
   changed = if pending is some(drag) { drag.apply(edit chart) } else { none }

@@ -4,6 +4,7 @@ import extra/undo { History }
 import ../rules/assessment { assess }
 import ../rules/chart { Chart, Entry }
 import ../rules/example { example_chart }
+import ../rules/widths { Widths }
 
 var history = History<Chart>.new(max_steps: 200)
 
@@ -12,15 +13,20 @@ var is_typing = false
 
 // The area is the one that outlasts a crash of the browser. Undo would erase what another tab has
 // done, so such a change clears the history.
-live store =
-  storage.slot("dent-chart", example_chart(), area: :unsent, on.outside_change: forget_history())
+live store = storage.slot(
+  "dent-chart",
+  example_chart(),
+  area: :unsent,
+  on.outside_change: follow_outside_change(),
+)
 
 // Earlier versions saved the chart here. It stands in until the first change.
 live earlier = storage.slot("dent-chart", example_chart())
 live is_stored = @store.found is not none or @store.is_unreadable
 
 pub live saved = if @is_stored { @store.value } else { @earlier.value }
-pub live assessed = assess(@saved)
+pub var known_widths = Widths().updated(@saved)
+pub live assessed = assess(@saved, known: @known_widths)
 pub live is_unreadable = if @is_stored { @store.is_unreadable } else { @earlier.is_unreadable }
 pub live can_undo = @history.can_undo()
 pub live can_redo = @history.can_redo()
@@ -34,7 +40,7 @@ pub fn change(make_change: fn(edit Chart), is_keystroke: Bool = false) {
 
   if not (is_keystroke and @is_typing) { @history.record(@saved) }
   @is_typing = is_keystroke
-  @store.set(next)
+  save(next)
 }
 
 pub fn change_entry(number: Int, make_change: fn(edit Entry), is_keystroke: Bool = false) {
@@ -55,10 +61,16 @@ fn travel(is_back: Bool) {
   end_typing()
   var next = copy @saved
   has_moved = if is_back { @history.undo(edit next) } else { @history.redo(edit next) }
-  if has_moved { @store.set(next) }
+  if has_moved { save(next) }
 }
 
-fn forget_history() {
+fn save(next: Chart) {
+  @known_widths = @known_widths.updated(next)
+  @store.set(next)
+}
+
+fn follow_outside_change() {
+  @known_widths = @known_widths.updated(@saved)
   @history.clear()
   end_typing()
 }
