@@ -1,5 +1,6 @@
 import test_tabs { css, open_tab, wait }
-import ../steps { checks, drag, pick, totals, verdict }
+import ../rules/shapes { chart_of, disc, without_rivet_limit }
+import ../steps { checks, drag, enter, open_chart, pick, totals, verdict }
 
 with test_tabs
 
@@ -57,4 +58,17 @@ test "choosing from the list zooms in, and a click on bare skin goes back to the
   expect tab.texts(css("#sheet .tag")) == ["D7 ✓", "D8 ✓"]
   drag(tab, [(2400, 250)])
   expect totals(tab) == ["6", "1", "4"]
+}
+
+test "a dent on a door has a failed row, which goes when it's moved off" {
+  tab = open_chart(without_rivet_limit(chart_of([(disc(750, 3000, 60), 0.5)])))
+  pick(tab, "D1")
+  expect verdict(tab) == "Engineer review The dent is on a door or a window."
+  expect tab.texts(css(".checks .sign")) == ["✓", "✓", "✓", "✓", "✓", "!"]
+  expect checks(tab)[5] == "! Door or window D1 is on it Cabin door not allowed"
+
+  enter(tab, "Aft of FR1", "2500")
+  enter(tab, "Around from seam", "2000")
+  expect verdict(tab) == "Within limits The dent meets every limit."
+  expect tab.texts(css(".checks .sign")) == ["✓", "✓", "✓", "✓", "✓"]
 }
