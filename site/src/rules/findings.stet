@@ -15,6 +15,10 @@ pub fn checks(group: Group) -> List<Check> {
   // The panel never ticks a broken limit, or one that needs a depth which is missing.
   claim every check in result { (check.outcome == :review) == group.broken.has(check.rule) }
 
+  // Whatever sends a group to an engineer shows as a failed row.
+  claim (any check in result { check.outcome == :review })
+    == (not group.broken.is_empty() or any dent in group.dents { dent.is_on_opening })
+
   claim every check in result {
     if check.rule is :depth | :ratio and check.outcome == :pass {
       every dent in group.dents { dent.entry.depth is not none }

@@ -1,6 +1,9 @@
+import random
+import ./assessment
 import ./chart { Entry }
 import ./limits { Depth }
-import ./shapes { oval }
+import ./shapes { chart_of, disc, oval, without_rivet_limit }
+import ./structure
 
 // A row of dents on the border between the belly and the side.
 fn group_of(depths: [Depth?]) -> Group {
@@ -25,4 +28,21 @@ test "a known depth isn't ticked while a neighbor's is missing" {
   found = checks(group_of([none, 1.0]))
   expect found.map(check => check.measured) == ["1.00 mm", "90 mm", "60", "0 mm", "No repairs"]
   expect found.map(check => check.outcome) == [:incomplete, :pass, :incomplete, :review, :pass]
+}
+
+test "a group's verdict is that of its worst row, on or around any door or window" (seed: u64) {
+  var rng = random.new(seed)
+  near = structure.openings[rng.below(structure.openings.size)].outline.bounds
+  depths: List<Depth?> = [0.3, 0.3, 0.3, 3.0, none]
+  var made = chart_of(List.filled_by(1 + rng.below(3), _ => {
+    x = near.left - 80 + rng.below(160)
+    y = near.top + rng.below(near.around)
+    (disc(x, y, 30), depths[rng.below(depths.size)])
+  }))
+
+  if rng.below(4) > 0 { made = without_rivet_limit(made) }
+
+  for group in assessment.assess(made).groups {
+    expect checks(group).map(check => Int(check.outcome)).min() == Int(group.verdict)
+  }
 }
