@@ -41,7 +41,8 @@ The chart is saved in the browser, and can be downloaded and opened elsewhere. `
   strictest limits of the zones that they touch.
 - Old repairs are located and listed, but get no verdict, and don't link dents into a chain.
   Clearance is to a patch's edge, and its own rivets aren't a rivet row.
-- A dent that's less than 1 mm from the edge of a door or a window counts as on it.
+- A dent that's less than 1 mm from the edge of a door or a window counts as on it. The panel
+  names the group's lowest-numbered such dent, and one opening that it's on.
 - A minimum of 0 switches that limit off, even for a dent on a patch or across a frame.
 - An oval is the 32-sided outline that's drawn.
 - An oval's or a rectangle's width is its shorter side. A trace's is the diameter of the largest
@@ -91,7 +92,8 @@ These are proved for every chart, whenever its assessment finishes:
 - **A group goes to an engineer just when** it's known to break a limit of a zone that it touches,
   or has a dent on a door or a window. Otherwise it passes if it has all its depths.
 - A group has a check for each of the five limits, which is marked as broken just when one of its
-  dents breaks that limit in a zone that the group touches.
+  dents breaks that limit in a zone that the group touches. It has another failed row just when one
+  of its dents is on a door or a window.
 - A dent's clearance to repairs is its gap to the nearest one. Its clearance to rivets is that to the
   nearest frame, stringer, door or window.
 - **A trace never measures wider than the largest circle inside it.** Unless its width is 0, a circle
@@ -112,7 +114,7 @@ The proofs stop at these, which are only tested:
   goes under, and the copying of a dent's figures into the reading that's judged.
 - That an outline's first corner is enough to tell whether it's inside one that it doesn't cross.
 - **Words and names:** a result's label, its reason, the panel's figures, the names of groups,
-  frames, stringers and rivet rows, and the spreadsheet's text.
+  frames, stringers, rivet rows and openings, and the spreadsheet's text.
 - Reading a typed depth, and turning a drag into an outline.
 - **All that the page shows and does:** the drawing, the panel, the register's table and its
   printout, dragging, typing, Undo, files, saving and a second tab. That includes giving the register

@@ -6,26 +6,33 @@ import ./verdict { Rule, Verdict }
 // The register repeats a group's reason on each of its lines, so that can't list many dents.
 const max_named = 5
 
-// How a group fares against one limit. `source` says where its worst figure comes from.
-pub data Check { rule: Rule, measured: Text, source: Text, limit: Text, outcome: Verdict }
+// A row of the panel. `source` says where its worst figure comes from. The row for a door or a
+// window has no rule, since no limit applies there.
+pub data Check { rule: Rule?, measured: Text, source: Text, limit: Text, outcome: Verdict }
+
+pub fn Check.label(self) -> Text { @rule?.label else "Door or window" }
 
 pub fn checks(group: Group) -> List<Check> {
-  claim result.map(check => check.rule) == Rule.all
+  spec is_on_opening = any dent in group.dents { dent.opening is not none }
+  claim result.filter_map(check => check.rule) == Rule.all
+  claim (any check in result { check.rule is none }) == is_on_opening
 
   // The panel never ticks a broken limit, or one that needs a depth which is missing.
-  claim every check in result { (check.outcome == :review) == group.broken.has(check.rule) }
+  claim every check in result {
+    (check.outcome == :review) == (if check.rule is some(rule) { group.broken.has(rule) })
+  }
 
   // Whatever sends a group to an engineer shows as a failed row.
   claim (any check in result { check.outcome == :review })
-    == (not group.broken.is_empty() or any dent in group.dents { dent.is_on_opening })
+    == (not group.broken.is_empty() or is_on_opening)
 
   claim every check in result {
-    if check.rule is :depth | :ratio and check.outcome == :pass {
+    if check.rule is some(:depth | :ratio) and check.outcome == :pass {
       every dent in group.dents { dent.entry.depth is not none }
     }
   }
 
-  Rule.all.map(rule => {
+  var rows = Rule.all.map(rule => {
     (measured, source) = worst(group, rule) else (copy unknown(rule), "")
     bound = if rule is :depth | :span { "max" } else { "min" }
     Check {
@@ -36,6 +43,25 @@ pub fn checks(group: Group) -> List<Check> {
       outcome: outcome(group, rule),
     }
   })
+
+  if first_on_opening(group) is some((tag, opening)) {
+    source = "{tag} is on it"
+    rows.push(Check {
+      rule: none,
+      measured: opening,
+      source,
+      limit: "not allowed",
+      outcome: :review,
+    })
+  }
+
+  rows
+}
+
+// The tag of the first dent that's on a door or a window, and that opening's name.
+fn first_on_opening(group: Group) -> (Text, Text)? {
+  dent = try group.dents.first_where(each_one => each_one.opening is not none)
+  (dent.entry.tag(), try dent.opening)
 }
 
 table unknown(rule: Rule) -> Text {
@@ -91,7 +117,7 @@ pub fn reason(group: Group) -> Text {
   if group.verdict == :pass { return "{subject} meets every limit." }
 
   var faults = group.broken.map(rule => "{rule.fault}")
-  if group.dents.any(dent => dent.is_on_opening) { faults.insert(0, "on a door or a window") }
+  if group.dents.any(dent => dent.opening is not none) { faults.insert(0, "on a door or a window") }
 
   var sentences = List<Text>()
   if not faults.is_empty() { sentences.push("{subject} is {in_words(faults)}.") }

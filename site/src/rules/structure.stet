@@ -54,11 +54,12 @@ pub spec fn is_near_opening(dent: Outline, mm: Int) -> Bool {
   any other in opening_outlines { gap.are_closer(dent, other, mm) }
 }
 
-// Whether any part of the dent touches a door or a window.
-pub fn is_on_opening(dent: Outline) -> Bool {
-  claim result == is_near_opening(dent, 1)
+// The name of the first door or window that any part of the dent touches.
+pub fn opening_under(dent: Outline) -> Text? {
+  claim (result is not none) == is_near_opening(dent, 1)
 
-  opening_outlines.any(other => gap.between(dent, other, 1) is not none)
+  found = opening_outlines.find_where(other => gap.between(dent, other, 1) is not none)
+  openings[try found].name
 }
 
 // The nearest two frames that have the whole of the bounds between them.

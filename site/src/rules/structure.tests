@@ -43,6 +43,11 @@ test "a dent that's well inside a door has no clearance, and one beside it has i
 test "every door and window that's drawn is measured to" {
   for drawn in doors + windows {
     middle = oval(drawn.outline.bounds.center_x(), drawn.outline.bounds.center_y(), 10, 10)
-    expect is_on_opening(middle) and nearest(middle) == "0 to {drawn.name}"
+    expect opening_under(middle) == drawn.name and nearest(middle) == "0 to {drawn.name}"
   }
+}
+
+test "a dent that's on a door and over a stringer is still said to be on the door" {
+  dent = oval(720, 2850, 60, 60)
+  expect nearest(dent) == "0 to S4L" and opening_under(dent) == "Cabin door"
 }

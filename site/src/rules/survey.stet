@@ -9,13 +9,8 @@ import ./verdict { Reading, Rule, Verdict }
 import ./widths { Widths }
 
 // A dent with its measurements. `repair` is the nearest one, if the chart has any.
-pub data Dent {
-  entry: Entry,
-  width: Int,
-  rivets: Clearance,
-  repair: Clearance?,
-  is_on_opening: Bool,
-}
+// `opening` names the door or window that it's on.
+pub data Dent { entry: Entry, width: Size, rivets: Clearance, repair: Clearance?, opening: Text? }
 
 // The dent's clearance is under a limit just when one of the repairs is closer than that.
 spec fn has_nearest_repair(dent: Dent, repairs: [Entry]) -> Bool {
@@ -31,7 +26,7 @@ pub spec fn is_measured(dent: Dent, repairs: [Entry]) -> Bool {
 
   shape = dent.entry.outline
   has_nearest_repair(dent, repairs)
-    and dent.is_on_opening == structure.is_near_opening(shape, 1)
+    and (dent.opening is not none) == structure.is_near_opening(shape, 1)
     and dent.width == shape.width()
     and every mm in 0..=gap.anywhere {
       (dent.rivets.gap.mm < mm) == structure.is_near_rivets(shape, mm)
@@ -53,7 +48,7 @@ pub fn measure(entry: Entry, repairs: [Entry], known: Widths = Widths()) -> Dent
     width: known.of(entry.outline),
     rivets: structure.rivet_clearance(entry.outline),
     repair: nearest.map(((i, found)) => Clearance { name: repairs[i].tag(), gap: found }),
-    is_on_opening: structure.is_on_opening(entry.outline),
+    opening: structure.opening_under(entry.outline),
   }
 }
 
@@ -63,7 +58,7 @@ pub fn Dent.reading(self) -> Reading {
     width: @width,
     to_rivets: @rivets.gap.mm,
     to_repair: @repair?.gap.mm,
-    is_on_opening: @is_on_opening,
+    is_on_opening: @opening is not none,
   }
 }
 

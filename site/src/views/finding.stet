@@ -31,10 +31,10 @@ pub view Checks(group: Group) {
   <section>
     <h3>{findings.limits_used(group)}</h3>
     <ul class="checks">
-      for check in findings.checks(group) key check.rule {
+      for check in findings.checks(group) key check.label() {
         <li class={tone(check.outcome)}>
           <b class="sign" role="img" aria-label={check.outcome.label}>{check.outcome.sign}</b>
-          <span>{check.rule.label} <small>{check.source}</small></span>
+          <span>{check.label()} <small>{check.source}</small></span>
           <span class="figure">{check.measured} <small>{check.limit}</small></span>
         </li>
       }

@@ -30,7 +30,7 @@ proof fn a_fault_is_the_groups(chart: Chart, dent: Dent, group: Group) {
 
   fuselage.no_skin_is_without_a_zone(dent.entry.outline.bounds)
   prove every zone: Zone {
-    if dent.is_on_opening or breaks(chart.limits.for_zone(zone), dent.entry, chart) {
+    if dent.opening is not none or breaks(chart.limits.for_zone(zone), dent.entry, chart) {
       verdict.is_at_fault(dent.reading(), group.span, chart.limits.for_zone(zone))
     }
   }
