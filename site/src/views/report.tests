@@ -1,5 +1,6 @@
-import test_tabs { css, open_tab, role }
-import ../steps { enter, pick }
+import test_tabs { BrowserTab, css, open_tab, role }
+import ../rules/shapes { chart_of, disc, without_rivet_limit }
+import ../steps { enter, open_chart, pick }
 
 with test_tabs
 
@@ -58,4 +59,38 @@ test "printing from the chart's screen gives the register" {
   expect tab.texts(css(".register-table .entry-tag")).size == 13
   expect tab.value("Inspected by") == "Ines" and tab.value("Aircraft") == "Trainer 07"
   expect tab.has_text(css("hgroup"), "Mar 1, 2027")
+}
+
+fn results(tab: BrowserTab) -> List<Text> {
+  tab.texts(css(".register-table tbody tr > :nth-child(2)"))
+}
+
+fn spreadsheet(tab: BrowserTab) -> List<Text> {
+  tab.click("Download")
+  tab.click("The register, as a spreadsheet")
+  tab.downloads()[0].text().replace("\"", "").lines().map(line => "{line}")
+}
+
+test "a dent whose own figures are fine is told which neighbor fails its group" {
+  tab = open_chart(chart_of([(disc(2140, 2000, 60), 0.5), (disc(2040, 2000, 60), 0.5)]))
+  reason = "The group is too near rivets. D2 is 10 mm from FR5 (crown min 25)."
+  saved = spreadsheet(tab)
+  expect saved[1].starts_with("D1,Engineer review,{reason},") and saved[1].contains(",0.50,95,")
+  expect saved[2].starts_with("D2,Engineer review,{reason},")
+  if each(true, false) { tab.click(role(:tab, "Register")) } else { tab.set_printing(true) }
+  expect results(tab) == ["Engineer review {reason}", "Engineer review {reason}"]
+  expect tab.texts(css(".register-table tbody tr"))[0].contains("60 × 60 0.50 95 ")
+}
+
+test "the register names the door that a dent is on" {
+  tab = open_chart(without_rivet_limit(chart_of([(disc(750, 3000, 60), 0.5)])))
+  tab.click(role(:tab, "Register"))
+  expect results(tab) == ["Engineer review The dent is on a door or a window. D1 is on Cabin door."]
+}
+
+test "a dent on the border of two zones is told which one's limit it breaks" {
+  tab = open_chart(without_rivet_limit(chart_of([(disc(1250, 1375, 100), 1.8)])))
+  tab.click(role(:tab, "Register"))
+  expect results(tab)
+    == ["Engineer review The dent is too deep. D1 is 1.80 mm deep (crown max 1.50)."]
 }
