@@ -79,19 +79,21 @@ fn to_repair(dent: Entry, made: Chart) -> Int? {
 }
 
 // The S3 stringers are at 1375 and 2625, and the S6s are at 625 and 3375.
-fn limits_under(dent: Entry, made: Chart) -> List<Limits> {
-  bounds = dent.outline.bounds
-  rows = List.filled_by(bounds.around + 1, i => (bounds.top + i) % 4000)
-  var found = List<Limits>()
-  if rows.any(y => y is 1375..=2625) { found.push(made.limits.crown) }
-  if rows.any(y => y is 625..=1375 | 2625..=3375) { found.push(made.limits.side) }
-  if rows.any(y => y <= 625 or y >= 3375) { found.push(made.limits.belly) }
+fn limits_under(chain: [Entry], made: Chart) -> List<(Text, Limits)> {
+  rows = chain.flat_map(dent => {
+    List.filled_by(dent.outline.bounds.around + 1, i => (dent.outline.bounds.top + i) % 4000)
+  })
+
+  var found = List<(Text, Limits)>()
+  if rows.any(y => y is 1375..=2625) { found.push(("crown", made.limits.crown)) }
+  if rows.any(y => y is 625..=1375 | 2625..=3375) { found.push(("side", made.limits.side)) }
+  if rows.any(y => y <= 625 or y >= 3375) { found.push(("belly", made.limits.belly)) }
   found
 }
 
 // Each fault's words, and whether the chain has it.
 fn faults_of(chain: [Entry], made: Chart) -> List<(Text, Bool)> {
-  (applied, span) = (chain.flat_map(dent => limits_under(dent, made)), span_of(chain))
+  (applied, span) = (limits_under(chain, made).map(zone => zone.1), span_of(chain))
   var is_deep = false, is_sharp = false, is_by_rivets = false, is_by_repair = false
   for dent in chain {
     depth = dent.depth?.units else 0
@@ -111,6 +113,52 @@ fn faults_of(chain: [Entry], made: Chart) -> List<(Text, Bool)> {
     ("too near rivets", is_by_rivets),
     ("too near a repair", is_by_repair),
   ]
+}
+
+// A frame is named ahead of a stringer that's just as near.
+fn rivet_row(dent: Entry) -> Text {
+  Bounds { left, top, along, .. } = dent.outline.bounds
+  gap = to_rivets(dent)
+  for x in left - gap..=left + along + gap {
+    if x % 500 == 0 { return "FR{x / 500 + 1}" }
+  }
+
+  stringer_from(top - gap, 1)
+}
+
+// Every dent is tried against every limit of every zone. Of the breaches of one limit, the one that
+// goes farthest past it is given, and then the one with the lowest numbers and the first zone.
+fn causes_of(chain: [Entry], made: Chart) -> List<Text> {
+  span = span_of(chain)
+  var breaches = List<(Int, Int, Text)>()
+  for dent in chain {
+    (tag, rivets) = ("D{dent.number}", to_rivets(dent))
+    for (zone, allowed) in limits_under(chain, made) {
+      Limits { max_depth, max_span, min_ratio, min_to_rivets, min_to_repair } = allowed
+      if dent.depth is some(depth) {
+        words = "{tag} is {depth} mm deep ({zone} max {max_depth})."
+        breaches.push((0, depth.units - max_depth.units, words))
+        ratio = min(dent.outline.bounds.along, dent.outline.bounds.around) * 100 / depth.units
+        breaches.push(
+          (2, min_ratio - ratio, "{tag}'s width ÷ depth is {ratio} ({zone} min {min_ratio}).")
+        )
+      }
+
+      whole = if chain.size > 1 { "The group" } else { tag }
+      breaches.push((1, span - max_span, "{whole} spans {span} mm ({zone} max {max_span})."))
+      by_rivets = "{tag} is {rivets} mm from {rivet_row(dent)} ({zone} min {min_to_rivets})."
+      breaches.push((3, min_to_rivets - rivets, by_rivets))
+      for repair in made.entries.filter(other => other.kind == :repair) {
+        mm = gap_between(dent, repair)
+        by_repair = "{tag} is {mm} mm from R{repair.number} ({zone} min {min_to_repair})."
+        breaches.push((4, min_to_repair - mm, by_repair))
+      }
+    }
+  }
+
+  breaches.retain(breach => breach.1 > 0)
+  breaches.sort_by(breach => -breach.1)
+  [0, 1, 2, 3, 4].filter_map(limit => breaches.first_where(breach => breach.0 == limit)?.2)
 }
 
 fn some_limits(edit rng: random.Rng) -> Limits {
@@ -145,8 +193,19 @@ fn crowded_chart(seed: u64) -> Chart {
   made
 }
 
+// With one depth and one set of limits, dents and zones tie.
+fn evened(take made: Chart) -> Chart {
+  made.limits.side = made.limits.crown
+  made.limits.belly = made.limits.crown
+  for entry in copy made.entries {
+    made.update(Entry { ..entry, depth: entry.depth.map(_ => 2.4) })
+  }
+
+  made
+}
+
 test "the register agrees with a slow one" (seed: u64) {
-  made = crowded_chart(seed)
+  made = each(crowded_chart(seed), evened(crowded_chart(seed)))
   lines = register.lines(made, assessment.assess(made))
   expect lines.map(line => line.number) == made.entries.map(entry => entry.number)
   for i, entry in made.entries {
@@ -170,6 +229,11 @@ test "the register agrees with a slow one" (seed: u64) {
     (faults, lacks_depth) = (faults_of(chain, made), chain.any(link => link.depth is none))
     for (words, is_found) in faults { expect line.reason.contains(words) == is_found }
     expect line.reason.contains("Measure the depth") == lacks_depth
+
+    // The causes come last, and nothing else has a limit in parentheses.
+    causes = causes_of(chain, made)
+    expect line.reason.ends_with(causes.join(" "))
+    expect line.reason.bytes.count(byte => byte == '(') == causes.size
     if faults.any(fault => fault.1) {
       expect line.result() == "Engineer review"
     } else {
