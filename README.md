@@ -31,6 +31,8 @@ The chart is saved in the browser, and can be downloaded and opened elsewhere. `
 - A missing depth never yields a pass, for a dent or for its group.
 - A traced dent never measures wider than the largest circle inside it.
 - A dent on a door or a window sends its group to an engineer, whatever the limits are.
+- Every figure that the register gives as a cause really breaks the limit beside it, and no broken
+  limit is left out.
 - The register lists every entry, and has no filter that could leave one off a printout.
 
 ## Other rules that a user would notice
@@ -74,6 +76,9 @@ The chart is saved in the browser, and can be downloaded and opened elsewhere. `
 - A saved chart outlasts a crash of the browser. If one can't be read, the example shows with a
   warning, and the first change takes its place.
 - A blank chart keeps the limits. The example, or an opened file, brings its own.
+- A line's reason goes on, for each broken limit, to the worst dent, its figure, any rivet row or
+  repair, the limit and the zone that sets it. Figures that round alike are tied. Ties go to the lowest
+  entry number, for dents and for repairs, and to crown, then side, then belly.
 - Printing gives the register, whichever screen is showing. An open dialog is printed in its place.
 
 ## How the rules are checked
@@ -94,6 +99,9 @@ These are proved for every chart, whenever its assessment finishes:
 - A group has a check for each of the five limits, which is marked as broken just when one of its
   dents breaks that limit in a zone that the group touches. It has another failed row just when one
   of its dents is on a door or a window.
+- **The causes in a line's reason are true, and none is left out.** Each is the figure of the group's
+  worst dent, and breaks the limit of the strictest zone that the group touches. Putting them into
+  words is only tested.
 - A dent's clearance to repairs is its gap to the nearest one. Its clearance to rivets is that to the
   nearest frame, stringer, door or window.
 - **A trace never measures wider than the largest circle inside it.** Unless its width is 0, a circle
@@ -111,7 +119,7 @@ The proofs stop at these, which are only tested:
   incircles of triangles. An oval's or a rectangle's width is only tested too.
 - **What the claims share with the code:** an outline's corners, where the structure, zones, doors
   and windows are, which column of the table is a zone's, which of the five checks a broken limit
-  goes under, and the copying of a dent's figures into the reading that's judged.
+  goes under, which figure and limit go with a check, and the copying of a dent's figures into the reading that's judged.
 - That an outline's first corner is enough to tell whether it's inside one that it doesn't cross.
 - **Words and names:** a result's label, its reason, the panel's figures, the names of groups,
   frames, stringers, rivet rows and openings, and the spreadsheet's text.
@@ -121,7 +129,7 @@ The proofs stop at these, which are only tested:
   the right chart's assessment. Printing is tested by its styles, and not on paper. That a chart
   outlasts a crash was tried by hand, and the tests check only where it's saved.
 
-The whole register is also compared with a slow one, on generated charts of rectangles.
+The whole register, with the words of its causes, is also compared with a slow one, on generated charts of rectangles.
 
 A chart that's opened or read from the browser is checked at run time, and refused if its numbers,
 sizes, depths or limits aren't valid. No claim says that the code never panics.

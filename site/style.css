@@ -100,6 +100,7 @@ h3 {
   .masthead, .workspace { display: none }
   :root { color-scheme: light; --background: white }
   .app { print-color-adjust: exact }
-  .register-table :is(th, td) { height: auto; padding: 0.2rem 0.4rem; font-size: 0.72rem }
+  .report .data-table { margin-inline: 0; padding-inline: 0 }
+  .register-table :is(th, td) { height: auto; min-width: 0; padding: 0.2rem 0.4rem; font-size: 0.72rem }
   .register-table th svg { display: none }
 }

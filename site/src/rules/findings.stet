@@ -1,5 +1,6 @@
 // Puts a group's assessment into words.
-import ./limits { Limits }
+import ./causes { Cause }
+import ./limits { Hundredths, Limits }
 import ./survey { Dent, Group }
 import ./verdict { Rule, Verdict }
 
@@ -34,12 +35,11 @@ pub fn checks(group: Group) -> List<Check> {
 
   var rows = Rule.all.map(rule => {
     (measured, source) = worst(group, rule) else (copy unknown(rule), "")
-    bound = if rule is :depth | :span { "max" } else { "min" }
     Check {
       rule,
       measured,
       source,
-      limit: "{bound} {limit(group.allowed, rule)}",
+      limit: bound(causes.limit(group.allowed, rule), rule),
       outcome: outcome(group, rule),
     }
   })
@@ -70,36 +70,31 @@ table unknown(rule: Rule) -> Text {
 }
 
 fn worst(group: Group, rule: Rule) -> (Text, Text)? {
+  (dent, figure) = try causes.worst(group, rule)
+  (tag, mm) = (dent.entry.tag(), "{written(figure, rule)} mm")
   match rule {
-    :depth => {
-      dent = try group.dents.max_by(each_one => each_one.entry.depth?.units else 0)
-      ("{try dent.entry.depth} mm", dent.entry.tag())
-    }
-    :span => ("{group.span} mm", if group.dents.size > 1 { "whole group" } else { "end to end" })
-    :ratio => {
-      dent = try group.dents.min_by(each_one => each_one.reading().ratio() else Int.max_value())
-      ("{try dent.reading().ratio()}", "{dent.entry.tag()} is {dent.width} mm wide")
-    }
-    :rivets => {
-      dent = try group.dents.min_by(each_one => each_one.rivets.gap.mm)
-      ("{dent.rivets.gap.mm} mm", "{dent.entry.tag()} to {dent.rivets.name}")
-    }
-    :repair => {
-      dent = try group.dents.min_by(each_one => each_one.repair?.gap.mm else 0)
-      nearest = try dent.repair
-      ("{nearest.gap.mm} mm", "{dent.entry.tag()} to {nearest.name}")
-    }
+    :depth => (mm, tag)
+    :span => (mm, if group.dents.size > 1 { "whole group" } else { "end to end" })
+    :ratio => ("{figure}", "{tag} is {dent.width} mm wide")
+    :rivets | :repair => (mm, "{tag} to {nearest(dent, rule)}")
   }
 }
 
-pub fn limit(allowed: Limits, rule: Rule) -> Text {
-  match rule {
-    :depth => "{allowed.max_depth}"
-    :span => "{allowed.max_span}"
-    :ratio => "{allowed.min_ratio}"
-    :rivets => "{allowed.min_to_rivets}"
-    :repair => "{allowed.min_to_repair}"
-  }
+// The rivet row or the repair that the dent's clearance is measured to.
+fn nearest(dent: Dent, rule: Rule) -> Text {
+  if rule == :rivets { return dent.rivets.name }
+  dent.repair?.name else panic("a clearance to a repair has no repair")
+}
+
+pub fn limit(allowed: Limits, rule: Rule) -> Text { written(causes.limit(allowed, rule), rule) }
+
+fn written(amount: Int, rule: Rule) -> Text {
+  if rule == :depth { "{Hundredths.units(amount)}" } else { "{amount}" }
+}
+
+// Such as "max 1.50".
+fn bound(amount: Int, rule: Rule) -> Text {
+  "{if rule.is_maximum { "max" } else { "min" }} {written(amount, rule)}"
 }
 
 fn outcome(group: Group, rule: Rule) -> Verdict {
@@ -130,6 +125,26 @@ pub fn reason(group: Group) -> Text {
   }
 
   sentences.join(" ")
+}
+
+// The reason, and then the figures behind it, for someone who has only the register.
+pub fn full_reason(group: Group, table: limits.Table) -> Text {
+  var sentences: List<Text> = [reason(group)]
+  if first_on_opening(group) is some((tag, opening)) { sentences.push("{tag} is on {opening}.") }
+  for cause in causes.of(group, table) { sentences.push(describe(cause, group)) }
+  sentences.join(" ")
+}
+
+fn describe(cause: Cause, group: Group) -> Text {
+  (tag, figure) = (cause.dent.entry.tag(), written(cause.figure, cause.rule))
+  fact = match cause.rule {
+    :depth => "{tag} is {figure} mm deep"
+    :span => "{if group.dents.size > 1 { "The group" } else { tag }} spans {figure} mm"
+    :ratio => "{tag}'s width ÷ depth is {figure}"
+    :rivets | :repair => "{tag} is {figure} mm from {nearest(cause.dent, cause.rule)}"
+  }
+
+  "{fact} ({cause.zone.name} {bound(cause.limit, cause.rule)})."
 }
 
 pub fn limits_used(group: Group) -> Text {

@@ -46,3 +46,19 @@ test "a group's verdict is that of its worst row, on or around any door or windo
     expect checks(group).map(check => Int(check.outcome)).min() == Int(group.verdict)
   }
 }
+
+test "a full reason gives each figure after the whole of the reason" {
+  expect full_reason(group_of([none, 2.4, 3.0, 3.0]), limits.standard)
+    == "The group is too deep, too sharp and too near rivets. Measure the depth of D1. "
+      + "D3 is 3.00 mm deep (side max 2.00). D3's width ÷ depth is 20 (side min 30). "
+      + "D1 is 0 mm from S6R (side min 20)."
+}
+
+test "of several dents on windows, the panel and the register name the same one" {
+  var made = chart_of([1540, 2160, 1750].map(x => (disc(x, 1250, 60), 0.5)))
+  made.limits.spacing = 400
+  group = assessment.assess(made).groups[0]
+  expect checks(group)[5..].map(check => (check.source, check.measured))
+    == [("D2 is on it", "Window 2R")]
+  expect full_reason(group, made.limits).contains(". D2 is on Window 2R. The group spans")
+}

@@ -65,6 +65,11 @@ pub fn to_nearest(from: Outline, others: [Outline], reach: Reach) -> (Size, Gap)
 
   claim if result is some((i, found)) { i < others.size and is_gap(from, others[i], found.mm) }
 
+  // Of those that are just as near, it's the first.
+  claim if result is some((i, found)) {
+    every earlier in 0..i { not are_closer(from, others[earlier], found.mm + 1) }
+  }
+
   var nearest: (Size, Gap)? = none
   var limit = reach
 
@@ -82,7 +87,14 @@ pub fn to_nearest(from: Outline, others: [Outline], reach: Reach) -> (Size, Gap)
       every mm in 0..=limit { not are_closer(from, others[earlier], mm) }
     }
 
-    found = between(from, others[i], limit) else continue
+    invariant if nearest is some((at, _)) {
+      every earlier in order[..done] {
+        if earlier < at { not are_closer(from, others[earlier], limit + 1) }
+      }
+    }
+
+    wins_a_tie = nearest is some((at, _)) and i < at
+    found = between(from, others[i], if wins_a_tie { limit + 1 } else { limit }) else continue
     limit = found.mm
     nearest = (i, found)
   }

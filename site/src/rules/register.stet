@@ -42,13 +42,16 @@ pub fn lines(chart: Chart, assessed: Assessment) -> List<Line> {
   claim every i, entry in chart.entries {
     every position, dent in assessed.dents {
       if dent.entry == entry {
-        reports(result[i], dent, assessed.groups[assessed.group_of[position]])
+        group = assessed.groups[assessed.group_of[position]]
+        reports(result[i], dent, group)
+          and result[i].reason == findings.full_reason(group, chart.limits)
       }
     }
   }
 
   names = group_names(assessed.groups)
-  chart.entries.map(entry => line_for(entry, assessed, names))
+  reasons = assessed.groups.map(group => findings.full_reason(group, chart.limits))
+  chart.entries.map(entry => line_for(entry, assessed, names, reasons))
 }
 
 spec fn is_about(line: Line, entry: Entry) -> Bool {
@@ -76,18 +79,19 @@ fn group_names(groups: [Group]) -> List<Text> {
   names
 }
 
-fn line_for(entry: Entry, assessed: Assessment, names: [Text]) -> Line {
+fn line_for(entry: Entry, assessed: Assessment, names: [Text], reasons: [Text]) -> Line {
   claim is_about(result, entry) and result.verdict == assessed.verdict_on(entry.number)
   claim every position, dent in assessed.dents {
     if dent.entry == entry {
-      reports(result, dent, assessed.groups[assessed.group_of[position]])
+      group = assessed.group_of[position]
+      reports(result, dent, assessed.groups[group]) and reasons.get(group) == result.reason
     }
   }
 
   line = entry_line(entry)
   found = assessed.dents.find_where(dent => dent.entry.number == entry.number) else return line
   group = assessed.group_of[found]
-  dent_line(line, assessed.dents[found], assessed.groups[group], names[group])
+  dent_line(line, assessed.dents[found], assessed.groups[group], names[group], reasons[group])
 }
 
 fn entry_line(entry: Entry) -> Line {
@@ -102,7 +106,7 @@ fn entry_line(entry: Entry) -> Line {
   }
 }
 
-fn dent_line(take line: Line, dent: Dent, group: Group, group_name: Str) -> Line {
+fn dent_line(take line: Line, dent: Dent, group: Group, group_name: Str, reason: Str) -> Line {
   Line {
     ..line,
     depth: dent.entry.depth,
@@ -113,7 +117,7 @@ fn dent_line(take line: Line, dent: Dent, group: Group, group_name: Str) -> Line
     group: group_name,
     span: group.span,
     verdict: group.verdict,
-    reason: findings.reason(group),
+    reason,
   }
 }
 

@@ -36,3 +36,12 @@ test "each entry has one line, with its own figures and its group's verdict" {
   expect register.map(line => line.to_repair) == [390, 990, 1990, 290, none, 2080]
   expect register.map(line => line.span) == [160, 60, 150, 160, none, 150]
 }
+
+test "of two repairs that are just as near, the one with the lower number is named" {
+  var made = chart_of([(box(2220, 1970, 60, 60), 0.5)])
+  _ = made.add(:repair, box(2300, 1900, 600, 200))
+  _ = made.add(:repair, box(2140, 1970, 60, 60))
+  line = register_of(made)[0]
+  expect line.reason == "The dent is too near a repair. D1 is 20 mm from R2 (crown min 100)."
+  expect line.repair == "R2"
+}

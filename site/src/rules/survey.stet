@@ -64,6 +64,10 @@ pub fn Dent.reading(self) -> Reading {
 
 pub fn Dent.touches(self, zone: Zone) -> Bool { @entry.outline.bounds.touches(zone) }
 
+pub fn zones_under(dents: [Dent]) -> List<Zone> {
+  Zone.all.filter(zone => dents.any(dent => dent.touches(zone)))
+}
+
 // `allowed` has the strictest limits of the zones that the dents touch.
 pub data Group {
   dents: List<Dent>,
@@ -101,17 +105,19 @@ pub spec fn deserved_verdict(group: Group, table: limits.Table) -> Verdict {
   if any dent in group.dents { dent.entry.depth is none } { :incomplete } else { :pass }
 }
 
-// A rule is listed as broken just when some dent breaks it in a zone that one of them touches.
+// Some dent breaks the rule in a zone that one of them touches.
+pub spec fn breaks(group: Group, rule: Rule, table: limits.Table) -> Bool {
+  any zone: Zone {
+    (any dent in group.dents { dent.touches(zone) }) and any dent in group.dents {
+      rule.is_broken(dent.reading(), group.span, table.for_zone(zone))
+    }
+  }
+}
+
 pub spec fn lists_its_faults(group: Group, table: limits.Table) -> Bool {
   opaque
 
-  every rule: Rule {
-    group.broken.has(rule) == (any zone: Zone {
-      (any dent in group.dents { dent.touches(zone) }) and any dent in group.dents {
-        rule.is_broken(dent.reading(), group.span, table.for_zone(zone))
-      }
-    })
-  }
+  every rule: Rule { group.broken.has(rule) == breaks(group, rule, table) }
 }
 
 pub spec fn has_its_span(group: Group) -> Bool {
@@ -130,7 +136,7 @@ pub fn assess_together(take dents: List<Dent>, table: limits.Table) -> Group {
     if dent.entry.depth is none { result.verdict != :pass }
   }
 
-  zones = Zone.all.filter(zone => dents.any(dent => dent.touches(zone)))
+  zones = zones_under(dents)
   allowed = table.strictest(zones)
   span = outline.span(dents.map(dent => dent.entry.outline))
   readings = dents.map(dent => dent.reading())

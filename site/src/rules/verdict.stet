@@ -19,12 +19,12 @@ pub table Verdict | label: Str        | sign: Str {
   pass            | "Within limits"   | "✓"
 }
 
-pub table Rule | label: Str      | fault: Str {
-  depth        | "Depth"         | "too deep"
-  span         | "Span"          | "too large"
-  ratio        | "Width ÷ depth" | "too sharp"
-  rivets       | "To rivets"     | "too near rivets"
-  repair       | "To a repair"   | "too near a repair"
+pub table Rule | label: Str      | fault: Str          | is_maximum: Bool {
+  depth        | "Depth"         | "too deep"          | true
+  span         | "Span"          | "too large"         | true
+  ratio        | "Width ÷ depth" | "too sharp"         | false
+  rivets       | "To rivets"     | "too near rivets"   | false
+  repair       | "To a repair"   | "too near a repair" | false
 }
 
 pub fn Rule.is_broken(self, dent: Reading, span: Int, allowed: Limits) -> Bool {

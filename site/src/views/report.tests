@@ -1,5 +1,6 @@
 import test_tabs { BrowserTab, css, open_tab, role }
-import ../rules/shapes { chart_of, disc, without_rivet_limit }
+import ../rules/chart { Entry }
+import ../rules/shapes { box, chart_of, disc, without_rivet_limit }
 import ../steps { enter, open_chart, pick }
 
 with test_tabs
@@ -13,7 +14,8 @@ test "the register has every entry, with those for an engineer first" {
 
   lines = tab.texts(css(".register-table tbody tr"))
   expect lines[1]
-    == "D4 Engineer review The group is too large. FR9–FR10, S1L–S2L "
+    == "D4 Engineer review The group is too large. The group spans 376 mm (crown max 200). "
+      + "FR9–FR10, S1L–S2L "
       + "90 mm aft of FR9, 95 mm from S1L toward S2L 70 × 70 0.60 55 FR9 1151 R1 G1 spans 376 Hail."
   expect lines[11]
     == "R1 Old repair FR6–FR7, S1R–S1L 250 mm aft of FR6, 125 mm from S1R "
@@ -93,4 +95,26 @@ test "a dent on the border of two zones is told which one's limit it breaks" {
   tab.click(role(:tab, "Register"))
   expect results(tab)
     == ["Engineer review The dent is too deep. D1 is 1.80 mm deep (crown max 1.50)."]
+}
+
+test "the longest reason is printed whole" {
+  var made = chart_of([(disc(750, 3000, 60), 99.99), (disc(800, 3200, 400), none)])
+  patch = box(700, 2900, 2000, 2000)
+  _ = made.add(:repair, patch)
+  made.update(Entry { number: 3, kind: :repair, outline: patch, remarks: "Doubler. ".repeat(30) })
+  tab = open_chart(made)
+
+  // These are the widths inside the margins of US Letter on its side, and of A4 upright.
+  tab.resize(each(965, 703), 700)
+  tab.set_printing(true)
+  expect results(tab)[0]
+    == "Engineer review The group is on a door or a window, too deep, too large, too sharp, "
+      + "too near rivets and too near a repair. Measure the depth of D2. D1 is on Cabin door. "
+      + "D1 is 99.99 mm deep (side max 2.00). The group spans 436 mm (side max 250). "
+      + "D1's width ÷ depth is 0 (side min 30). D1 is 0 mm from Cabin door (side min 20). "
+      + "D1 is 0 mm from R3 (side min 80)."
+  expect not tab.overflows_horizontally(css("html, .register-table, .register-table td"))
+  (reason, row) = (css(".register-table tbody small"), css(".register-table tbody tr"))
+  (text, line) = (tab.bounding_boxes(reason)[0], tab.bounding_boxes(row)[0])
+  expect text.y + text.height <= line.y + line.height
 }
