@@ -45,7 +45,8 @@ The chart is saved in the browser, and can be downloaded and opened elsewhere. `
   Clearance is to a patch's edge, and its own rivets aren't a rivet row.
 - A dent that's less than 1 mm from the edge of a door or a window counts as on it. The panel
   names the group's lowest-numbered such dent, and one opening that it's on.
-- A minimum of 0 switches that limit off, even for a dent on a patch or across a frame.
+- A minimum of 0 switches that limit off, even for a dent on a patch or across a frame. The register
+  says so whenever one is 0, and its spreadsheet gains a last column that does.
 - An oval is the 32-sided outline that's drawn.
 - An oval's or a rectangle's width is its shorter side. A trace's is the diameter of the largest
   circle that fits inside it without crossing any line of its outline, and may read 1 mm less. So **a

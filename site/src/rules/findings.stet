@@ -1,5 +1,6 @@
 // Puts a group's assessment into words.
 import ./causes { Cause }
+import ./fuselage { Zone }
 import ./limits { Hundredths, Limits }
 import ./survey { Dent, Group }
 import ./verdict { Rule, Verdict }
@@ -148,13 +149,31 @@ fn describe(cause: Cause, group: Group) -> Text {
 }
 
 pub fn limits_used(group: Group) -> Text {
-  zones = in_words(group.zones.map(zone => "{zone.name}"))
+  zones = names_of(group.zones)
   if group.zones.size > 1 {
     "Strictest of the {zones} limits"
   } else {
     "Against the {zones} limits"
   }
 }
+
+const minimums: List<(Rule, Text)> = [
+  (:ratio, "sharpness"), (:rivets, "rivet"), (:repair, "repair"),
+]
+
+// A sentence for each minimum that's 0 in some zone. It's empty if there's none.
+pub fn limits_off(table: limits.Table) -> Text {
+  var sentences = List<Text>()
+  for (rule, name) in minimums {
+    zones = Zone.all.filter(zone => causes.limit(table.for_zone(zone), rule) == 0)
+    if zones.is_empty() { continue }
+    sentences.push("The {name} limit is off for the {names_of(zones)}, where its minimum is 0.")
+  }
+
+  sentences.join(" ")
+}
+
+fn names_of(zones: [Zone]) -> Text { in_words(zones.map(zone => "{zone.name}")) }
 
 // Such as "a, b and c".
 fn in_words(items: [Text]) -> Text {

@@ -126,15 +126,18 @@ const headings: List<Text> = [
   "Rivet row", "To repair (mm)", "Repair", "Group", "Span (mm)", "Remarks",
 ]
 
-pub fn to_csv(register: [Line]) -> Text {
+// If any limit is off, a last column says so on every line, where sorting can't lose it.
+pub fn to_csv(register: [Line], limits_off: Str = "") -> Text {
   var writer = csv.Writer.for_people(',')
-  writer.write_row(headings)
+  writer.write_row(if limits_off.is_empty() { headings } else { headings + ["Limits off"] })
   for line in register {
-    writer.write_row([
+    var row: List<Text> = [
       line.tag, line.result(), line.reason, line.location, line.directions, line.size,
       line.depth?.text() else "", or_blank(line.to_rivets), line.rivet_row,
       or_blank(line.to_repair), line.repair, line.group, or_blank(line.span), line.remarks,
-    ])
+    ]
+    if not limits_off.is_empty() { row.push(limits_off) }
+    writer.write_row(row)
   }
 
   // Excel needs this mark to read the file as UTF-8.

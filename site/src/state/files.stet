@@ -5,6 +5,7 @@ import widgets/dialog
 import widgets/toasts
 import ../rules/chart { Chart }
 import ../rules/example { example_chart }
+import ../rules/findings
 import ../rules/register
 import ./logbook
 import ./pointer
@@ -19,7 +20,8 @@ pub fn download_chart() {
 }
 
 pub fn download_register() {
-  text = register.to_csv(register.lines(logbook.saved, logbook.assessed))
+  lines = register.lines(logbook.saved, logbook.assessed)
+  text = register.to_csv(lines, limits_off: findings.limits_off(logbook.saved.limits))
   Files.download(File([text], "damage-register.csv"))
 }
 

@@ -52,6 +52,9 @@ pub view LimitsEditor() {
   <p class="note">
     "Lengths are in millimeters, and a figure that equals its limit passes. A group that touches several zones gets the strictest of each limit. All of these are made up."
   </p>
+  <p class="note">
+    "A minimum of 0 switches that limit off, even for a dent on a patch or across a frame."
+  </p>
   <button
     disabled={@current == limits.standard}
     on.click={logbook.change(it => it.limits = limits.standard)}

@@ -10,6 +10,8 @@ import ./limits_table { LimitsTable }
 import ./register_table { RegisterTable }
 
 pub view Report() {
+  live limits_off = findings.limits_off(logbook.saved.limits)
+
   <article class="report">
     <Heading/>
     <dl class="summary">
@@ -23,6 +25,7 @@ pub view Report() {
         </div>
       }
     </dl>
+    if not @limits_off.is_empty() { <p class="alert warning limits-off">{@limits_off}</p> }
     <RegisterTable/>
     <div class="appendix">
       <Sheet

@@ -118,3 +118,18 @@ test "the longest reason is printed whole" {
   (text, line) = (tab.bounding_boxes(reason)[0], tab.bounding_boxes(row)[0])
   expect text.y + text.height <= line.y + line.height
 }
+
+test "the register says when a minimum of 0 has switched a limit off" {
+  tab = open_chart(chart_of([(disc(2500, 2000, 60), 0.5)]))
+  expect tab.count(css(".limits-off")) == 0
+  tab.click(role(:tab, "Limits"))
+  expect tab.has_text(css(".side-panel"), "A minimum of 0 switches that limit off, even for a dent")
+  for zone in ["crown", "side", "belly"] { enter(tab, "Min to rivets, {zone}", "0") }
+
+  note = "The rivet limit is off for the crown, side and belly, where its minimum is 0."
+  saved = spreadsheet(tab)
+  expect saved.size == 2 and saved[0].ends_with("Remarks,Limits off") and saved[1].ends_with(note)
+  if each(true, false) { tab.click(role(:tab, "Register")) } else { tab.set_printing(true) }
+  expect tab.texts(css(".limits-off")) == [note]
+  expect results(tab) == ["Within limits The dent meets every limit."]
+}
