@@ -47,7 +47,10 @@ The chart is saved in the browser, and can be downloaded and opened elsewhere. `
   names the group's lowest-numbered such dent, and one opening that it's on.
 - A minimum of 0 switches that limit off, even for a dent on a patch or across a frame. The register
   says so whenever one is 0, and its spreadsheet gains a last column that does.
-- An oval is the 32-sided outline that's drawn.
+- An oval is the 32-sided outline that's drawn. It lies inside the true curve, by up to 0.5% of its
+  longer radius plus 0.15 mm. So before rounding, a gap is never less than a true curve's, and can be
+  more by that much for each oval: up to 1.3 mm between two 200 mm circles, and 10.3 mm between two of
+  the largest. A span can be less by as much. Gaps to frames and stringers are exact.
 - An oval's or a rectangle's width is its shorter side. A trace's is the diameter of the largest
   circle that fits inside it without crossing any line of its outline, and may read 1 mm less. So **a
   broad dent with a thin tail goes by its broad part,** however sharp the tail is.

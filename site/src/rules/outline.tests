@@ -142,3 +142,19 @@ test "a triangle of any size is as wide as its incircle" (
   diameter = 4.0 * area / max(perimeter, 0.1)
   expect diameter.floor() - 1.0 <= F64(triangle.width()) <= diameter + 0.000001
 }
+
+test "an oval is inside its true curve, by no more than README.md says" (bounds: Bounds) {
+  corners = corners_in_mm(Outline { bounds, shape: :oval })
+  (a, b) = (F64(bounds.along) / 2.0, F64(bounds.around) / 2.0)
+  (x, y) = (F64(bounds.left) + a, F64(bounds.top) + b)
+  expect corners.all(((u, v)) => ((u - x) / a).hypot((v - y) / b) <= 1.000001)
+
+  // In each direction, this is how much farther the curve reaches than the corners do.
+  for step in 0..256 {
+    angle = (F64(step) * 360.0 / 256.0).to_radians()
+    curve = (a * angle.cos()).hypot(b * angle.sin())
+    expect corners.any(((u, v)) => {
+      curve - (u - x) * angle.cos() - (v - y) * angle.sin() <= 0.005 * max(a, b) + 0.15
+    })
+  }
+}
