@@ -1,5 +1,8 @@
 import random
 import ./example { example_chart }
+import ./chart { Chart }
+import ./gap
+import ./outline { Outline, Shape }
 import ./shapes { box }
 
 test "the example's tags cover neither each other nor an outline" {
@@ -42,5 +45,49 @@ test "when one outline lies on another, both tags and most of each outline show"
   for entry in made.entries {
     mark = on_screen(entry.outline.bounds, view)
     expect placed.all(tag => share_covered(mark, tag.area) <= 0.5)
+  }
+}
+
+const bent = Shape.traced([
+  (-10_000, -10_000), (10_000, -10_000), (10_000, -9000),
+  (-9000, -9000), (-9000, 10_000), (-10_000, 10_000),
+])
+
+// Outlines of every kind crowd around one place, which may be the seam or an end of the barrel.
+fn crowd(edit rng: random.Rng) -> (Chart, Camera) {
+  (x, y) = ([0, 3000, 6000][rng.below(3)], [0, 2000][rng.below(2)])
+  var made = Chart()
+  for _ in 0..1 + rng.below(40) {
+    size = [40, 40, 40, 150, 900][rng.below(5)]
+    (dx, dy) = (rng.below(1200) - 600, rng.below(1200) - 600)
+    (along, around) = (5 + rng.below(size), 5 + rng.below(size))
+    shape = [Shape.oval, Shape.rectangle, bent][rng.below(3)]
+    outline = Outline { bounds: Bounds.centered(x + dx, y + dy, along, around), shape }
+    _ = made.add(if rng.below(6) == 0 { :repair } else { :dent }, outline)
+  }
+
+  (width, height) = [(904.0, 665.0), (375.0, 280.0)][rng.below(2)]
+  zoom = [1.0, 1.0, 3.0, 12.0][rng.below(4)]
+  (made, Camera { width, height, x: F64(x), y: F64([y, 2000][rng.below(2)]), zoom }.settled())
+}
+
+// Whether any of the tag lies on the outline, in any of the turns that are drawn.
+fn covers(tag: Tag, entry: Entry, view: Camera) -> Bool {
+  (left, top) = view.to_skin(tag.area.x, tag.area.y)
+  (right, bottom) = view.to_skin(tag.area.x + tag.area.width, tag.area.y + tag.area.height)
+  (x, y) = (max(left, 0.0).ceil().to_int_clamped(), top.ceil().to_int_clamped())
+  (u, v) = (min(right, 6000.0).floor().to_int_clamped(), bottom.floor().to_int_clamped())
+  u - x >= 5 and gap.between(box(x, y, u - x, v - y), entry.outline, 1) is not none
+}
+
+test "in any crowd and any view, no tag covers another, or another entry's dent" (seed: u64) {
+  var rng = random.new(seed)
+  (made, view) = crowd(edit rng)
+  placed = place(made.entries, view)
+  for tag in placed {
+    expect placed.count(other => other.area.overlaps(tag.area)) == 1
+    for entry in made.entries {
+      if entry.kind == :dent and entry.number != tag.number { expect not covers(tag, entry, view) }
+    }
   }
 }
