@@ -69,6 +69,9 @@ The chart is saved in the browser, and can be downloaded and opened elsewhere. `
 - A limit, a position or a size takes effect at Enter, or when its field is left. One that isn't
   valid is turned down, and the old one stays. One that's typed but not entered is lost at a reload.
 - An outline that would stick out past the nose or the tail is moved back onto the skin.
+- A tag never covers another tag or another entry's dent. It moves away with a leader line, or is left
+  off until zooming makes room. The note below the drawing counts those in view that are left off. The
+  chosen entry has its tag whenever it's in view, even if that must cover a dent.
 - A press on the blank board around the skin only moves the view.
 - The crown is above the S3 stringers, and the belly is below the S6s. A border is in both zones.
 - An outline is 5 to 2,000 mm each way, and a trace stays within 1,000 mm of its start each way.
@@ -128,7 +131,7 @@ The proofs stop at these, which are only tested:
 - **Words and names:** a result's label, its reason, the panel's figures, the names of groups,
   frames, stringers, rivet rows and openings, and the spreadsheet's text.
 - Reading a typed depth, and turning a drag into an outline.
-- **All that the page shows and does:** the drawing, the panel, the register's table and its
+- **All that the page shows and does:** the drawing and its tags, the panel, the register's table and its
   printout, dragging, typing, Undo, files, saving and a second tab. That includes giving the register
   the right chart's assessment. Printing is tested by its styles, and not on paper. That a chart
   outlasts a crash was tried by hand, and the tests check only where it's saved.

@@ -1,13 +1,17 @@
 // The words on the sheet. They're in pixels.
 import ../rules/assessment { Assessment }
 import ../rules/camera { Camera }
-import ../rules/chart { Chart }
 import ../rules/fuselage { girth, length }
-import ../rules/tags
+import ../rules/tags { Layout }
 import ./marks { tone }
 
-pub view Tags(chart: Chart, assessed: Assessment, camera: Camera, on.touch: Int) {
-  for tag in tags.place(chart.entries, camera) {
+pub view Tags(layout: Layout, assessed: Assessment, on.touch: Int) {
+  for tag in layout.tags {
+    (x2, y2) = tag.points_at else continue
+    (x1, y1) = tag.area.middle()
+    <line class="leader {tone(assessed.verdict_on(tag.number))}" x1={x1} y1={y1} x2={x2} y2={y2}/>
+  }
+  for tag in layout.tags {
     verdict = assessed.verdict_on(tag.number)
     <g
       class="tag {tone(verdict)}"
@@ -19,6 +23,15 @@ pub view Tags(chart: Chart, assessed: Assessment, camera: Camera, on.touch: Int)
         if verdict is some(given) { "{tag.text} {given.sign}" } else { {tag.text} }
       </text>
     </g>
+  }
+}
+
+// This goes below the sheet, where it can't hide anything.
+pub view LeftOff(layout: Layout) {
+  if layout.left_off > 0 {
+    <strong class="left-off">
+      "{layout.left_off.with_noun("tag", "tags")} left off for lack of room"
+    </strong>
   }
 }
 

@@ -1,7 +1,7 @@
-import test_tabs { BrowserTab, css }
+import test_tabs { BrowserTab, css, wait }
 import ../rules/chart { Chart }
 import ../rules/shapes { chart_of, disc }
-import ../steps { open_chart }
+import ../steps { drag, open_chart }
 
 with test_tabs
 
@@ -28,4 +28,23 @@ test "in a hail field, no tag covers another or a dent, and the rest are counted
 
   expect dents.size == 60 and tags.size >= 10 and tags.size + left_off(tab) == 60
   expect tab.count(css(".register-table tbody tr")) == 60
+}
+
+test "a dent in the thick of a hail field has its tag once it's chosen" {
+  tab = open_chart(hail_field())
+  tab.resize(1280, 800)
+  tag = css("#sheet .tag", text: "D25 !")
+  expect tab.count(tag) == 0
+  drag(tab, [(2520, 1935)])
+  expect tab.is_visible(tag) and tab.count(css("#sheet .tag")) + left_off(tab) == 60
+}
+
+test "zooming in on a hail field makes room for every tag in view" {
+  tab = open_chart(hail_field())
+  tab.resize(1280, 800)
+  expect left_off(tab) > 0
+  tab.click("Zoom in")
+  tab.click(css(".entries button", showing: "D25"))
+  wait(1s)
+  expect left_off(tab) == 0 and tab.count(css("#sheet .tag")) >= 40
 }

@@ -1,19 +1,16 @@
 // The names of the frames and stringers, which stay at the edges of the view. They're in pixels.
-import ../rules/camera { Camera }
+import ../rules/camera { Camera, side_ruler, top_ruler }
 import ../rules/fuselage { girth }
 import ../rules/structure
 
-const top_depth = 26.0
-const side_depth = 34.0
-
 pub view Rulers(camera: Camera) {
-  <rect class="ruler" width={camera.width} height={top_depth}/>
-  <rect class="ruler" width={side_depth} height={camera.height}/>
+  <rect class="ruler" width={camera.width} height={top_ruler}/>
+  <rect class="ruler" width={side_ruler} height={camera.height}/>
 
   for index in 0..structure.frame_count {
     x = camera.screen_x(F64(structure.frame_x(index)))
-    if side_depth < x < camera.width and has_room(index, structure.frame_pitch, 38.0, camera) {
-      <text class="frame-name" x={x} y={top_depth / 2.0}>{structure.frame_name(index)}</text>
+    if side_ruler < x < camera.width and has_room(index, structure.frame_pitch, 38.0, camera) {
+      <text class="frame-name" x={x} y={top_ruler / 2.0}>{structure.frame_name(index)}</text>
     }
   }
 
@@ -21,8 +18,8 @@ pub view Rulers(camera: Camera) {
 
   for index in first..first + structure.stringer_count {
     y = camera.screen_y(F64(structure.stringer_y(index)))
-    if top_depth < y < camera.height and has_room(index, structure.stringer_pitch, 15.0, camera) {
-      <text class="stringer-name" x={side_depth / 2.0} y={y}>{structure.stringer_name(index)}</text>
+    if top_ruler < y < camera.height and has_room(index, structure.stringer_pitch, 15.0, camera) {
+      <text class="stringer-name" x={side_ruler / 2.0} y={y}>{structure.stringer_name(index)}</text>
     }
   }
 }

@@ -4,6 +4,7 @@ import ../rules/assessment { Assessment }
 import ../rules/camera { Camera, fade_mm }
 import ../rules/chart { Chart }
 import ../rules/fuselage { girth, length }
+import ../rules/tags { Layout }
 import ./lettering { Bearings, SeamName, Tags }
 import ./marks { Links, Marks }
 import ./rulers { Rulers }
@@ -14,6 +15,7 @@ pub view Sheet(
   chart: Chart,
   assessed: Assessment,
   camera: Camera,
+  layout: Layout,
   on.touch: Int,
   children: view(),
   ...svg,
@@ -35,7 +37,7 @@ pub view Sheet(
       <Veil camera={camera} past={0.0} opacity={0.5}/>
       <Veil camera={camera} past={fade_mm} opacity={1.0}/>
       <Bearings camera={camera}/>
-      <Tags chart={chart} assessed={assessed} camera={camera} on.touch={on.touch(value)}/>
+      <Tags layout={layout} assessed={assessed} on.touch={on.touch(value)}/>
       children()
       <Rulers camera={camera}/>
     </InPixels>

@@ -10,6 +10,10 @@ const girth = F64(fuselage.girth)
 // This many pixels are kept clear around the whole sheet, for the rulers.
 pub const margin = 54.0
 
+// The rulers cover this many pixels along the top and the left of the view.
+pub const top_ruler = 26.0
+pub const side_ruler = 34.0
+
 // One turn of the skin is clear. This much more shows past each edge of it, faded.
 pub const fade_mm = 190.0
 

@@ -283,7 +283,7 @@ fn squared_height(area: Int, squared_base: Int) -> Size {
 }
 
 // If the polygons overlap, this returns a corner that's at or beside the overlap.
-fn shared_point(a: [Point], b: [Point]) -> Point? {
+pub fn shared_point(a: [Point], b: [Point]) -> Point? {
   claim (result is not none)
     == (polygons.starts_inside(a, b) or polygons.starts_inside(b, a) or polygons.cross(a, b))
 

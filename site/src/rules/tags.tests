@@ -8,7 +8,7 @@ import ./shapes { box }
 test "the example's tags cover neither each other nor an outline" {
   view = Camera { width: 900.0, height: 640.0 }
   entries = example_chart().entries
-  placed = place(entries, view)
+  placed = place(entries, view).tags
   expect placed.size == entries.size
   for tag in placed {
     expect placed.count(other => other.area.overlaps(tag.area)) == 1
@@ -19,7 +19,7 @@ test "the example's tags cover neither each other nor an outline" {
 test "in a close-up, a tag is in the middle of its outline" {
   entries = example_chart().entries
   view = Camera { width: 900.0, height: 640.0 }.close_up(entries[1].outline.bounds)
-  area = place(entries, view)[0].area
+  area = place(entries, view).tags[0].area
   expect (area.x + area.width / 2.0).is_near(450.0, 0.01)
   expect (area.y + area.height / 2.0).is_near(320.0, 0.01)
 }
@@ -40,7 +40,7 @@ test "when one outline lies on another, both tags and most of each outline show"
   }
 
   view = Camera { width: 900.0, height: 640.0 }
-  placed = place(made.entries, view)
+  placed = place(made.entries, view).tags
   expect not placed[0].area.overlaps(placed[1].area)
   for entry in made.entries {
     mark = on_screen(entry.outline.bounds, view)
@@ -83,11 +83,41 @@ fn covers(tag: Tag, entry: Entry, view: Camera) -> Bool {
 test "in any crowd and any view, no tag covers another, or another entry's dent" (seed: u64) {
   var rng = random.new(seed)
   (made, view) = crowd(edit rng)
-  placed = place(made.entries, view)
-  for tag in placed {
-    expect placed.count(other => other.area.overlaps(tag.area)) == 1
+  chosen = each(none, some(1 + rng.below(made.entries.size)))
+  layout = place(made.entries, view, chosen: chosen)
+  for tag in layout.tags {
+    expect layout.tags.count(other => other.area.overlaps(tag.area)) == 1
+    expect 34.0 <= tag.area.x <= view.width - tag.area.width
+    expect 26.0 <= tag.area.y <= view.height - tag.area.height
+    if tag.number == chosen { continue }
     for entry in made.entries {
       if entry.kind == :dent and entry.number != tag.number { expect not covers(tag, entry, view) }
     }
   }
+
+  clear = Area { x: 34.0, y: 26.0, width: view.width - 34.0, height: view.height - 26.0 }
+  in_view = made.entries.filter(entry => on_screen(entry.outline.bounds, view).overlaps(clear))
+  is_tagged = in_view.map(entry => layout.tags.any(tag => tag.number == entry.number))
+  expect layout.left_off == is_tagged.count(it => not it)
+  expect layout.tags.any(tag => tag.number == chosen) == in_view.any(it => it.number == chosen)
+}
+
+test "a dent on a larger one has its tag outside, with a line to it" {
+  made = shapes.chart_of([(box(2700, 1700, 600, 600), none), (box(2980, 1980, 40, 40), none)])
+  view = Camera { width: 900.0, height: 640.0 }
+  tag = place(made.entries, view).tags[1]
+  expect not tag.area.overlaps(on_screen(made.entries[0].outline.bounds, view))
+  (x, y) = tag.points_at else panic("the tag has no line")
+
+  // The larger one's tag is above, so this one is below, and points at its bottom edge.
+  expect x.is_near(450.0, 0.01) and y.is_near(view.screen_y(2020.0), 0.01)
+}
+
+test "a dent in the hollow of a bent crease has its tag beside it" {
+  crease = Outline { bounds: Bounds.at(2000, 1000, 2000, 2000), shape: bent }
+  made = shapes.chart_of([(box(3300, 2300, 40, 40), none), (crease, none)])
+  view = Camera { width: 900.0, height: 640.0 }
+  layout = place(made.entries, view)
+  expect layout.left_off == 0
+  expect layout.tags[0].area.grown(4.0).overlaps(on_screen(made.entries[0].outline.bounds, view))
 }

@@ -5,8 +5,10 @@
 
 /* Its height is fixed, so that the drawing stays still when the hint changes. */
 .hint {
-  display: grid;
-  place-items: center;
+  display: flex;
+  align-items: center;
+  justify-content: center;
+  gap: 1rem;
   height: 2.4rem;
   max-width: none;
   margin: 0;

@@ -2,8 +2,10 @@
 import page
 import ../drawing/dimensions { Dimensions }
 import ../drawing/handles { Handles }
+import ../drawing/lettering { LeftOff }
 import ../drawing/sheet { Sheet }
 import ../rules/gesture { Pen }
+import ../rules/tags
 import ../state/commands
 import ../state/draft
 import ../state/logbook
@@ -12,6 +14,8 @@ import ../state/selection
 import ../state/viewport
 
 pub view Board() {
+  live layout = tags.place(draft.shown.entries, viewport.current, chosen: selection.entry?.number)
+
   task follow_size {
     await page.watch_rect("#board", box => if box is some(seen) {
       viewport.resize(seen.width, seen.height)
@@ -27,6 +31,7 @@ pub view Board() {
       chart={draft.shown}
       assessed={draft.assessed}
       camera={viewport.current}
+      layout={@layout}
       on.keydown={commands.press_on_sheet(event)}
       on.touch={pointer.touch(:move(value))}
       on.pointerdown={pointer.press(event)}
@@ -45,7 +50,10 @@ pub view Board() {
       }
     </Sheet>
   </div>
-  <p class="hint">{hint(pointer.pen)}</p>
+  <p class="hint">
+    <span class.wide-only={@layout.left_off > 0 and pointer.pen is none}>{hint(pointer.pen)}</span>
+    <LeftOff layout={@layout}/>
+  </p>
 }
 
 table hint(pen: Pen?) -> Str {

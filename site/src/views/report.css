@@ -19,7 +19,8 @@ dt { color: var(--tone); font-weight: 700 }
 dd { margin: 0 }
 
 .appendix { display: flex; flex-wrap: wrap; align-items: start; gap: 1rem 2rem; break-inside: avoid }
-.appendix > :global(svg) { flex: 3 1 30rem; width: 0; border-radius: var(--radius) }
+.appendix figure { flex: 3 1 30rem; width: 0; margin: 0; font-size: 0.8rem; text-align: center }
+.appendix figure > :global(svg) { border-radius: var(--radius) }
 .appendix section { flex: 1 1 19rem }
 
 .spacing { margin-top: 0.6rem }

@@ -1,13 +1,17 @@
 // The damage register, as it's printed.
 import locale
+import ../drawing/lettering { LeftOff }
 import ../drawing/marks { tone }
 import ../drawing/sheet { Sheet }
 import ../rules/camera { Camera }
 import ../rules/findings
+import ../rules/tags
 import ../rules/verdict { Verdict }
 import ../state/logbook
 import ./limits_table { LimitsTable }
 import ./register_table { RegisterTable }
+
+const whole_sheet = Camera { width: 860.0, height: 610.0 }
 
 pub view Report() {
   live limits_off = findings.limits_off(logbook.saved.limits)
@@ -28,13 +32,7 @@ pub view Report() {
     if not @limits_off.is_empty() { <p class="alert warning limits-off">{@limits_off}</p> }
     <RegisterTable/>
     <div class="appendix">
-      <Sheet
-        role="img"
-        aria-label="The whole chart"
-        chart={logbook.saved}
-        assessed={logbook.assessed}
-        camera={Camera { width: 860.0, height: 610.0 }}
-      />
+      <WholeChart/>
       <section>
         <AppliedLimits/>
         <p class="signature">"Trainee's signature"</p>
@@ -77,6 +75,22 @@ view Heading() {
       />
     </label>
   </header>
+}
+
+view WholeChart() {
+  live layout = tags.place(logbook.saved.entries, whole_sheet)
+
+  <figure>
+    <Sheet
+      role="img"
+      aria-label="The whole chart"
+      chart={logbook.saved}
+      assessed={logbook.assessed}
+      camera={whole_sheet}
+      layout={@layout}
+    />
+    <LeftOff layout={@layout}/>
+  </figure>
 }
 
 view AppliedLimits() {
