@@ -1,4 +1,5 @@
-import test_tabs { css, open_tab }
+import test_tabs { css, open_tab, role }
+import ../steps { pick }
 
 with test_tabs
 
@@ -10,4 +11,40 @@ test "the keyboard goes from the list into an entry's panel, and back to that en
   expect tab.texts(css(".side-panel h2")) == ["Dent D3"] and tab.is_focused("All entries")
   tab.press("enter")
   expect tab.is_focused(listed)
+}
+
+test "whichever button opens an entry, Tab goes on in its panel" {
+  set_time_limit(120s)
+  tab = open_tab("/")
+  pick(tab, "D4")
+  button = each("Open D5", "Show D5 on the chart")
+  if button != "Open D5" { tab.click(role(:tab, "Register")) }
+  tab.press_in(button, "enter")
+  tab.press("tab")
+  expect tab.texts(css(".side-panel h2")) == ["Dent D5"] and tab.is_focused("All entries")
+}
+
+test "Escape in an entry's panel goes back to that entry in the list" {
+  tab = open_tab("/")
+  pick(tab, "D4")
+  tab.press_in(each("Zoom to it", "Remarks"), "escape")
+  expect tab.is_focused(css(".entries button", showing: "D4"))
+}
+
+test "no key on any button of an entry's panel lets the focus out of the side panel" {
+  set_time_limit(300s)
+  tab = open_tab("/")
+  pick(tab, "D4")
+  button = each("All entries", "Zoom to it", "Delete", "Open D4", "Open D6")
+  tab.press_in(button, each("enter", "escape", "delete"))
+  tab.press("tab")
+  expect tab.count(css(".side-panel :focus")) == 1
+}
+
+test "choosing and leaving an entry on the drawing leaves the focus there" {
+  tab = open_tab("/")
+  pick(tab, "D4")
+  expect tab.is_focused(css("#sheet"))
+  tab.press("escape")
+  expect tab.is_focused(css("#sheet")) and tab.count(css(".entries li")) == 13
 }
