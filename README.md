@@ -78,6 +78,8 @@ The chart is saved in the browser, and can be downloaded and opened elsewhere. `
 - A chart holds 200 entries. Dents and repairs share one run of numbers, and a deleted entry's
   number isn't used again. Undoing an entry's creation does free its number.
 - Escape, a second finger or an interrupted touch drops a drag, and leaves the chart as it was.
+- A button that opens an entry moves the focus to its panel. "All entries", or Escape in the panel,
+  puts the focus on that entry in the list.
 - Undo goes back 200 steps, and what's typed in one field without leaving it is one step. A reload,
   or a change in another tab, clears its history.
 - A saved chart outlasts a crash of the browser. If one can't be read, the example shows with a

@@ -30,6 +30,13 @@ pub fn go_to(chosen: Int) {
   viewport.show(found.outline.bounds)
 }
 
+// The button that opens or leaves an entry's panel goes as it's pressed, so it passes the focus on.
+pub fn focus_panel() { Window.focus("entry-heading") }
+
+pub fn focus_in_list() {
+  if @number is some(chosen) { Window.focus("entry-{chosen}") }
+}
+
 pub fn delete() {
   chosen = @number.take() else return
   logbook.change(chart => chart.remove(chosen))

@@ -12,8 +12,14 @@ import ./toolbar { IconButton }
 pub view Inspector(entry: Entry) {
   live group = draft.assessed.group_with(entry.number)
 
-  <header class="row">
-    <IconButton label="All entries" on.click={selection.clear()}>
+  <header id="entry-heading" class="row" tabindex="-1">
+    <IconButton
+      label="All entries"
+      on.click={
+        selection.focus_in_list()
+        selection.clear()
+      }
+    >
       <Icon name={icons.arrow_left}/>
     </IconButton>
     <h2>"{entry.kind.label} {entry.tag()}"</h2>

@@ -19,7 +19,7 @@ pub view Overview() {
     for entry in draft.shown.entries {
       given = draft.assessed.verdict_on(entry.number)
       <li>
-        <button class="plain {tone(given)}" on.click={selection.go_to(entry.number)}>
+        <button id="entry-{entry.number}" class="plain {tone(given)}" on.click={open(entry.number)}>
           <b class="entry-tag">{entry.tag()}</b>
           <span>
             <strong>{given?.label else "Old repair"}</strong>
@@ -30,6 +30,11 @@ pub view Overview() {
       </li>
     }
   </ul>
+}
+
+fn open(number: Int) {
+  selection.go_to(number)
+  selection.focus_panel()
 }
 
 pub view Totals() {

@@ -79,4 +79,5 @@ view Figure(figure: Text?, note: Str) {
 fn show(number: Int) {
   screen.open(:chart)
   selection.go_to(number)
+  selection.focus_panel()
 }

@@ -6,7 +6,8 @@ import ./limits_table { LimitsEditor }
 import ./overview { Overview }
 
 pub view SidePanel() {
-  <aside class="side-panel">
+  // With a tabindex, this takes the focus from anything inside it that's removed.
+  <aside class="side-panel" tabindex="-1" on.keydown.escape={selection.focus_in_list()}>
     <tabs.Tabs
       id="panels"
       aria-label="Panels"

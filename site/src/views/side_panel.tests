@@ -8,7 +8,8 @@ test "the keyboard goes from the list into an entry's panel, and back to that en
   listed = css(".entries button", showing: "D3")
   tab.press_in(listed, "enter")
   tab.press("tab")
-  expect tab.texts(css(".side-panel h2")) == ["Dent D3"] and tab.is_focused("All entries")
+  expect tab.texts(css(".side-panel h2")) == ["Dent D3"]
+    and tab.is_focused(role(:button, "All entries"))
   tab.press("enter")
   expect tab.is_focused(listed)
 }
@@ -21,7 +22,8 @@ test "whichever button opens an entry, Tab goes on in its panel" {
   if button != "Open D5" { tab.click(role(:tab, "Register")) }
   tab.press_in(button, "enter")
   tab.press("tab")
-  expect tab.texts(css(".side-panel h2")) == ["Dent D5"] and tab.is_focused("All entries")
+  expect tab.texts(css(".side-panel h2")) == ["Dent D5"]
+    and tab.is_focused(role(:button, "All entries"))
 }
 
 test "Escape in an entry's panel goes back to that entry in the list" {
