@@ -133,3 +133,13 @@ test "the register says when a minimum of 0 has switched a limit off" {
   expect tab.texts(css(".limits-off")) == [note]
   expect results(tab) == ["Within limits The dent meets every limit."]
 }
+
+test "printing with Help open gives the register, and none of the help" {
+  tab = open_tab("/")
+  tab.click("Help")
+  tab.set_printing(true)
+  expect not tab.is_visible(css("dialog"))
+  expect tab.texts(css(".register-table .entry-tag")).size == 13
+  tab.set_printing(false)
+  expect tab.is_visible(css("dialog"))
+}
