@@ -143,3 +143,16 @@ test "printing with Help open gives the register, and none of the help" {
   tab.set_printing(false)
   expect tab.is_visible(css("dialog"))
 }
+
+test "whatever is open over the page, only the register is printed" {
+  set_time_limit(180s)
+  tab = open_chart(chart_of([(disc(2250, 2000, 60), 0.5)]))
+  tab.click(role(:tab, each("Chart", "Register")))
+  opened: List<Text> = each(["New", "Blank chart"], ["Help"], ["Download"])
+  for button in opened { tab.click(button) }
+  over_page = css("dialog, [role=menu], [role=tooltip]")
+  expect tab.is_visible(over_page)
+  tab.set_printing(true)
+  expect not tab.is_visible(over_page)
+  expect results(tab) == ["Within limits The dent meets every limit."]
+}
