@@ -88,7 +88,7 @@ The chart is saved in the browser, and can be downloaded and opened elsewhere. `
 - A line's reason goes on, for each broken limit, to the worst dent, its figure, any rivet row or
   repair, the limit and the zone that sets it. Figures that round alike are tied. Ties go to the lowest
   entry number, for dents and for repairs, and to crown, then side, then belly.
-- Printing gives the register, whichever screen is showing. An open dialog is printed in its place.
+- Printing gives the register, whichever screen is showing and whatever dialog is open.
 
 ## How the rules are checked
 

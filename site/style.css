@@ -97,7 +97,7 @@ h3 {
 @page { size: landscape; margin: 12mm }
 
 @media print {
-  .masthead, .workspace { display: none }
+  .masthead, .workspace, dialog { display: none }
   :root { color-scheme: light; --background: white }
   .app { print-color-adjust: exact }
   .report .data-table { margin-inline: 0; padding-inline: 0 }
