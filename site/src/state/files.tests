@@ -67,6 +67,15 @@ test "a saved chart that can't be read is reported" {
   expect tab.has_text(css(".unreadable"), "couldn't be read")
 }
 
+test "a saved chart that can't be read can be downloaded from its warning" {
+  tab = open_tab("/")
+  tab.store(:unsent, "dent-chart", `{"entries": [`)
+  tab.reload()
+  expect totals(tab) == ["6", "1", "4"]
+  tab.click(css(".unreadable button"))
+  expect tab.downloads().map(file => file.text()) == [`{"entries": [`]
+}
+
 test "a full chart says why it takes no more, and its register is whole" {
   set_time_limit(120s)
   var full = Chart()
