@@ -76,6 +76,24 @@ test "a saved chart that can't be read can be downloaded from its warning" {
   expect tab.downloads().map(file => file.text()) == [`{"entries": [`]
 }
 
+test "the warning's download is the very text that was refused, wherever it was saved" {
+  set_time_limit(180s)
+  example = json.encode(example_chart())
+  text = each(
+    "\u{feff} \"é ÷ 🛩\"\r\n\t",
+    example[..example.size - 1],
+    example.replace(`"number":2,`, `"number": 1,`),
+  )
+  tab = open_tab("/")
+
+  // An earlier version saved in :local, and may have left another chart there.
+  tab.store(:local, "dent-chart", "[older")
+  tab.store(each(:local, :unsent), "dent-chart", text)
+  tab.reload()
+  tab.click(css(".unreadable button"))
+  expect tab.downloads()[0].body == text.bytes and tab.is_visible(css(".unreadable"))
+}
+
 test "a full chart says why it takes no more, and its register is whole" {
   set_time_limit(120s)
   var full = Chart()
