@@ -83,7 +83,7 @@ The chart is saved in the browser, and can be downloaded and opened elsewhere. `
 - Undo goes back 200 steps, and what's typed in one field without leaving it is one step. A reload,
   or a change in another tab, clears its history.
 - A saved chart outlasts a crash of the browser. If one can't be read, the example shows with a
-  warning, and the first change takes its place.
+  warning, which offers the saved text as a download until the first change takes its place.
 - A blank chart keeps the limits. The example, or an opened file, brings its own.
 - A line's reason goes on, for each broken limit, to the worst dent, its figure, any rivet row or
   repair, the limit and the zone that sets it. Figures that round alike are tied. Ties go to the lowest

@@ -34,6 +34,8 @@
 .masthead [role="tablist"] { margin: 0; border: 0; box-shadow: none }
 .masthead .actions { display: flex; gap: 0.35rem; margin-inline-start: auto }
 
+.unreadable { display: flex; flex-wrap: wrap; align-items: center; gap: 0.5rem 1rem }
+
 main, .screen { margin: 0; padding: 0 }
 .workspace { display: flex; height: 100% }
 .bench { display: flex; flex: 1; flex-direction: column; min-width: 0; background: var(--board) }
@@ -97,7 +99,7 @@ h3 {
 @page { size: landscape; margin: 12mm }
 
 @media print {
-  .masthead, .workspace, dialog { display: none }
+  .masthead, .workspace, .unreadable button, dialog { display: none }
   :root { color-scheme: light; --background: white }
   .app { print-color-adjust: exact }
   .report .data-table { margin-inline: 0; padding-inline: 0 }

@@ -3,6 +3,7 @@ import widgets/tabs
 import widgets/toasts
 import widgets/tooltips
 import ./state/commands
+import ./state/files
 import ./state/logbook
 import ./state/screen
 import ./views/board { Board }
@@ -17,7 +18,13 @@ view Page() {
     <Masthead/>
     if logbook.is_unreadable {
       <p class="alert warning unreadable" role="alert">
-        "The chart that was saved in this browser couldn't be read, so this is the example."
+        <span>
+          "The chart that was saved in this browser couldn't be read, so this is the example. "
+          "Your first change will take its place."
+        </span>
+        <button class="small" on.click={files.download_unreadable()}>
+          "Download the saved text"
+        </button>
       </p>
     }
     <main>

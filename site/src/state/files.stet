@@ -19,6 +19,12 @@ pub fn download_chart() {
   Files.download(File([json.encode(logbook.saved)], "dent-chart.json"))
 }
 
+pub fn download_unreadable() {
+  text =
+    logbook.saved_text() else return toasts.show("That chart is no longer saved.", kind: :error)
+  Files.download(File([text], "unreadable-dent-chart.json"))
+}
+
 pub fn download_register() {
   lines = register.lines(logbook.saved, logbook.assessed)
   text = register.to_csv(lines, limits_off: findings.limits_off(logbook.saved.limits))

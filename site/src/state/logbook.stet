@@ -6,6 +6,8 @@ import ../rules/chart { Chart, Entry }
 import ../rules/example { example_chart }
 import ../rules/widths { Widths }
 
+const key = "dent-chart"
+
 var history = History<Chart>.new(max_steps: 200)
 
 // What's typed in one field without leaving it is one step for Undo.
@@ -21,7 +23,7 @@ live store = storage.slot(
 )
 
 // Earlier versions saved the chart here. It stands in until the first change.
-live earlier = storage.slot("dent-chart", example_chart())
+live earlier = storage.slot(key, example_chart())
 live is_stored = @store.found is not none or @store.is_unreadable
 
 pub live saved = if @is_stored { @store.value } else { @earlier.value }
@@ -30,6 +32,11 @@ pub live assessed = assess(@saved, known: @known_widths)
 pub live is_unreadable = if @is_stored { @store.is_unreadable } else { @earlier.is_unreadable }
 pub live can_undo = @history.can_undo()
 pub live can_redo = @history.can_redo()
+
+// The text that's saved, whether or not it can be read as a chart.
+pub fn saved_text() -> Text? {
+  Storage.get(if @is_stored { :unsent } else { :local }, key)
+}
 
 pub fn change(make_change: fn(edit Chart), is_keystroke: Bool = false) {
   // A tab that has been asleep may not have heard of another's changes.
