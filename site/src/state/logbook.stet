@@ -15,12 +15,8 @@ var is_typing = false
 
 // The area is the one that outlasts a crash of the browser. Undo would erase what another tab has
 // done, so such a change clears the history.
-live store = storage.slot(
-  "dent-chart",
-  example_chart(),
-  area: :unsent,
-  on.outside_change: follow_outside_change(),
-)
+live store =
+  storage.slot(key, example_chart(), area: :unsent, on.outside_change: follow_outside_change())
 
 // Earlier versions saved the chart here. It stands in until the first change.
 live earlier = storage.slot(key, example_chart())

@@ -17,7 +17,10 @@ pub view Banner(group: Group) {
           <button
             class="plain entry-tag"
             aria-label="Open {dent.entry.tag()}"
-            on.click={selection.choose(dent.entry.number); selection.focus_panel()}
+            on.click={
+              selection.choose(dent.entry.number)
+              selection.focus_panel()
+            }
           >
             {dent.entry.tag()}
           </button>
