@@ -48,12 +48,12 @@ The chart is saved in the browser, and can be downloaded and opened elsewhere. `
 - A minimum of 0 switches that limit off, even for a dent on a patch or across a frame. The register
   says so whenever one is 0, and its spreadsheet gains a last column that does.
 - An oval is the 32-sided outline that's drawn. It lies inside the true curve, by up to 0.5% of its
-  longer radius plus 0.15 mm. So before rounding, a gap is never less than a true curve's, and can be
-  more by that much for each oval: up to 1.3 mm between two 200 mm circles, and 10.3 mm between two of
-  the largest. A span can be less by as much. Gaps to frames and stringers are exact.
+  longer radius plus 0.15 mm. So before rounding, a gap is never less than a true curve's, and can
+  be more by that much for each oval: up to 1.3 mm between two 200 mm circles, and 10.3 mm between
+  two of the largest. A span can be less by as much. Gaps to frames and stringers are exact.
 - An oval's or a rectangle's width is its shorter side. A trace's is the diameter of the largest
-  circle that fits inside it without crossing any line of its outline, and may read 1 mm less. So **a
-  broad dent with a thin tail goes by its broad part,** however sharp the tail is.
+  circle that fits inside it without crossing any line of its outline, and may read 1 mm less. So
+  **a broad dent with a thin tail goes by its broad part,** however sharp the tail is.
 - A trace that encloses nothing, such as one straight stroke, is 0 wide. A click with Trace still
   makes an oval.
 - Gaps are measured edge to edge along the skin, and to the center line of a rivet row. The edge of
@@ -69,12 +69,13 @@ The chart is saved in the browser, and can be downloaded and opened elsewhere. `
 - A limit, a position or a size takes effect at Enter, or when its field is left. One that isn't
   valid is turned down, and the old one stays. One that's typed but not entered is lost at a reload.
 - An outline that would stick out past the nose or the tail is moved back onto the skin.
-- A tag never covers another tag or another entry's dent. It moves away with a leader line, or is left
-  off until zooming makes room. The note below the drawing counts those in view that are left off. The
-  chosen entry has its tag whenever it's in view, even if that must cover a dent.
+- A tag never covers another tag or another entry's dent. It moves away with a leader line, or is
+  left off until zooming makes room. The note below the drawing counts those in view that are left
+  off. The chosen entry has its tag whenever it's in view, even if that must cover a dent.
 - A press on the blank board around the skin only moves the view.
 - The crown is above the S3 stringers, and the belly is below the S6s. A border is in both zones.
-- An outline is 5 to 2,000 mm each way, and a trace stays within 1,000 mm of its start each way.
+- An outline is 5 to 2,000 mm each way, and a trace stays within 1,000 mm of its start each way. One
+  that's drawn smaller is stretched to 5 mm, and is measured as it then shows.
 - A chart holds 200 entries. Dents and repairs share one run of numbers, and a deleted entry's
   number isn't used again. Undoing an entry's creation does free its number.
 - Escape, a second finger or an interrupted touch drops a drag, and leaves the chart as it was.
@@ -86,8 +87,8 @@ The chart is saved in the browser, and can be downloaded and opened elsewhere. `
   warning, which offers the saved text as a download until the first change takes its place.
 - A blank chart keeps the limits. The example, or an opened file, brings its own.
 - A line's reason goes on, for each broken limit, to the worst dent, its figure, any rivet row or
-  repair, the limit and the zone that sets it. Figures that round alike are tied. Ties go to the lowest
-  entry number, for dents and for repairs, and to crown, then side, then belly.
+  repair, the limit and the zone that sets it. Figures that round alike are tied. Ties go to the
+  lowest entry number, for dents and for repairs, and to crown, then side, then belly.
 - Printing gives the register, whichever screen is showing and whatever dialog is open.
 
 ## How the rules are checked
@@ -108,43 +109,51 @@ These are proved for every chart, whenever its assessment finishes:
 - A group has a check for each of the five limits, which is marked as broken just when one of its
   dents breaks that limit in a zone that the group touches. It has another failed row just when one
   of its dents is on a door or a window.
-- **The causes in a line's reason are true, and none is left out.** Each is the figure of the group's
-  worst dent, and breaks the limit of the strictest zone that the group touches. Putting them into
-  words is only tested.
-- A dent's clearance to repairs is its gap to the nearest one. Its clearance to rivets is that to the
-  nearest frame, stringer, door or window.
-- **A trace never measures wider than the largest circle inside it.** Unless its width is 0, a circle
-  of that width has its center inside the outline as it's drawn, and crosses none of its edges. A
-  width that's remembered from before a change is the one that would be measured afresh.
+- **The causes that are found for a group are true, and none is left out.** Each is the figure of
+  its worst dent, and breaks the limit of the strictest zone that it touches. Writing them into a
+  line's reason is only tested.
+- A dent's clearance to repairs is its gap to the nearest one. Its clearance to rivets is that to
+  the nearest frame, stringer, door or window.
+- **A trace never measures wider than the largest circle inside it.** Unless its width is 0, a
+  circle of that width has its center inside the outline as it's drawn, and crosses none of its
+  edges. A width that's remembered from before a change is the one that would be measured afresh.
 - A span is the distance between a group's two farthest corners, by the shorter way, rounded up.
-- The frames and stringers that are found for an entry are the nearest ones on either side of it, and
-  each line has its own entry's location. Putting those into words is only tested.
+- The frames and stringers that are found for an entry are the nearest ones on either side of it,
+  and each line has its own entry's location. Putting those into words is only tested.
 - No two entries have the same number. A new dent has no depth, and adding, changing or deleting an
   entry leaves the others, and the limits, alone.
 
 The proofs stop at these, which are only tested:
 
 - **That a trace's width is at most 1 mm short.** It's compared with a slow search, and with the
-  incircles of triangles. An oval's or a rectangle's width is only tested too.
+  incircles of triangles. It's also tested to be no more than a caliper would read. An oval's or a
+  rectangle's width is only tested too.
 - **What the claims share with the code:** an outline's corners, where the structure, zones, doors
   and windows are, which column of the table is a zone's, which of the five checks a broken limit
-  goes under, which figure and limit go with a check, and the copying of a dent's figures into the reading that's judged.
+  goes under, which figure and limit go with a check, and the copying of a dent's figures into the
+  reading that's judged.
 - That an outline's first corner is enough to tell whether it's inside one that it doesn't cross.
 - **Words and names:** a result's label, its reason, the panel's figures, the names of groups,
   frames, stringers, rivet rows and openings, and the spreadsheet's text.
 - Reading a typed depth, and turning a drag into an outline.
-- **All that the page shows and does:** the drawing and its tags, the panel, the register's table and its
-  printout, dragging, typing, Undo, files, saving and a second tab. That includes giving the register
-  the right chart's assessment. Printing is tested by its styles, and not on paper. That a chart
-  outlasts a crash was tried by hand, and the tests check only where it's saved.
+- **All that the page shows and does:** the drawing and its tags, the panel, the register's table
+  and its printout, dragging, typing, Undo, files, saving and a second tab. That includes giving the
+  register the right chart's assessment. Printing is tested by its styles, and a PDF of 200 entries
+  was looked over by hand. That a chart outlasts a crash was tried by hand, and the tests check only
+  where it's saved.
 
-The whole register, with the words of its causes, is also compared with a slow one, on generated charts of rectangles.
+The whole register, with the words of its causes, is also compared with a slow one, on generated
+charts of rectangles.
 
 A chart that's opened or read from the browser is checked at run time, and refused if its numbers,
 sizes, depths or limits aren't valid. No claim says that the code never panics.
 
-The whole chart is assessed again at each key, and each move of a drag. With 200 dents in one group, a
-key took about 0.2 seconds, or 2.4 seconds with the spacing limit at its greatest.
+The whole chart is assessed again at each key, and each move of a drag. With 200 dents in one group,
+a key took about 0.2 seconds, or 2.4 seconds with the spacing limit at its greatest. Widths are
+remembered, so only a trace that has changed is searched again, but all are searched when a chart
+opens. With 200 traces of 48 corners, that took under a second. It's slowest for hairlines: 3
+seconds if each is a 280 mm zigzag that encloses nothing, and 40 seconds if each is the largest such
+zigzag.
 
 ## The code
 

@@ -28,7 +28,8 @@ pub view Help(on.close) {
         <p>
           "A traced dent's width is the diameter of the largest circle that fits inside it without "
           "crossing its outline, rounded down to whole millimeters. It may read 1 mm less, but "
-          "never more. An oval's or a rectangle's is its shorter side."
+          "never more. A trace that encloses nothing is 0 wide. An oval's or a rectangle's width "
+          "is its shorter side."
         </p>
         <h3>"Verdicts"</h3>
         <p>
