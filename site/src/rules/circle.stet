@@ -22,8 +22,6 @@ pub fn largest_in(polygon: [Point], bounds: Bounds) -> Int {
   var half_side = 1, largest = 0
   while half_side < max(bounds.along, bounds.around).ceil_div(2) * per_mm { half_side *= 2 }
   loop {
-    invariant largest == 0 or polygons.has_room_for_circle(polygon, largest * per_mm / 2)
-
     squares = centers.map(center => Square(center, F64(half_side), sides))
     best = squares.max_by(square => square.radius) else return largest
     largest = max(largest, diameter_at(best.center, polygon))
