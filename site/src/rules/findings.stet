@@ -45,6 +45,9 @@ pub fn checks(group: Group) -> List<Check> {
     }
   })
 
+  // Each rule's row is at its own position.
+  prove if group.broken.first() is some(rule) { rows[Int(rule)].outcome == :review }
+
   if first_on_opening(group) is some((tag, opening)) {
     source = "{tag} is on it"
     rows.push(Check {
