@@ -20,20 +20,61 @@ skin until D7 and D8 meet in the middle.
 1. Choose **Dent**, **Trace** or **Repair**, and drag on the skin.
 2. Enter the depth and any remarks. The panel shows each figure beside its limit.
 3. Change the table under **Limits**, and the verdicts follow.
-4. Read the **Register**, and print it or download it as a spreadsheet.
+4. Record the engineer's decision in the panel, and mark a dent repaired once a patch covers it.
+5. Read the **Register**, and print it or download it as a spreadsheet.
 
 The chart is saved in the browser, and can be downloaded and opened elsewhere. `?` lists the keys.
 
 ## Rules that must always hold
 
 - Distances wrap around the fuselage, and never from nose to tail.
-- Dents that are closer than the spacing limit are one group, and so are chains of them.
+- Dents that are closer than the spacing limit are one group, and so are chains of them. A repaired
+  dent is in no group, and links no chain.
 - A missing depth never yields a pass, for a dent or for its group.
 - A traced dent never measures wider than the largest circle inside it.
 - A dent on a door or a window sends its group to an engineer, whatever the limits are.
 - Every figure that the register gives as a cause really breaks the limit beside it, and no broken
   limit is left out.
 - The register lists every entry, and has no filter that could leave one off a printout.
+- An acceptance never covers damage that differs from what it recorded, or a missing depth, even in
+  a file that was edited by hand.
+- A repair order stays open until it's withdrawn or replaced, or its dent is deleted or marked
+  repaired under a patch that covers it.
+- A chart without decisions has just the results that its limits, doors and windows give it.
+
+## Decisions and repairs
+
+- When the limits, a door or a window send a group to an engineer, its panel can record **Accept as
+  is** or **Repair required**, with the engineer's name or stamp, a date and an optional note. A
+  blank name or an invalid date is refused. A date starts as today, and can be any real day.
+- A decision names every dent then in the group, and replaces their earlier decisions. **Withdraw**
+  removes those of every dent now in the group. Either one also removes those dents' repair marks.
+- Accepting is refused while any of the group's depths is missing. An accepted group is "Accepted",
+  and its reason still gives the broken limits.
+- An acceptance stands only while these are as they were: which dents are in the group, and each
+  one's outline and depth; which limits it breaks, and their values; and which repairs are too near
+  it, and their outlines. Otherwise it has lapsed, the result is what it would be without it, and
+  the panel and the register say what changed. If all is put back, it stands again.
+- There, a limit is one of the group's five, at the strictest value of the zones that it touches. A
+  dent or a repair that's deleted and drawn again has a new number, so it's a different one.
+- An acceptance that was withdrawn or replaced for one of its dents, while that dent was out of the
+  group, stays lapsed when the dent comes back.
+- An order never lapses. A group is "Repair required" while any of its dents has one.
+- A dent that has an order can be **marked repaired**, with a date, once the rectangle around it
+  lies wholly inside one rectangular repair. Their edges may meet, and it takes the lowest-numbered.
+  This never happens by itself, since a dent on a patch may be new damage.
+- It's then "Repaired". Its line keeps its depth, its order, the patch and the date, and has no
+  clearances. The patch counts for other dents as any repair does.
+- While that patch is gone or doesn't cover it, or if the mark is taken back, the dent is "Repair
+  required" again. Another patch that covers it doesn't count until the dent is marked again.
+- The register's order is Engineer review (!), Repair required (✕), Depth missing (?), Accepted (A),
+  Within limits (✓), Repaired (■), and then old repairs. The spreadsheet stays in order of number.
+- Each line gives its own dent's decision, so a dent that joined a group later has none. "To
+  measure", in the summary, lists the unrepaired dents that have no depth.
+- Recording, withdrawing, marking and taking a mark back are each one step of Undo. Decisions are
+  saved and downloaded with the chart. Older charts open with none.
+- A file isn't signed. Editing a dent in it makes its acceptance lapse, but nothing can tell if the
+  decision itself was forged.
 
 ## Other rules that a user would notice
 
