@@ -1,6 +1,6 @@
 // Assesses a whole chart. All that the page says about a dent comes from here.
 import ./chains
-import ./chart { Chart }
+import ./chart { Chart, Entry }
 import ./gap { Gap }
 import ./limits { Spacing }
 import ./survey { Dent, Group }
@@ -136,6 +136,15 @@ pub fn Assessment.judged(self, verdict: Verdict) -> List<Dent> {
   }
 
   found
+}
+
+// The dents that still need a depth, whatever their groups' verdicts.
+pub fn Assessment.to_measure(self) -> List<Entry> {
+  claim every entry: Entry {
+    result.has(entry) == (entry.depth is none and any dent in @dents { dent.entry == entry })
+  }
+
+  @dents.map(dent => dent.entry).filter(entry => entry.depth is none)
 }
 
 // These return none for a repair, which isn't assessed.

@@ -1,5 +1,6 @@
 // Puts a group's assessment into words.
 import ./causes { Cause }
+import ./chart { Entry }
 import ./fuselage { Zone }
 import ./limits { Hundredths, Limits }
 import ./survey { Dent, Group }
@@ -108,7 +109,9 @@ fn outcome(group: Group, rule: Rule) -> Verdict {
 
 fn unmeasured(group: Group) -> List<Dent> { group.dents.filter(dent => dent.entry.depth is none) }
 
-pub fn tags(dents: [Dent]) -> Text { dents.map(dent => dent.entry.tag()).join(", ") }
+pub fn tags(entries: [Entry]) -> Text {
+  if entries.is_empty() { "None" } else { entries.map(entry => entry.tag()).join(", ") }
+}
 
 // Why the group has its verdict, in a sentence or two.
 pub fn reason(group: Group) -> Text {

@@ -1,6 +1,5 @@
 import random
 import ./assessment
-import ./chart { Entry }
 import ./limits { Depth }
 import ./shapes { chart_of, disc, oval, without_rivet_limit }
 import ./structure

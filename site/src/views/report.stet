@@ -23,11 +23,13 @@ pub view Report() {
         dents = logbook.assessed.judged(given)
         <div class={tone(given)}>
           <dt>"{given.sign} {given.label}"</dt>
-          <dd>
-            if dents.is_empty() { "None" } else { {findings.tags(dents)} }
-          </dd>
+          <dd>{findings.tags(dents.map(dent => dent.entry))}</dd>
         </div>
       }
+      <div class="to-measure incomplete">
+        <dt>"To measure"</dt>
+        <dd>{findings.tags(logbook.assessed.to_measure())}</dd>
+      </div>
     </dl>
     if not @limits_off.is_empty() { <p class="alert warning limits-off">{@limits_off}</p> }
     <RegisterTable/>

@@ -8,7 +8,8 @@ with test_tabs
 test "the register has every entry, with those for an engineer first" {
   tab = open_tab("/")
   tab.click(role(:tab, "Register"))
-  expect tab.texts(css(".summary dd")) == ["D3, D4, D5, D6, D11, D12", "D9", "D2, D7, D8, D13"]
+  expect tab.texts(css(".summary dd"))
+    == ["D3, D4, D5, D6, D11, D12", "D9", "D2, D7, D8, D13", "D9"]
   expect tab.texts(css(".register-table .entry-tag")).join(" ")
     == "D3 D4 D5 D6 D11 D12 D9 D2 D7 D8 D13 R1 R10"
 
@@ -32,7 +33,7 @@ test "the register follows the chart and the limits" {
   enter(tab, "Spacing limit (mm)", "60")
   tab.click(role(:tab, "Register"))
   expect tab.texts(css(".summary dd"))
-    == ["D3, D11, D12, D13", "None", "D2, D4, D5, D6, D7, D8, D9"]
+    == ["D3, D11, D12, D13", "None", "D2, D4, D5, D6, D7, D8, D9", "None"]
   expect tab.texts(css(".limits-table tbody tr")) == [
     "Max depth 1.50 1.80 2.50",
     "Max span 200 250 300",
@@ -41,6 +42,15 @@ test "the register follows the chart and the limits" {
     "Min to a repair 100 80 60",
   ]
   expect tab.is_visible("Dents closer than 60 mm are assessed as one group.")
+}
+
+test "the summary lists a dent that needs a depth, even in a group that has failed" {
+  tab = open_tab("/")
+  pick(tab, "D5")
+  tab.type("Depth (mm)", "")
+  if each(true, false) { tab.click(role(:tab, "Register")) } else { tab.set_printing(true) }
+  expect tab.texts(css(".summary .to-measure")) == ["To measure D5, D9"]
+  expect tab.texts(css(".summary .review dd")) == ["D3, D4, D5, D6, D11, D12"]
 }
 
 test "a line leads to its entry on the chart" {
