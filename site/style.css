@@ -16,8 +16,11 @@
 
 /* The skin is always light, so --ink and --wash don't change in dark mode. --tone is for text. */
 .review { --ink: #c2271d; --wash: #f5a199; --tone: light-dark(#b3241b, #ff9a90) }
+.ordered { --ink: #9c1a82; --wash: #eba9dc; --tone: light-dark(#941a7c, #f2a0df) }
 .incomplete { --ink: #9a5b00; --wash: #ffd679; --tone: light-dark(#8a5200, #f7c45c) }
+.accepted { --ink: #0a6a8c; --wash: #9bd6ea; --tone: light-dark(#0a6282, #7fd0ee) }
 .pass { --ink: #14733f; --wash: #94d9b0; --tone: light-dark(#126b3a, #7ad6a0) }
+.repaired { --ink: #46525c; --wash: #ffffff; --tone: light-dark(#46525c, #bac5ce) }
 .recorded { --ink: #4b4f94; --wash: #bcc0e8; --tone: light-dark(#4b4f94, #b4b8f0) }
 
 .masthead {

@@ -27,7 +27,7 @@ pub fn drag(tab: BrowserTab, path: [(Int, Int)]) {
 // Chooses an entry by its tag on the sheet.
 pub fn pick(tab: BrowserTab, tag: Str) { tab.click(css("#sheet .tag", showing: tag)) }
 
-// How many dents need review, lack a depth and pass.
+// How many dents need review, need a repair, lack a depth, are accepted, pass and are repaired.
 pub fn totals(tab: BrowserTab) -> List<Text> { tab.texts(css(".side-panel .totals dd")) }
 
 pub fn verdict(tab: BrowserTab) -> Text { tab.texts(css(".banner [role=status]")).join("") }

@@ -35,7 +35,7 @@ pub view Airframe(chart: Chart, assessed: Assessment, facing: F64, chosen: Int? 
       bounds = entry.outline.bounds
       if is_near(bounds.center_y(), facing) {
         <polygon
-          class="spot {tone(assessed.verdict_on(entry.number))}"
+          class="spot {tone(assessed.status_on(entry.number))}"
           data-spot={entry.number}
           points={wrapped(entry.outline, facing)}
         />

@@ -9,18 +9,18 @@ pub view Tags(layout: Layout, assessed: Assessment, on.touch: Int) {
   for tag in layout.tags {
     (x2, y2) = tag.points_at else continue
     (x1, y1) = tag.area.middle()
-    <line class="leader {tone(assessed.verdict_on(tag.number))}" x1={x1} y1={y1} x2={x2} y2={y2}/>
+    <line class="leader {tone(assessed.status_on(tag.number))}" x1={x1} y1={y1} x2={x2} y2={y2}/>
   }
   for tag in layout.tags {
-    verdict = assessed.verdict_on(tag.number)
+    status = assessed.status_on(tag.number)
     <g
-      class="tag {tone(verdict)}"
+      class="tag {tone(status)}"
       transform="translate({tag.area.x} {tag.area.y})"
       on.pointerdown={on.touch(tag.number)}
     >
       <rect width={tag.area.width} height={tag.area.height} rx="4"/>
       <text x={tag.area.width / 2.0} y={tag.area.height / 2.0}>
-        if verdict is some(given) { "{tag.text} {given.sign}" } else { {tag.text} }
+        if status is some(given) { "{tag.text} {given.sign}" } else { {tag.text} }
       </text>
     </g>
   }

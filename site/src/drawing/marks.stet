@@ -2,7 +2,7 @@
 import ../rules/assessment { Assessment }
 import ../rules/chart { Chart, Entry }
 import ../rules/fuselage { Bounds }
-import ../rules/verdict { Verdict }
+import ../rules/status { Status }
 import ./skin { points, to_mm }
 
 pub view Marks(chart: Chart, assessed: Assessment, on.touch: Int) {
@@ -12,7 +12,7 @@ pub view Marks(chart: Chart, assessed: Assessment, on.touch: Int) {
 
   // A halo reaches half the spacing limit, so two of them overlap just when their dents are close.
   for i, group in assessed.groups key i {
-    <g class="halo {group.verdict.name}" stroke-width={chart.limits.spacing}>
+    <g class="halo {tone(status.of(group.verdict))}" stroke-width={chart.limits.spacing}>
       for dent in group.dents key dent.entry.number {
         <polygon points={points(dent.entry.outline)}/>
       }
@@ -20,7 +20,7 @@ pub view Marks(chart: Chart, assessed: Assessment, on.touch: Int) {
   }
   for entry in @entries {
     <g
-      class="mark {tone(assessed.verdict_on(entry.number))}"
+      class="mark {tone(assessed.status_on(entry.number))}"
       data-entry={entry.number}
       on.pointerdown={on.touch(entry.number)}
     >
@@ -60,10 +60,13 @@ view PatchRivets(bounds: Bounds) {
   }
 }
 
-// The class that gives an entry its color. A repair has no verdict.
-pub table tone(verdict: Verdict?) -> Literal {
+// The class that gives an entry its color. A repair has no result.
+pub table tone(given: Status?) -> Literal {
   some(:review)     => "review"
+  some(:ordered)    => "ordered"
   some(:incomplete) => "incomplete"
+  some(:accepted)   => "accepted"
   some(:pass)       => "pass"
+  some(:repaired)   => "repaired"
   none              => "recorded"
 }

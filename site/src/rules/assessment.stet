@@ -3,8 +3,8 @@ import ./chains
 import ./chart { Chart, Entry }
 import ./gap { Gap }
 import ./limits { Spacing }
+import ./status { Status }
 import ./survey { Dent, Group }
-import ./verdict { Verdict }
 import ./widths { Widths }
 
 // Two dents that are closer than the spacing limit, by their positions in the list of dents.
@@ -126,13 +126,13 @@ fn find_neighbors(dents: [Dent], spacing: Spacing) -> List<Neighbors> {
   pairs
 }
 
-// The dents that have this verdict, in the chart's order.
-pub fn Assessment.judged(self, verdict: Verdict) -> List<Dent> {
-  claim result == @dents.filter(dent => @verdict_on(dent.entry.number) == verdict)
+// The dents that have this result, in the chart's order.
+pub fn Assessment.judged(self, wanted: Status) -> List<Entry> {
+  claim result == @dents.map(dent => dent.entry).filter(entry => @status_on(entry.number) == wanted)
 
-  var found = List<Dent>()
+  var found = List<Entry>()
   for i, dent in @dents {
-    if @groups[@group_of[i]].verdict == verdict { found.push(dent) }
+    if status.of(@groups[@group_of[i]].verdict) == wanted { found.push(dent.entry) }
   }
 
   found
@@ -157,11 +157,11 @@ pub fn Assessment.group_with(self, number: Int) -> read Group? {
   @groups.first_where(group => group.has(number))
 }
 
-pub fn Assessment.verdict_on(self, number: Int) -> Verdict? {
+pub fn Assessment.status_on(self, number: Int) -> Status? {
   claim (result is none) == (every dent in @dents { dent.entry.number != number })
   claim every i, dent in @dents {
-    if dent.entry.number == number { result == @groups[@group_of[i]].verdict }
+    if dent.entry.number == number { result == status.of(@groups[@group_of[i]].verdict) }
   }
 
-  @group_with(number)?.verdict
+  status.of(try @group_with(number)?.verdict)
 }

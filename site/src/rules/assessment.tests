@@ -74,10 +74,10 @@ test "a verdict is looked up by a dent's number, and listed in the chart's order
   _ = made.add(:repair, box(4000, 720, 60, 60))
   _ = made.add(:dent, oval(3150, 720, 60, 60))
   assessed = assess(made)
-  expect assessed.judged(:pass).map(dent => dent.entry.number) == [1, 2, 4]
-  expect assessed.judged(:incomplete).map(dent => dent.entry.number) == [3, 6]
-  expect assessed.verdict_on(3) == :incomplete and assessed.verdict_on(4) == :pass
-  expect assessed.verdict_on(each(0, 5, 7)) is none
+  expect assessed.judged(:pass).map(entry => entry.number) == [1, 2, 4]
+  expect assessed.judged(:incomplete).map(entry => entry.number) == [3, 6]
+  expect assessed.status_on(3) == :incomplete and assessed.status_on(4) == :pass
+  expect assessed.status_on(each(0, 5, 7)) is none
 }
 
 test "a long repair is the nearest by its edge, though a small one's center is nearer" {

@@ -7,6 +7,7 @@ import ./gap
 import ./limits { Limits }
 import ./outline
 import ./register { Line }
+import ./status
 import ./structure
 import ./survey { Dent, Group }
 import ./verdict
@@ -27,21 +28,22 @@ pub proof fn the_register_can_be_trusted(chart: Chart, known: Widths) {
   if assess(chart, known: known) returns assessed {
     if register.lines(chart, assessed) returns lines {
       prove every i, entry in chart.entries {
-        if entry.kind == :repair { lines[i].verdict is none }
+        if entry.kind == :repair { lines[i].status is none }
       } by {
         a_repair_is_not_assessed(assessed, chart, i)
       }
 
       prove every i, entry in chart.entries {
         if entry.kind == :dent {
-          lines[i].verdict
-            == assessed.groups[assessed.group_of[position_of(assessed, chart, i)]].verdict
+          lines[i].status == status.of(
+            assessed.groups[assessed.group_of[position_of(assessed, chart, i)]].verdict
+          )
         }
       }
 
       prove every j, second in chart.entries {
         every i, first in chart.entries {
-          if i < j and are_neighbors(first, second, chart) { lines[i].verdict == lines[j].verdict }
+          if i < j and are_neighbors(first, second, chart) { lines[i].status == lines[j].status }
         }
       } by {
         prove position_of(assessed, chart, i) < position_of(assessed, chart, j)
@@ -50,7 +52,7 @@ pub proof fn the_register_can_be_trusted(chart: Chart, known: Widths) {
       }
 
       prove every i, entry in chart.entries {
-        if entry.kind == :dent and needs_engineer(entry, chart) { lines[i].verdict == :review }
+        if entry.kind == :dent and needs_engineer(entry, chart) { lines[i].status == :review }
       } by {
         spec at = position_of(assessed, chart, i)
         a_fault_is_the_groups(chart, assessed.dents[at], assessed.groups[assessed.group_of[at]])
@@ -62,7 +64,7 @@ pub proof fn the_register_can_be_trusted(chart: Chart, known: Widths) {
 // Every dent has a verdict, and no repair does.
 spec fn lists_each_entry(lines: [Line], chart: Chart) -> Bool {
   lines.size == chart.entries.size and every i, entry in chart.entries {
-    lines[i].number == entry.number and (lines[i].verdict is none) == (entry.kind == :repair)
+    lines[i].number == entry.number and (lines[i].status is none) == (entry.kind == :repair)
   }
 }
 
@@ -72,7 +74,7 @@ spec fn judges_neighbors_alike(lines: [Line], chart: Chart) -> Bool {
 
   every j, second in chart.entries {
     every i, first in chart.entries {
-      if i < j and are_neighbors(first, second, chart) { lines[i].verdict == lines[j].verdict }
+      if i < j and are_neighbors(first, second, chart) { lines[i].status == lines[j].status }
     }
   }
 }
@@ -85,7 +87,7 @@ spec fn passes_no_missing_depth(lines: [Line], chart: Chart) -> Bool {
   require lines.size == chart.entries.size
 
   every i, entry in chart.entries {
-    if lines[i].verdict == :pass { entry.depth is not none }
+    if lines[i].status == :pass { entry.depth is not none }
   }
 }
 
@@ -93,7 +95,7 @@ spec fn refers_known_faults(lines: [Line], chart: Chart) -> Bool {
   require lines.size == chart.entries.size
 
   every i, entry in chart.entries {
-    if entry.kind == :dent and needs_engineer(entry, chart) { lines[i].verdict == :review }
+    if entry.kind == :dent and needs_engineer(entry, chart) { lines[i].status == :review }
   }
 }
 

@@ -5,11 +5,11 @@ import ./assessment { Assessment }
 import ./chart { Chart, Entry }
 import ./findings
 import ./limits { Depth }
+import ./status { Status }
 import ./structure
 import ./survey { Dent, Group }
-import ./verdict { Verdict }
 
-// The clearances are the dent's own. The span, the verdict and the reason are its group's.
+// The clearances are the dent's own. The span, the status and the reason are its group's.
 pub data Line {
   number: Int,
   tag: Text,
@@ -24,19 +24,19 @@ pub data Line {
   repair: Text = "",
   group: Text = "",
   span: Int? = none,
-  verdict: Verdict? = none,
+  status: Status? = none,
   reason: Text = "",
 }
 
 pub Line is fields.Fields
 
-pub fn Line.result(self) -> Text { @verdict?.label else "Old repair" }
+pub fn Line.result(self) -> Text { @status?.label else "Old repair" }
 
 pub fn lines(chart: Chart, assessed: Assessment) -> List<Line> {
-  // Each entry has one line, in the chart's order, with the verdict that the drawing shows.
+  // Each entry has one line, in the chart's order, with the result that the drawing shows.
   claim result.size == chart.entries.size
   claim every i, entry in chart.entries {
-    is_about(result[i], entry) and result[i].verdict == assessed.verdict_on(entry.number)
+    is_about(result[i], entry) and result[i].status == assessed.status_on(entry.number)
   }
 
   claim every i, entry in chart.entries {
@@ -61,7 +61,7 @@ spec fn is_about(line: Line, entry: Entry) -> Bool {
 }
 
 spec fn reports(line: Line, dent: Dent, group: Group) -> Bool {
-  line.verdict == group.verdict
+  line.status == status.of(group.verdict)
     and line.span == group.span
     and line.depth == dent.entry.depth
     and line.to_rivets == dent.rivets.gap.mm
@@ -80,7 +80,7 @@ fn group_names(groups: [Group]) -> List<Text> {
 }
 
 fn line_for(entry: Entry, assessed: Assessment, names: [Text], reasons: [Text]) -> Line {
-  claim is_about(result, entry) and result.verdict == assessed.verdict_on(entry.number)
+  claim is_about(result, entry) and result.status == assessed.status_on(entry.number)
   claim every position, dent in assessed.dents {
     if dent.entry == entry {
       group = assessed.group_of[position]
@@ -116,7 +116,7 @@ fn dent_line(take line: Line, dent: Dent, group: Group, group_name: Str, reason:
     repair: dent.repair?.name else "",
     group: group_name,
     span: group.span,
-    verdict: group.verdict,
+    status: status.of(group.verdict),
     reason,
   }
 }

@@ -13,11 +13,8 @@ pub data Reading {
 // The width over the depth, rounded down. A sharp dent has a low ratio.
 pub fn Reading.ratio(self) -> Int? { @width * 100 / (try @depth).units }
 
-pub table Verdict | label: Str        | sign: Str {
-  review          | "Engineer review" | "!"
-  incomplete      | "Depth missing"   | "?"
-  pass            | "Within limits"   | "✓"
-}
+// What the limits say, whatever an engineer has decided.
+pub type Verdict = review | incomplete | pass
 
 pub table Rule | label: Str      | fault: Str          | is_maximum: Bool {
   depth        | "Depth"         | "too deep"          | true

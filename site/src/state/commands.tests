@@ -10,7 +10,7 @@ test "a dent can be marked, moved and deleted with the keys alone" {
   for name in ["shift+right", "left", "up"] { tab.press_in(css("#sheet"), name) }
   expect bounds_fields(tab) == ["3045", "1995", "80", "80"]
   tab.press("delete")
-  expect totals(tab) == ["6", "1", "4"]
+  expect totals(tab) == ["6", "0", "1", "0", "4", "0"]
   tab.press("ctrl+z")
   tab.press("ctrl+z")
   pick(tab, "D14")

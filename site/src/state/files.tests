@@ -8,7 +8,7 @@ test "a blank chart asks before it replaces work, keeps the limits, and can be u
   tab = open_tab("/")
   tab.click(role(:tab, "Limits"))
   enter(tab, "Spacing limit (mm)", "99")
-  for (answer, left) in [("Cancel", "6 1 4"), ("Replace", "0 0 0")] {
+  for (answer, left) in [("Cancel", "6 0 1 0 4 0"), ("Replace", "0 0 0 0 0 0")] {
     tab.click("New")
     tab.click("Blank chart")
     tab.click(answer)
@@ -19,7 +19,7 @@ test "a blank chart asks before it replaces work, keeps the limits, and can be u
   expect tab.is_visible("No damage has been recorded.")
   tab.click(role(:tab, "Chart"))
   tab.click("Undo")
-  expect totals(tab) == ["6", "1", "4"]
+  expect totals(tab) == ["6", "0", "1", "0", "4", "0"]
 }
 
 test "a downloaded chart opens in another browser" {
@@ -32,7 +32,7 @@ test "a downloaded chart opens in another browser" {
   other = open_tab("/", browser: "other")
   other.add_file("mine.json", "application/json", tab.downloads()[0].body)
   other.type(css("input[type=file]"), "mine.json")
-  expect totals(other) == ["6", "0", "5"]
+  expect totals(other) == ["6", "0", "0", "0", "5", "0"]
 }
 
 test "a file that isn't a chart changes nothing" {
@@ -40,7 +40,7 @@ test "a file that isn't a chart changes nothing" {
   tab.add_file("odd.json", "application/json", each(`{}`, "hello").bytes)
   tab.type(css("input[type=file]"), "odd.json")
   expect tab.is_visible("That file isn't a dent chart, so nothing has changed.")
-  expect totals(tab) == ["6", "1", "4"]
+  expect totals(tab) == ["6", "0", "1", "0", "4", "0"]
 }
 
 test "the spreadsheet has the register's figures, and no live formula" {
@@ -71,7 +71,7 @@ test "a saved chart that can't be read can be downloaded from its warning" {
   tab = open_tab("/")
   tab.store(:unsent, "dent-chart", `{"entries": [`)
   tab.reload()
-  expect totals(tab) == ["6", "1", "4"]
+  expect totals(tab) == ["6", "0", "1", "0", "4", "0"]
   tab.click(css(".unreadable button"))
   expect tab.downloads().map(file => file.text()) == [`{"entries": [`]
 }

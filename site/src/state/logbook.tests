@@ -57,7 +57,7 @@ test "a chart that an earlier version saved still opens, and its changes are kep
   tab = open_blank_tab()
   tab.store(:local, "dent-chart", json.encode(earlier_chart))
   tab.visit("/")
-  expect totals(tab) == ["0", "1", "1"]
+  expect totals(tab) == ["0", "0", "1", "0", "1", "0"]
   is_replaced = each(false, true)
   if is_replaced {
     for button in ["New", "Example chart", "Replace"] { tab.click(button) }
@@ -66,7 +66,8 @@ test "a chart that an earlier version saved still opens, and its changes are kep
   }
 
   tab.reload()
-  expect totals(tab) == if is_replaced { ["6", "1", "4"] } else { ["1", "1", "0"] }
+  expect totals(tab)
+    == if is_replaced { ["6", "0", "1", "0", "4", "0"] } else { ["1", "0", "1", "0", "0", "0"] }
   expect tab.browser_messages().is_empty()
 }
 
@@ -79,7 +80,7 @@ test "a change that can't be saved is reported, and is saved with the next one t
   tab.set_storage_full(false)
   type_a_burst(tab, "Remarks")
   tab.reload()
-  expect totals(tab) == ["7", "1", "3"]
+  expect totals(tab) == ["7", "0", "1", "0", "3", "0"]
 }
 
 test "a tab that has been asleep doesn't erase what another has saved" {
@@ -89,5 +90,5 @@ test "a tab that has been asleep doesn't erase what another has saved" {
   tab.store(:unsent, "dent-chart", json.encode(other), is_heard: false)
   tab.click(each("Undo", "Delete"))
   tab.reload()
-  expect totals(tab) == ["0", "1", "0"]
+  expect totals(tab) == ["0", "0", "1", "0", "0", "0"]
 }

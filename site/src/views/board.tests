@@ -44,7 +44,7 @@ test "a repair beside a dent that had passed sends it for review" {
   drag(tab, [(1380, 900), (1600, 1100)])
   expect tab.texts(css(".side-panel h2")) == ["Repair R14"]
   tab.click("All entries")
-  expect totals(tab) == ["7", "1", "3"]
+  expect totals(tab) == ["7", "0", "1", "0", "3", "0"]
 }
 
 test "an outline is assessed while it's drawn, but isn't saved until it's let go" {
@@ -70,7 +70,7 @@ test "an interrupted touch, or a second finger, leaves no mark" {
     tab.finger_up(finger: 2)
   }
 
-  expect totals(tab) == ["6", "1", "4"] and tab.is_disabled("Undo")
+  expect totals(tab) == ["6", "0", "1", "0", "4", "0"] and tab.is_disabled("Undo")
 }
 
 test "dragging a dent out of a chain frees the others, as one step to undo" {
@@ -78,9 +78,9 @@ test "dragging a dent out of a chain frees the others, as one step to undo" {
   drag(tab, [(4240, 2280), (4250, 2000), (4250, 1750)])
   expect bounds_fields(tab) == ["4250", "1750", "70", "70"]
   tab.click("All entries")
-  expect totals(tab) == ["3", "1", "7"]
+  expect totals(tab) == ["3", "0", "1", "0", "7", "0"]
   tab.click("Undo")
-  expect totals(tab) == ["6", "1", "4"] and tab.is_disabled("Undo")
+  expect totals(tab) == ["6", "0", "1", "0", "4", "0"] and tab.is_disabled("Undo")
 }
 
 test "a dent that's dragged off one edge comes back at the other" {
@@ -187,7 +187,7 @@ test "dragging the blank board below the skin doesn't move a dent" {
   tab = open_tab("/")
   tab.resize(900, 1200)
   drag(tab, [(1250, 5000), (1500, 5000)])
-  expect tab.is_disabled("Undo") and totals(tab) == ["6", "1", "4"]
+  expect tab.is_disabled("Undo") and totals(tab) == ["6", "0", "1", "0", "4", "0"]
 }
 
 test "a press chooses or marks something just where the skin shows" {

@@ -74,9 +74,9 @@ test "deleting the middle of a chain lets its ends pass" {
   tab = open_tab("/")
   pick(tab, "D5")
   tab.click("Delete")
-  expect totals(tab) == ["3", "1", "6"]
+  expect totals(tab) == ["3", "0", "1", "0", "6", "0"]
   tab.click("Undo")
-  expect totals(tab) == ["6", "1", "4"]
+  expect totals(tab) == ["6", "0", "1", "0", "4", "0"]
 }
 
 test "two tabs keep each other's work, and can't undo it" {
@@ -88,7 +88,7 @@ test "two tabs keep each other's work, and can't undo it" {
   expect first.is_disabled("Undo")
   pick(first, "D3")
   first.click("Delete")
-  expect totals(second) == ["5", "0", "5"]
+  expect totals(second) == ["5", "0", "0", "0", "5", "0"]
 }
 
 test "undoing a name leaves the depth that was typed before Escape" {
@@ -100,5 +100,5 @@ test "undoing a name leaves the depth that was typed before Escape" {
   tab.type("Inspected by", "Ines")
   tab.click(role(:tab, "Chart"))
   tab.click("Undo")
-  expect totals(tab) == ["7", "1", "3"]
+  expect totals(tab) == ["7", "0", "1", "0", "3", "0"]
 }

@@ -1,13 +1,16 @@
 // A group's verdict, and the figures that it rests on.
 import ../drawing/marks { tone }
 import ../rules/findings
+import ../rules/status
 import ../rules/survey { Group }
 import ../state/selection
 
 pub view Banner(group: Group) {
-  <div class="banner {tone(group.verdict)}">
+  given = status.of(group.verdict)
+
+  <div class="banner {tone(given)}">
     <div role="status">
-      <strong>{group.verdict.label}</strong>
+      <strong>{given.label}</strong>
       <p>{findings.reason(group)}</p>
     </div>
     if group.dents.size > 1 {
@@ -35,8 +38,9 @@ pub view Checks(group: Group) {
     <h3>{findings.limits_used(group)}</h3>
     <ul class="checks">
       for check in findings.checks(group) key check.label() {
-        <li class={tone(check.outcome)}>
-          <b class="sign" role="img" aria-label={check.outcome.label}>{check.outcome.sign}</b>
+        outcome = status.of(check.outcome)
+        <li class={tone(outcome)}>
+          <b class="sign" role="img" aria-label={outcome.label}>{outcome.sign}</b>
           <span>{check.label()} <small>{check.source}</small></span>
           <span class="figure">{check.measured} <small>{check.limit}</small></span>
         </li>

@@ -1,8 +1,8 @@
 // What the side panel shows while no entry is chosen.
 import ../drawing/airframe { Airframe }
 import ../drawing/marks { tone }
+import ../rules/status { Status }
 import ../rules/structure
-import ../rules/verdict { Verdict }
 import ../state/draft
 import ../state/selection
 import ../state/viewport
@@ -17,7 +17,7 @@ pub view Overview() {
   }
   <ul class="entries" aria-label="Entries">
     for entry in draft.shown.entries {
-      given = draft.assessed.verdict_on(entry.number)
+      given = draft.assessed.status_on(entry.number)
       <li>
         <button id="entry-{entry.number}" class="plain {tone(given)}" on.click={open(entry.number)}>
           <b class="entry-tag">{entry.tag()}</b>
@@ -39,7 +39,7 @@ fn open(number: Int) {
 
 pub view Totals() {
   <dl class="totals">
-    for given in Verdict.all {
+    for given in Status.all {
       <div class={tone(given)}>
         <dt>{given.label}</dt><dd>{draft.assessed.judged(given).size}</dd>
       </div>

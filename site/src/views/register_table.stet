@@ -13,7 +13,7 @@ pub view RegisterTable() {
 
   live columns = [
     column("number", "Entry"),
-    column("verdict", "Result", cell_class: "wrap"),
+    column("status", "Result", cell_class: "wrap"),
     column("location", "Location", sortable: false, cell_class: "wrap"),
     column("size", "Size", sortable: false, numeric: true),
     column("depth", "Depth"),
@@ -28,7 +28,7 @@ pub view RegisterTable() {
     line => line.tag,
     @columns,
     @query,
-    default_sort: "verdict",
+    default_sort: "status",
     on.query: @query = value,
   )
 
@@ -46,14 +46,14 @@ pub view RegisterTable() {
 view Cell(line: Line, field: Str) {
   match field {
     "number" => <button
-      class="plain entry-tag {tone(line.verdict)}"
+      class="plain entry-tag {tone(line.status)}"
       aria-label="Show {line.tag} on the chart"
       on.click={show(line.number)}
     >
       {line.tag}
     </button>
-    "verdict" => {
-      <strong class={tone(line.verdict)}>{line.result()}</strong>
+    "status" => {
+      <strong class={tone(line.status)}>{line.result()}</strong>
       <small>{line.reason}</small>
     }
     "location" => {

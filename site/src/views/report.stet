@@ -5,8 +5,8 @@ import ../drawing/marks { tone }
 import ../drawing/sheet { Sheet }
 import ../rules/camera { Camera }
 import ../rules/findings
+import ../rules/status { Status }
 import ../rules/tags
-import ../rules/verdict { Verdict }
 import ../state/logbook
 import ./limits_table { LimitsTable }
 import ./register_table { RegisterTable }
@@ -19,11 +19,11 @@ pub view Report() {
   <article class="report">
     <Heading/>
     <dl class="summary">
-      for given in Verdict.all {
+      for given in Status.all {
         dents = logbook.assessed.judged(given)
         <div class={tone(given)}>
-          <dt>"{given.sign} {given.label}"</dt>
-          <dd>{findings.tags(dents.map(dent => dent.entry))}</dd>
+          <dt>"{given.sign} {given.label} ({dents.size})"</dt>
+          <dd>{findings.tags(dents)}</dd>
         </div>
       }
       <div class="to-measure incomplete">

@@ -8,8 +8,15 @@ with test_tabs
 test "the register has every entry, with those for an engineer first" {
   tab = open_tab("/")
   tab.click(role(:tab, "Register"))
-  expect tab.texts(css(".summary dd"))
-    == ["D3, D4, D5, D6, D11, D12", "D9", "D2, D7, D8, D13", "D9"]
+  expect tab.texts(css(".summary div")) == [
+    "! Engineer review (6) D3, D4, D5, D6, D11, D12",
+    "✕ Repair required (0) None",
+    "? Depth missing (1) D9",
+    "A Accepted (0) None",
+    "✓ Within limits (4) D2, D7, D8, D13",
+    "■ Repaired (0) None",
+    "To measure D9",
+  ]
   expect tab.texts(css(".register-table .entry-tag")).join(" ")
     == "D3 D4 D5 D6 D11 D12 D9 D2 D7 D8 D13 R1 R10"
 
@@ -33,7 +40,7 @@ test "the register follows the chart and the limits" {
   enter(tab, "Spacing limit (mm)", "60")
   tab.click(role(:tab, "Register"))
   expect tab.texts(css(".summary dd"))
-    == ["D3, D11, D12, D13", "None", "D2, D4, D5, D6, D7, D8, D9", "None"]
+    == ["D3, D11, D12, D13", "None", "None", "None", "D2, D4, D5, D6, D7, D8, D9", "None", "None"]
   expect tab.texts(css(".limits-table tbody tr")) == [
     "Max depth 1.50 1.80 2.50",
     "Max span 200 250 300",

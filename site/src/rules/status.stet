@@ -1,0 +1,19 @@
+// A dent's result, once any decision has been taken into account.
+import ./verdict { Verdict }
+
+// These are in the register's order.
+pub table Status | label: Str        | sign: Str {
+  review         | "Engineer review" | "!"
+  ordered        | "Repair required" | "✕"
+  incomplete     | "Depth missing"   | "?"
+  accepted       | "Accepted"        | "A"
+  pass           | "Within limits"   | "✓"
+  repaired       | "Repaired"        | "■"
+}
+
+// The result where no decision applies.
+pub table of(verdict: Verdict) -> Status {
+  :review     => :review
+  :incomplete => :incomplete
+  :pass       => :pass
+}
