@@ -12,7 +12,7 @@ pub view Marks(chart: Chart, assessed: Assessment, on.touch: Int) {
 
   // A halo reaches half the spacing limit, so two of them overlap just when their dents are close.
   for i, group in assessed.groups key i {
-    <g class="halo {tone(status.of(group.verdict))}" stroke-width={chart.limits.spacing}>
+    <g class="halo {tone(assessed.standings[i].status)}" stroke-width={chart.limits.spacing}>
       for dent in group.dents key dent.entry.number {
         <polygon points={points(dent.entry.outline)}/>
       }

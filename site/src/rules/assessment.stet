@@ -3,6 +3,7 @@ import ./chains
 import ./chart { Chart, Entry }
 import ./gap { Gap }
 import ./limits { Spacing }
+import ./standing { Standing }
 import ./status { Status }
 import ./survey { Dent, Group }
 import ./widths { Widths }
@@ -10,18 +11,19 @@ import ./widths { Widths }
 // Two dents that are closer than the spacing limit, by their positions in the list of dents.
 pub data Neighbors { first: Size, second: Size, gap: Gap }
 
-// For each dent, `group_of` has the position of its group.
+// For each dent, `group_of` has the position of its group, and of that group's standing.
 pub type Assessment {
   pub readonly dents: List<Dent>,
   pub readonly neighbors: List<Neighbors>,
   pub readonly groups: List<Group>,
   pub readonly group_of: List<Int>,
+  pub readonly standings: List<Standing>,
 }
   claim every later in 0..@dents.size {
     every earlier in 0..later { @dents[earlier].entry.number < @dents[later].entry.number }
   }
   // Each group has just the dents that `group_of` puts in it.
-  claim @group_of.size == @dents.size
+  claim @group_of.size == @dents.size and @standings.size == @groups.size
   claim every position in @group_of { 0 <= position < @groups.size }
   claim every i, dent in @dents { @groups[@group_of[i]].dents.has(dent) }
   claim every position, group in @groups {
@@ -73,6 +75,10 @@ pub fn assess(chart: Chart, known: Widths = Widths()) -> Assessment {
     if group.verdict == :pass { survey.deserves_pass(group, chart.limits) }
   }
 
+  claim every i, group in result.groups {
+    result.standings[i].status == standing.deserved_status(group)
+  }
+
   repairs = chart.entries.filter(entry => entry.kind == :repair)
   entries = chart.entries.filter(entry => entry.kind == :dent)
   dents = entries.map(entry => survey.measure(entry, repairs, known: known))
@@ -80,7 +86,8 @@ pub fn assess(chart: Chart, known: Widths = Widths()) -> Assessment {
   labels = chains.labels(dents.size, neighbors.map(pair => (pair.first, pair.second)))
   (members, group_of) = chains.gather(dents, labels)
   groups = members.map(together => survey.assess_together(together, chart.limits))
-  Assessment { dents, neighbors, groups, group_of }
+  standings = groups.map(group => standing.of(group))
+  Assessment { dents, neighbors, groups, group_of, standings }
 }
 
 fn gap_under(spacing: Spacing, a: Dent, b: Dent) -> Gap? {
@@ -132,7 +139,7 @@ pub fn Assessment.judged(self, wanted: Status) -> List<Entry> {
 
   var found = List<Entry>()
   for i, dent in @dents {
-    if status.of(@groups[@group_of[i]].verdict) == wanted { found.push(dent.entry) }
+    if @standings[@group_of[i]].status == wanted { found.push(dent.entry) }
   }
 
   found
@@ -157,11 +164,20 @@ pub fn Assessment.group_with(self, number: Int) -> read Group? {
   @groups.first_where(group => group.has(number))
 }
 
+pub fn Assessment.standing_on(self, number: Int) -> read Standing? {
+  claim (result is none) == (every dent in @dents { dent.entry.number != number })
+  claim every i, dent in @dents {
+    if dent.entry.number == number { result == @standings[@group_of[i]] }
+  }
+
+  @standings[@group_of[try @dents.find_where(dent => dent.entry.number == number)]]
+}
+
 pub fn Assessment.status_on(self, number: Int) -> Status? {
   claim (result is none) == (every dent in @dents { dent.entry.number != number })
   claim every i, dent in @dents {
-    if dent.entry.number == number { result == status.of(@groups[@group_of[i]].verdict) }
+    if dent.entry.number == number { result == @standings[@group_of[i]].status }
   }
 
-  status.of(try @group_with(number)?.verdict)
+  @standing_on(number)?.status
 }

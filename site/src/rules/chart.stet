@@ -1,5 +1,6 @@
 // A chart is all that a person has entered. It's what gets saved, and what Undo steps through.
 import json { Json }
+import ./decision { Decision }
 import ./limits { Depth }
 import ./outline { Outline }
 
@@ -20,11 +21,22 @@ pub data Entry {
   outline: Outline,
   depth: Depth? = none,
   remarks: Text = "",
+  decision: Decision? = none,
 }
 
 pub Entry is Json
 
 pub fn Entry.tag(self) -> Text { "{@kind.letter}{@number}" }
+
+pub fn Entry.has_order(self) -> Bool { @decision?.ruling is some(:repair) }
+
+pub spec fn Entry.is_same_damage(self, other: Entry) -> Bool {
+  @number == other.number
+    and @kind == other.kind
+    and @outline == other.outline
+    and @depth == other.depth
+    and @remarks == other.remarks
+}
 
 type Number = Int where 1 <= it <= max_number
 
@@ -84,6 +96,13 @@ pub fn Chart.update(edit self, entry: Entry) {
 
   position = @entries.find_where(other => other.number == entry.number) else return
   @entries[position] = entry
+}
+
+pub fn Chart.set_decisions(edit self, decision_on: fn(Entry) -> Decision?) {
+  claim @entries == (old @entries).map(entry => Entry { ..entry, decision: decision_on(entry) })
+  claim @next_number == old @next_number and have_same_heading_and_limits(self, old self)
+
+  @entries = @entries.map(entry => Entry { ..entry, decision: decision_on(entry) })
 }
 
 // The number isn't used again, so an old printout can't be taken to mean another dent.

@@ -61,8 +61,7 @@ spec fn is_about(line: Line, entry: Entry) -> Bool {
 }
 
 spec fn reports(line: Line, dent: Dent, group: Group) -> Bool {
-  line.status == status.of(group.verdict)
-    and line.span == group.span
+  line.span == group.span
     and line.depth == dent.entry.depth
     and line.to_rivets == dent.rivets.gap.mm
     and line.to_repair == dent.repair?.gap.mm
@@ -91,7 +90,12 @@ fn line_for(entry: Entry, assessed: Assessment, names: [Text], reasons: [Text]) 
   line = entry_line(entry)
   found = assessed.dents.find_where(dent => dent.entry.number == entry.number) else return line
   group = assessed.group_of[found]
-  dent_line(line, assessed.dents[found], assessed.groups[group], names[group], reasons[group])
+  Line {
+    ..dent_line(line, assessed.dents[found], assessed.groups[group]),
+    group: names[group],
+    status: assessed.standings[group].status,
+    reason: reasons[group],
+  }
 }
 
 fn entry_line(entry: Entry) -> Line {
@@ -106,7 +110,7 @@ fn entry_line(entry: Entry) -> Line {
   }
 }
 
-fn dent_line(take line: Line, dent: Dent, group: Group, group_name: Str, reason: Str) -> Line {
+fn dent_line(take line: Line, dent: Dent, group: Group) -> Line {
   Line {
     ..line,
     depth: dent.entry.depth,
@@ -114,10 +118,7 @@ fn dent_line(take line: Line, dent: Dent, group: Group, group_name: Str, reason:
     rivet_row: dent.rivets.name,
     to_repair: dent.repair?.gap.mm,
     repair: dent.repair?.name else "",
-    group: group_name,
     span: group.span,
-    status: status.of(group.verdict),
-    reason,
   }
 }
 

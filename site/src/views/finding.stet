@@ -1,16 +1,15 @@
 // A group's verdict, and the figures that it rests on.
 import ../drawing/marks { tone }
 import ../rules/findings
+import ../rules/standing { Standing }
 import ../rules/status
 import ../rules/survey { Group }
 import ../state/selection
 
-pub view Banner(group: Group) {
-  given = status.of(group.verdict)
-
-  <div class="banner {tone(given)}">
+pub view Banner(group: Group, standing: Standing) {
+  <div class="banner {tone(standing.status)}">
     <div role="status">
-      <strong>{given.label}</strong>
+      <strong>{standing.status.label}</strong>
       <p>{findings.reason(group)}</p>
     </div>
     if group.dents.size > 1 {

@@ -11,6 +11,7 @@ import ./toolbar { IconButton }
 
 pub view Inspector(entry: Entry) {
   live group = draft.assessed.group_with(entry.number)
+  live standing = draft.assessed.standing_on(entry.number)
 
   <header id="entry-heading" class="row" tabindex="-1">
     <IconButton
@@ -28,8 +29,8 @@ pub view Inspector(entry: Entry) {
     </IconButton>
     <IconButton label="Delete" on.click={selection.delete()}><Icon name={icons.trash}/></IconButton>
   </header>
-  if @group is some(group) {
-    <Banner group={group}/>
+  if @group is some(group) and @standing is some(standing) {
+    <Banner group={group} standing={standing}/>
     <DepthField entry={entry}/>
   }
   <RemarksField entry={entry}/>

@@ -1,0 +1,52 @@
+// Short ways for tests to change a chart, and to record decisions on it.
+import time
+import ./assessment { assess }
+import ./chart { Chart, Entry }
+import ./deciding
+import ./decision { Signature }
+import ./limits { Depth }
+import ./register { Line }
+import ./shapes { disc }
+import ./survey { Group }
+
+pub const day = time.Date { year: 2027, month: 1, day: 8 }
+pub const stamp = Signature { engineer: "ENG 12", date: day, note: "Inspect at each check" }
+
+pub fn group_of(made: Chart, number: Int) -> Group {
+  assess(made).group_with(number) else panic("that dent is in no group")
+}
+
+pub fn order(edit made: Chart, number: Int) {
+  group = group_of(made, number)
+  deciding.order_repair(edit made, group, stamp)
+}
+
+pub fn withdraw(edit made: Chart, number: Int) {
+  group = group_of(made, number)
+  deciding.withdraw(edit made, group)
+}
+
+pub fn change(edit made: Chart, number: Int, make_change: fn(edit Entry)) {
+  var entry = made.find(number) else panic("there's no such entry")
+  make_change(edit entry)
+  made.update(entry)
+}
+
+pub fn move(edit made: Chart, number: Int, dx: Int, dy: Int) {
+  change(edit made, number, it => it.outline.bounds = it.outline.bounds.moved(dx, dy))
+}
+
+// A 40 × 40 oval, with its center here.
+pub fn add_dent(edit made: Chart, x: Int, y: Int, depth: Depth? = 0.3) {
+  number = made.add(:dent, disc(x, y, 40)) else panic("the chart is full")
+  change(edit made, number, it => it.depth = depth)
+}
+
+pub fn line_of(made: Chart, number: Int) -> Line {
+  register.lines(made, assess(made)).first_where(line => line.number == number)
+    else panic("there's no such line")
+}
+
+pub fn results(made: Chart, numbers: [Int]) -> List<Text> {
+  numbers.map(number => line_of(made, number).result())
+}

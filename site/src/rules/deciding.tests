@@ -1,0 +1,48 @@
+import json
+import ./cases { add_dent, change, move, order, results }
+import ./example { example_chart }
+
+fn decided(made: Chart) -> List<Int> {
+  made.entries.filter(entry => entry.decision is not none).map(entry => entry.number)
+}
+
+expect decided(example_chart()).is_empty()
+
+test "a dent that's within limits, or only lacks its depth, takes no decision" {
+  var made = example_chart()
+  order(edit made, each(2, 9))
+  expect made == example_chart()
+}
+
+test "an order outlasts a change of limits, and holds a dent that joins later" {
+  var made = example_chart()
+  order(edit made, 4)
+  made.limits.crown.max_span = 400
+  expect results(made, [4, 5, 6]) == List.filled(3, "Repair required")
+
+  add_dent(edit made, 4090, 2310)
+  expect results(made, [14]) == ["Repair required"] and decided(made) == [4, 5, 6]
+
+  cases.withdraw(edit made, 6)
+  expect results(made, [4, 5, 6, 14]) == List.filled(4, "Within limits")
+  expect decided(made).is_empty()
+}
+
+test "an order goes with a dent that leaves the group, and is withdrawn from that dent alone" {
+  var made = example_chart()
+  order(edit made, 4)
+  move(edit made, 6, 400, 0)
+  change(edit made, 6, it => it.depth = none)
+  made.remove(5)
+  expect results(made, [4, 6]) == ["Repair required", "Repair required"]
+  cases.withdraw(edit made, 6)
+  expect results(made, [4, 6]) == ["Repair required", "Depth missing"]
+}
+
+test "a saved decision reads back, unless its name is blank or its date is invalid" {
+  var made = example_chart()
+  order(edit made, 3)
+  expect json.try_decode<Chart>(json.encode(made)) == made
+  (right, wrong) = each(("ENG 12", ""), ("ENG 12", " \u{a0}"), ("2027-01-08", "2027-02-29"))
+  expect json.try_decode<Chart>(json.encode(made).replace(right, wrong)) is none
+}
