@@ -76,7 +76,11 @@ pub fn assess(chart: Chart, known: Widths = Widths()) -> Assessment {
   }
 
   claim every i, group in result.groups {
-    result.standings[i].status == standing.deserved_status(group)
+    standing.is_deserved(
+      result.standings[i],
+      group,
+      chart.entries.filter(entry => entry.kind == :repair),
+    )
   }
 
   repairs = chart.entries.filter(entry => entry.kind == :repair)
@@ -86,7 +90,7 @@ pub fn assess(chart: Chart, known: Widths = Widths()) -> Assessment {
   labels = chains.labels(dents.size, neighbors.map(pair => (pair.first, pair.second)))
   (members, group_of) = chains.gather(dents, labels)
   groups = members.map(together => survey.assess_together(together, chart.limits))
-  standings = groups.map(group => standing.of(group))
+  standings = groups.map(group => standing.of(group, repairs))
   Assessment { dents, neighbors, groups, group_of, standings }
 }
 

@@ -4,9 +4,10 @@ import ./assessment { assess }
 import ./chart { Chart, Entry }
 import ./deciding
 import ./decision { Signature }
+import ./fuselage { Extent }
 import ./limits { Depth }
 import ./register { Line }
-import ./shapes { disc }
+import ./shapes { box, disc }
 import ./survey { Group }
 
 pub const day = time.Date { year: 2027, month: 1, day: 8 }
@@ -14,6 +15,11 @@ pub const stamp = Signature { engineer: "ENG 12", date: day, note: "Inspect at e
 
 pub fn group_of(made: Chart, number: Int) -> Group {
   assess(made).group_with(number) else panic("that dent is in no group")
+}
+
+pub fn accept(edit made: Chart, number: Int) {
+  group = group_of(made, number)
+  deciding.accept(edit made, group, stamp)
 }
 
 pub fn order(edit made: Chart, number: Int) {
@@ -40,6 +46,10 @@ pub fn move(edit made: Chart, number: Int, dx: Int, dy: Int) {
 pub fn add_dent(edit made: Chart, x: Int, y: Int, depth: Depth? = 0.3) {
   number = made.add(:dent, disc(x, y, 40)) else panic("the chart is full")
   change(edit made, number, it => it.depth = depth)
+}
+
+pub fn add_repair(edit made: Chart, x: Int, y: Int, along: Extent, around: Extent) {
+  _ = made.add(:repair, box(x - along / 2, y - around / 2, along, around))
 }
 
 pub fn line_of(made: Chart, number: Int) -> Line {

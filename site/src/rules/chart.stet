@@ -1,6 +1,6 @@
 // A chart is all that a person has entered. It's what gets saved, and what Undo steps through.
 import json { Json }
-import ./decision { Decision }
+import ./decision { Acceptance, Decision }
 import ./limits { Depth }
 import ./outline { Outline }
 
@@ -29,6 +29,10 @@ pub Entry is Json
 pub fn Entry.tag(self) -> Text { "{@kind.letter}{@number}" }
 
 pub fn Entry.has_order(self) -> Bool { @decision?.ruling is some(:repair) }
+
+pub fn Entry.acceptance(self) -> read Acceptance? {
+  if @decision is some(given) and given.ruling is :accept(recorded) { recorded } else { none }
+}
 
 pub spec fn Entry.is_same_damage(self, other: Entry) -> Bool {
   @number == other.number

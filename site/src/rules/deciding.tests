@@ -10,8 +10,29 @@ expect decided(example_chart()).is_empty()
 
 test "a dent that's within limits, or only lacks its depth, takes no decision" {
   var made = example_chart()
-  order(edit made, each(2, 9))
+  number = each(2, 9)
+  order(edit made, number)
+  cases.accept(edit made, number)
   expect made == example_chart()
+}
+
+test "a group that lacks a depth can't be accepted, but its repair can be ordered" {
+  var made = example_chart()
+  change(edit made, 5, it => it.depth = none)
+  cases.accept(edit made, 4)
+  expect decided(made).is_empty()
+  order(edit made, 4)
+  expect results(made, [4, 5, 6]) == List.filled(3, "Repair required")
+}
+
+test "a decision replaces the earlier ones of its own dents, and no others" {
+  var made = example_chart()
+  order(edit made, 3)
+  order(edit made, 4)
+  cases.accept(edit made, 6)
+  expect results(made, [3, 4, 5]) == ["Repair required", "Accepted", "Accepted"]
+  order(edit made, 5)
+  expect results(made, [4, 6]) == ["Repair required", "Repair required"]
 }
 
 test "an order outlasts a change of limits, and holds a dent that joins later" {

@@ -1,4 +1,5 @@
 // Judges a group of dents by its measurements. A dent with no neighbors is a group of one.
+import json { Json }
 import ./limits { Depth, Limits }
 
 // What's known about one dent, in millimeters. `to_repair` is none if the chart has no repairs.
@@ -23,6 +24,8 @@ pub table Rule | label: Str      | fault: Str          | is_maximum: Bool {
   rivets       | "To rivets"     | "too near rivets"   | false
   repair       | "To a repair"   | "too near a repair" | false
 }
+
+pub Rule is Json
 
 pub fn Rule.is_broken(self, dent: Reading, span: Int, allowed: Limits) -> Bool {
   match self {
