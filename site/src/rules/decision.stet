@@ -29,5 +29,9 @@ pub Acceptance is Json
 pub type Ruling = accept(Acceptance) | repair
 pub Ruling is Json
 
+pub fn Ruling.label(self) -> Text {
+  if self is :accept(_) { "Accept as is" } else { "Repair required" }
+}
+
 pub data Decision { signature: Signature, ruling: Ruling }
 pub Decision is Json

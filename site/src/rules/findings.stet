@@ -3,6 +3,7 @@ import ./causes { Cause }
 import ./chart { Entry }
 import ./fuselage { Zone }
 import ./limits { Hundredths, Limits }
+import ./standing { Standing }
 import ./survey { Dent, Group }
 import ./verdict { Rule, Verdict }
 
@@ -125,13 +126,35 @@ pub fn reason(group: Group) -> Text {
   if not faults.is_empty() { sentences.push("{subject} is {in_words(faults)}.") }
 
   missing = unmeasured(group)
-  if missing.size > max_named {
-    sentences.push("Measure the depth of {missing.size} of its dents.")
-  } else if not missing.is_empty() {
-    sentences.push("Measure the depth of {in_words(missing.map(dent => dent.entry.tag()))}.")
+  if not missing.is_empty() { sentences.push("Measure the depth of {some_of(missing)}.") }
+  sentences.join(" ")
+}
+
+fn some_of(dents: [Dent]) -> Text {
+  if dents.size > max_named { return "{dents.size} of its dents" }
+  in_words(dents.map(dent => dent.entry.tag()))
+}
+
+// The sentences that follow a reason, if an order holds the group or an acceptance has lapsed.
+pub fn on_decisions(group: Group, standing: Standing) -> List<Text> {
+  var sentences = List<Text>()
+  ordered = group.dents.filter(dent => dent.entry.has_order())
+  if not ordered.is_empty() {
+    sentences.push("A repair is ordered for {some_of(ordered)}.")
   }
 
-  sentences.join(" ")
+  if not standing.lapse.is_empty() {
+    changes = standing.lapse.map(change => "{change.words}").join("; ")
+    sentences.push("The acceptance has lapsed. What changed: {changes}.")
+  }
+
+  sentences
+}
+
+// Such as "Accept as is (lapsed)". It's empty if the dent has no decision of its own.
+pub fn own_decision(dent: Entry, standing: Standing) -> Text {
+  label = dent.decision?.ruling.label() else ""
+  if dent.acceptance() is none or standing.lapse.is_empty() { label } else { "{label} (lapsed)" }
 }
 
 // The reason, and then the figures behind it, for someone who has only the register.

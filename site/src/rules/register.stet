@@ -1,15 +1,18 @@
 // The damage register has a line for each entry on the chart.
 import csv
 import fields
+import time
 import ./assessment { Assessment }
 import ./chart { Chart, Entry }
 import ./findings
 import ./limits { Depth }
+import ./standing { Standing }
 import ./status { Status }
 import ./structure
 import ./survey { Dent, Group }
 
-// The clearances are the dent's own. The span, the status and the reason are its group's.
+// The clearances and the decision are the dent's own. The span, the status and the reason are its
+// group's.
 pub data Line {
   number: Int,
   tag: Text,
@@ -26,6 +29,10 @@ pub data Line {
   span: Int? = none,
   status: Status? = none,
   reason: Text = "",
+  decision: Text = "",
+  engineer: Text = "",
+  decided_on: time.Date? = none,
+  note: Text = "",
 }
 
 pub Line is fields.Fields
@@ -42,16 +49,26 @@ pub fn lines(chart: Chart, assessed: Assessment) -> List<Line> {
   claim every i, entry in chart.entries {
     every position, dent in assessed.dents {
       if dent.entry == entry {
-        group = assessed.groups[assessed.group_of[position]]
-        reports(result[i], dent, group)
-          and result[i].reason == findings.full_reason(group, chart.limits)
+        at = assessed.group_of[position]
+        reports(result[i], dent, assessed.groups[at])
+          and result[i].reason
+            == reason_for(assessed.groups[at], assessed.standings[at], chart.limits)
       }
     }
   }
 
   names = group_names(assessed.groups)
-  reasons = assessed.groups.map(group => findings.full_reason(group, chart.limits))
+  reasons = List.filled_by(assessed.groups.size, i => {
+    reason_for(assessed.groups[i], assessed.standings[i], chart.limits)
+  })
+
   chart.entries.map(entry => line_for(entry, assessed, names, reasons))
+}
+
+fn reason_for(group: Group, standing: Standing, table: limits.Table) -> Text {
+  var sentences = findings.on_decisions(group, standing)
+  sentences.insert(0, findings.full_reason(group, table))
+  sentences.join(" ")
 }
 
 spec fn is_about(line: Line, entry: Entry) -> Bool {
@@ -65,6 +82,15 @@ spec fn reports(line: Line, dent: Dent, group: Group) -> Bool {
     and line.depth == dent.entry.depth
     and line.to_rivets == dent.rivets.gap.mm
     and line.to_repair == dent.repair?.gap.mm
+    and has_own_decision(line, dent.entry)
+}
+
+spec fn has_own_decision(line: Line, dent: Entry) -> Bool {
+  if dent.decision?.signature is some(given) {
+    line.engineer == given.engineer and line.decided_on == given.date and line.note == given.note
+  } else {
+    line.engineer == "" and line.decided_on is none and line.note == ""
+  }
 }
 
 fn group_names(groups: [Group]) -> List<Text> {
@@ -91,10 +117,11 @@ fn line_for(entry: Entry, assessed: Assessment, names: [Text], reasons: [Text]) 
   found = assessed.dents.find_where(dent => dent.entry.number == entry.number) else return line
   group = assessed.group_of[found]
   Line {
-    ..dent_line(line, assessed.dents[found], assessed.groups[group]),
+    ..dent_line(signed(line, entry), assessed.dents[found], assessed.groups[group]),
     group: names[group],
     status: assessed.standings[group].status,
     reason: reasons[group],
+    decision: findings.own_decision(entry, assessed.standings[group]),
   }
 }
 
@@ -108,6 +135,11 @@ fn entry_line(entry: Entry) -> Line {
     size: "{bounds.along} × {bounds.around}",
     remarks: entry.remarks,
   }
+}
+
+fn signed(take line: Line, dent: Entry) -> Line {
+  signature = dent.decision?.signature else return line
+  Line { ..line, engineer: signature.engineer, decided_on: signature.date, note: signature.note }
 }
 
 fn dent_line(take line: Line, dent: Dent, group: Group) -> Line {
@@ -124,7 +156,8 @@ fn dent_line(take line: Line, dent: Dent, group: Group) -> Line {
 
 const headings: List<Text> = [
   "Entry", "Result", "Reason", "Location", "Center", "Size (mm)", "Depth (mm)", "To rivets (mm)",
-  "Rivet row", "To repair (mm)", "Repair", "Group", "Span (mm)", "Remarks",
+  "Rivet row", "To repair (mm)", "Repair", "Group", "Span (mm)", "Remarks", "Decision", "Engineer",
+  "Decision date", "Decision note",
 ]
 
 // If any limit is off, a last column says so on every line, where sorting can't lose it.
@@ -136,6 +169,7 @@ pub fn to_csv(register: [Line], limits_off: Str = "") -> Text {
       line.tag, line.result(), line.reason, line.location, line.directions, line.size,
       line.depth?.text() else "", or_blank(line.to_rivets), line.rivet_row,
       or_blank(line.to_repair), line.repair, line.group, or_blank(line.span), line.remarks,
+      line.decision, line.engineer, line.decided_on?.text() else "", line.note,
     ]
     if not limits_off.is_empty() { row.push(limits_off) }
     writer.write_row(row)

@@ -1,4 +1,8 @@
+import ./cases { accept, add_dent, change, line_of, order }
+import ./example { example_chart }
 import ./shapes { box, chart_of, oval }
+import ./decision
+import ./deciding
 
 fn register_of(made: Chart) -> List<Line> { lines(made, assessment.assess(made)) }
 
@@ -44,4 +48,39 @@ test "of two repairs that are just as near, the one with the lower number is nam
   line = register_of(made)[0]
   expect line.reason == "The dent is too near a repair. D1 is 20 mm from R2 (crown min 100)."
   expect line.repair == "R2"
+}
+
+test "a line says that its acceptance has lapsed, and what changed" {
+  var made = example_chart()
+  accept(edit made, 3)
+  made.limits.side.max_depth = 4.0
+  change(edit made, 3, it => it.depth = 3.39)
+  line = line_of(made, 3)
+  expect (line.result(), line.decision, line.engineer)
+    == ("Within limits", "Accept as is (lapsed)", "ENG 12")
+  expect line.reason
+    == "The dent meets every limit. The acceptance has lapsed. "
+      + "What changed: a dent's depth; which limits are broken."
+}
+
+test "a dent that joins an ordered group is told whose order holds it, and has no decision" {
+  var made = example_chart()
+  order(edit made, 4)
+  made.limits.crown.max_span = 400
+  add_dent(edit made, 4090, 2310)
+  line = line_of(made, 14)
+  expect line.reason == "The group meets every limit. A repair is ordered for D4, D5 and D6."
+  expect (line.decision, line.engineer, line.decided_on, line.note) == ("", "", none, "")
+  expect line_of(made, 4).decision == "Repair required"
+}
+
+test "a stamp or a note can't be a live formula in the spreadsheet" {
+  var made = example_chart()
+  group = cases.group_of(made, 3)
+  signature = decision.Signature { engineer: "=A1", date: cases.day, note: "@B2" }
+  deciding.order_repair(edit made, group, signature)
+  expect to_csv(register_of(made))
+    .replace("\"", "")
+    .lines()[3]
+    .ends_with(",Repair required,'=A1,2027-01-08,'@B2")
 }

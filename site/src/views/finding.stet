@@ -11,6 +11,7 @@ pub view Banner(group: Group, standing: Standing) {
     <div role="status">
       <strong>{standing.status.label}</strong>
       <p>{findings.reason(group)}</p>
+      for i, sentence in findings.on_decisions(group, standing) key i { <p>{sentence}</p> }
     </div>
     if group.dents.size > 1 {
       <div class="members">

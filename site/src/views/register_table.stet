@@ -1,4 +1,5 @@
 // The register's lines, with those that need an engineer first.
+import locale
 import extra/data_table { Query, column }
 import ../drawing/marks { tone }
 import ../rules/chart { max_entries }
@@ -14,6 +15,7 @@ pub view RegisterTable() {
   live columns = [
     column("number", "Entry"),
     column("status", "Result", cell_class: "wrap"),
+    column("decision", "Decision", cell_class: "wrap"),
     column("location", "Location", sortable: false, cell_class: "wrap"),
     column("size", "Size", sortable: false, numeric: true),
     column("depth", "Depth"),
@@ -55,6 +57,11 @@ view Cell(line: Line, field: Str) {
     "status" => {
       <strong class={tone(line.status)}>{line.result()}</strong>
       <small>{line.reason}</small>
+    }
+    "decision" => if line.decided_on is some(day) {
+      {line.decision}
+      <small class="remarks">"{line.engineer}, {locale.date(day)}"</small>
+      <small class="remarks">{line.note}</small>
     }
     "location" => {
       <span class="place">{line.location}</span>

@@ -1,5 +1,7 @@
 import test_tabs { BrowserTab, css, open_tab, role }
+import ../rules/cases
 import ../rules/chart { Entry }
+import ../rules/example { example_chart }
 import ../rules/shapes { box, chart_of, disc, without_rivet_limit }
 import ../steps { enter, open_chart, pick }
 
@@ -145,7 +147,9 @@ test "the register says when a minimum of 0 has switched a limit off" {
 
   note = "The rivet limit is off for the crown, side and belly, where its minimum is 0."
   saved = spreadsheet(tab)
-  expect saved.size == 2 and saved[0].ends_with("Remarks,Limits off") and saved[1].ends_with(note)
+  expect saved.size == 2
+    and saved[0].ends_with("Decision note,Limits off")
+    and saved[1].ends_with(note)
   if each(true, false) { tab.click(role(:tab, "Register")) } else { tab.set_printing(true) }
   expect tab.texts(css(".limits-off")) == [note]
   expect results(tab) == ["Within limits The dent meets every limit."]
@@ -172,4 +176,22 @@ test "whatever is open over the page, only the register is printed" {
   tab.set_printing(true)
   expect not tab.is_visible(over_page)
   expect results(tab) == ["Within limits The dent meets every limit."]
+}
+
+fn decisions(tab: BrowserTab) -> List<Text> {
+  tab.texts(css(".register-table tbody tr > :nth-child(3)"))
+}
+
+test "an accepted line gives its broken limit, and who accepted it, when and why" {
+  var made = example_chart()
+  cases.accept(edit made, 3)
+  tab = open_chart(made)
+  reason = "The dent is too deep. D3 is 3.40 mm deep (side max 2.00)."
+  saved = spreadsheet(tab)[3]
+  expect saved.starts_with("D3,Accepted,{reason},")
+  expect saved.ends_with(",Accept as is,ENG 12,2027-01-08,Inspect at each check")
+  if each(true, false) { tab.click(role(:tab, "Register")) } else { tab.set_printing(true) }
+  expect results(tab)[6] == "Accepted {reason}"
+  expect decisions(tab)[6] == "Accept as is ENG 12, Jan 8, 2027 Inspect at each check"
+  expect tab.texts(css(".summary .accepted")) == ["A Accepted (1) D3"]
 }
