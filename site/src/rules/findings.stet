@@ -151,6 +151,11 @@ pub fn on_decisions(group: Group, standing: Standing) -> List<Text> {
   sentences
 }
 
+pub fn refusal(group: Group) -> Text {
+  missing = tags(unmeasured(group).map(dent => dent.entry))
+  "It can't be accepted while a depth is missing: {missing}."
+}
+
 // Such as "Accept as is (lapsed)". It's empty if the dent has no decision of its own.
 pub fn own_decision(dent: Entry, standing: Standing) -> Text {
   label = dent.decision?.ruling.label() else ""

@@ -5,6 +5,7 @@ import ../rules/chart { Entry }
 import ../rules/structure
 import ../state/draft
 import ../state/selection
+import ./decision_panel { DecisionPanel }
 import ./entry_fields { BoundsFields, DepthField, RemarksField }
 import ./finding { Banner, Checks }
 import ./toolbar { IconButton }
@@ -34,7 +35,10 @@ pub view Inspector(entry: Entry) {
     <DepthField entry={entry}/>
   }
   <RemarksField entry={entry}/>
-  if @group is some(group) { <Checks group={group}/> }
+  if @group is some(group) and @standing is some(standing) {
+    <Checks group={group}/>
+    <DecisionPanel entry={entry} group={group} standing={standing}/>
+  }
   <section>
     <h3>"Location"</h3>
     <p class="location">

@@ -1,0 +1,141 @@
+import json
+import test_tabs { BrowserTab, css, open_tab, role }
+import ../rules/cases
+import ../rules/example { example_chart }
+import ../steps { open_chart, pick, totals, verdict }
+
+with test_tabs
+
+const name_field = "Engineer's name or stamp"
+
+fn given(tab: BrowserTab) -> List<Text> { tab.texts(css(".decision .given")) }
+
+fn decide(tab: BrowserTab, button: Str) {
+  tab.type(name_field, "ENG 12")
+  tab.click(role(:button, button))
+}
+
+test "only a group that's sent to an engineer offers a decision" {
+  tab = open_tab("/")
+  for (tag, count) in [("D2", 0), ("D9", 0), ("R10", 0), ("D3", 1)] {
+    pick(tab, tag)
+    expect tab.count(css(".decision")) == count
+  }
+}
+
+test "an acceptance is recorded with its stamp, date and note, and is one step to undo" {
+  tab = open_tab("/")
+  pick(tab, "D3")
+  expect tab.value("Date") == "2027-03-01"
+  tab.type("Date", "2027-01-08")
+  tab.type("Note (optional)", "Inspect at each check")
+  decide(tab, "Accept as is")
+  expect verdict(tab) == "Accepted The dent is too deep."
+  expect given(tab) == ["Accept as is ENG 12, Jan 8, 2027 Inspect at each check"]
+  tab.click("All entries")
+  expect totals(tab) == ["5", "0", "1", "1", "4", "0"]
+
+  tab.click("Undo")
+  pick(tab, "D3")
+  expect verdict(tab) == "Engineer review The dent is too deep."
+  expect given(tab).is_empty() and tab.is_disabled("Undo")
+}
+
+test "a blank name or an invalid date is refused, and its field says so" {
+  set_time_limit(120s)
+  tab = open_tab("/")
+  pick(tab, "D3")
+  (field, text, problem) = each(
+    (name_field, "", "Enter a name or a stamp."),
+    (name_field, " \u{a0}", "Enter a name or a stamp."),
+    ("Date", "", "Enter a valid date."),
+  )
+  tab.type(name_field, "ENG 12")
+  tab.type(field, text)
+  tab.click(role(:button, each("Accept as is", "Repair required")))
+  expect tab.is_visible(problem) and tab.is_focused(field)
+  expect given(tab).is_empty() and tab.is_disabled("Undo")
+}
+
+test "the panel says that an acceptance has lapsed, until the depth is put back" {
+  var made = example_chart()
+  cases.accept(edit made, 3)
+  tab = open_chart(made)
+  pick(tab, "D3")
+  tab.type("Depth (mm)", "3.39")
+  expect verdict(tab)
+    == "Engineer review The dent is too deep. The acceptance has lapsed. "
+      + "What changed: a dent's depth."
+  expect given(tab)[0].starts_with("Accept as is (lapsed) ENG 12")
+  tab.type("Depth (mm)", "3.40")
+  expect verdict(tab) == "Accepted The dent is too deep."
+}
+
+test "the panel names the dent whose missing depth stops an acceptance, and takes an order" {
+  tab = open_tab("/")
+  pick(tab, "D5")
+  tab.type("Depth (mm)", "")
+  tab.click("Open D4")
+  expect tab.is_disabled("Accept as is")
+  expect tab.is_visible("It can't be accepted while a depth is missing: D5.")
+  decide(tab, "Repair required")
+  expect tab.texts(css("#sheet .tag.ordered")) == ["D4 ✕", "D5 ✕", "D6 ✕"]
+}
+
+test "an order can be withdrawn once its group is within limits, in one step to undo" {
+  var made = example_chart()
+  cases.order(edit made, 4)
+  made.limits.crown.max_span = 400
+  cases.add_dent(edit made, 4090, 2310)
+  tab = open_chart(made)
+  pick(tab, "D6")
+  tab.click("Open D14")
+  expect given(tab) == ["No decision names D14 itself."] and not tab.is_visible(name_field)
+  tab.click("Open D6")
+  tab.click("Withdraw")
+  expect verdict(tab) == "Within limits The group meets every limit."
+  tab.click("Undo")
+  expect tab.count(css("#sheet [data-turn='0'] .mark.ordered")) == 4 and tab.is_disabled("Undo")
+}
+
+test "the keyboard records and withdraws, and keeps its place in the panel" {
+  tab = open_tab("/")
+  pick(tab, "D3")
+  tab.type(name_field, "ENG 12")
+  tab.press("enter")
+  expect given(tab).is_empty()
+
+  // These keys would otherwise delete the dent, and take up a tool.
+  for key in ["delete", "d"] { tab.press_in("Date", key) }
+  tab.type("Date", "2027-01-08")
+  tab.press_in("Note (optional)", "tab")
+  tab.press("enter")
+  expect verdict(tab).starts_with("Accepted") and tab.is_focused("Accept as is")
+  tab.press_in("Withdraw", "enter")
+  tab.press("tab")
+  expect verdict(tab).starts_with("Engineer review") and tab.is_focused(name_field)
+}
+
+test "a tab that has been asleep doesn't accept damage that it hasn't shown" {
+  tab = open_tab("/")
+  pick(tab, "D3")
+  var other = example_chart()
+  cases.change(edit other, 3, it => it.depth = 3.9)
+  tab.store(:unsent, "dent-chart", json.encode(other), is_heard: false)
+  decide(tab, "Accept as is")
+  expect tab.is_visible("Another tab has changed the chart. Check it, and try again.")
+  expect given(tab).is_empty() and tab.value("Depth (mm)") == "3.90"
+  expect tab.value(name_field) == "ENG 12"
+}
+
+test "a date that's half erased, or isn't in the calendar, is refused and not put right" {
+  set_time_limit(120s)
+  tab = open_tab("/")
+  pick(tab, "D3")
+  tab.type(name_field, "ENG 12")
+  tab.focus("Date")
+  keys: List<Text> = each(["backspace"], ["0", "2", "3", "0"])
+  for key in keys { tab.press(key) }
+  tab.click("Accept as is")
+  expect tab.is_visible("Enter a valid date.") and given(tab).is_empty()
+}
