@@ -3,6 +3,7 @@ import ./chains
 import ./chart { Chart, Entry }
 import ./gap { Gap }
 import ./limits { Spacing }
+import ./patches
 import ./standing { Standing }
 import ./status { Status }
 import ./survey { Dent, Group }
@@ -12,12 +13,14 @@ import ./widths { Widths }
 pub data Neighbors { first: Size, second: Size, gap: Gap }
 
 // For each dent, `group_of` has the position of its group, and of that group's standing.
+// Those that have been repaired are only in `repaired`.
 pub type Assessment {
   pub readonly dents: List<Dent>,
   pub readonly neighbors: List<Neighbors>,
   pub readonly groups: List<Group>,
   pub readonly group_of: List<Int>,
   pub readonly standings: List<Standing>,
+  pub readonly repaired: List<Entry>,
 }
   claim every later in 0..@dents.size {
     every earlier in 0..later { @dents[earlier].entry.number < @dents[later].entry.number }
@@ -44,7 +47,9 @@ spec fn keeps_neighbors_together(parts: [Int], dents: [Dent], spacing: Spacing) 
 // What's in `known` only saves time.
 pub fn assess(chart: Chart, known: Widths = Widths()) -> Assessment {
   // No dent is left out.
-  claim result.dents.map(dent => dent.entry) == chart.entries.filter(entry => entry.kind == :dent)
+  claim result.dents.map(dent => dent.entry)
+    == chart.entries.filter(entry => patches.is_unrepaired(entry, chart.entries))
+  claim result.repaired == chart.entries.filter(entry => patches.is_repaired(entry, chart.entries))
 
   claim every dent in result.dents {
     survey.is_measured(dent, chart.entries.filter(entry => entry.kind == :repair))
@@ -84,14 +89,15 @@ pub fn assess(chart: Chart, known: Widths = Widths()) -> Assessment {
   }
 
   repairs = chart.entries.filter(entry => entry.kind == :repair)
-  entries = chart.entries.filter(entry => entry.kind == :dent)
+  repaired = chart.entries.filter(entry => patches.is_repaired(entry, chart.entries))
+  entries = chart.entries.filter(entry => patches.is_unrepaired(entry, chart.entries))
   dents = entries.map(entry => survey.measure(entry, repairs, known: known))
   neighbors = find_neighbors(dents, chart.limits.spacing)
   labels = chains.labels(dents.size, neighbors.map(pair => (pair.first, pair.second)))
   (members, group_of) = chains.gather(dents, labels)
   groups = members.map(together => survey.assess_together(together, chart.limits))
   standings = groups.map(group => standing.of(group, repairs))
-  Assessment { dents, neighbors, groups, group_of, standings }
+  Assessment { dents, neighbors, groups, group_of, standings, repaired }
 }
 
 fn gap_under(spacing: Spacing, a: Dent, b: Dent) -> Gap? {
@@ -139,8 +145,14 @@ fn find_neighbors(dents: [Dent], spacing: Spacing) -> List<Neighbors> {
 
 // The dents that have this result, in the chart's order.
 pub fn Assessment.judged(self, wanted: Status) -> List<Entry> {
-  claim result == @dents.map(dent => dent.entry).filter(entry => @status_on(entry.number) == wanted)
+  claim result
+    == if wanted == :repaired {
+      @repaired
+    } else {
+      @dents.map(dent => dent.entry).filter(entry => @status_on(entry.number) == wanted)
+    }
 
+  if wanted == :repaired { return @repaired }
   var found = List<Entry>()
   for i, dent in @dents {
     if @standings[@group_of[i]].status == wanted { found.push(dent.entry) }
@@ -158,7 +170,7 @@ pub fn Assessment.to_measure(self) -> List<Entry> {
   @dents.map(dent => dent.entry).filter(entry => entry.depth is none)
 }
 
-// These return none for a repair, which isn't assessed.
+// These return none for a repair or a repaired dent, which aren't assessed.
 pub fn Assessment.group_with(self, number: Int) -> read Group? {
   claim (result is none) == (every dent in @dents { dent.entry.number != number })
   claim every i, dent in @dents {
@@ -177,11 +189,21 @@ pub fn Assessment.standing_on(self, number: Int) -> read Standing? {
   @standings[@group_of[try @dents.find_where(dent => dent.entry.number == number)]]
 }
 
+// This is none only for a repair.
 pub fn Assessment.status_on(self, number: Int) -> Status? {
-  claim (result is none) == (every dent in @dents { dent.entry.number != number })
+  claim if every dent in @dents { dent.entry.number != number } {
+    result
+      == if any entry in @repaired { entry.number == number } {
+        some(Status.repaired)
+      } else {
+        none
+      }
+  }
+
   claim every i, dent in @dents {
     if dent.entry.number == number { result == @standings[@group_of[i]].status }
   }
 
-  @standing_on(number)?.status
+  if @standing_on(number) is some(found) { return found.status }
+  if @repaired.any(entry => entry.number == number) { :repaired } else { none }
 }

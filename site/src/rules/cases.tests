@@ -32,6 +32,8 @@ pub fn withdraw(edit made: Chart, number: Int) {
   deciding.withdraw(edit made, group)
 }
 
+pub fn mark(edit made: Chart, number: Int) { deciding.mark_repaired(edit made, number, day) }
+
 pub fn change(edit made: Chart, number: Int, make_change: fn(edit Entry)) {
   var entry = made.find(number) else panic("there's no such entry")
   make_change(edit entry)

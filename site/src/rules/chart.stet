@@ -1,6 +1,6 @@
 // A chart is all that a person has entered. It's what gets saved, and what Undo steps through.
 import json { Json }
-import ./decision { Acceptance, Decision }
+import ./decision { Acceptance, Decision, Mark }
 import ./limits { Depth }
 import ./outline { Outline }
 
@@ -28,7 +28,11 @@ pub Entry is Json
 
 pub fn Entry.tag(self) -> Text { "{@kind.letter}{@number}" }
 
-pub fn Entry.has_order(self) -> Bool { @decision?.ruling is some(:repair) }
+pub fn Entry.has_order(self) -> Bool { @decision?.ruling is some(:repair(_)) }
+
+pub fn Entry.mark(self) -> Mark? {
+  if @decision?.ruling is some(:repair(mark)) { mark } else { none }
+}
 
 pub fn Entry.acceptance(self) -> read Acceptance? {
   if @decision is some(given) and given.ruling is :accept(recorded) { recorded } else { none }

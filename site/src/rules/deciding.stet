@@ -1,6 +1,8 @@
 // Records decisions on a chart, and takes them off. A group comes from that chart's assessment.
-import ./chart { Chart }
-import ./decision { Acceptance, Decision, Signature }
+import time
+import ./chart { Chart, Entry }
+import ./decision { Acceptance, Decision, Mark, Signature }
+import ./patches
 import ./standing
 import ./survey { Group }
 
@@ -54,14 +56,16 @@ pub fn order_repair(edit target: Chart, group: Group, signature: Signature) {
   claim differ_only_in_decisions(old target, target, group)
   claim if group.verdict == :review {
     every entry in target.entries {
-      if group.has(entry.number) { entry.has_order() and entry.decision?.signature == signature }
+      if group.has(entry.number) {
+        entry.decision == Decision { signature, ruling: :repair(none) }
+      }
     }
   } else {
     identical(target, old target)
   }
 
   if not can_decide(group) { return }
-  order = Decision { signature, ruling: :repair }
+  order = Decision { signature, ruling: :repair(none) }
   target.set_decisions(entry => if group.has(entry.number) { order } else { entry.decision })
 }
 
@@ -72,4 +76,60 @@ pub fn withdraw(edit target: Chart, group: Group) {
   }
 
   target.set_decisions(entry => if group.has(entry.number) { none } else { entry.decision })
+}
+
+// The patch that the dent would be marked repaired by, if it can be.
+pub fn patch_for(dent: Entry, entries: [Entry]) -> Entry? {
+  if not dent.has_order() or not patches.is_unrepaired(dent, entries) { return none }
+  patches.first_over(dent, entries)
+}
+
+// Whether the charts differ in nothing but the mark on this dent's order.
+spec fn differ_only_in_mark(before: Chart, after: Chart, number: Int) -> Bool {
+  after.limits == before.limits
+    and after.entries.size == before.entries.size
+    and every i, entry in before.entries {
+      now = after.entries[i]
+      now == entry
+        or (entry.number == number
+          and now.is_same_damage(entry)
+          and entry.has_order()
+          and now.has_order()
+          and now.decision?.signature == entry.decision?.signature)
+    }
+}
+
+pub fn mark_repaired(edit target: Chart, number: Int, date: time.Date) {
+  claim differ_only_in_mark(old target, target, number)
+  claim every i, dent in (old target).entries {
+    if dent.number == number {
+      target.entries[i].mark()
+        == if patch_for(dent, (old target).entries) is some(patch) {
+          some(Mark { patch: patch.number, date })
+        } else {
+          dent.mark()
+        }
+    }
+  }
+
+  dent = target.find(number) else return
+  patch = patch_for(dent, target.entries) else return
+  set_mark(edit target, number, Mark { patch: patch.number, date })
+}
+
+pub fn take_back_mark(edit target: Chart, number: Int) {
+  claim differ_only_in_mark(old target, target, number)
+  claim every dent in target.entries {
+    if dent.number == number { dent.mark() is none }
+  }
+
+  set_mark(edit target, number, none)
+}
+
+fn set_mark(edit target: Chart, number: Int, mark: Mark?) {
+  target.set_decisions(entry => if entry.number == number and entry.has_order() {
+    entry.decision.map(order => Decision { ..order, ruling: :repair(mark) })
+  } else {
+    entry.decision
+  })
 }

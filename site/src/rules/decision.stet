@@ -26,7 +26,11 @@ pub Basis is Json
 pub data Acceptance { outline: Outline, depth: Depth, basis: Basis }
 pub Acceptance is Json
 
-pub type Ruling = accept(Acceptance) | repair
+// Says that a dent was repaired, and by the patch with which number.
+pub data Mark { patch: Int, date: time.Date }
+pub Mark is Json
+
+pub type Ruling = accept(Acceptance) | repair(Mark?)
 pub Ruling is Json
 
 pub fn Ruling.label(self) -> Text {

@@ -1,6 +1,7 @@
 // Puts a group's assessment into words.
 import ./causes { Cause }
-import ./chart { Entry }
+import ./chart { Entry, Kind }
+import ./decision { Mark }
 import ./fuselage { Zone }
 import ./limits { Hundredths, Limits }
 import ./standing { Standing }
@@ -143,6 +144,15 @@ pub fn on_decisions(group: Group, standing: Standing) -> List<Text> {
     sentences.push("A repair is ordered for {some_of(ordered)}.")
   }
 
+
+  // A dent whose mark counts is in no group.
+  marked = ordered.filter(dent => dent.entry.mark() is not none)
+  if not marked.is_empty() {
+    sentences.push(
+      "The mark on {some_of(marked)} doesn't count: its patch is gone or doesn't cover it."
+    )
+  }
+
   if not standing.lapse.is_empty() {
     changes = standing.lapse.map(change => "{change.words}").join("; ")
     sentences.push("The acceptance has lapsed. What changed: {changes}.")
@@ -150,6 +160,10 @@ pub fn on_decisions(group: Group, standing: Standing) -> List<Text> {
 
   sentences
 }
+
+pub fn patch_tag(mark: Mark) -> Text { "{Kind.repair.letter}{mark.patch}" }
+
+pub fn repaired_reason(mark: Mark) -> Text { "The dent is covered by {patch_tag(mark)}." }
 
 pub fn refusal(group: Group) -> Text {
   missing = tags(unmeasured(group).map(dent => dent.entry))

@@ -4,6 +4,7 @@ import fields
 import time
 import ./assessment { Assessment }
 import ./chart { Chart, Entry }
+import ./decision { Ruling }
 import ./findings
 import ./limits { Depth }
 import ./standing { Standing }
@@ -33,6 +34,8 @@ pub data Line {
   engineer: Text = "",
   decided_on: time.Date? = none,
   note: Text = "",
+  patch: Text = "",
+  repaired_on: time.Date? = none,
 }
 
 pub Line is fields.Fields
@@ -114,6 +117,7 @@ fn line_for(entry: Entry, assessed: Assessment, names: [Text], reasons: [Text]) 
   }
 
   line = entry_line(entry)
+  if assessed.status_on(entry.number) == :repaired { return repaired_line(line, entry) }
   found = assessed.dents.find_where(dent => dent.entry.number == entry.number) else return line
   group = assessed.group_of[found]
   Line {
@@ -140,6 +144,19 @@ fn entry_line(entry: Entry) -> Line {
 fn signed(take line: Line, dent: Entry) -> Line {
   signature = dent.decision?.signature else return line
   Line { ..line, engineer: signature.engineer, decided_on: signature.date, note: signature.note }
+}
+
+fn repaired_line(take line: Line, dent: Entry) -> Line {
+  mark = dent.mark() else panic("a repaired dent has no mark")
+  Line {
+    ..signed(line, dent),
+    depth: dent.depth,
+    status: :repaired,
+    reason: findings.repaired_reason(mark),
+    decision: Ruling.repair(mark).label(),
+    patch: findings.patch_tag(mark),
+    repaired_on: mark.date,
+  }
 }
 
 fn dent_line(take line: Line, dent: Dent, group: Group) -> Line {
