@@ -67,7 +67,7 @@ The chart is saved in the browser, and can be downloaded and opened elsewhere. `
   clearances. The patch counts for other dents as any repair does.
 - While that patch is gone or doesn't cover it, or if the mark is taken back, the dent is "Repair
   required" again. Another patch that covers it doesn't count until the dent is marked again.
-- The register's order is Engineer review (!), Repair required (✕), Depth missing (?), Accepted (A),
+- The register's order is Engineer review (!), Repair required (✕), Depth missing (?), Accepted (△),
   Within limits (✓), Repaired (■), and then old repairs. The spreadsheet stays in order of number.
 - Each line gives its own dent's decision, so a dent that joined a group later has none. "To
   measure", in the summary, lists the unrepaired dents that have no depth.

@@ -1,5 +1,6 @@
 import test_tabs { css, open_tab, role, wait }
-import ./steps { drag }
+import ./rules/cases { decided_chart }
+import ./steps { drag, open_chart }
 
 with test_tabs
 
@@ -31,6 +32,11 @@ test "the rulers name the structure from nose to tail, and from seam to seam" {
 test "a tag gives the verdict without relying on color" {
   expect open_tab("/").texts(css("#sheet .tag")).join(", ")
     == "R1, D2 ✓, D3 !, D4 !, D5 !, D6 !, D7 ✓, D8 ✓, D9 ?, R10, D11 !, D12 !, D13 ✓"
+}
+
+test "the tags tell all six results apart" {
+  expect open_chart(decided_chart()).texts(css("#sheet .tag")).join(", ")
+    == "R1, D2 ✓, D3 △, D4 ✕, D5 ■, D6 ✕, D7 ✓, D8 ✓, D9 ?, R10, D11 !, D12 !, D13 ✓, R14"
 }
 
 test "dragging the skin rolls the seam into the middle, and a button rolls it back" {

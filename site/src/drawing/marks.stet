@@ -6,9 +6,11 @@ import ../rules/status { Status }
 import ./skin { points, to_mm }
 
 pub view Marks(chart: Chart, assessed: Assessment, on.touch: Int) {
-  // Small outlines go on top, so that a large one can't hide them.
-  live entries =
-    chart.entries.sorted_by(entry => -entry.outline.bounds.along * entry.outline.bounds.around)
+  // Small outlines go on top, so that a large one can't hide them. Nor can a patch hide a dent
+  // that it just covers.
+  live entries = chart.entries.sorted_by(entry => {
+    (-entry.outline.bounds.along * entry.outline.bounds.around, entry.kind == :dent)
+  })
 
   // A halo reaches half the spacing limit, so two of them overlap just when their dents are close.
   for i, group in assessed.groups key i {

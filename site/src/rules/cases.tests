@@ -4,6 +4,7 @@ import ./assessment { assess }
 import ./chart { Chart, Entry }
 import ./deciding
 import ./decision { Signature }
+import ./example { example_chart }
 import ./fuselage { Extent }
 import ./limits { Depth }
 import ./register { Line }
@@ -61,4 +62,14 @@ pub fn line_of(made: Chart, number: Int) -> Line {
 
 pub fn results(made: Chart, numbers: [Int]) -> List<Text> {
   numbers.map(number => line_of(made, number).result())
+}
+
+// The example with each of the six results. D3 is accepted, and D5 is repaired by R14.
+pub fn decided_chart() -> Chart {
+  var made = example_chart()
+  accept(edit made, 3)
+  order(edit made, 4)
+  add_repair(edit made, 4240, 2280, 120, 120)
+  deciding.mark_repaired(edit made, 5, time.Date { year: 2027, month: 2, day: 3 })
+  made
 }

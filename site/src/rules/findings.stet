@@ -5,6 +5,7 @@ import ./decision { Mark }
 import ./fuselage { Zone }
 import ./limits { Hundredths, Limits }
 import ./standing { Standing }
+import ./status { Status }
 import ./survey { Dent, Group }
 import ./verdict { Rule, Verdict }
 
@@ -171,9 +172,9 @@ pub fn refusal(group: Group) -> Text {
 }
 
 // Such as "Accept as is (lapsed)". It's empty if the dent has no decision of its own.
-pub fn own_decision(dent: Entry, standing: Standing) -> Text {
+pub fn own_decision(dent: Entry, given: Status?) -> Text {
   label = dent.decision?.ruling.label() else ""
-  if dent.acceptance() is none or standing.lapse.is_empty() { label } else { "{label} (lapsed)" }
+  if dent.acceptance() is none or given == :accepted { label } else { "{label} (lapsed)" }
 }
 
 // The reason, and then the figures behind it, for someone who has only the register.

@@ -4,7 +4,6 @@ import fields
 import time
 import ./assessment { Assessment }
 import ./chart { Chart, Entry }
-import ./decision { Ruling }
 import ./findings
 import ./limits { Depth }
 import ./standing { Standing }
@@ -125,7 +124,7 @@ fn line_for(entry: Entry, assessed: Assessment, names: [Text], reasons: [Text]) 
     group: names[group],
     status: assessed.standings[group].status,
     reason: reasons[group],
-    decision: findings.own_decision(entry, assessed.standings[group]),
+    decision: findings.own_decision(entry, assessed.standings[group].status),
   }
 }
 
@@ -153,7 +152,7 @@ fn repaired_line(take line: Line, dent: Entry) -> Line {
     depth: dent.depth,
     status: :repaired,
     reason: findings.repaired_reason(mark),
-    decision: Ruling.repair(mark).label(),
+    decision: findings.own_decision(dent, :repaired),
     patch: findings.patch_tag(mark),
     repaired_on: mark.date,
   }
@@ -174,7 +173,7 @@ fn dent_line(take line: Line, dent: Dent, group: Group) -> Line {
 const headings: List<Text> = [
   "Entry", "Result", "Reason", "Location", "Center", "Size (mm)", "Depth (mm)", "To rivets (mm)",
   "Rivet row", "To repair (mm)", "Repair", "Group", "Span (mm)", "Remarks", "Decision", "Engineer",
-  "Decision date", "Decision note",
+  "Decision date", "Decision note", "Repaired by", "Repair date",
 ]
 
 // If any limit is off, a last column says so on every line, where sorting can't lose it.
@@ -186,7 +185,8 @@ pub fn to_csv(register: [Line], limits_off: Str = "") -> Text {
       line.tag, line.result(), line.reason, line.location, line.directions, line.size,
       line.depth?.text() else "", or_blank(line.to_rivets), line.rivet_row,
       or_blank(line.to_repair), line.repair, line.group, or_blank(line.span), line.remarks,
-      line.decision, line.engineer, line.decided_on?.text() else "", line.note,
+      line.decision, line.engineer, line.decided_on?.text() else "", line.note, line.patch,
+      line.repaired_on?.text() else "",
     ]
     if not limits_off.is_empty() { row.push(limits_off) }
     writer.write_row(row)

@@ -82,5 +82,5 @@ test "a stamp or a note can't be a live formula in the spreadsheet" {
   expect to_csv(register_of(made))
     .replace("\"", "")
     .lines()[3]
-    .ends_with(",Repair required,'=A1,2027-01-08,'@B2")
+    .ends_with(",Repair required,'=A1,2027-01-08,'@B2,,")
 }

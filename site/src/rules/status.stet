@@ -6,7 +6,7 @@ pub table Status | label: Str        | sign: Str {
   review         | "Engineer review" | "!"
   ordered        | "Repair required" | "✕"
   incomplete     | "Depth missing"   | "?"
-  accepted       | "Accepted"        | "A"
+  accepted       | "Accepted"        | "△"
   pass           | "Within limits"   | "✓"
   repaired       | "Repaired"        | "■"
 }

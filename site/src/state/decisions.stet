@@ -1,4 +1,5 @@
 // Records decisions, each as one step for Undo. A dent stands for the group that it's in.
+import time
 import widgets/toasts
 import ../rules/chart { Chart }
 import ../rules/deciding
@@ -16,6 +17,14 @@ pub fn order_repair(number: Int, signature: Signature) -> Bool {
 
 pub fn withdraw(number: Int) {
   _ = change_group(number, (chart, group) => deciding.withdraw(edit chart, group))
+}
+
+pub fn mark_repaired(number: Int, date: time.Date) {
+  _ = change_as_seen(chart => deciding.mark_repaired(edit chart, number, date))
+}
+
+pub fn take_back_mark(number: Int) {
+  _ = change_as_seen(chart => deciding.take_back_mark(edit chart, number))
 }
 
 fn change_group(number: Int, make_change: fn(edit Chart, Group)) -> Bool {

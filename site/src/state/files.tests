@@ -53,12 +53,12 @@ test "the spreadsheet has the register's figures, and no live formula" {
   expect lines.size == 14
   expect lines[0].ends_with(
     "Depth (mm),To rivets (mm),Rivet row,To repair (mm),Repair,Group,Span (mm),Remarks,"
-      + "Decision,Engineer,Decision date,Decision note"
+      + "Decision,Engineer,Decision date,Decision note,Repaired by,Repair date"
   )
   expect lines[11].starts_with(
     "D11,Engineer review,The dent is too near a repair. D11 is 40 mm from R10 (belly min 60).,FR7–FR8"
   )
-  expect lines[11].ends_with("100 × 90,1.00,80,S6R,40,R10,Alone,100,'=1+1,,,,")
+  expect lines[11].ends_with("100 × 90,1.00,80,S6R,40,R10,Alone,100,'=1+1,,,,,,")
 }
 
 test "a saved chart that can't be read is reported" {

@@ -1,29 +1,39 @@
-// The chosen dent's decision, and the fields that record one for its group.
+// The chosen dent's decision, and the fields that record one or mark the dent repaired.
 import locale
 import time
 import ../rules/chart { Entry }
 import ../rules/deciding
 import ../rules/decision { Name, Signature }
 import ../rules/findings
-import ../rules/standing { Standing }
 import ../rules/survey { Group }
 import ../state/decisions
+import ../state/draft
 
-pub view DecisionPanel(entry: Entry, group: Group, standing: Standing) {
-  is_decided = group.dents.any(dent => dent.entry.decision is not none)
+// A repaired dent is in no group.
+pub view DecisionPanel(entry: Entry, group: Group?) {
+  live label = findings.own_decision(entry, draft.assessed.status_on(entry.number))
 
-  if not is_decided and not deciding.can_decide(group) { return }
+  can_withdraw = group is some(shown) and shown.dents.any(dent => dent.entry.decision is not none)
+  can_decide = group is some(shown) and deciding.can_decide(shown)
+
+  if not (can_withdraw or can_decide or entry.has_order()) { return }
 
   // With a tabindex, this takes the focus from a button that goes as it's pressed.
   <section class="decision stack" tabindex="-1">
     <h3>"Engineer's decision"</h3>
-    if is_decided {
+    if can_withdraw or entry.has_order() {
       <div class="row">
-        <Recorded entry={entry} label={findings.own_decision(entry, standing)}/>
-        <button on.click={decisions.withdraw(entry.number)}>"Withdraw"</button>
+        <Recorded entry={entry} label={@label}/>
+        if can_withdraw {
+          <button on.click={decisions.withdraw(entry.number)}>"Withdraw"</button>
+        }
       </div>
     }
-    if deciding.can_decide(group) { <DecisionFields number={entry.number} group={group}/> }
+    if entry.has_order() { <Marking entry={entry}/> }
+    if can_decide and group is some(shown) {
+      if can_withdraw { <h3 class="again">"Replace the decision"</h3> }
+      <DecisionFields number={entry.number} group={shown}/>
+    }
   </section>
 }
 
@@ -37,6 +47,36 @@ view Recorded(entry: Entry, label: Str) {
       "No decision names {entry.tag()} itself."
     }
   </p>
+}
+
+view Marking(entry: Entry) {
+  var date = locale.local_date(Clock.now())
+  var was_refused = false
+
+  fn mark_repaired() {
+    @was_refused = @date is none
+    decisions.mark_repaired(entry.number, @date else return Window.focus("repair-date"))
+  }
+
+  if entry.mark() is some(mark) {
+    <div class="row">
+      <p class="marked">
+        "Marked repaired by {findings.patch_tag(mark)}, {locale.date(mark.date)}"
+      </p>
+      <button on.click={decisions.take_back_mark(entry.number)}>"Take back"</button>
+    </div>
+  }
+  if deciding.patch_for(entry, draft.shown.entries) is some(patch) {
+    <DateField id="repair-date" label="Date repaired" date={edit @date} was_refused={@was_refused}/>
+    <div class="row">
+      <button on.click={mark_repaired()}>"Mark repaired"</button>
+      <small>"{patch.tag()} covers it."</small>
+    </div>
+  } else if draft.assessed.status_on(entry.number) != :repaired {
+    <small>
+      "It can be marked repaired once the rectangle around it lies wholly inside one repair."
+    </small>
+  }
 }
 
 // This isn't a form, since Enter in a field mustn't choose between the two decisions.
@@ -84,7 +124,7 @@ view DecisionFields(number: Int, group: Group) {
       "Repair required"
     </button>
   </div>
-  if not deciding.can_accept(group) { <small class="refusal">{findings.refusal(group)}</small> }
+  if not deciding.can_accept(group) { <small>{findings.refusal(group)}</small> }
 }
 
 view DateField(id: Literal, label: Str, edit date: time.Date?, was_refused: Bool) {

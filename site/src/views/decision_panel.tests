@@ -1,5 +1,5 @@
 import json
-import test_tabs { BrowserTab, css, open_tab, role }
+import test_tabs { BrowserTab, css, open_tab, role, wait }
 import ../rules/cases
 import ../rules/example { example_chart }
 import ../steps { open_chart, pick, totals, verdict }
@@ -138,4 +138,69 @@ test "a date that's half erased, or isn't in the calendar, is refused and not pu
   for key in keys { tab.press(key) }
   tab.click("Accept as is")
   expect tab.is_visible("Enter a valid date.") and given(tab).is_empty()
+}
+
+fn open_patched() -> BrowserTab {
+  var made = example_chart()
+  cases.order(edit made, 4)
+  cases.add_repair(edit made, 4240, 2280, 120, 120)
+  tab = open_chart(made)
+  tab.click(css("#entry-5"))
+  tab
+}
+
+test "only the dent that a patch covers offers to be marked, and its date has to be valid" {
+  tab = open_patched()
+  for (tag, is_offered) in [("D4", false), ("D6", false), ("D5", true)] {
+    tab.click("Open {tag}")
+    expect tab.is_visible("Mark repaired") == is_offered
+  }
+
+  expect tab.value("Date repaired") == "2027-03-01"
+  tab.type("Date repaired", "")
+  tab.click("Mark repaired")
+  expect tab.is_visible("Enter a valid date.") and tab.is_disabled("Undo")
+}
+
+test "the keyboard marks a dent repaired and takes that back, each in one step to undo" {
+  tab = open_patched()
+  tab.type("Date repaired", "2027-02-03")
+  tab.press_in("Mark repaired", "enter")
+  expect verdict(tab) == "Repaired The dent is covered by R14."
+  expect tab.texts(css(".marked")) == ["Marked repaired by R14, Feb 3, 2027"]
+  expect given(tab)[0].starts_with("Repair required ENG 12") and tab.value("Depth (mm)") == "0.80"
+  expect not tab.is_visible("Withdraw") and not tab.is_visible(name_field)
+
+  tab.press("tab")
+  expect tab.is_focused("Take back")
+  tab.press("enter")
+  expect verdict(tab).starts_with("Repair required")
+  for result in ["Repaired", "Repair required"] {
+    tab.click("Undo")
+    expect verdict(tab).starts_with(result)
+  }
+
+  expect tab.is_disabled("Undo")
+}
+
+test "a finger can decide, mark and withdraw on a phone" {
+  set_time_limit(120s)
+  tab = open_patched()
+  tab.resize(375, 740)
+  tab.type(name_field, "W".repeat(60))
+  tab.tap("Accept as is")
+  expect verdict(tab).starts_with("Accepted")
+  expect not tab.overflows_horizontally(css("html, .screen, .panel-body"))
+  tab.type(name_field, "ENG 12")
+  for (button, result) in [
+    ("Repair required", "Repair required"),
+    ("Mark repaired", "Repaired"),
+    ("Take back", "Repair required"),
+    ("Withdraw", "Engineer review"),
+  ] {
+    // Sooner than this, a tap in the same place is dropped as half of a double tap.
+    wait(1s)
+    tab.tap(role(:button, button))
+    expect verdict(tab).starts_with(result)
+  }
 }

@@ -1,5 +1,6 @@
 // A group's verdict, and the figures that it rests on.
 import ../drawing/marks { tone }
+import ../rules/decision { Mark }
 import ../rules/findings
 import ../rules/standing { Standing }
 import ../rules/status
@@ -30,6 +31,15 @@ pub view Banner(group: Group, standing: Standing) {
         }
       </div>
     }
+  </div>
+}
+
+pub view RepairedBanner(mark: Mark) {
+  <div class="banner repaired">
+    <div role="status">
+      <strong>{status.Status.repaired.label}</strong>
+      <p>{findings.repaired_reason(mark)}</p>
+    </div>
   </div>
 }
 

@@ -7,7 +7,7 @@ import ../state/draft
 import ../state/selection
 import ./decision_panel { DecisionPanel }
 import ./entry_fields { BoundsFields, DepthField, RemarksField }
-import ./finding { Banner, Checks }
+import ./finding { Banner, Checks, RepairedBanner }
 import ./toolbar { IconButton }
 
 pub view Inspector(entry: Entry) {
@@ -32,13 +32,13 @@ pub view Inspector(entry: Entry) {
   </header>
   if @group is some(group) and @standing is some(standing) {
     <Banner group={group} standing={standing}/>
-    <DepthField entry={entry}/>
+  } else if entry.kind == :dent and entry.mark() is some(mark) {
+    <RepairedBanner mark={mark}/>
   }
+  if entry.kind == :dent { <DepthField entry={entry}/> }
   <RemarksField entry={entry}/>
-  if @group is some(group) and @standing is some(standing) {
-    <Checks group={group}/>
-    <DecisionPanel entry={entry} group={group} standing={standing}/>
-  }
+  if @group is some(group) { <Checks group={group}/> }
+  if entry.kind == :dent { <DecisionPanel entry={entry} group={@group}/> }
   <section>
     <h3>"Location"</h3>
     <p class="location">

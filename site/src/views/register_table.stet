@@ -62,6 +62,9 @@ view Cell(line: Line, field: Str) {
       {line.decision}
       <small class="remarks">"{line.engineer}, {locale.date(day)}"</small>
       <small class="remarks">{line.note}</small>
+      if line.repaired_on is some(closed) {
+        <small>"Repaired by {line.patch}, {locale.date(closed)}"</small>
+      }
     }
     "location" => {
       <span class="place">{line.location}</span>

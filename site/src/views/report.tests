@@ -1,6 +1,8 @@
 import test_tabs { BrowserTab, css, open_tab, role }
 import ../rules/cases
 import ../rules/chart { Entry }
+import ../rules/deciding
+import ../rules/decision { Signature }
 import ../rules/example { example_chart }
 import ../rules/shapes { box, chart_of, disc, without_rivet_limit }
 import ../steps { enter, open_chart, pick }
@@ -14,7 +16,7 @@ test "the register has every entry, with those for an engineer first" {
     "! Engineer review (6) D3, D4, D5, D6, D11, D12",
     "✕ Repair required (0) None",
     "? Depth missing (1) D9",
-    "A Accepted (0) None",
+    "△ Accepted (0) None",
     "✓ Within limits (4) D2, D7, D8, D13",
     "■ Repaired (0) None",
     "To measure D9",
@@ -148,7 +150,7 @@ test "the register says when a minimum of 0 has switched a limit off" {
   note = "The rivet limit is off for the crown, side and belly, where its minimum is 0."
   saved = spreadsheet(tab)
   expect saved.size == 2
-    and saved[0].ends_with("Decision note,Limits off")
+    and saved[0].ends_with("Repair date,Limits off")
     and saved[1].ends_with(note)
   if each(true, false) { tab.click(role(:tab, "Register")) } else { tab.set_printing(true) }
   expect tab.texts(css(".limits-off")) == [note]
@@ -189,9 +191,36 @@ test "an accepted line gives its broken limit, and who accepted it, when and why
   reason = "The dent is too deep. D3 is 3.40 mm deep (side max 2.00)."
   saved = spreadsheet(tab)[3]
   expect saved.starts_with("D3,Accepted,{reason},")
-  expect saved.ends_with(",Accept as is,ENG 12,2027-01-08,Inspect at each check")
+  expect saved.ends_with(",Accept as is,ENG 12,2027-01-08,Inspect at each check,,")
   if each(true, false) { tab.click(role(:tab, "Register")) } else { tab.set_printing(true) }
   expect results(tab)[6] == "Accepted {reason}"
   expect decisions(tab)[6] == "Accept as is ENG 12, Jan 8, 2027 Inspect at each check"
-  expect tab.texts(css(".summary .accepted")) == ["A Accepted (1) D3"]
+  expect tab.texts(css(".summary .accepted")) == ["△ Accepted (1) D3"]
+}
+
+test "the register has the six results in order, and a repaired line has its patch and date" {
+  tab = open_chart(cases.decided_chart())
+  saved = spreadsheet(tab)[5]
+  expect saved.starts_with("D5,Repaired,The dent is covered by R14.,")
+  expect saved.ends_with(",Repair required,ENG 12,2027-01-08,Inspect at each check,R14,2027-02-03")
+  if each(true, false) { tab.click(role(:tab, "Register")) } else { tab.set_printing(true) }
+  expect tab.texts(css(".register-table .entry-tag")).join(" ")
+    == "D11 D12 D4 D6 D9 D3 D2 D7 D8 D13 D5 R1 R10 R14"
+  expect tab.texts(css(".summary dd"))
+    == ["D11, D12", "D4, D6", "D9", "D3", "D2, D7, D8, D13", "D5", "D9"]
+  expect decisions(tab)[10]
+    == "Repair required ENG 12, Jan 8, 2027 Inspect at each check Repaired by R14, Feb 3, 2027"
+  expect tab.texts(css(".register-table tbody tr"))[10].contains(" 70 × 70 0.80 ")
+}
+
+test "a long stamp and a long note are printed within the page" {
+  var made = cases.decided_chart()
+  group = cases.group_of(made, 12)
+  signature = Signature { engineer: "W".repeat(80), date: cases.day, note: "Note. ".repeat(60) }
+  deciding.order_repair(edit made, group, signature)
+  tab = open_chart(made)
+  tab.resize(each(965, 703), 700)
+  tab.set_printing(true)
+  expect decisions(tab).any(cell => cell.contains(signature.engineer))
+  expect not tab.overflows_horizontally(css("html, .register-table, .register-table td"))
 }
