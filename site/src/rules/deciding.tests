@@ -60,6 +60,21 @@ test "an order goes with a dent that leaves the group, and is withdrawn from tha
   expect results(made, [4, 6]) == ["Repair required", "Depth missing"]
 }
 
+test "a chart that was saved before there were decisions opens with none, and its old results" {
+  saved = `{"aircraft":"","inspector":"","limits":{"spacing":100,`
+    + `"crown":{"max_depth":1.50,"max_span":200,"min_ratio":40,"min_to_rivets":25,"min_to_repair":100},`
+    + `"side":{"max_depth":2.00,"max_span":250,"min_ratio":30,"min_to_rivets":20,"min_to_repair":80},`
+    + `"belly":{"max_depth":2.50,"max_span":300,"min_ratio":25,"min_to_rivets":15,"min_to_repair":60}},`
+    + `"entries":[{"number":1,"kind":"dent","outline":{"bounds":`
+    + `{"left":4655,"top":685,"along":190,"around":130},"shape":"oval"},"depth":3.40,"remarks":""},`
+    + `{"number":2,"kind":"repair","outline":{"bounds":`
+    + `{"left":4600,"top":650,"along":300,"around":200},"shape":"rectangle"},"remarks":""}],`
+    + `"next_number":3}`
+  opened = json.decode<Chart>(saved)
+  expect decided(opened).is_empty() and results(opened, [1, 2]) == ["Engineer review", "Old repair"]
+  expect json.encode(opened) == saved
+}
+
 test "a saved decision reads back, unless its name is blank or its date is invalid" {
   var made = example_chart()
   order(edit made, 3)

@@ -1,6 +1,7 @@
 import test_tabs { css, open_blank_tab, open_tab, role }
+import ../rules/cases { decided_chart }
 import ../rules/shapes { oval }
-import ../steps { drag, enter, pick, totals }
+import ../steps { drag, enter, open_chart, pick, totals }
 
 with test_tabs
 
@@ -110,4 +111,27 @@ test "a full chart says why it takes no more, and its register is whole" {
   expect tab.is_visible("A chart holds up to 200 entries.")
   tab.set_printing(true)
   expect tab.texts(css(".register-table .entry-tag")).size == 200
+}
+
+test "decisions outlast a reload and a download, and an edited depth isn't accepted" {
+  set_time_limit(180s)
+  tab = open_chart(decided_chart())
+  pick(tab, "D9")
+  tab.type("Remarks", "Saved again.")
+  tab.reload()
+  expect totals(tab) == ["2", "2", "1", "1", "4", "1"]
+  tab.click("Download")
+  tab.click("The chart, to open later")
+  saved = tab.downloads()[0].text()
+  expect json.decode<Chart>(saved).entries.map(entry => entry.decision)
+    == decided_chart().entries.map(entry => entry.decision)
+
+  // Only D3's own depth is followed by its remarks.
+  (depth, expected) =
+    each(("3.40", "2 2 1 1 4 1"), ("5.00", "3 2 1 0 4 1"), ("null", "2 2 2 0 4 1"))
+  edited = saved.replace(`"depth":3.40,"remarks"`, "\"depth\":{depth},\"remarks\"")
+  other = open_tab("/", browser: "other")
+  other.add_file("mine.json", "application/json", edited.bytes)
+  other.type(css("input[type=file]"), "mine.json")
+  expect totals(other).join(" ") == expected
 }
