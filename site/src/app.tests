@@ -64,3 +64,11 @@ test "clicking and typing at random doesn't break the page" {
   set_time_limit(180s)
   open_tab("/").run_random_steps(60)
 }
+
+test "Help gives the rules for decisions, and the sign of each result" {
+  tab = open_tab("/")
+  tab.click("Help")
+  for words in ["An acceptance needs every depth.", "A repair order never lapses", "△"] {
+    expect tab.has_text(css("dialog"), words)
+  }
+}

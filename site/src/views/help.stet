@@ -1,6 +1,7 @@
 // Explains the drawing, the rules and the keys.
 import widgets/dialog
 import widgets/shortcuts
+import ../rules/status { Status }
 import ../rules/structure { frame_pitch, stringer_pitch }
 import ../state/commands
 
@@ -37,6 +38,10 @@ pub view Help(on.close) {
           "Nothing passes until every dent in its group has a depth. The aircraft and its limits "
           "are made up, so use this only to practice."
         </p>
+        <p>
+          "The tags show: "
+          {Status.all.map(given => "{given.sign}\u{a0}{given.label}").join(", ")}
+        </p>
       </div>
       <div>
         <h3>"Keys"</h3>
@@ -45,7 +50,28 @@ pub view Help(on.close) {
           "On the drawing, Enter marks the middle with the tool in hand, and + and − zoom. The "
           "arrows move the chosen entry by 5 mm, or 50 mm with Shift, and otherwise move the view."
         </p>
+        <Decisions/>
       </div>
     </div>
   </dialog.Dialog>
+}
+
+view Decisions() {
+  <h3>"Decisions"</h3>
+  <p>
+    "When a group is sent to an engineer, its panel can record Accept as is or Repair required, "
+    "with a name or stamp and a date. That names every dent then in the group, and replaces their "
+    "earlier decisions. Withdraw removes those of every dent now in the group."
+  </p>
+  <p>
+    "An acceptance needs every depth. It lapses if any of these changes: which dents are in the "
+    "group, or their outlines or depths; which limits it breaks, or their values; or which repairs "
+    "are too near it, or their outlines. If all is put back, it stands again."
+  </p>
+  <p>
+    "A repair order never lapses, and holds any dent that joins the group. A dent that has one can "
+    "be marked repaired once the rectangle around it lies wholly inside one repair. It's then in no "
+    "group. While that patch is gone or doesn't cover it, or if the mark is taken back, its repair "
+    "is required again."
+  </p>
 }
