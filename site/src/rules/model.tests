@@ -8,7 +8,7 @@ import ./limits { Depth, Hundredths, Limits }
 import ./register
 import ./shapes { box }
 
-fn gap_between(first: Entry, second: Entry) -> Int {
+pub fn gap_between(first: Entry, second: Entry) -> Int {
   (a, b) = (first.outline.bounds, second.outline.bounds)
   along = max(0, max(a.left - b.left - b.along, b.left - a.left - a.along))
   var around = 4000
@@ -19,7 +19,7 @@ fn gap_between(first: Entry, second: Entry) -> Int {
   (along * along + around * around).isqrt()
 }
 
-fn chain_of(dent: Entry, made: Chart) -> List<Entry> {
+pub fn chain_of(dent: Entry, made: Chart) -> List<Entry> {
   var chain: List<Entry> = [dent]
   loop {
     longer = made.entries.filter(other => {
@@ -79,7 +79,7 @@ fn to_repair(dent: Entry, made: Chart) -> Int? {
 }
 
 // The S3 stringers are at 1375 and 2625, and the S6s are at 625 and 3375.
-fn limits_under(chain: [Entry], made: Chart) -> List<(Text, Limits)> {
+pub fn limits_under(chain: [Entry], made: Chart) -> List<(Text, Limits)> {
   rows = chain.flat_map(dent => {
     List.filled_by(dent.outline.bounds.around + 1, i => (dent.outline.bounds.top + i) % 4000)
   })
@@ -92,7 +92,7 @@ fn limits_under(chain: [Entry], made: Chart) -> List<(Text, Limits)> {
 }
 
 // Each fault's words, and whether the chain has it.
-fn faults_of(chain: [Entry], made: Chart) -> List<(Text, Bool)> {
+pub fn faults_of(chain: [Entry], made: Chart) -> List<(Text, Bool)> {
   (applied, span) = (limits_under(chain, made).map(zone => zone.1), span_of(chain))
   var is_deep = false, is_sharp = false, is_by_rivets = false, is_by_repair = false
   for dent in chain {
@@ -161,7 +161,7 @@ fn causes_of(chain: [Entry], made: Chart) -> List<Text> {
   [0, 1, 2, 3, 4].filter_map(limit => breaches.first_where(breach => breach.0 == limit)?.2)
 }
 
-fn some_limits(edit rng: random.Rng) -> Limits {
+pub fn some_limits(edit rng: random.Rng) -> Limits {
   Limits {
     max_depth: Depth(Hundredths.units(150 + rng.below(100))),
     max_span: 100 + rng.below(500),
@@ -172,7 +172,7 @@ fn some_limits(edit rng: random.Rng) -> Limits {
 }
 
 // The entries crowd around the seam or a border of two zones, clear of the doors and windows.
-fn crowded_chart(seed: u64) -> Chart {
+pub fn crowded_chart(seed: u64) -> Chart {
   var rng = random.new(seed), made = Chart()
   made.limits.spacing = 1 + rng.below(200)
   made.limits.crown = some_limits(edit rng)
