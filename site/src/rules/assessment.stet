@@ -67,7 +67,9 @@ pub fn assess(chart: Chart, known: Widths = Widths()) -> Assessment {
     survey.has_its_span(group) and group.verdict == survey.deserved_verdict(group, chart.limits)
   }
 
-  claim every group in result.groups { survey.lists_its_faults(group, chart.limits) }
+  claim every group in result.groups {
+    survey.lists_its_faults(group, chart.limits) and survey.has_its_limits(group, chart.limits)
+  }
 
   // A missing depth never yields a pass, and nor does a broken limit.
   claim every group in result.groups {
@@ -98,6 +100,25 @@ pub fn assess(chart: Chart, known: Widths = Widths()) -> Assessment {
   groups = members.map(together => survey.assess_together(together, chart.limits))
   standings = groups.map(group => standing.of(group, repairs))
   Assessment { dents, neighbors, groups, group_of, standings, repaired }
+}
+
+pub proof fn without_decisions_the_verdicts_stand(chart: Chart, known: Widths) {
+  require every entry in chart.entries { entry.decision is none }
+  claim if assess(chart, known: known) returns assessed {
+    assessed.repaired.is_empty() and every i, group in assessed.groups {
+      assessed.standings[i].status == status.of(group.verdict)
+    }
+  }
+
+  if assess(chart, known: known) returns assessed {
+    prove every dent in assessed.dents { dent.entry.decision is none } by {
+      prove assessed.dents.map(each_one => each_one.entry).has(dent.entry)
+    }
+
+    prove every group in assessed.groups {
+      every dent in group.dents { dent.entry.decision is none }
+    }
+  }
 }
 
 fn gap_under(spacing: Spacing, a: Dent, b: Dent) -> Gap? {

@@ -145,7 +145,6 @@ pub fn on_decisions(group: Group, standing: Standing) -> List<Text> {
     sentences.push("A repair is ordered for {some_of(ordered)}.")
   }
 
-
   // A dent whose mark counts is in no group.
   marked = ordered.filter(dent => dent.entry.mark() is not none)
   if not marked.is_empty() {

@@ -47,6 +47,9 @@ fn slightest_bend(path: [Spot]) -> Int {
 
 // Returns the number of the entry that's made or changed, or none if that can't be done.
 pub fn Gesture.apply(self, edit target: Chart) -> Int? {
+  // No drag loses a decision.
+  claim every i, entry in (old target).entries { target.entries.get(i)?.decision == entry.decision }
+
   end = @path[@path.size - 1]
   (dx, dy) = (end.x - @path[0].x, end.y - @path[0].y)
   match @job {

@@ -6,8 +6,10 @@ import ./fuselage { Zone }
 import ./gap
 import ./limits { Limits }
 import ./outline
+import ./patches
 import ./register { Line }
-import ./status
+import ./standing
+import ./status { Status }
 import ./structure
 import ./survey { Dent, Group }
 import ./verdict
@@ -22,22 +24,25 @@ pub proof fn the_register_can_be_trusted(chart: Chart, known: Widths) {
         and judges_neighbors_alike(lines, chart)
         and passes_no_missing_depth(lines, chart)
         and refers_known_faults(lines, chart)
+        and accepts_only_what_was_recorded(lines, chart)
+        and keeps_orders_open(lines, chart)
     }
   }
 
   if assess(chart, known: known) returns assessed {
     if register.lines(chart, assessed) returns lines {
       prove every i, entry in chart.entries {
-        if entry.kind == :repair { lines[i].status is none }
+        if not patches.is_unrepaired(entry, chart.entries) {
+          lines[i].status == if entry.kind == :dent { some(Status.repaired) } else { none }
+        }
       } by {
-        a_repair_is_not_assessed(assessed, chart, i)
+        the_rest_are_not_assessed(assessed, chart, i)
       }
 
       prove every i, entry in chart.entries {
-        if entry.kind == :dent {
-          lines[i].status == status.of(
-            assessed.groups[assessed.group_of[position_of(assessed, chart, i)]].verdict
-          )
+        if patches.is_unrepaired(entry, chart.entries) {
+          lines[i].status
+            == assessed.standings[assessed.group_of[position_of(assessed, chart, i)]].status
         }
       }
 
@@ -52,23 +57,53 @@ pub proof fn the_register_can_be_trusted(chart: Chart, known: Widths) {
       }
 
       prove every i, entry in chart.entries {
-        if entry.kind == :dent and needs_engineer(entry, chart) { lines[i].status == :review }
+        if patches.is_unrepaired(entry, chart.entries) and needs_engineer(entry, chart) {
+          is_referred(lines[i].status, chart)
+        }
       } by {
         spec at = position_of(assessed, chart, i)
-        a_fault_is_the_groups(chart, assessed.dents[at], assessed.groups[assessed.group_of[at]])
+        spec group = assessed.group_of[at]
+        a_fault_is_the_groups(chart, assessed.dents[at], assessed.groups[group])
+        members_are_on_the_chart(assessed, chart, group)
+        only_a_decision_ends_a_review(chart, assessed.groups[group], assessed.standings[group])
+      }
+
+      spec repairs = chart.entries.filter(entry => entry.kind == :repair)
+      prove every i, entry in chart.entries {
+        if lines[i].status == :accepted { is_as_recorded(entry) }
+      } by {
+        spec at = position_of(assessed, chart, i)
+        spec group = assessed.groups[assessed.group_of[at]]
+        an_acceptance_names_each_member(group, repairs, assessed.dents[at], assessed.dents[at])
+      }
+
+      prove every j, second in chart.entries {
+        every i, first in chart.entries {
+          if i < j and are_neighbors(first, second, chart) and lines[i].status == :accepted {
+            names(first, second) and names(second, first)
+          }
+        }
+      } by {
+        spec a = position_of(assessed, chart, i)
+        spec b = position_of(assessed, chart, j)
+        prove a < b
+        prove assessed.group_of[a] == assessed.group_of[b]
+        spec group = assessed.groups[assessed.group_of[a]]
+        an_acceptance_names_each_member(group, repairs, assessed.dents[a], assessed.dents[b])
+        an_acceptance_names_each_member(group, repairs, assessed.dents[b], assessed.dents[a])
       }
     }
   }
 }
 
-// Every dent has a verdict, and no repair does.
+// Every dent has a result, and no repair does.
 spec fn lists_each_entry(lines: [Line], chart: Chart) -> Bool {
   lines.size == chart.entries.size and every i, entry in chart.entries {
     lines[i].number == entry.number and (lines[i].status is none) == (entry.kind == :repair)
   }
 }
 
-// So a whole chain has one verdict, and can't pass while any of its dents has no depth.
+// So a whole chain has one result, and can't pass while any of its dents has no depth.
 spec fn judges_neighbors_alike(lines: [Line], chart: Chart) -> Bool {
   require lines.size == chart.entries.size
 
@@ -80,14 +115,16 @@ spec fn judges_neighbors_alike(lines: [Line], chart: Chart) -> Bool {
 }
 
 spec fn are_neighbors(a: Entry, b: Entry, chart: Chart) -> Bool {
-  a.kind == :dent and b.kind == :dent and gap.are_closer(a.outline, b.outline, chart.limits.spacing)
+  patches.is_unrepaired(a, chart.entries)
+    and patches.is_unrepaired(b, chart.entries)
+    and gap.are_closer(a.outline, b.outline, chart.limits.spacing)
 }
 
 spec fn passes_no_missing_depth(lines: [Line], chart: Chart) -> Bool {
   require lines.size == chart.entries.size
 
   every i, entry in chart.entries {
-    if lines[i].status == :pass { entry.depth is not none }
+    if lines[i].status is some(:pass | :accepted) { entry.depth is not none }
   }
 }
 
@@ -95,7 +132,55 @@ spec fn refers_known_faults(lines: [Line], chart: Chart) -> Bool {
   require lines.size == chart.entries.size
 
   every i, entry in chart.entries {
-    if entry.kind == :dent and needs_engineer(entry, chart) { lines[i].status == :review }
+    if patches.is_unrepaired(entry, chart.entries) and needs_engineer(entry, chart) {
+      is_referred(lines[i].status, chart)
+    }
+  }
+}
+
+// It's waiting for an engineer, or one has decided.
+spec fn is_referred(given: Status?, chart: Chart) -> Bool {
+  given == :review
+    or (given is some(:ordered | :accepted)
+      and any entry in chart.entries { entry.decision is not none })
+}
+
+// Since it holds for each dent of a chain, no part of the damage has changed or been added.
+spec fn accepts_only_what_was_recorded(lines: [Line], chart: Chart) -> Bool {
+  require lines.size == chart.entries.size
+
+  every i, entry in chart.entries {
+    if lines[i].status == :accepted { is_as_recorded(entry) }
+  }
+    and every j, second in chart.entries {
+      every i, first in chart.entries {
+        if i < j and are_neighbors(first, second, chart) and lines[i].status == :accepted {
+          names(first, second) and names(second, first)
+        }
+      }
+    }
+}
+
+spec fn is_as_recorded(dent: Entry) -> Bool {
+  dent.acceptance() is some(recorded)
+    and recorded.outline == dent.outline
+    and dent.depth == recorded.depth
+}
+
+spec fn names(dent: Entry, other: Entry) -> Bool {
+  dent.acceptance() is some(recorded) and recorded.basis.dents.has(other.number)
+}
+
+// Nothing closes an order but its own mark, under a patch that covers the dent.
+spec fn keeps_orders_open(lines: [Line], chart: Chart) -> Bool {
+  require lines.size == chart.entries.size
+
+  every i, entry in chart.entries {
+    is_closed = patches.is_repaired(entry, chart.entries)
+    (lines[i].status == :repaired) == is_closed
+      and if entry.kind == :dent and entry.has_order() and not is_closed {
+        lines[i].status == :ordered
+      }
   }
 }
 

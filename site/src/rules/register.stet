@@ -116,8 +116,11 @@ fn line_for(entry: Entry, assessed: Assessment, names: [Text], reasons: [Text]) 
   }
 
   line = entry_line(entry)
-  if assessed.status_on(entry.number) == :repaired { return repaired_line(line, entry) }
-  found = assessed.dents.find_where(dent => dent.entry.number == entry.number) else return line
+  found = assessed.dents.find_where(dent => dent.entry.number == entry.number) else {
+    is_repaired = assessed.status_on(entry.number) == :repaired
+    return if is_repaired { repaired_line(line, entry) } else { line }
+  }
+
   group = assessed.group_of[found]
   Line {
     ..dent_line(signed(line, entry), assessed.dents[found], assessed.groups[group]),

@@ -25,10 +25,7 @@ pub data Standing { status: Status, lapse: List<Change> = [] }
 pub fn basis_of(group: Group, repairs: [Entry]) -> Basis {
   claim is_basis(result, group, repairs)
 
-  too_near = repairs.filter(repair => group.dents.any(dent => {
-    gap.between(dent.entry.outline, repair.outline, group.allowed.min_to_repair) is not none
-  }))
-
+  too_near = repairs.filter(repair => is_too_near(repair, group))
   Basis {
     dents: group.dents.map(dent => dent.entry.number),
     breaches: group.broken.map(rule => Breach { rule, limit: causes.limit(group.allowed, rule) }),
@@ -36,13 +33,20 @@ pub fn basis_of(group: Group, repairs: [Entry]) -> Basis {
   }
 }
 
+fn is_too_near(repair: Entry, group: Group) -> Bool {
+  claim result == any dent in group.dents {
+    gap.are_closer(dent.entry.outline, repair.outline, group.allowed.min_to_repair)
+  }
+
+  group.dents.any(dent => {
+    gap.between(dent.entry.outline, repair.outline, group.allowed.min_to_repair) is not none
+  })
+}
+
 // Whether the basis has just the group's dents, the limits that it breaks and the repairs that are
 // too near it.
 pub spec fn is_basis(basis: Basis, group: Group, repairs: [Entry]) -> Bool {
-  too_near = repairs.filter(repair => any dent in group.dents {
-    gap.are_closer(dent.entry.outline, repair.outline, group.allowed.min_to_repair)
-  })
-
+  too_near = repairs.filter(repair => is_too_near(repair, group))
   basis.dents == group.dents.map(dent => dent.entry.number)
     and basis.breaches
       == group.broken.map(rule => Breach { rule, limit: causes.limit(group.allowed, rule) })

@@ -120,6 +120,10 @@ pub spec fn lists_its_faults(group: Group, table: limits.Table) -> Bool {
   every rule: Rule { group.broken.has(rule) == breaks(group, rule, table) }
 }
 
+pub spec fn has_its_limits(group: Group, table: limits.Table) -> Bool {
+  group.allowed == table.strictest(zones_under(group.dents))
+}
+
 pub spec fn has_its_span(group: Group) -> Bool {
   opaque
 
@@ -130,7 +134,7 @@ pub spec fn has_its_span(group: Group) -> Bool {
 pub fn assess_together(take dents: List<Dent>, table: limits.Table) -> Group {
   claim result.dents == old dents and has_its_span(result)
   claim result.verdict == deserved_verdict(result, table)
-  claim lists_its_faults(result, table)
+  claim lists_its_faults(result, table) and has_its_limits(result, table)
   claim if result.verdict == :pass { deserves_pass(result, table) }
   claim every dent in result.dents {
     if dent.entry.depth is none { result.verdict != :pass }
