@@ -31,7 +31,10 @@ proof fn a_fault_is_the_groups(chart: Chart, dent: Dent, group: Group) {
   require group.dents.has(dent) and needs_engineer(dent.entry, chart)
   claim survey.deserves_review(group, chart.limits)
 
+  // A dent on an opening is at fault in any zone, and it's in at least one.
   fuselage.no_skin_is_without_a_zone(dent.entry.outline.bounds)
+
+  // Each fault of the outline shows in the figures that were measured from it.
   prove every zone: Zone {
     if dent.opening is not none or breaks(chart.limits.for_zone(zone), dent.entry, chart) {
       verdict.is_at_fault(dent.reading(), group.span, chart.limits.for_zone(zone))
@@ -42,10 +45,6 @@ proof fn a_fault_is_the_groups(chart: Chart, dent: Dent, group: Group) {
 proof fn members_are_on_the_chart(assessed: Assessment, chart: Chart, position: Int) {
   require has_the_dents(assessed, chart) and 0 <= position < assessed.groups.size
   claim every dent in assessed.groups[position].dents { chart.entries.has(dent.entry) }
-
-  prove every dent in assessed.dents { chart.entries.has(dent.entry) } by {
-    prove assessed.dents.map(each_one => each_one.entry).has(dent.entry)
-  }
 }
 
 proof fn an_acceptance_names_each_member(group: Group, repairs: [Entry], dent: Dent, other: Dent) {
@@ -57,6 +56,4 @@ proof fn only_a_decision_ends_a_review(chart: Chart, group: Group, given: standi
   require standing.is_deserved(given, group, chart.entries.filter(entry => entry.kind == :repair))
   require group.verdict == :review and every dent in group.dents { chart.entries.has(dent.entry) }
   claim is_referred(given.status, chart)
-
-  prove if given.status == :accepted { group.dents[0].entry.decision is not none }
 }
