@@ -64,15 +64,18 @@ The chart is saved in the browser, and can be downloaded and opened elsewhere. `
   lies wholly inside one rectangular repair. Their edges may meet, and it takes the lowest-numbered.
   This never happens by itself, since a dent on a patch may be new damage.
 - It's then "Repaired". Its line keeps its depth, its order, the patch and the date, and has no
-  clearances. The patch counts for other dents as any repair does.
+  clearances. The patch counts for other dents as any repair does. It's in no group, so its mark has
+  to be taken back before its order can be withdrawn or replaced.
 - While that patch is gone or doesn't cover it, or if the mark is taken back, the dent is "Repair
   required" again. Another patch that covers it doesn't count until the dent is marked again.
 - The register's order is Engineer review (!), Repair required (✕), Depth missing (?), Accepted (△),
   Within limits (✓), Repaired (■), and then old repairs. The spreadsheet stays in order of number.
+  On the drawing, each result has that sign in its tag, and its own kind of line.
 - Each line gives its own dent's decision, so a dent that joined a group later has none. "To
   measure", in the summary, lists the unrepaired dents that have no depth.
 - Recording, withdrawing, marking and taking a mark back are each one step of Undo. Decisions are
   saved and downloaded with the chart. Older charts open with none.
+- If another tab has changed the chart unseen, nothing is recorded until it has been shown.
 - A file isn't signed. Editing a dent in it makes its acceptance lapse, but nothing can tell if the
   decision itself was forged.
 
@@ -136,17 +139,29 @@ The chart is saved in the browser, and can be downloaded and opened elsewhere. `
 
 These are proved for every chart, whenever its assessment finishes:
 
-- **The register has one line for each entry.** A dent's line has its group's verdict and span, and
-  its own depth and clearances. A repair's has no verdict. The verdicts that are looked up for the
-  drawing and the totals are the same ones.
-- **A missing depth never yields a pass,** for that dent or for any other in its group.
-- **Dents that are closer than the spacing limit are one group, and so are chains of them.** No dent
-  is left out, and no group has a dent that its chain doesn't reach.
+- **The register has one line for each entry.** An unrepaired dent's line has its group's result and
+  span, and its own depth, clearances, engineer, date and note. A repair's has no result. The
+  results that are looked up for the drawing and the totals are the same ones.
+- **A missing depth never yields a pass or an acceptance,** for that dent or any other in its group.
+  "To measure" has just the unrepaired dents with no depth.
+- **Dents that are closer than the spacing limit are one group, and so are chains of them.** Only
+  repaired dents are left out, and no group has a dent that its chain doesn't reach.
+- **A group is "Accepted" just when** all of its dents have an acceptance with the same signature,
+  which recorded the dents, outlines, depths, broken limits and near repairs that it has now. That
+  holds for any file that opens. Any other acceptance counts as lapsed, and changes no result.
+- **A dent that has an order is "Repair required", with its whole group,** unless it's marked and
+  the rectangular repair that its mark names covers it. Just then it's "Repaired".
+- **Without decisions, each dent's result is its group's verdict by the limits.**
+- Only a group that's sent to an engineer takes a decision, and only one with all its depths takes
+  an acceptance. Recording or withdrawing changes the decisions of all the group's dents, and of no
+  others. Marking takes the lowest-numbered patch that covers an ordered dent, and keeps its order.
+  No drag changes a decision.
 - **Distances wrap around the fuselage,** and not from nose to tail. A gap is the least distance
   between any two places on the outlines' edges, directly or across the seam, rounded down. It's 0
   if they cross, or if one starts inside the other.
 - **A group goes to an engineer just when** it's known to break a limit of a zone that it touches,
-  or has a dent on a door or a window. Otherwise it passes if it has all its depths.
+  or has a dent on a door or a window. Otherwise it passes if it has all its depths. That's its
+  verdict by the limits, before any decision.
 - A group has a check for each of the five limits, which is marked as broken just when one of its
   dents breaks that limit in a zone that the group touches. It has another failed row just when one
   of its dents is on a door or a window.
@@ -173,35 +188,39 @@ The proofs stop at these, which are only tested:
   and windows are, which column of the table is a zone's, which of the five checks a broken limit
   goes under, which figure and limit go with a check, and the copying of a dent's figures into the
   reading that's judged.
+- **Which changes a lapse names,** and the depth, order, patch and date on a repaired dent's line.
+  That typing in an entry's fields keeps its decision is only tested too.
 - That an outline's first corner is enough to tell whether it's inside one that it doesn't cross.
 - **Words and names:** a result's label, its reason, the panel's figures, the names of groups,
   frames, stringers, rivet rows and openings, and the spreadsheet's text.
 - Reading a typed depth, and turning a drag into an outline.
 - **All that the page shows and does:** the drawing and its tags, the panel, the register's table
   and its printout, dragging, typing, Undo, files, saving and a second tab. That includes giving the
-  register the right chart's assessment. Printing is tested by its styles, and a PDF of 200 entries
-  was looked over by hand. That a chart outlasts a crash was tried by hand, and the tests check only
-  where it's saved.
+  register the right chart's assessment, and a decision the right group. Printing is tested by its
+  styles, and a PDF of 200 entries without decisions was looked over by hand. That a chart outlasts
+  a crash was tried by hand, and the tests check only where it's saved.
 
 The whole register, with the words of its causes, is also compared with a slow one, on generated
-charts of rectangles.
+charts of rectangles. So are its results through generated runs of decisions, marks and changes.
 
 A chart that's opened or read from the browser is checked at run time, and refused if its numbers,
-sizes, depths or limits aren't valid. No claim says that the code never panics.
+sizes, depths, limits, names or dates aren't valid. No claim says that the code never panics.
 
 The whole chart is assessed again at each key, and each move of a drag. With 200 dents in one group,
 a key took about 0.2 seconds, or 2.4 seconds with the spacing limit at its greatest. Widths are
 remembered, so only a trace that has changed is searched again, but all are searched when a chart
 opens. With 200 traces of 48 corners, that took under a second. It's slowest for hairlines: 3
 seconds if each is a 280 mm zigzag that encloses nothing, and 40 seconds if each is the largest such
-zigzag.
+zigzag. An acceptance of all 200 made a key no slower. The largest chart that was tried, with 100
+accepted traces among 100 repairs, saves as 1.3 MB.
 
 ## The code
 
 In site/src, rules/ has plain functions and their claims, and rules/assessment.stet is the place to
 start. rules/promises.stet has the claims that go from a chart to its register, edges.stet and
-polygons.stet define "close", and rules/proofs/ has their lemmas. state/ has what the page
-remembers, drawing/ has the SVG, and views/ has the rest.
+polygons.stet define "close", and rules/proofs/ has their lemmas. rules/deciding.stet records
+decisions, and rules/standing.stet says what they come to. state/ has what the page remembers,
+drawing/ has the SVG, and views/ has the rest.
 
 It uses Stet's look, icons, data_table, gestures, undo, uploads, dialog, menus, tabs, toasts,
 tooltips and shortcuts. It leaves out three parts that might have fitted:
