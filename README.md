@@ -186,8 +186,8 @@ The proofs stop at these, which are only tested:
   rectangle's width is only tested too.
 - **What the claims share with the code:** an outline's corners, where the structure, zones, doors
   and windows are, which column of the table is a zone's, which of the five checks a broken limit
-  goes under, which figure and limit go with a check, and the copying of a dent's figures into the
-  reading that's judged.
+  goes under, which figure and limit go with a check, the copying of a dent's figures into the
+  reading that's judged, and the reading of an acceptance, an order or a mark out of a decision.
 - **Which changes a lapse names,** and the depth, order, patch and date on a repaired dent's line.
   That typing in an entry's fields keeps its decision is only tested too.
 - That an outline's first corner is enough to tell whether it's inside one that it doesn't cross.
