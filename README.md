@@ -46,7 +46,7 @@ The chart is saved in the browser, and can be downloaded and opened elsewhere. `
 
 - When the limits, a door or a window send a group to an engineer, its panel can record **Accept as
   is** or **Repair required**, with the engineer's name or stamp, a date and an optional note. A
-  blank name or an invalid date is refused. A date starts as today, and can be any real day.
+  blank name or an invalid date is refused. A date starts as today, and may be earlier or later.
 - A decision names every dent then in the group, and replaces their earlier decisions. **Withdraw**
   removes those of every dent now in the group. Either one also removes those dents' repair marks.
 - Accepting is refused while any of the group's depths is missing. An accepted group is "Accepted",
