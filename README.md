@@ -23,6 +23,9 @@ skin until D7 and D8 meet in the middle.
 4. Record the engineer's decision in the panel, and mark a dent repaired once a patch covers it.
 5. Read the **Register**, and print it or download it as a spreadsheet.
 
+If an entry was marked with the wrong tool, press **Change to a repair** or **Change to a dent** in
+its panel. It keeps its number, center, size and remarks, and loses any depth or trace.
+
 The chart is saved in the browser, and can be downloaded and opened elsewhere. `?` lists the keys.
 
 ## Rules that must always hold
@@ -41,6 +44,8 @@ The chart is saved in the browser, and can be downloaded and opened elsewhere. `
 - A repair order stays open until it's withdrawn or replaced, or its dent is deleted or marked
   repaired under a patch that covers it.
 - A chart without decisions has just the results that its limits, doors and windows give it.
+- An entry that's changed to a repair or a dent keeps its number, center, size and remarks. No other
+  entry changes, and nor do the limits. One Undo gives back exactly the chart that was there before.
 
 ## Decisions and repairs
 
@@ -68,6 +73,11 @@ The chart is saved in the browser, and can be downloaded and opened elsewhere. `
   to be taken back before its order can be withdrawn or replaced.
 - While that patch is gone or doesn't cover it, or if the mark is taken back, the dent is "Repair
   required" again. Another patch that covers it doesn't count until the dent is marked again.
+- **A dent that has an order can't be changed to a repair** until the order is withdrawn or
+  replaced, since the change would close it. Nor can a repaired dent, whose order has to reopen if
+  its patch goes.
+- An accepted dent can be changed. Its acceptance doesn't show on the repair, and is a lapsed one if
+  it's changed back, until all is put back. A patch that's changed to a dent counts as gone.
 - The register's order is Engineer review (!), Repair required (✕), Depth missing (?), Accepted (△),
   Within limits (✓), Repaired (■), and then old repairs. The spreadsheet stays in order of number.
   On the drawing, each result has that sign in its tag, and its own kind of line.
@@ -122,6 +132,8 @@ The chart is saved in the browser, and can be downloaded and opened elsewhere. `
   that's drawn smaller is stretched to 5 mm, and is measured as it then shows.
 - A chart holds 200 entries. Dents and repairs share one run of numbers, and a deleted entry's
   number isn't used again. Undoing an entry's creation does free its number.
+- A changed entry is a rectangular repair or an oval dent, with no depth. It uses up no number, so a
+  full chart allows it.
 - Escape, a second finger or an interrupted touch drops a drag, and leaves the chart as it was.
 - A button that opens an entry moves the focus to its panel. "All entries", or Escape in the panel,
   puts the focus on that entry in the list.
