@@ -2,7 +2,7 @@
 import json { Json }
 import ./decision { Acceptance, Decision, Mark }
 import ./limits { Depth }
-import ./outline { Outline }
+import ./outline { Outline, Shape }
 
 // The whole chart is assessed again as an outline is dragged, so it can't grow without limit.
 pub const max_entries = 200
@@ -37,6 +37,10 @@ pub fn Entry.mark(self) -> Mark? {
 pub fn Entry.acceptance(self) -> read Acceptance? {
   if @decision is some(given) and given.ruling is :accept(recorded) { recorded } else { none }
 }
+
+// A repair has no result, so changing a dent to one would close its order. That goes for a repaired
+// dent too, whose order has to reopen if its patch goes.
+pub fn Entry.can_change_kind(self) -> Bool { @kind == :repair or not @has_order() }
 
 pub spec fn Entry.is_same_damage(self, other: Entry) -> Bool {
   @number == other.number
@@ -104,6 +108,36 @@ pub fn Chart.update(edit self, entry: Entry) {
 
   position = @entries.find_where(other => other.number == entry.number) else return
   @entries[position] = entry
+}
+
+// Makes an entry a rectangular repair or an oval dent, unless it's of that kind already. It keeps
+// any acceptance, which can stand again if all that it recorded is put back.
+pub fn Chart.change_kind(edit self, number: Int, kind: Kind) {
+  claim @entries.size == old @entries.size
+  claim every i, was in old @entries {
+    now = @entries[i]
+    is_ordered_dent = was.kind == :dent and was.has_order()
+    if was.number == number and was.kind != kind and not is_ordered_dent {
+      now.kind == kind
+        and now.outline.shape == (if kind == :dent { Shape.oval } else { Shape.rectangle })
+        and now.depth is none
+        and now.number == was.number
+        and now.outline.bounds == was.outline.bounds
+        and now.remarks == was.remarks
+        and now.decision == was.decision
+    } else {
+      now == was
+    }
+  }
+
+  claim @next_number == old @next_number and have_same_heading_and_limits(self, old self)
+
+  var entry = @find(number) else return
+  if entry.kind == kind or not entry.can_change_kind() { return }
+  entry.kind = kind
+  entry.outline.shape = if kind == :dent { :oval } else { :rectangle }
+  entry.depth = none
+  @update(entry)
 }
 
 pub fn Chart.set_decisions(edit self, decision_on: fn(Entry) -> Decision?) {
