@@ -3,11 +3,12 @@
 import random
 import ./assessment { assess }
 import ./cases
-import ./chart { Chart, Entry }
+import ./chart { Chart, Entry, Kind }
 import ./deciding
 import ./decision { Signature }
 import ./limits { Depth, Hundredths }
 import ./model { chain_of, crowded_chart, faults_of, gap_between, limits_under, some_limits }
+import ./outline { Outline, Shape }
 import ./register
 import ./shapes { box }
 import ./fuselage
@@ -158,6 +159,23 @@ fn disturb(edit made: Chart, entry: Entry, first: Chart, edit rng: random.Rng) {
   }
 }
 
+// Changes a dent to a repair or a repair to a dent, which the book's orders alone can stop.
+fn change_kind(edit made: Chart, book: Book, entry: Entry) {
+  wanted: Kind = if entry.kind == :dent { :repair } else { :dent }
+  var expected = copy made
+  if book.get(entry.number)?.is_order != true {
+    shape: Shape = if wanted == :dent { :oval } else { :rectangle }
+    outline = Outline { bounds: entry.outline.bounds, shape }
+    expected.update(Entry { ..entry, kind: wanted, outline, depth: none })
+  }
+
+  made.change_kind(entry.number, wanted)
+  expect made == expected
+
+  // The slow register measures only rectangles.
+  cases.change(edit made, entry.number, it => it.outline.shape = :rectangle)
+}
+
 // Returns the results and the lapses that it saw.
 fn compare(seed: u64) -> Set<(Text, Bool)> {
   first = crowded_chart(seed)
@@ -171,9 +189,17 @@ fn compare(seed: u64) -> Set<(Text, Bool)> {
       disturb(edit made, entry, first, edit rng)
     }
 
+    if rng.below(5) == 0 and made.find(entry.number) is some(now) {
+      change_kind(edit made, book, now)
+    }
+
     open = without_repaired(made, book)
     for i, line in register.lines(made, assess(made)) {
-      if made.entries[i].kind == :repair { continue }
+      if made.entries[i].kind == :repair {
+        expect (line.result(), line.decision, line.note) == ("Old repair", "", "")
+        continue
+      }
+
       (expected, own) = (result_of(made.entries[i], open, book), book.get(line.number))
       expect (line.result(), line.reason.contains("has lapsed")) == expected
       expect line.note == if own is some(given) { "{given.step}" } else { "" }
