@@ -8,6 +8,7 @@ import ../state/selection
 import ./decision_panel { DecisionPanel }
 import ./entry_fields { BoundsFields, DepthField, RemarksField }
 import ./finding { Banner, Checks, RepairedBanner }
+import ./kind_button { KindButton }
 import ./toolbar { IconButton }
 
 pub view Inspector(entry: Entry) {
@@ -30,6 +31,7 @@ pub view Inspector(entry: Entry) {
     </IconButton>
     <IconButton label="Delete" on.click={selection.delete()}><Icon name={icons.trash}/></IconButton>
   </header>
+  <KindButton entry={entry}/>
   if @group is some(group) and @standing is some(standing) {
     <Banner group={group} standing={standing}/>
   } else if entry.kind == :dent and entry.mark() is some(mark) {
