@@ -72,3 +72,9 @@ test "Help gives the rules for decisions, and the sign of each result" {
     expect tab.has_text(css("dialog"), words)
   }
 }
+
+test "Help says how to change an entry that was marked with the wrong tool" {
+  tab = open_tab("/")
+  tab.click("Help")
+  expect tab.has_text(css("dialog"), "Change to a repair or Change to a dent keeps its number")
+}

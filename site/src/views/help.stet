@@ -20,6 +20,12 @@ pub view Help(on.close) {
           "(S) are the lengthwise ribs, every {stringer_pitch} mm, numbered down the left and right "
           "from the crown. Rivets run along both, and around the windows and doors."
         </p>
+        <h3>"The wrong tool"</h3>
+        <p>
+          "In an entry's panel, Change to a repair or Change to a dent keeps its number, center, "
+          "size and remarks, and drops any depth or trace. A dent that has a repair order can't be "
+          "changed."
+        </p>
         <h3>"Groups"</h3>
         <p>
           "Dents whose halos overlap are closer than the spacing limit. They share one verdict, "
