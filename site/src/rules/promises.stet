@@ -1,7 +1,7 @@
 // What someone who reads the register can rely on. These claims go from the chart that was entered
 // to the lines that are printed, and name none of the measurements or groups in between.
 import ./assessment { Assessment, assess }
-import ./chart { Chart, Entry }
+import ./chart { Chart, Entry, Kind }
 import ./fuselage { Zone }
 import ./gap
 import ./limits { Limits }
@@ -94,6 +94,29 @@ pub proof fn the_register_can_be_trusted(chart: Chart, known: Widths) {
       }
     }
   }
+}
+
+// Changing any entry to a repair or a dent is no way to be rid of an order, or to get a pass.
+pub proof fn a_change_of_kind_hides_nothing(before: Chart, number: Int, kind: Kind, known: Widths) {
+  claim if with_kind(before, number, kind) returns after {
+    if assess(after, known: known) returns assessed {
+      if register.lines(after, assessed) returns lines {
+        lines.size == before.entries.size and every i, entry in before.entries {
+          (if entry.kind == :dent and entry.has_order() {
+            lines[i].status is some(:ordered | :repaired)
+          }) and if entry.kind == :repair { lines[i].status is not some(:pass | :accepted) }
+        }
+      }
+    }
+  }
+
+  if with_kind(before, number, kind) returns after { the_register_can_be_trusted(after, known) }
+}
+
+spec fn with_kind(before: Chart, number: Int, kind: Kind) -> Chart {
+  var after = before
+  after.change_kind(number, kind)
+  after
 }
 
 // Every dent has a result, and no repair does.
