@@ -24,7 +24,8 @@ skin until D7 and D8 meet in the middle.
 5. Read the **Register**, and print it or download it as a spreadsheet.
 
 If an entry was marked with the wrong tool, press **Change to a repair** or **Change to a dent** in
-its panel. It keeps its number, center, size and remarks, and loses any depth or trace.
+its panel. It keeps its number, center, size and remarks, and loses any depth or trace. A dent that
+has a repair order can't be changed.
 
 The chart is saved in the browser, and can be downloaded and opened elsewhere. `?` lists the keys.
 
@@ -190,6 +191,11 @@ These are proved for every chart, whenever its assessment finishes:
   and each line has its own entry's location. Putting those into words is only tested.
 - No two entries have the same number. A new dent has no depth, and adding, changing or deleting an
   entry leaves the others, and the limits, alone.
+- **An entry that's changed to a repair or a dent keeps its number, center, size and remarks,** and
+  any acceptance. It's a rectangle or an oval with no depth. No other entry changes, nor the limits,
+  and no number is used up. Only a dent that has an order is refused.
+- **After such a change, every dent that had an order is "Repair required" or "Repaired",** and what
+  was a repair is neither "Within limits" nor "Accepted".
 
 The proofs stop at these, which are only tested:
 
@@ -211,6 +217,8 @@ The proofs stop at these, which are only tested:
   register the right chart's assessment, and a decision the right group. Printing is tested by its
   styles, and a PDF of 200 entries without decisions was looked over by hand. That a chart outlasts
   a crash was tried by hand, and the tests check only where it's saved.
+- That **Change to a repair** or **Change to a dent** acts on the chosen entry, and that one Undo
+  then gives back exactly the chart that was there.
 
 The whole register, with the words of its causes, is also compared with a slow one, on generated
 charts of rectangles. So are its results through generated runs of decisions, marks and changes.
