@@ -150,81 +150,97 @@ The chart is saved in the browser, and can be downloaded and opened elsewhere. `
 
 ## How the rules are checked
 
-These are proved for every chart, whenever its assessment finishes:
+### Proved
 
-- **The register has one line for each entry.** An unrepaired dent's line has its group's result and
-  span, and its own depth, clearances, engineer, date and note. A repair's has no result. The
-  results that are looked up for the drawing and the totals are the same ones.
-- **A missing depth never yields a pass or an acceptance,** for that dent or any other in its group.
-  "To measure" has just the unrepaired dents with no depth.
-- **Dents that are closer than the spacing limit are one group, and so are chains of them.** Only
-  repaired dents are left out, and no group has a dent that its chain doesn't reach.
-- **A group is "Accepted" just when** all of its dents have an acceptance with the same signature,
-  which recorded the dents, outlines, depths, broken limits and near repairs that it has now. That
-  holds for any file that opens. Any other acceptance counts as lapsed, and changes no result.
-- **A dent that has an order is "Repair required", with its whole group,** unless it's marked and
-  the rectangular repair that its mark names covers it. Just then it's "Repaired".
-- **Without decisions, each dent's result is its group's verdict by the limits.**
-- Only a group that's sent to an engineer takes a decision, and only one with all its depths takes
-  an acceptance. Recording or withdrawing changes the decisions of all the group's dents, and of no
-  others. Marking takes the lowest-numbered patch that covers an ordered dent, and keeps its order.
-  No drag changes a decision.
-- **Distances wrap around the fuselage,** and not from nose to tail. A gap is the least distance
-  between any two places on the outlines' edges, directly or across the seam, rounded down. It's 0
-  if they cross, or if one starts inside the other.
-- **A group goes to an engineer just when** it's known to break a limit of a zone that it touches,
-  or has a dent on a door or a window. Otherwise it passes if it has all its depths. That's its
-  verdict by the limits, before any decision.
-- A group has a check for each of the five limits, which is marked as broken just when one of its
-  dents breaks that limit in a zone that the group touches. It has another failed row just when one
-  of its dents is on a door or a window.
-- **The causes that are found for a group are true, and none is left out.** Each is the figure of
-  its worst dent, and breaks the limit of the strictest zone that it touches. Writing them into a
-  line's reason is only tested.
-- A dent's clearance to repairs is its gap to the nearest one. Its clearance to rivets is that to
+These hold for every chart whose assessment finishes, including one from a file that was edited by
+hand. They're about the answers that are worked out. Showing those on the page is only tested.
+
+Measuring:
+
+- **Distances wrap around the fuselage,** and not from nose to tail. A gap is the shortest distance
+  between two outlines, directly or across the seam, rounded down. It's 0 if they overlap.
+- A dent's clearance to repairs is its gap to the nearest one. Its clearance to rivets is its gap to
   the nearest frame, stringer, door or window.
-- **A trace never measures wider than the largest circle inside it.** Unless its width is 0, a
-  circle of that width has its center inside the outline as it's drawn, and crosses none of its
-  edges. A width that's remembered from before a change is the one that would be measured afresh.
-- A span is the distance between a group's two farthest corners, by the shorter way, rounded up.
-- The frames and stringers that are found for an entry are the nearest ones on either side of it,
-  and each line has its own entry's location. Putting those into words is only tested.
-- No two entries have the same number. A new dent has no depth, and adding, changing or deleting an
-  entry leaves the others, and the limits, alone.
+- A group's span is the distance between its two farthest corners, by the shorter way, rounded up.
+- **A trace never measures wider than the largest circle inside it.** A width that's remembered from
+  before a change is the same as one that's measured afresh.
+- The frames and stringers that are found for an entry are the nearest ones on either side of it.
+
+Judging by the limits, before any decision:
+
+- **Dents that are closer than the spacing limit are one group, and so are chains of them.** A group
+  has no other dents, and only repaired dents are in no group.
+- **A group goes to an engineer if it's known to break a limit of a zone that it touches, or has a
+  dent on a door or a window.** Any other group passes, once it has all its depths.
+- **A missing depth never yields a pass or an acceptance,** for that dent or any other in its group.
+  "To measure" lists the unrepaired dents that have no depth, and no others.
+- A group has a check for each of the five limits, which fails if that limit is broken, and only
+  then. A dent on a door or a window adds a sixth, failed check.
+- **The causes that are found for a group are true, and none is left out.** Each gives the worst
+  dent's figure, and the limit that it breaks in the strictest zone that the group touches.
+
+Decisions:
+
+- **A group is "Accepted" if all of its dents have the same engineer's acceptance, with the same
+  date and note, and nothing that it recorded has changed.** It records the dents, their outlines
+  and depths, the broken limits and the repairs that are too near. Any other acceptance has lapsed,
+  and changes no result.
+- **A dent that has an order is "Repair required", and so is its whole group,** until it's
+  "Repaired". It's that only while it's marked, and the patch that its mark names covers it.
+- **Without decisions, no dent's result is better than its group's verdict by the limits.** That
+  it's never worse is only tested.
+- Only a group that's sent to an engineer takes a decision, and only one with all its depths takes
+  an acceptance. Recording or withdrawing applies to all of the group's dents, and to no others.
+- Marking a dent repaired keeps its order, and changes no other entry. When it can be marked, and
+  that it takes the lowest-numbered patch, are only tested.
+
+The register:
+
+- **It has one line for each entry,** with that entry's number, location and remarks. A dent's line
+  has the same result as the drawing and the totals are given, and a repair's has none.
+- An unrepaired dent's line has its group's result and span, its own depth and clearances, and the
+  engineer, date and note of its own decision.
+
+Changing the chart:
+
+- No two entries have the same number. A new dent has no depth. Adding, changing or deleting an
+  entry leaves the others, and the limits, alone. No drag changes a decision.
 - **An entry that's changed to a repair or a dent keeps its number, center, size and remarks,** and
-  any acceptance. It's a rectangle or an oval with no depth. No other entry changes, nor the limits,
-  and no number is used up. Only a dent that has an order is refused.
-- **After such a change, every dent that had an order is "Repair required" or "Repaired",** and what
-  was a repair is neither "Within limits" nor "Accepted".
+  any acceptance. It becomes a rectangular repair or an oval dent, with no depth, and uses up no
+  number. Only a dent that has its own order is refused.
+- **Changing an entry's kind closes no order, and gives the new dent no pass.** Every dent that had
+  its own order is still "Repair required" or "Repaired". A repair that has just been changed to a
+  dent is neither "Within limits" nor "Accepted".
 
-The proofs stop at these, which are only tested:
+### Only tested
 
-- **That a trace's width is at most 1 mm short.** It's compared with a slow search, and with the
-  incircles of triangles. It's also tested to be no more than a caliper would read. An oval's or a
-  rectangle's width is only tested too.
-- **What the claims share with the code:** an outline's corners, where the structure, zones, doors
-  and windows are, which column of the table is a zone's, which of the five checks a broken limit
-  goes under, which figure and limit go with a check, the copying of a dent's figures into the
-  reading that's judged, and the reading of an acceptance, an order or a mark out of a decision.
-- **Which changes a lapse names,** and the depth, order, patch and date on a repaired dent's line.
-  That typing in an entry's fields keeps its decision is only tested too.
-- That an outline's first corner is enough to tell whether it's inside one that it doesn't cross.
-- **Words and names:** a result's label, its reason, the panel's figures, the names of groups,
-  frames, stringers, rivet rows and openings, and the spreadsheet's text.
-- Reading a typed depth, and turning a drag into an outline.
 - **All that the page shows and does:** the drawing and its tags, the panel, the register's table
-  and its printout, dragging, typing, Undo, files, saving and a second tab. That includes giving the
-  register the right chart's assessment, and a decision the right group. Printing is tested by its
-  styles, and a PDF of 200 entries without decisions was looked over by hand. That a chart outlasts
-  a crash was tried by hand, and the tests check only where it's saved.
-- That **Change to a repair** or **Change to a dent** acts on the chosen entry, and that one Undo
-  then gives back exactly the chart that was there.
+  and its printout, dragging, typing, Undo, files, saving and a second tab. That includes reading a
+  typed depth, turning a drag into an outline, keeping a decision while a field is typed in, and
+  acting on the right chart, group or entry. Printing is tested by its styles, and PDFs were looked
+  over by hand. That a chart outlasts a crash was tried by hand, and the tests check only where
+  it's saved.
+- **Words and names:** a result's label, its reason, the wording of a location or a decision, which
+  changes a lapse names, the panel's figures and the spreadsheet's text. So are the names of
+  entries, groups, frames, stringers, rivet rows, doors and windows.
+- The size and the center on a line of the register, and the depth, order, patch and date on a
+  repaired dent's line.
+- **That a trace's width is at most 1 mm short.** It's compared with a slow search, with the largest
+  circles in triangles, and with what a caliper would read. An oval's or a rectangle's width is only
+  tested too, and so is that one corner is enough to tell whether an outline lies inside another.
+- **What the proofs take as given,** since they share it with the code:
+  - where an outline's corners are, and the frames, stringers, zones, doors and windows
+  - which column of the limits table is a zone's, and which figure and limit go with each check
+  - copying a dent's figures to be judged, and reading an acceptance, an order or a mark out of a
+    saved decision
 
 The whole register, with the words of its causes, is also compared with a slow one, on generated
 charts of rectangles. So are its results through generated runs of decisions, marks and changes.
 
 A chart that's opened or read from the browser is checked at run time, and refused if its numbers,
-sizes, depths, limits, names or dates aren't valid. No claim says that the code never panics.
+sizes, depths, limits, names or dates aren't valid. It isn't proved that the code never panics.
+
+### Speed
 
 The whole chart is assessed again at each key, and each move of a drag. With 200 dents in one group,
 a key took about 0.2 seconds, or 2.4 seconds with the spacing limit at its greatest. Widths are
