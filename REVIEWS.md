@@ -54,3 +54,65 @@ Positions are (aft of FR1, around from the seam), in millimeters.
 9. **Are full charts fast enough?** With 200 dents in one group, each key in Remarks took 0.15 to
    0.45 seconds, or 1 to 2.8 with the spacing limit at 1,000. With 200 of the largest hairline
    zigzags, the chart took 27 seconds to open, and a key took 6.
+
+## 2027-01-08, at f20cce8
+
+**Two bugs were found.** This review looked where the one above didn't. Positions are (aft of FR1,
+around from the seam), in millimeters.
+
+### Bugs, worst first
+
+**1. A slowly traced tail is lost, so a dent passes that needs an engineer.**
+
+- **Input:** On the example at 1280 × 800, choose D2 from the list, which zooms in. Press "All
+  entries", and drag the bare skin 300 pixels to the right. With Trace, start at (1060, 1000), and
+  go once clockwise around the circle of radius 300 about (760, 1000), in 48 even moves. Without
+  letting go, go out to (1120, 1000) and back, a pixel at a time. Give it a depth of 1.
+- **Right answer:** D14 is about 660 mm long, and 60 mm from D2. So they're one group, and D2 is
+  "Engineer review". README.md says that a trace "drops its slightest bends first, and keeps a thin
+  tail". The page does give this answer if the tail is drawn two pixels at a time.
+- **What it did:** D14 is 604 mm long, having lost 55 mm of its tail. D2 is "Alone" and "Within
+  limits". The outline shows as it was kept, but there's no warning.
+- It also happened with an unsteady circle and a tail of 40 × 6 mm. A tail that came three quarters
+  of the way around was kept.
+- A small dent can lose its tip too. Choose D2 from the list and delete it. Trace the triangle
+  (1140, 1030), (1030, 970), (1210, 1107), and make it 0.5 deep. In three moves, it's 18 mm from S4R
+  and "Engineer review". A pixel at a time, it's 21 mm from S4R and "Within limits".
+
+**2. The Repair tool can't be reached on a small phone that's held sideways.**
+
+- **Input:** Open the page on a touch screen of 667 × 375.
+- **Right answer:** Dent, Trace and Repair can each be chosen, as README.md's first step says. They
+  can at 640 × 360 and at 780 × 360.
+- **What it did:** The side panel hides all of Repair, and a swipe doesn't bring it out. It's the
+  same at 641 × 360, and it's partly hidden at widths of 680 to 750. Turning the phone upright
+  brings it back.
+
+### What else was tried
+
+All but the last were on the built page, in Chromium, and none showed a bug.
+
+- 16 random charts, with entries at the nose, the tail, the seam and a zone's border. The
+  spreadsheet's 720 locations and centers matched a separately written model. So did the sharpness
+  of lone dents, which included 229 traces, some of which crossed themselves.
+- 96 views of those charts, zoomed and in the register. No tag covered a tag or another dent.
+- 3,200 random inputs, with keys, the wheel, right clicks and resizing in the middle of drags.
+  Nothing panicked, and a reload gave the same drawing and register. Also, Help opened during a drag.
+- Sorting the register by each column. Printing 200 entries from a phone, from a scrolled register
+  and under each dialog. Printing with a menu and a toast showing.
+- Five other locales, typing by an input method, control characters, formulas in the spreadsheet,
+  and files in other encodings.
+- Blocked storage, an idle second tab, 205 steps of Undo, double presses of both decision buttons,
+  and leaving a typed size by a tap.
+- The 173 tests that `stet test --js` can run, which pass.
+
+### For the owner to decide
+
+1. **Should a short drag with Trace count as a click?** On a phone of 390 × 800, with the whole sheet
+   in view, trace a crease from (660, 2000) to (850, 2000), and make it 1.4 deep. That's under 9
+   pixels, so it becomes an 80 mm circle at its start, and is "Within limits". With a mouse at
+   1280 × 800, it's "too sharp".
+2. **Should a decision that's being typed be kept?** Type a name and a note for D3, look at Limits,
+   and come back to Damage. Both are gone.
+3. **Should the Delete key work while a menu is open?** Choose D2, open New and press Delete. D2 is
+   deleted, and the menu stays open.
