@@ -44,3 +44,10 @@ pub fn enter(tab: BrowserTab, field: Str, text: Str) {
   tab.type(field, text)
   tab.press("tab")
 }
+
+// How many millimeters of the sheet one pixel covers.
+pub fn pixel(tab: BrowserTab) -> F64 {
+  view_box = tab.attribute(css("#sheet"), "viewBox") else panic("the sheet has no view box")
+  width = view_box.split(' ').list()[2].to_float() else panic("the view box has no width")
+  width / tab.bounding_box(css("#sheet")).width
+}

@@ -81,3 +81,26 @@ test "a trace that goes out, or out and back, along one line has no width" (
   out = List.filled_by(each(2, 3, 8), i => (3000 + i * step.0, 3950 + i * step.1))
   expect draw(:freehand, if comes_back { out + out.reversed() } else { out }).width() == 0
 }
+
+// The whole millimeters that a pointer reports as it goes along each stroke, `step` at a time.
+fn crawled(corners: [(Int, Int)], step: F64) -> List<(Int, Int)> {
+  var path: List<(Int, Int)> = [corners[0]]
+  for i, (x, y) in corners[1..] {
+    (dx, dy) = (F64(x - corners[i].0), F64(y - corners[i].1))
+    moves = (dx.hypot(dy) / step).ceil().to_int_clamped()
+    for left in reverse 0..moves {
+      part = F64(left) / F64(moves)
+      path.push((x - whole(dx * part), y - whole(dy * part)))
+    }
+  }
+
+  path
+}
+
+fn whole(mm: F64) -> Int { mm.round().to_int_clamped() }
+
+test "a triangle keeps its tips at any speed" {
+  triangle = [(1140, 1030), (1030, 970), (1210, 1107), (1140, 1030)]
+  step = each(500.0, 2.0, 1.5, 1.4, 1.3, 1.2, 1.0, 0.5)
+  expect draw(:freehand, crawled(triangle, step)).bounds == Bounds.at(1030, 970, 180, 137)
+}
