@@ -28,6 +28,9 @@ pub type Gesture { job: Job, path: List<Spot> }
 pub fn Gesture.new(job: Job, start: Spot) -> Gesture { Gesture { job, path: [start] } }
 
 pub fn Gesture.extend(edit self, spot: Spot) {
+  // No spot is forgotten, since there's no telling which ones matter until the drag ends.
+  claim @path == if (old @path).last() == spot { old @path } else { old @path + [spot] }
+
   if @path.last() == spot { return }
   if @path.size == outline.max_corners { _ = @path.remove(slightest_bend(@path)) }
   @path.push(spot)
