@@ -35,6 +35,8 @@ The chart is saved in the browser, and can be downloaded and opened elsewhere. `
 - Dents that are closer than the spacing limit are one group, and so are chains of them. A repaired
   dent is in no group, and links no chain.
 - A missing depth never yields a pass, for a dent or for its group.
+- A traced dent has the outline that was drawn, as nearly as 48 corners allow, however slowly it was
+  drawn and whichever way its tails and tips point.
 - A traced dent never measures wider than the largest circle inside it.
 - A dent on a door or a window sends its group to an engineer, whatever the limits are.
 - Every figure that the register gives as a cause really breaks the limit beside it, and no broken
@@ -116,7 +118,14 @@ The chart is saved in the browser, and can be downloaded and opened elsewhere. `
 - Zones, frames and stringers go by the rectangle around an outline. A trace that was edited by hand
   so as not to fill its rectangle still opens, and its size, location and rivet rows go by that too.
 - Tracing needs a pointer. The keys mark only ovals and rectangles.
-- A trace keeps at most 48 corners. It drops its slightest bends first, and keeps a thin tail.
+- A trace keeps at most 48 corners, which are chosen from the whole of its path. It always keeps its
+  farthest reach fore, aft and each way around. A shape of up to 44 straight sides keeps them all,
+  to within 2 mm, and a 600 mm round dent with four thin tails is within 5 mm.
+- **A more detailed shape loses its slightest bends first.** Its curves become straight edges, and
+  its shortest tails, tips and notches can go, since a thin tail takes three corners. A 600 mm round
+  dent with 16 tails kept every tip, and lost 8 mm of its curve. With 24, it lost tails of 10 mm, or
+  up to 52 mm of its curve between longer ones. Its gaps, span and width can be out by as much. The
+  drawing shows just what's kept and measured.
 - Gaps, widths and ratios round down to whole numbers, and spans round up.
 - A figure that equals its limit passes. Dents at exactly the spacing limit are apart.
 - A depth is 0.01 to 99.99 mm, in digits with a point or a comma. Anything else in its field,
@@ -205,6 +214,8 @@ Changing the chart:
 
 - No two entries have the same number. A new dent has no depth. Adding, changing or deleting an
   entry leaves the others, and the limits, alone. No drag changes a decision.
+- The corners that are chosen for a trace are places on its path, and reach as far as the path does
+  fore, aft and each way around. How closely they follow the rest of it is only tested.
 - **An entry that's changed to a repair or a dent keeps its number, center, size and remarks,** and
   any acceptance. It becomes a rectangular repair or an oval dent, with no depth, and uses up no
   number. Only a dent that has its own order is refused.

@@ -2,6 +2,7 @@
 import ./chart { Chart, Kind }
 import ./fuselage { Bounds, Extent, length, max_extent, min_extent }
 import ./outline { Outline, Shape }
+import ./tracing
 
 // A place under the pointer, in millimeters. `y` isn't wrapped, so a drag can cross the seam.
 pub data Spot { x: Int, y: Int }
@@ -22,8 +23,8 @@ pub table Corner | is_right: Bool | is_bottom: Bool {
 
 pub type Job = draw(Pen) | move(number: Int) | resize(number: Int, corner: Corner)
 
-pub type Gesture { job: Job, path: List<Spot> }
-  claim 1 <= @path.size <= outline.max_corners
+pub type Gesture { pub readonly job: Job, pub readonly path: List<Spot> }
+  claim @path.size >= 1
 
 pub fn Gesture.new(job: Job, start: Spot) -> Gesture { Gesture { job, path: [start] } }
 
@@ -31,21 +32,7 @@ pub fn Gesture.extend(edit self, spot: Spot) {
   // No spot is forgotten, since there's no telling which ones matter until the drag ends.
   claim @path == if (old @path).last() == spot { old @path } else { old @path + [spot] }
 
-  if @path.last() == spot { return }
-  if @path.size == outline.max_corners { _ = @path.remove(slightest_bend(@path)) }
-  @path.push(spot)
-}
-
-// The spot whose loss would change the path least. It's never one of the ends.
-fn slightest_bend(path: [Spot]) -> Int {
-  List.filled_by(path.size - 2, i => i + 1).min_by(i => {
-    (a, b, c) = (path[i - 1], path[i], path[i + 1])
-    area = ((b.x - a.x) * (c.y - a.y) - (b.y - a.y) * (c.x - a.x)).abs()
-
-    // The tip of a thin tail has no area, but the path turns back there.
-    turning_back = (a.x - b.x) * (c.x - b.x) + (a.y - b.y) * (c.y - b.y)
-    area + max(turning_back, 0)
-  }) else panic("the path has no bends")
+  if @path.last() != spot { @path.push(spot) }
 }
 
 // Returns the number of the entry that's made or changed, or none if that can't be done.
@@ -94,7 +81,7 @@ fn drawn(pen: Pen, path: [Spot]) -> Outline {
 }
 
 fn traced(path: [Spot]) -> Outline {
-  spots = path.map(spot => spot.kept_near(path[0], max_extent / 2))
+  spots = tracing.corners(path.map(spot => spot.kept_near(path[0], max_extent / 2)))
   var low = spots[0], high = spots[0]
   for spot in spots {
     low = Spot { x: min(low.x, spot.x), y: min(low.y, spot.y) }

@@ -1,7 +1,7 @@
 // The chart as it's shown. That includes a drag that's under way, which isn't saved until it ends.
 import ../rules/assessment { assess }
 import ../rules/chart { Chart }
-import ../rules/gesture { Gesture, Job, Spot }
+import ../rules/gesture { Gesture }
 import ./logbook
 
 var current: Gesture? = none
@@ -23,12 +23,7 @@ fn preview_of(take chart: Chart, pending: Gesture?) -> (Chart, Int?) {
   (chart, changed)
 }
 
-pub fn begin(job: Job, start: Spot) { @current = Gesture(job, start) }
-
-pub fn extend(spot: Spot) {
-  if edit @current is some(drag) { drag.extend(spot) }
-}
-
+pub fn show(drag: Gesture) { @current = drag }
 pub fn discard() { @current = none }
 
 // Saves the drag, and returns the number of the entry that it made or changed.

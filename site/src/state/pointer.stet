@@ -2,7 +2,7 @@
 import extra/gestures
 import widgets/toasts
 import ../rules/chart { max_entries }
-import ../rules/gesture { Job, Pen, Spot }
+import ../rules/gesture { Gesture, Job, Pen, Spot }
 import ./draft
 import ./selection
 import ./viewport
@@ -15,8 +15,10 @@ var pointers = gestures.Pointers.new()
 // A press reaches the thing that's under it first, which calls `touch`, and then the sheet.
 var touched: Job? = none
 
-// What the press that's being held will do, and where it began.
-var held: (Job, Spot)? = none
+// A press is followed from its start, though it isn't shown while it could still be a click.
+data Press { id: Int, gesture: Gesture }
+
+var held: Press? = none
 
 pub fn take_up(new_pen: Pen?) {
   abandon()
@@ -39,9 +41,9 @@ pub fn press(event: PointerEvent) {
   if @pointers.count() > 1 { return }
   spot = spot_under(event)
   if @pen is some(pen) and viewport.current.has_skin_at(spot.x, spot.y) {
-    @held = (:draw(pen), spot)
+    @held = Press { id: event.id, gesture: Gesture(:draw(pen), spot) }
   } else if offered is some(job) {
-    @held = (job, spot)
+    @held = Press { id: event.id, gesture: Gesture(job, spot) }
   }
 }
 
@@ -53,20 +55,23 @@ fn take_focus(event: PointerEvent) {
 }
 
 pub fn move(event: PointerEvent) {
-  motion = @pointers.move(event) else return
-  (job, start) = @held else return viewport.follow(motion)
-  if not draft.is_open { draft.begin(job, start) }
-  draft.extend(spot_under(event))
+  motion = @pointers.move(event)
+  if edit @held is some(held) {
+    if held.id == event.id { held.gesture.extend(spot_under(event)) }
+    if motion is not none { draft.show(held.gesture) }
+  } else {
+    viewport.follow(motion else return)
+  }
 }
 
 pub fn lift(event: PointerEvent) {
   was_tap = @pointers.lift(event)
-  (job, start) = @held.take() else {
+  Press { gesture, .. } = @held.take() else {
     if was_tap { selection.clear() }
     return
   }
 
-  finish(job, start)
+  finish(gesture.job, gesture.path[0])
 }
 
 // Does what a click in the middle of the view would do with the pen.
@@ -76,7 +81,7 @@ pub fn mark_middle() {
 }
 
 fn finish(job: Job, start: Spot) {
-  if not draft.is_open { draft.begin(job, start) }
+  if not draft.is_open { draft.show(Gesture(job, start)) }
   changed = draft.keep()
   if changed is some(number) { selection.choose(number) }
   if job is :draw(used) { put_down(used, has_drawn: changed is not none) }
