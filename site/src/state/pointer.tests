@@ -1,5 +1,5 @@
-import test_tabs { BrowserTab, css, open_tab, wait }
-import ../steps { checks, drag, hold, pick, pixel, verdict }
+import test_tabs { BrowserTab, css, open_blank_tab, open_tab, wait }
+import ../steps { bounds_fields, checks, drag, hold, pick, pixel, verdict }
 
 with test_tabs
 
@@ -80,4 +80,69 @@ test "a tail is kept that's traced first, while the press could still be a click
   tab.click("Trace")
   drag(tab, [(700, 1700), (680, 1700), (700, 1700), (800, 1700), (800, 1800), (700, 1800)])
   expect tab.value("Size along") == "120"
+}
+
+const zoom_in = "Nothing was marked. Zoom in, and drag all the way around the dent."
+
+fn swipe(tab: BrowserTab, from: (F64, F64), to: (F64, F64)) {
+  tab.finger_down(css("#sheet"), from.0, from.1)
+  tab.finger_move(css("#sheet"), to.0, to.1)
+  tab.finger_up()
+}
+
+fn open_on_phone() -> BrowserTab {
+  tab = open_blank_tab()
+  tab.add_touch_screen()
+  tab.resize(390, 800)
+  tab.visit("/")
+  tab
+}
+
+fn has_marked_nothing(tab: BrowserTab) -> Bool {
+  tab.count(css("#sheet [data-turn='0'] .mark")) == 13
+    and tab.is_disabled("Undo")
+    and tab.attribute("Trace", "aria-pressed") == "true"
+    and tab.is_visible(zoom_in)
+}
+
+test "a crease that's too short to trace on a phone marks nothing, until it's zoomed in on" {
+  set_time_limit(120s)
+  tab = open_on_phone()
+  tab.tap("Trace")
+  swipe(tab, (660.0, 2000.0), (850.0, 2000.0))
+  expect has_marked_nothing(tab)
+
+  tab.finger_down(css("#sheet"), 400.0, 2000.0)
+  tab.finger_down(css("#sheet"), 1100.0, 2000.0, finger: 2)
+  tab.finger_move(css("#sheet"), 4000.0, 2000.0, finger: 2)
+  tab.finger_up()
+  tab.finger_up(finger: 2)
+  swipe(tab, (660.0, 2000.0), (850.0, 2000.0))
+  expect tab.texts(css(".side-panel h2")) == ["Dent D14"] and tab.value("Size along") == "190"
+  tab.type("Depth (mm)", "1.4")
+  expect verdict(tab) == "Engineer review The dent is too sharp."
+}
+
+test "a click with Trace marks nothing" {
+  tab = open_tab("/")
+  tab.click("Trace")
+  drag(tab, [(750, 2000)])
+  expect has_marked_nothing(tab)
+}
+
+fn size_note(tab: BrowserTab) -> Text { tab.texts(css(".usual-size")).join("") }
+
+test "a click with Dent or Repair makes the usual size, and says so each time" {
+  set_time_limit(120s)
+  (tool, along, around) = each(("Dent", "80", "80"), ("Repair", "200", "150"))
+  tab = open_tab("/")
+  for x in [750, 1750] {
+    tab.click(tool)
+    drag(tab, [(x, 1750)])
+    expect bounds_fields(tab) == ["{x}", "1750", along, around]
+    expect size_note(tab)
+      == "A click or a short drag makes the usual size, {along} × {around} mm. "
+        + "Enter the measured size below."
+    expect tool == "Repair" or tab.is_focused("Depth (mm)")
+  }
 }
