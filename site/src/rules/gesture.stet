@@ -40,6 +40,11 @@ pub fn Gesture.apply(self, edit target: Chart) -> Int? {
   // No drag loses a decision.
   claim every i, entry in (old target).entries { target.entries.get(i)?.decision == entry.decision }
 
+  // Whatever is drawn with Trace is a trace, however short its path is.
+  claim if @job == :draw(:freehand) and result is not none {
+    target.entries.last()?.outline.shape is some(:traced(_))
+  }
+
   end = @path[@path.size - 1]
   (dx, dy) = (end.x - @path[0].x, end.y - @path[0].y)
   match @job {

@@ -146,3 +146,22 @@ test "a click with Dent or Repair makes the usual size, and says so each time" {
     expect tool == "Repair" or tab.is_focused("Depth (mm)")
   }
 }
+
+test "a stroke of any length is marked as it was drawn, or else the page says that it wasn't" {
+  set_time_limit(300s)
+  tool = each("Trace", "Dent", "Repair")
+  tab = open_on_phone()
+  for mm in [0, 60, 190, 230, 400] {
+    tab.tap(tool)
+    swipe(tab, (600.0, 1500.0), (600.0 + F64(mm), 1500.0))
+    if tab.is_disabled("Undo") {
+      expect tool == "Trace" and has_marked_nothing(tab)
+      continue
+    }
+
+    is_as_drawn = bounds_fields(tab)[2..] == ["{mm}", "5"]
+    expect if is_as_drawn { size_note(tab) == "" } else { tool != "Trace" and size_note(tab) != "" }
+    tab.tap("Undo")
+    wait(1s)
+  }
+}
