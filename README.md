@@ -36,7 +36,7 @@ The chart is saved in the browser, and can be downloaded and opened elsewhere. `
   dent is in no group, and links no chain.
 - A missing depth never yields a pass, for a dent or for its group.
 - A traced dent has the outline that was drawn, as nearly as 48 corners allow, however slowly it was
-  drawn and whichever way its tails and tips point.
+  drawn and whichever way its tails and tips point. The pointer never makes an oval with Trace.
 - A traced dent never measures wider than the largest circle inside it.
 - A dent on a door or a window sends its group to an engineer, whatever the limits are.
 - Every figure that the register gives as a cause really breaks the limit beside it, and no broken
@@ -111,13 +111,16 @@ The chart is saved in the browser, and can be downloaded and opened elsewhere. `
 - An oval's or a rectangle's width is its shorter side. A trace's is the diameter of the largest
   circle that fits inside it without crossing any line of its outline, and may read 1 mm less. So
   **a broad dent with a thin tail goes by its broad part,** however sharp the tail is.
-- A trace that encloses nothing, such as one straight stroke, is 0 wide. A click with Trace still
-  makes an oval.
+- A trace that encloses nothing, such as one straight stroke, is 0 wide.
+- A drag of only a few pixels counts as a click. With Trace, a click marks nothing and leaves Trace
+  in hand, and the page says to zoom in. With Dent it makes an 80 × 80 oval, and with Repair a
+  200 × 150 rectangle. The panel then asks for the measured size, until the size is changed or the
+  entry is left.
 - Gaps are measured edge to edge along the skin, and to the center line of a rivet row. The edge of
   a window or a door counts as a rivet row, and a dent that's anywhere on one measures 0 mm to it.
 - Zones, frames and stringers go by the rectangle around an outline. A trace that was edited by hand
   so as not to fill its rectangle still opens, and its size, location and rivet rows go by that too.
-- Tracing needs a pointer. The keys mark only ovals and rectangles.
+- Tracing needs a pointer. Enter marks only ovals and rectangles, of those usual sizes.
 - A trace keeps at most 48 corners, which are chosen from the whole of its path. It always keeps its
   farthest reach fore, aft and each way around. A shape of up to 44 straight sides keeps them all,
   to within 2 mm, and a 600 mm round dent with four thin tails is within 5 mm.
@@ -216,6 +219,8 @@ Changing the chart:
   entry leaves the others, and the limits, alone. No drag changes a decision.
 - The corners that are chosen for a trace are places on its path, and reach as far as the path does
   fore, aft and each way around. How closely they follow the rest of it is only tested.
+- Whatever is drawn with Trace is a trace, and a click with it marks nothing. Telling a click from a
+  drag is only tested.
 - **An entry that's changed to a repair or a dent keeps its number, center, size and remarks,** and
   any acceptance. It becomes a rectangular repair or an oval dent, with no depth, and uses up no
   number. Only a dent that has its own order is refused.

@@ -7,7 +7,7 @@ import ./tracing
 // A place under the pointer, in millimeters. `y` isn't wrapped, so a drag can cross the seam.
 pub data Spot { x: Int, y: Int }
 
-// A click with a pen makes an outline of its usual size.
+// A pen has a usual size, for an outline that's placed and not drawn.
 pub table Pen | kind: Kind | along: Extent | around: Extent {
   oval        | :dent      | 80            | 80
   freehand    | :dent      | 80            | 80
@@ -21,9 +21,9 @@ pub table Corner | is_right: Bool | is_bottom: Bool {
   bottom_right   | true           | true
 }
 
-pub type Job = draw(Pen) | move(number: Int) | resize(number: Int, corner: Corner)
+pub type Job = draw(Pen) | place(Pen) | move(number: Int) | resize(number: Int, corner: Corner)
 
-pub type Gesture { pub readonly job: Job, pub readonly path: List<Spot> }
+pub type Gesture { pub readonly job: Job, path: List<Spot> }
   claim @path.size >= 1
 
 pub fn Gesture.new(job: Job, start: Spot) -> Gesture { Gesture { job, path: [start] } }
@@ -33,6 +33,18 @@ pub fn Gesture.extend(edit self, spot: Spot) {
   claim @path == if (old @path).last() == spot { old @path } else { old @path + [spot] }
 
   if @path.last() != spot { @path.push(spot) }
+}
+
+// What the press does if it has gone too short a way to be told from a click. With Trace, that's
+// nothing, since any outline but the one that was meant could pass.
+pub fn Gesture.as_click(self) -> Gesture? {
+  claim (result is none) == (@job == :draw(:freehand))
+
+  match @job {
+    :draw(:freehand) => none
+    :draw(pen) => Gesture(:place(pen), @path[0])
+    else => Gesture(@job, @path[0])
+  }
 }
 
 // Returns the number of the entry that's made or changed, or none if that can't be done.
@@ -49,6 +61,7 @@ pub fn Gesture.apply(self, edit target: Chart) -> Int? {
   (dx, dy) = (end.x - @path[0].x, end.y - @path[0].y)
   match @job {
     :draw(pen) => target.add(pen.kind, drawn(pen, @path))
+    :place(pen) => target.add(pen.kind, placed(pen, end))
     :move(number) => reshape(edit target, number, bounds => bounds.moved(dx, dy))
     :resize(number, corner) =>
       reshape(edit target, number, bounds => resized(bounds, corner, dx, dy))
@@ -75,14 +88,17 @@ fn corner_of(bounds: Bounds, is_right: Bool, is_bottom: Bool) -> Spot {
   }
 }
 
-fn drawn(pen: Pen, path: [Spot]) -> Outline {
-  (start, end) = (path[0], path[path.size - 1])
-  shape: Shape = if pen == :patch { :rectangle } else { :oval }
-  if path.size == 1 {
-    return Outline { bounds: Bounds.centered(start.x, start.y, pen.along, pen.around), shape }
-  }
+fn plain_shape(pen: Pen) -> Shape {
+  if pen == :patch { :rectangle } else { :oval }
+}
 
-  if pen == :freehand { traced(path) } else { Outline { bounds: spanning(start, end), shape } }
+fn placed(pen: Pen, at: Spot) -> Outline {
+  Outline { bounds: Bounds.centered(at.x, at.y, pen.along, pen.around), shape: plain_shape(pen) }
+}
+
+fn drawn(pen: Pen, path: [Spot]) -> Outline {
+  if pen == :freehand { return traced(path) }
+  Outline { bounds: spanning(path[0], path[path.size - 1]), shape: plain_shape(pen) }
 }
 
 fn traced(path: [Spot]) -> Outline {

@@ -14,7 +14,7 @@ fn draw(pen: Pen, path: [(Int, Int)]) -> Outline {
   perform(edit blank, :draw(pen), path)
 }
 
-expect draw(:oval, [(300, 300)]).bounds == Bounds.at(260, 260, 80, 80)
+expect placed(:oval, Spot { x: 300, y: 300 }).bounds == Bounds.at(260, 260, 80, 80)
 expect draw(:oval, [(300, 40), (200, -30)]).bounds == Bounds.at(200, 3970, 100, 70)
 expect draw(:patch, [(5900, 0), (7000, 3000)]).bounds == Bounds.at(5900, 0, 100, 2000)
 expect draw(:freehand, [(0, 9), (50, 9), (90, 9)]).bounds == Bounds.at(0, 9, 90, 5)

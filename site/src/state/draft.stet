@@ -27,8 +27,8 @@ pub fn show(drag: Gesture) { @current = drag }
 pub fn discard() { @current = none }
 
 // Saves the drag, and returns the number of the entry that it made or changed.
-pub fn keep() -> Int? {
-  drag = try @current.take()
+pub fn keep(drag: Gesture) -> Int? {
+  discard()
   var changed: Int? = none
   logbook.change(chart => changed = drag.apply(edit chart))
   changed

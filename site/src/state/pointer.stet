@@ -71,20 +71,25 @@ pub fn lift(event: PointerEvent) {
     return
   }
 
-  finish(gesture.job, gesture.path[0])
+  if draft.is_open { return finish(gesture) }
+  if gesture.as_click() is some(click) { return finish(click, was_click: true) }
+  toasts.show("Nothing was marked. Zoom in, and drag all the way around the dent.")
 }
 
-// Does what a click in the middle of the view would do with the pen.
+// Marks the middle of the view with the pen's usual size.
 pub fn mark_middle() {
   (x, y) = (viewport.current.x.to_int_clamped(), viewport.current.y.to_int_clamped())
-  finish(:draw(@pen else return), Spot { x, y })
+  finish(Gesture(:place(@pen else return), Spot { x, y }))
 }
 
-fn finish(job: Job, start: Spot) {
-  if not draft.is_open { draft.show(Gesture(job, start)) }
-  changed = draft.keep()
-  if changed is some(number) { selection.choose(number) }
-  if job is :draw(used) { put_down(used, has_drawn: changed is not none) }
+fn finish(gesture: Gesture, was_click: Bool = false) {
+  changed = draft.keep(gesture)
+  if gesture.job is :draw(used) | :place(used) {
+    if changed is some(number) { selection.choose_new(number, was_click) }
+    put_down(used, has_drawn: changed is not none)
+  } else {
+    selection.choose(changed else return)
+  }
 }
 
 fn put_down(used: Pen, has_drawn: Bool) {

@@ -1,5 +1,5 @@
 import test_tabs { BrowserTab, css, open_blank_tab, open_tab, wait }
-import ../steps { bounds_fields, checks, drag, hold, pick, pixel, verdict }
+import ../steps { bounds_fields, checks, drag, enter, hold, pick, pixel, verdict }
 
 with test_tabs
 
@@ -141,8 +141,8 @@ test "a click with Dent or Repair makes the usual size, and says so each time" {
     drag(tab, [(x, 1750)])
     expect bounds_fields(tab) == ["{x}", "1750", along, around]
     expect size_note(tab)
-      == "A click or a short drag makes the usual size, {along} × {around} mm. "
-        + "Enter the measured size below."
+      == "It was given the usual size, {along} × {around} mm. "
+        + "Enter the measured one under Center and size."
     expect tool == "Repair" or tab.is_focused("Depth (mm)")
   }
 }
@@ -164,4 +164,40 @@ test "a stroke of any length is marked as it was drawn, or else the page says th
     tab.tap("Undo")
     wait(1s)
   }
+}
+
+test "the note on the usual size is in view on a phone" {
+  set_time_limit(120s)
+  tab = open_on_phone()
+  if each(true, false) { tab.resize(740, 360) }
+  tab.tap(each("Dent", "Repair"))
+  swipe(tab, (660.0, 2000.0), (850.0, 2000.0))
+  (note, panel) = (tab.bounding_box(css(".usual-size")), tab.bounding_box(css(".panel-body")))
+  expect panel.y <= note.y and note.y + note.height <= panel.y + panel.height
+}
+
+test "the note on the usual size goes once a size is entered, or another entry is chosen" {
+  set_time_limit(120s)
+  tab = open_tab("/")
+  tab.click("Dent")
+  drag(tab, [(750, 1750)])
+  tab.type("Depth (mm)", "1")
+  expect size_note(tab) != ""
+  if each(true, false) { enter(tab, "Size around", "90") } else { pick(tab, "D2") }
+  expect size_note(tab) == ""
+}
+
+test "Enter marks the usual size with any tool, and has nothing to say" {
+  set_time_limit(120s)
+  (key, along, around) = each(("d", "80", "80"), ("t", "80", "80"), ("r", "200", "150"))
+  tab = open_tab("/")
+  for name in [key, "enter"] { tab.press(name) }
+  expect bounds_fields(tab) == ["3000", "2000", along, around]
+  expect size_note(tab) == "" and not tab.is_visible(zoom_in)
+}
+
+test "a click that wavers doesn't move a dent" {
+  tab = open_tab("/")
+  drag(tab, [(1250, 1000), (1265, 1000)])
+  expect tab.texts(css(".side-panel h2")) == ["Dent D2"] and tab.is_disabled("Undo")
 }

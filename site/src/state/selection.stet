@@ -1,4 +1,5 @@
 // The entry that the person is working on, and what the side panel shows.
+import ../rules/chart { Entry }
 import ./draft
 import ./logbook
 import ./viewport
@@ -11,17 +12,31 @@ pub table Panel | label: Str {
 pub var panel = Panel.damage
 var number: Int? = none
 
+// The chosen entry, if a click has just made it.
+var clicked: Entry? = none
+
 pub live entry = draft.shown.find(draft.number else @number else 0)
+pub live has_usual_size = @entry is some(now)
+  and @clicked is some(made)
+  and now.number == made.number
+  and now.outline.bounds.along == made.outline.bounds.along
+  and now.outline.bounds.around == made.outline.bounds.around
 
 pub fn open(wanted: Panel) { @panel = wanted }
 
 pub fn choose(chosen: Int) {
   logbook.end_typing()
+  if @number != chosen { clear() }
   @number = chosen
   @panel = :damage
 }
 
-pub fn clear() { @number = none }
+pub fn choose_new(made: Int, was_click: Bool) {
+  choose(made)
+  @clicked = if was_click { logbook.saved.find(made) } else { none }
+}
+
+pub fn clear() { (@number, @clicked) = (none, none) }
 
 // Chooses an entry, and brings it into close view.
 pub fn go_to(chosen: Int) {

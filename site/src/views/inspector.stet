@@ -2,6 +2,7 @@
 import icons { Icon }
 import ../drawing/airframe { Airframe }
 import ../rules/chart { Entry }
+import ../rules/fuselage { Bounds }
 import ../rules/structure
 import ../state/draft
 import ../state/selection
@@ -37,6 +38,7 @@ pub view Inspector(entry: Entry) {
   } else if entry.kind == :dent and entry.mark() is some(mark) {
     <RepairedBanner mark={mark}/>
   }
+  if selection.has_usual_size { <UsualSize bounds={entry.outline.bounds}/> }
   if entry.kind == :dent { <DepthField entry={entry}/> }
   <RemarksField entry={entry}/>
   if @group is some(group) { <Checks group={group}/> }
@@ -58,4 +60,12 @@ pub view Inspector(entry: Entry) {
     <h3>"Center and size, in millimeters"</h3>
     <BoundsFields entry={entry}/>
   </section>
+}
+
+// This comes into view with the depth field below it. A phone's keyboard would cover a toast.
+view UsualSize(bounds: Bounds) {
+  <p class="alert warning usual-size" role="alert">
+    "It was given the usual size, {bounds.along} × {bounds.around} mm. "
+    "Enter the measured one under Center and size."
+  </p>
 }
