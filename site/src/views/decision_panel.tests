@@ -2,7 +2,7 @@ import json
 import test_tabs { BrowserTab, css, open_tab, role, wait }
 import ../rules/cases
 import ../rules/example { example_chart }
-import ../steps { open_chart, pick, totals, verdict }
+import ../steps { drag, enter, open_chart, pick, totals, verdict }
 
 with test_tabs
 
@@ -203,4 +203,70 @@ test "a finger can decide, mark and withdraw on a phone" {
     tab.tap(role(:button, button))
     expect verdict(tab).starts_with(result)
   }
+}
+
+// Puts D14 on R1, and orders its repair.
+fn open_dented_patch() -> BrowserTab {
+  tab = open_tab("/")
+  tab.click("Dent")
+  drag(tab, [(2750, 2000)])
+  tab.type("Depth (mm)", "5")
+  tab.type("Date", "2027-01-08")
+  decide(tab, "Repair required")
+  tab
+}
+
+fn cover_with_new_patch(tab: BrowserTab) {
+  tab.click("Repair")
+  drag(tab, [(2750, 2000)])
+  for field in ["Size along", "Size around"] { enter(tab, field, "120") }
+  tab.click("All entries")
+  tab.click(css("#entry-14"))
+}
+
+fn mark_on(tab: BrowserTab, date: Str) {
+  tab.type("Date repaired", date)
+  tab.click("Mark repaired")
+}
+
+test "new damage on an old patch needs a new one, and a date that isn't before its order" {
+  set_time_limit(120s)
+  tab = open_dented_patch()
+  expect not tab.is_visible("Mark repaired")
+  expect tab.is_visible("It needs a new patch. One that's older than the dent can't repair it.")
+
+  cover_with_new_patch(tab)
+  mark_on(tab, "2027-01-07")
+  expect tab.is_visible("A repair can't be dated before its order, which is Jan 8, 2027.")
+  expect verdict(tab).starts_with("Repair required") and tab.is_focused("Date repaired")
+  expect tab.count(css(".marked")) == 0
+  mark_on(tab, "2027-01-08")
+  expect verdict(tab) == "Repaired The dent is covered by R15."
+}
+
+test "a file whose mark names an old patch or an early date opens, with its order still open" {
+  set_time_limit(180s)
+  first = open_dented_patch()
+  cover_with_new_patch(first)
+  mark_on(first, "2027-01-08")
+  for button in ["Download", "The chart, to open later"] { first.click(button) }
+  saved = first.downloads()[0].text()
+  (mark, fault) = each(
+    (`"patch":1,"date":"2027-01-08"`, "its patch isn't newer than the dent"),
+    (`"patch":15,"date":"2027-01-07"`, "it's dated before the order"),
+  )
+  edited = saved.replace(`"patch":15,"date":"2027-01-08"`, mark)
+
+  tab = open_tab("/", browser: "other")
+  tab.add_file("mine.json", "application/json", edited.bytes)
+  tab.type(css("input[type=file]"), "mine.json")
+  expect tab.count(css(".entries li")) == 15
+  tab.click(role(:tab, "Register"))
+  reason = "The mark on D14 doesn't count: {fault}."
+  expect tab.has_text(css(".register-table tr", showing: "A repair is ordered for D14"), reason)
+  tab.click("Show D14 on the chart")
+  expect verdict(tab).starts_with("Repair required") and verdict(tab).ends_with(reason)
+  expect given(tab) == ["Repair required ENG 12, Jan 8, 2027"]
+  mark_on(tab, "2027-01-08")
+  expect verdict(tab) == "Repaired The dent is covered by R15."
 }
