@@ -1,6 +1,7 @@
 // A slow record of decisions, written from the ticket, for the slow register's charts. It keeps a
 // whole copy of the chart with each decision, and never reads a decision from the real one.
 import random
+import time
 import ./assessment { assess }
 import ./cases
 import ./chart { Chart, Entry, Kind }
@@ -26,6 +27,11 @@ fn covers(patch: Entry, dent: Entry) -> Bool {
     and inner.left + inner.along <= outer.left + outer.along
     and rows.has(inner.top)
     and rows.has((inner.top + inner.around) % 4000)
+}
+
+// With three days in turn, a mark may be dated before its order, on the same day or after it.
+fn day_of(step: Int) -> time.Date {
+  cases.day.plus_days(step % 3) else panic("there's no such day")
 }
 
 fn is_repaired(dent: Entry, made: Chart, book: Book) -> Bool {
@@ -103,14 +109,14 @@ fn decide(edit made: Chart, edit book: Book, dent: Entry, step: Int, choice: Int
   }
 
   if choice < 4 {
-    patch = made.entries.first_where(other => covers(other, dent))?.number
+    patch =
+      made.entries.first_where(other => other.number > dent.number and covers(other, dent))?.number
     if edit book.get(dent.number) is some(given) {
-      if given.is_order and patch is not none and open.find(dent.number) is not none {
-        given.patch = patch
-      }
+      is_open = given.is_order and open.find(dent.number) is not none
+      if is_open and patch is not none and step % 3 >= given.step % 3 { given.patch = patch }
     }
 
-    return cases.mark(edit made, dent.number)
+    return deciding.mark_repaired(edit made, dent.number, day_of(step))
   }
 
   if open.find(dent.number) is none { return }
@@ -127,7 +133,7 @@ fn decide(edit made: Chart, edit book: Book, dent: Entry, step: Int, choice: Int
     if is_allowed { book[link.number] = Given { step, is_order, seen: open } }
   }
 
-  signature = Signature { ..cases.stamp, note: "{step}" }
+  signature = Signature { ..cases.stamp, date: day_of(step), note: "{step}" }
   if is_order {
     deciding.order_repair(edit made, group, signature)
   } else {

@@ -26,6 +26,7 @@ pub proof fn the_register_can_be_trusted(chart: Chart, known: Widths) {
         and refers_known_faults(lines, chart)
         and accepts_only_what_was_recorded(lines, chart)
         and keeps_orders_open(lines, chart)
+        and takes_no_old_work_for_a_repair(lines, chart)
     }
   }
 
@@ -204,6 +205,20 @@ spec fn keeps_orders_open(lines: [Line], chart: Chart) -> Bool {
       and if entry.kind == :dent and entry.has_order() and not is_closed {
         lines[i].status == :ordered
       }
+  }
+}
+
+// A patch that was there before the damage didn't repair it, and nor did work before its order.
+spec fn takes_no_old_work_for_a_repair(lines: [Line], chart: Chart) -> Bool {
+  require lines.size == chart.entries.size
+
+  every i, entry in chart.entries {
+    if lines[i].status == :repaired {
+      entry.decision is some(order)
+        and order.ruling is :repair(some(mark))
+        and mark.patch > entry.number
+        and mark.date >= order.signature.date
+    }
   }
 }
 
