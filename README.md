@@ -20,7 +20,7 @@ skin until D7 and D8 meet in the middle.
 1. Choose **Dent**, **Trace** or **Repair**, and drag on the skin.
 2. Enter the depth and any remarks. The panel shows each figure beside its limit.
 3. Change the table under **Limits**, and the verdicts follow.
-4. Record the engineer's decision in the panel, and mark a dent repaired once a patch covers it.
+4. Record the engineer's decision in the panel, and mark a dent repaired once a new patch covers it.
 5. Read the **Register**, and print it or download it as a spreadsheet.
 
 If an entry was marked with the wrong tool, press **Change to a repair** or **Change to a dent** in
@@ -46,6 +46,8 @@ The chart is saved in the browser, and can be downloaded and opened elsewhere. `
   a file that was edited by hand.
 - A repair order stays open until it's withdrawn or replaced, or its dent is deleted or marked
   repaired under a patch that covers it.
+- No dent is "Repaired" by a patch with a lower number, or on a date before its order, even in a
+  file that was edited by hand.
 - A chart without decisions has just the results that its limits, doors and windows give it.
 - An entry that's changed to a repair or a dent keeps its number, center, size and remarks. No other
   entry changes, and nor do the limits. One Undo gives back exactly the chart that was there before.
@@ -69,8 +71,12 @@ The chart is saved in the browser, and can be downloaded and opened elsewhere. `
   group, stays lapsed when the dent comes back.
 - An order never lapses. A group is "Repair required" while any of its dents has one.
 - A dent that has an order can be **marked repaired**, with a date, once the rectangle around it
-  lies wholly inside one rectangular repair. Their edges may meet, and it takes the lowest-numbered.
-  This never happens by itself, since a dent on a patch may be new damage.
+  lies wholly inside one rectangular repair that has a higher number. Their edges may meet, and it
+  takes the lowest-numbered of those. If only older patches cover it, the panel says that it needs a
+  new one. This never happens by itself, since a dent on a patch may be new damage.
+- A repair date before the order's date is refused, and the panel says why. The same day is allowed.
+- A chart whose mark names an older patch or an earlier date still opens. That dent is "Repair
+  required", with the reason in its panel and its line, and can be marked again.
 - It's then "Repaired". Its line keeps its depth, its order, the patch and the date, and has no
   clearances. The patch counts for other dents as any repair does. It's in no group, so its mark has
   to be taken back before its order can be withdrawn or replaced.
@@ -199,6 +205,7 @@ Decisions:
   and changes no result.
 - **A dent that has an order is "Repair required", and so is its whole group,** until it's
   "Repaired". It's that only while it's marked, and the patch that its mark names covers it.
+- **No dent is "Repaired" by a patch with a lower number, or on a date before its order.**
 - **Without decisions, no dent's result is better than its group's verdict by the limits.** That
   it's never worse is only tested.
 - Only a group that's sent to an engineer takes a decision, and only one with all its depths takes

@@ -104,7 +104,7 @@ pub fn mark_repaired(edit target: Chart, number: Int, date: time.Date) {
   claim every i, dent in (old target).entries {
     if dent.number == number {
       target.entries[i].mark()
-        == if patch_for(dent, (old target).entries) is some(patch) {
+        == if patch_for(dent, (old target).entries) is some(patch) and not patches.is_before_order(date, dent) {
           some(Mark { patch: patch.number, date })
         } else {
           dent.mark()
@@ -114,6 +114,7 @@ pub fn mark_repaired(edit target: Chart, number: Int, date: time.Date) {
 
   dent = target.find(number) else return
   patch = patch_for(dent, target.entries) else return
+  if patches.is_before_order(date, dent) { return }
   set_mark(edit target, number, Mark { patch: patch.number, date })
 }
 

@@ -4,6 +4,7 @@ import ./chart { Entry, Kind }
 import ./decision { Mark }
 import ./fuselage { Zone }
 import ./limits { Hundredths, Limits }
+import ./patches
 import ./standing { Standing }
 import ./status { Status }
 import ./survey { Dent, Group }
@@ -137,6 +138,19 @@ fn some_of(dents: [Dent]) -> Text {
   in_words(dents.map(dent => dent.entry.tag()))
 }
 
+table MarkFault | words: Str {
+  old_patch | "its patch isn't newer than the dent"
+  early_date | "it's dated before the order"
+  uncovered | "its patch is gone or doesn't cover it"
+}
+
+// Why an unrepaired dent's mark doesn't count, if it has one.
+fn fault_in_mark(dent: Entry) -> MarkFault? {
+  mark = try dent.mark()
+  if not patches.is_newer(mark.patch, dent) { return :old_patch }
+  if patches.is_before_order(mark.date, dent) { :early_date } else { :uncovered }
+}
+
 // The sentences that follow a reason, if an order holds the group or an acceptance has lapsed.
 pub fn on_decisions(group: Group, standing: Standing) -> List<Text> {
   var sentences = List<Text>()
@@ -146,11 +160,11 @@ pub fn on_decisions(group: Group, standing: Standing) -> List<Text> {
   }
 
   // A dent whose mark counts is in no group.
-  marked = ordered.filter(dent => dent.entry.mark() is not none)
-  if not marked.is_empty() {
-    sentences.push(
-      "The mark on {some_of(marked)} doesn't count: its patch is gone or doesn't cover it."
-    )
+  for fault in MarkFault.all {
+    marked = ordered.filter(dent => fault_in_mark(dent.entry) == fault)
+    if not marked.is_empty() {
+      sentences.push("The mark on {some_of(marked)} doesn't count: {fault.words}.")
+    }
   }
 
   if not standing.lapse.is_empty() {

@@ -1,6 +1,7 @@
 import ./assessment { assess }
 import ./cases { add_dent, add_repair, change, line_of, mark, move, order, results }
 import ./chart { Chart }
+import ./decision { Decision, Mark }
 import ./example { example_chart }
 import ./shapes { box }
 import ./register
@@ -115,4 +116,45 @@ test "two patches that cover a dent only between them don't repair it" {
   for left in [4600, 4750] { _ = made.add(:repair, box(left, 650, 150, 200)) }
   mark(edit made, 3)
   expect results(made, [3]) == ["Repair required"]
+}
+
+// D14 has an order, and lies on R1, R15 and R16.
+fn dented_patch() -> Chart {
+  var made = example_chart()
+  add_dent(edit made, 2750, 2000, depth: 5.0)
+  order(edit made, 14)
+  for size in [120, 100] { add_repair(edit made, 2750, 2000, size, size) }
+  made
+}
+
+test "marking takes the first of the newer patches, and no date before the order's" {
+  var made = dented_patch()
+  deciding.mark_repaired(edit made, 14, time.Date { year: each(2001, 2027), month: 1, day: 7 })
+  expect made == dented_patch()
+  mark(edit made, 14)
+  expect line_of(made, 14).patch == "R15"
+}
+
+test "a mark that was edited by hand counts only with a newer patch, and a date that isn't early" {
+  (patch, day) = (each(1, 14, 15, 16), each(7, 8, 9))
+  var made = dented_patch()
+  edited = Mark { patch, date: time.Date { year: 2027, month: 1, day } }
+  change(edit made, 14, it => it.decision = Decision {
+    signature: cases.stamp,
+    ruling: :repair(edited),
+  })
+
+  line = line_of(made, 14)
+  if patch >= 15 and day >= 8 {
+    expect (line.result(), line.patch) == ("Repaired", "R{patch}")
+    return
+  }
+
+  expect (line.result(), line.engineer, line.patch, line.repaired_on)
+    == ("Repair required", "ENG 12", "", none)
+  expect line.reason.ends_with(
+    if patch < 15 { "isn't newer than the dent." } else { "dated before the order." }
+  )
+  mark(edit made, 14)
+  expect line_of(made, 14).patch == "R15"
 }

@@ -5,9 +5,12 @@ import ../rules/chart { Entry }
 import ../rules/deciding
 import ../rules/decision { Name, Signature }
 import ../rules/findings
+import ../rules/patches
 import ../rules/survey { Group }
 import ../state/decisions
 import ../state/draft
+
+const invalid_date = "Enter a valid date."
 
 // A repaired dent is in no group.
 pub view DecisionPanel(entry: Entry, group: Group?) {
@@ -53,9 +56,15 @@ view Marking(entry: Entry) {
   var date = locale.local_date(Clock.now())
   var was_refused = false
 
+  live problem = repair_date_problem(@date, entry)
+
   fn mark_repaired() {
-    @was_refused = @date is none
-    decisions.mark_repaired(entry.number, @date else return Window.focus("repair-date"))
+    @was_refused = @problem is not none
+    if @date is some(day) and not @was_refused {
+      decisions.mark_repaired(entry.number, day)
+    } else {
+      Window.focus("repair-date")
+    }
   }
 
   if entry.mark() is some(mark) {
@@ -67,16 +76,31 @@ view Marking(entry: Entry) {
     </div>
   }
   if deciding.patch_for(entry, draft.shown.entries) is some(patch) {
-    <DateField id="repair-date" label="Date repaired" date={edit @date} was_refused={@was_refused}/>
+    <DateField
+      id="repair-date"
+      label="Date repaired"
+      date={edit @date}
+      problem={if @was_refused { @problem } else { none }}
+    />
     <div class="row">
       <button on.click={mark_repaired()}>"Mark repaired"</button>
       <small>"{patch.tag()} covers it."</small>
     </div>
   } else if draft.assessed.status_on(entry.number) != :repaired {
     <small>
-      "It can be marked repaired once the rectangle around it lies wholly inside one repair."
+      if draft.shown.entries.any(patch => patches.covers(patch, entry)) {
+        "It needs a new patch. One that's older than the dent can't repair it."
+      } else {
+        "It can be marked repaired once the rectangle around it lies wholly inside one new repair."
+      }
     </small>
   }
+}
+
+fn repair_date_problem(date: time.Date?, dent: Entry) -> Text? {
+  day = date else return invalid_date
+  if not patches.is_before_order(day, dent) { return none }
+  "A repair can't be dated before its order, which is {locale.date(try dent.decision?.signature.date)}."
 }
 
 // This isn't a form, since Enter in a field mustn't choose between the two decisions.
@@ -111,7 +135,12 @@ view DecisionFields(number: Int, group: Group) {
       if @lacks_name { "Enter a name or a stamp." }
     </small>
   </div>
-  <DateField id="decision-date" label="Date" date={edit @date} was_refused={@was_refused}/>
+  <DateField
+    id="decision-date"
+    label="Date"
+    date={edit @date}
+    problem={if @was_refused and @date is none { invalid_date } else { none }}
+  />
   <label>"Note (optional)" <textarea rows="1" value={edit @note}></textarea></label>
   <div class="row">
     <button
@@ -127,22 +156,18 @@ view DecisionFields(number: Int, group: Group) {
   if not deciding.can_accept(group) { <small>{findings.refusal(group)}</small> }
 }
 
-view DateField(id: Literal, label: Str, edit date: time.Date?, was_refused: Bool) {
-  live is_wrong = was_refused and @date is none
-
+view DateField(id: Literal, label: Str, edit date: time.Date?, problem: Text?) {
   <div>
     <label>
       {label}
       <input
         id={id}
         type="date"
-        aria-invalid={@is_wrong}
+        aria-invalid={problem is not none}
         aria-describedby="{id}-problem"
         value={edit @date}
       />
     </label>
-    <small id="{id}-problem" class="danger">
-      if @is_wrong { "Enter a valid date." }
-    </small>
+    <small id="{id}-problem" class="danger">{problem else ""}</small>
   </div>
 }

@@ -76,8 +76,8 @@ view Decisions() {
   </p>
   <p>
     "A repair order never lapses, and holds any dent that joins the group. A dent that has one can "
-    "be marked repaired once the rectangle around it lies wholly inside one repair. It's then in no "
-    "group. While that patch is gone or doesn't cover it, or if the mark is taken back, its repair "
-    "is required again."
+    "be marked repaired once the rectangle around it lies wholly inside one repair with a higher "
+    "number, on the order's date or later. It's then in no group. While that patch is gone or "
+    "doesn't cover it, or if the mark is taken back, its repair is required again."
   </p>
 }
