@@ -145,6 +145,7 @@ The chart is saved in the browser, and can be downloaded and opened elsewhere. `
 - A tag never covers another tag or another entry's dent. It moves away with a leader line, or is
   left off until zooming makes room. The note below the drawing counts those in view that are left
   off. The chosen entry has its tag whenever it's in view, even if that must cover a dent.
+- At any width from 320 pixels, all four tools show, and no button above the drawing is covered.
 - A press on the blank board around the skin only moves the view.
 - The crown is above the S3 stringers, and the belly is below the S6s. A border is in both zones.
 - An outline is 5 to 2,000 mm each way, and a trace stays within 1,000 mm of its start each way. One

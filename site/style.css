@@ -99,6 +99,11 @@ h3 {
   .masthead h1 span { position: absolute; clip-path: inset(50%) }
 }
 
+@media screen and (max-width: 23rem) {
+  .masthead { gap: 0.25rem }
+  .masthead h1 { position: absolute; clip-path: inset(50%) }
+}
+
 @page { size: landscape; margin: 12mm }
 
 @media print {
