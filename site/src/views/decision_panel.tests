@@ -270,3 +270,46 @@ test "a file whose mark names an old patch or an early date opens, with its orde
   mark_on(tab, "2027-01-08")
   expect verdict(tab) == "Repaired The dent is covered by R15."
 }
+
+fn typed(tab: BrowserTab) -> List<Text> {
+  [name_field, "Date", "Note (optional)"].map(field => tab.value(field))
+}
+
+const half_typed: List<Text> = ["ENG 12", "2027-01-05", "Inspect at each check"]
+const afresh: List<Text> = ["", "2027-03-01", ""]
+
+fn type_half(tab: BrowserTab) {
+  for i, field in [name_field, "Date", "Note (optional)"] { tab.type(field, half_typed[i]) }
+}
+
+fn look_away(tab: BrowserTab) {
+  for name in ["Limits", "Damage", "Register", "Chart"] { tab.click(role(:tab, name)) }
+}
+
+test "a half-typed decision outlasts a look at Limits and the Register, for its own dent" {
+  set_time_limit(120s)
+  tab = open_tab("/")
+  pick(tab, "D3")
+  type_half(tab)
+  look_away(tab)
+  expect typed(tab) == half_typed
+  expect verdict(tab).starts_with("Engineer review") and tab.is_disabled("Undo")
+  if each(true, false) {
+    tab.click("Accept as is")
+    expect given(tab) == ["Accept as is ENG 12, Jan 5, 2027 Inspect at each check"]
+  } else {
+    pick(tab, "D12")
+    expect typed(tab) == afresh
+  }
+}
+
+test "a repair date outlasts a look away too, even an empty one" {
+  set_time_limit(120s)
+  tab = open_patched()
+  date = each("2027-02-03", "")
+  tab.type("Date repaired", date)
+  look_away(tab)
+  expect tab.value("Date repaired") == date
+  for tag in ["D4", "D5"] { tab.click("Open {tag}") }
+  expect tab.value("Date repaired") == "2027-03-01"
+}
