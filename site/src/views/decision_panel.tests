@@ -2,7 +2,7 @@ import json
 import test_tabs { BrowserTab, css, open_tab, role, wait }
 import ../rules/cases
 import ../rules/example { example_chart }
-import ../steps { drag, enter, open_chart, pick, totals, verdict }
+import ../steps { drag, enter, hold, open_chart, pick, totals, verdict }
 
 with test_tabs
 
@@ -312,4 +312,91 @@ test "a repair date outlasts a look away too, even an empty one" {
   expect tab.value("Date repaired") == date
   for tag in ["D4", "D5"] { tab.click("Open {tag}") }
   expect tab.value("Date repaired") == "2027-03-01"
+}
+
+// Each of these leaves D3 chosen, or chooses it again without leaving it.
+type Detour =
+  | limits
+  | register
+  | register_button
+  | own_tag
+  | undone_move
+  | dropped_drag_of_another
+  | refused_replacement
+  | change_in_another_tab
+
+test "what's typed stays for as long as its dent is chosen" {
+  set_time_limit(300s)
+  tab = open_tab("/")
+  pick(tab, "D3")
+  tab.type("Remarks", "Mine.")
+  type_half(tab)
+  match each(Detour.all) {
+    :limits => for name in ["Limits", "Damage"] { tab.click(role(:tab, name)) }
+    :register => for name in ["Register", "Chart"] { tab.click(role(:tab, name)) }
+    :register_button => for target in [role(:tab, "Register"), "Show D3 on the chart"] {
+      tab.click(target)
+    }
+    :own_tag => pick(tab, "D3")
+    :undone_move => {
+      enter(tab, "Aft of FR1", "4740")
+      tab.click("Undo")
+    }
+    :dropped_drag_of_another => {
+      hold(tab, [(1490, 2500), (1490, 2400)])
+      expect tab.texts(css(".side-panel h2")) == ["Dent D12"] and typed(tab) == afresh
+      tab.press("escape")
+      tab.pointer_up()
+    }
+    :refused_replacement => for button in ["New", "Blank chart", "Cancel"] { tab.click(button) }
+    :change_in_another_tab => tab.store(:unsent, "dent-chart", json.encode(example_chart()))
+  }
+
+  expect tab.texts(css(".side-panel h2")) == ["Dent D3"] and typed(tab) == half_typed
+}
+
+// Each of these ends at a dent with the same number, which may be quite another one.
+type Departure =
+  | another_dent
+  | list
+  | deletion
+  | reload
+  | replacement
+  | undone_replacement
+  | replacement_in_another_tab
+
+test "nothing that's typed stays once its dent is left, or its number means another" {
+  set_time_limit(300s)
+  var other = example_chart()
+  cases.move(edit other, 3, -3000, 1000)
+  tab = open_chart(other)
+  for button in ["New", "Example chart", "Replace"] { tab.click(button) }
+  wait(1s)
+  pick(tab, "D3")
+  type_half(tab)
+  match each(Departure.all) {
+    :another_dent => pick(tab, "D12")
+    :list => tab.click("All entries")
+    :deletion => for button in ["Delete", "Undo"] { tab.click(button) }
+    :reload => tab.reload()
+    :replacement => for button in ["New", "Example chart"] { tab.click(button) }
+    :undone_replacement => tab.click("Undo")
+    :replacement_in_another_tab => tab.store(:unsent, "dent-chart", json.encode(other))
+  }
+
+  pick(tab, "D3")
+  expect typed(tab) == afresh
+}
+
+test "a dent that takes the number of one that was undone doesn't take what was typed for it" {
+  set_time_limit(120s)
+  tab = open_tab("/")
+  tab.click("Dent")
+  drag(tab, [(500, 2000)])
+  type_half(tab)
+  for button in ["Undo", "Dent"] { tab.click(button) }
+  hold(tab, [(950, 1700), (1050, 1800)])
+  expect tab.texts(css(".side-panel h2")) == ["Dent D14"] and typed(tab) == afresh
+  tab.pointer_up()
+  expect typed(tab) == afresh
 }
