@@ -48,6 +48,7 @@ The chart is saved in the browser, and can be downloaded and opened elsewhere. `
   repaired under a patch that covers it.
 - No dent is "Repaired" by a patch with a lower number, or on a date before its order, even in a
   file that was edited by hand.
+- Nothing that's typed for one dent's decision shows up in another's fields.
 - A chart without decisions has just the results that its limits, doors and windows give it.
 - An entry that's changed to a repair or a dent keeps its number, center, size and remarks. No other
   entry changes, and nor do the limits. One Undo gives back exactly the chart that was there before.
@@ -57,6 +58,10 @@ The chart is saved in the browser, and can be downloaded and opened elsewhere. `
 - When the limits, a door or a window send a group to an engineer, its panel can record **Accept as
   is** or **Repair required**, with the engineer's name or stamp, a date and an optional note. A
   blank name or an invalid date is refused. A date starts as today, and may be earlier or later.
+- A name, date, note or repair date that's typed stays while its dent is chosen, through a look at
+  Limits or the Register. Leaving the dent, replacing the chart or reloading starts them afresh. So
+  does undoing a replacement, or another tab's change to that dent's outline, after which it may not
+  be the same dent. They aren't saved, and are no step of Undo.
 - A decision names every dent then in the group, and replaces their earlier decisions. **Withdraw**
   removes those of every dent now in the group. Either one also removes those dents' repair marks.
 - Accepting is refused while any of the group's depths is missing. An accepted group is "Accepted",

@@ -69,6 +69,6 @@ action replace_with(next: Chart) {
 
   pointer.take_up(none)
   selection.clear()
-  logbook.change(it => it = copy next)
+  logbook.replace(next)
   viewport.show_whole()
 }

@@ -5,10 +5,15 @@ import ../rules/assessment { assess }
 import ../rules/chart { Chart, Entry }
 import ../rules/example { example_chart }
 import ../rules/widths { Widths }
+import ./unsigned
 
 const key = "dent-chart"
 
-var history = History<Chart>.new(max_steps: 200)
+// The edition changes when the whole chart is replaced, after which its numbers mean other entries.
+data Version { chart: Chart, edition: Int }
+
+var history = History<Version>.new(max_steps: 200)
+var edition = 0
 
 // What's typed in one field without leaving it is one step for Undo.
 var is_typing = false
@@ -24,6 +29,7 @@ live is_stored = @store.found is not none or @store.is_unreadable
 
 pub live saved = if @is_stored { @store.value } else { @earlier.value }
 pub var known_widths = Widths().updated(@saved)
+var last_seen = copy @saved
 pub live assessed = assess(@saved, known: @known_widths)
 pub live is_unreadable = if @is_stored { @store.is_unreadable } else { @earlier.is_unreadable }
 pub live can_undo = @history.can_undo()
@@ -41,9 +47,14 @@ pub fn change(make_change: fn(edit Chart), is_keystroke: Bool = false) {
   make_change(edit next)
   if next == @saved { return }
 
-  if not (is_keystroke and @is_typing) { @history.record(@saved) }
+  if not (is_keystroke and @is_typing) { @history.record(Version { chart: @saved, edition: @edition }) }
   @is_typing = is_keystroke
   save(next)
+}
+
+pub fn replace(next: Chart) {
+  change(it => it = copy next)
+  @edition += 1
 }
 
 pub fn change_entry(number: Int, make_change: fn(edit Entry), is_keystroke: Bool = false) {
@@ -62,17 +73,25 @@ pub fn step_forward() { travel(is_back: false) }
 fn travel(is_back: Bool) {
   @store.read_again()
   end_typing()
-  var next = copy @saved
+  var next = Version { chart: @saved, edition: @edition }
   has_moved = if is_back { @history.undo(edit next) } else { @history.redo(edit next) }
-  if has_moved { save(next) }
+  if not has_moved { return }
+
+  unsigned.forget_unless(number => next.edition == @edition and next.chart.find(number) is not none)
+  @edition = next.edition
+  save(next.chart)
 }
 
 fn save(next: Chart) {
   @known_widths = @known_widths.updated(next)
+  @last_seen = next
   @store.set(next)
 }
 
 fn follow_outside_change() {
+  // Another tab may have replaced the chart, so only its outline can tell that a dent is the same.
+  unsigned.forget_unless(number => @saved.find(number)?.outline == @last_seen.find(number)?.outline)
+  @last_seen = @saved
   @known_widths = @known_widths.updated(@saved)
   @history.clear()
   end_typing()

@@ -2,6 +2,7 @@
 import ../rules/chart { Entry }
 import ./draft
 import ./logbook
+import ./unsigned
 import ./viewport
 
 pub table Panel | label: Str {
@@ -36,7 +37,10 @@ pub fn choose_new(made: Int, was_click: Bool) {
   @clicked = if was_click { logbook.saved.find(made) } else { none }
 }
 
-pub fn clear() { (@number, @clicked) = (none, none) }
+pub fn clear() {
+  (@number, @clicked) = (none, none)
+  unsigned.forget()
+}
 
 // Chooses an entry, and brings it into close view.
 pub fn go_to(chosen: Int) {
@@ -53,6 +57,7 @@ pub fn focus_in_list() {
 }
 
 pub fn delete() {
-  chosen = @number.take() else return
+  chosen = @number else return
+  clear()
   logbook.change(chart => chart.remove(chosen))
 }

@@ -9,6 +9,7 @@ import ../rules/patches
 import ../rules/survey { Group }
 import ../state/decisions
 import ../state/draft
+import ../state/unsigned
 
 const invalid_date = "Enter a valid date."
 
@@ -53,9 +54,10 @@ view Recorded(entry: Entry, label: Str) {
 }
 
 view Marking(entry: Entry) {
-  var date = locale.local_date(Clock.now())
+  var today = locale.local_date(Clock.now())
   var was_refused = false
 
+  live date = unsigned.fields_for(entry.number).repair_date.date(@today)
   live problem = repair_date_problem(@date, entry)
 
   fn mark_repaired() {
@@ -79,7 +81,8 @@ view Marking(entry: Entry) {
     <DateField
       id="repair-date"
       label="Date repaired"
-      date={edit @date}
+      date={@date}
+      on.enter={unsigned.change(entry.number, it => it.repair_date = :entered(value))}
       problem={if @was_refused { @problem } else { none }}
     />
     <div class="row">
@@ -105,19 +108,20 @@ fn repair_date_problem(date: time.Date?, dent: Entry) -> Text? {
 
 // This isn't a form, since Enter in a field mustn't choose between the two decisions.
 view DecisionFields(number: Int, group: Group) {
-  var engineer = ""
-  var date = locale.local_date(Clock.now())
-  var note = ""
+  var today = locale.local_date(Clock.now())
   var was_refused = false
 
-  live lacks_name = @was_refused and @engineer.is_blank()
+  live typed = unsigned.fields_for(number)
+  live date = @typed.date.date(@today)
+  live lacks_name = @was_refused and @typed.engineer.is_blank()
 
   fn sign(record: fn(Signature) -> Bool) {
     @was_refused = true
-    name = Name.of(@engineer.trim()) else return Window.focus("engineer")
+    name = Name.of(@typed.engineer.trim()) else return Window.focus("engineer")
     day = @date else return Window.focus("decision-date")
-    if record(Signature { engineer: name, date: day, note: @note.trim() }) {
-      (@engineer, @note, @was_refused) = ("", "", false)
+    if record(Signature { engineer: name, date: day, note: @typed.note.trim() }) {
+      unsigned.change(number, it => (it.engineer, it.note) = ("", ""))
+      @was_refused = false
     }
   }
 
@@ -128,7 +132,8 @@ view DecisionFields(number: Int, group: Group) {
         id="engineer"
         aria-invalid={@lacks_name}
         aria-describedby="engineer-problem"
-        value={edit @engineer}
+        value={@typed.engineer}
+        on.input={unsigned.change(number, it => it.engineer = copy value)}
       />
     </label>
     <small id="engineer-problem" class="danger">
@@ -138,10 +143,18 @@ view DecisionFields(number: Int, group: Group) {
   <DateField
     id="decision-date"
     label="Date"
-    date={edit @date}
+    date={@date}
+    on.enter={unsigned.change(number, it => it.date = :entered(value))}
     problem={if @was_refused and @date is none { invalid_date } else { none }}
   />
-  <label>"Note (optional)" <textarea rows="1" value={edit @note}></textarea></label>
+  <label>
+    "Note (optional)"
+    <textarea
+      rows="1"
+      value={@typed.note}
+      on.input={unsigned.change(number, it => it.note = copy value)}
+    ></textarea>
+  </label>
   <div class="row">
     <button
       disabled={not deciding.can_accept(group)}
@@ -156,7 +169,16 @@ view DecisionFields(number: Int, group: Group) {
   if not deciding.can_accept(group) { <small>{findings.refusal(group)}</small> }
 }
 
-view DateField(id: Literal, label: Str, edit date: time.Date?, problem: Text?) {
+view DateField(id: Literal, label: Str, date: time.Date?, problem: Text?, on.enter: time.Date?) {
+  // Only a field that's tied to a var reports an invalid date, rather than keep the last good one.
+  var in_field = date
+
+  task follow_date {
+    restart on date
+
+    @in_field = date
+  }
+
   <div>
     <label>
       {label}
@@ -165,7 +187,8 @@ view DateField(id: Literal, label: Str, edit date: time.Date?, problem: Text?) {
         type="date"
         aria-invalid={problem is not none}
         aria-describedby="{id}-problem"
-        value={edit @date}
+        value={edit @in_field}
+        on.input={on.enter(@in_field)}
       />
     </label>
     <small id="{id}-problem" class="danger">{problem else ""}</small>

@@ -400,3 +400,12 @@ test "a dent that takes the number of one that was undone doesn't take what was 
   tab.pointer_up()
   expect typed(tab) == afresh
 }
+
+test "a date can be half erased, and then typed again a key at a time" {
+  tab = open_tab("/")
+  pick(tab, "D3")
+  tab.focus("Date")
+  for key in ["backspace", "1", "2", "0", "9", "2", "0", "2", "6"] { tab.press(key) }
+  decide(tab, "Accept as is")
+  expect given(tab) == ["Accept as is ENG 12, Dec 9, 2026"]
+}
