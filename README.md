@@ -25,7 +25,7 @@ skin until D7 and D8 meet in the middle.
 
 If an entry was marked with the wrong tool, press **Change to a repair** or **Change to a dent** in
 its panel. It keeps its number, center, size and remarks, and loses any depth or trace. A dent that
-has a repair order can't be changed.
+has its own repair order, repaired or not, can't be changed.
 
 The chart is saved in the browser, and can be downloaded and opened elsewhere. `?` lists the keys.
 
@@ -87,7 +87,7 @@ The chart is saved in the browser, and can be downloaded and opened elsewhere. `
   to be taken back before its order can be withdrawn or replaced.
 - While that patch is gone or doesn't cover it, or if the mark is taken back, the dent is "Repair
   required" again. Another patch that covers it doesn't count until the dent is marked again.
-- **A dent that has an order can't be changed to a repair** until the order is withdrawn or
+- **A dent that has its own order can't be changed to a repair** until the order is withdrawn or
   replaced, since the change would close it. Nor can a repaired dent, whose order has to reopen if
   its patch goes.
 - An accepted dent can be changed. Its acceptance doesn't show on the repair, and is a lapsed one if
@@ -122,6 +122,7 @@ The chart is saved in the browser, and can be downloaded and opened elsewhere. `
 - An oval's or a rectangle's width is its shorter side. A trace's is the diameter of the largest
   circle that fits inside it without crossing any line of its outline, and may read 1 mm less. So
   **a broad dent with a thin tail goes by its broad part,** however sharp the tail is.
+- A trace's ends are joined by a straight line, so **a curved crease has to be traced out and back.**
 - A trace that encloses nothing, such as one straight stroke, is 0 wide.
 - A drag of only a few pixels counts as a click. With Trace, a click marks nothing and leaves Trace
   in hand, and the page says to zoom in. With Dent it makes an 80 × 80 oval, and with Repair a

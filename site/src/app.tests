@@ -78,3 +78,12 @@ test "Help says how to change an entry that was marked with the wrong tool" {
   tab.click("Help")
   expect tab.has_text(css("dialog"), "Change to a repair or Change to a dent keeps its number")
 }
+
+test "Help says how to trace a curved crease" {
+  tab = open_tab("/")
+  tab.click("Help")
+  expect tab.has_text(
+    css("dialog"),
+    "ends are joined by a straight line, so a curved crease has to be traced out and back.",
+  )
+}

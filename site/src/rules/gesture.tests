@@ -165,3 +165,9 @@ test "a shape of up to 44 straight sides keeps them all, however slowly it's tra
   path = crawled(corners, some_speed(edit rng))
   expect mismatch(path, draw(:freehand, path)) <= 2.0
 }
+
+test "a curved crease is narrow only if it's traced out and back, since its ends are joined" {
+  out = List.filled_by(181, degrees => toward((750, 1960), degrees, 90))
+  expect draw(:freehand, out).width() is 88..=90
+  expect draw(:freehand, out + out.reversed()).width() <= 1
+}

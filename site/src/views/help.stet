@@ -20,11 +20,17 @@ pub view Help(on.close) {
           "(S) are the lengthwise ribs, every {stringer_pitch} mm, numbered down the left and right "
           "from the crown. Rivets run along both, and around the windows and doors."
         </p>
+        <h3>"Tracing"</h3>
+        <p>
+          "A trace's ends are joined by a straight line, so a curved crease has to be traced out "
+          "and back. A click or a very short drag with Trace marks nothing, so zoom in on a small "
+          "dent."
+        </p>
         <h3>"The wrong tool"</h3>
         <p>
           "In an entry's panel, Change to a repair or Change to a dent keeps its number, center, "
-          "size and remarks, and drops any depth or trace. A dent that has a repair order can't be "
-          "changed."
+          "size and remarks, and drops any depth or trace. A dent that has its own repair order "
+          "can't be changed, even once it's repaired."
         </p>
         <h3>"Groups"</h3>
         <p>
