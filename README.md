@@ -80,13 +80,13 @@ The chart is saved in the browser, and can be downloaded and opened elsewhere. `
   takes the lowest-numbered of those. If only older patches cover it, the panel says that it needs a
   new one. This never happens by itself, since a dent on a patch may be new damage.
 - A repair date before the order's date is refused, and the panel says why. The same day is allowed.
-- A chart whose mark names an older patch or an earlier date still opens. That dent is "Repair
-  required", with the reason in its panel and its line, and can be marked again.
-- It's then "Repaired". Its line keeps its depth, its order, the patch and the date, and has no
-  clearances. The patch counts for other dents as any repair does. It's in no group, so its mark has
-  to be taken back before its order can be withdrawn or replaced.
+- A marked dent is "Repaired". Its line keeps its depth, its order, the patch and the date, and has
+  no clearances. The patch counts for other dents as any repair does. It's in no group, so its mark
+  has to be taken back before its order can be withdrawn or replaced.
 - While that patch is gone or doesn't cover it, or if the mark is taken back, the dent is "Repair
   required" again. Another patch that covers it doesn't count until the dent is marked again.
+- A chart whose mark names an older patch or an earlier date still opens. That dent is "Repair
+  required", with the reason in its panel and its line, and can be marked again.
 - **A dent that has its own order can't be changed to a repair** until the order is withdrawn or
   replaced, since the change would close it. Nor can a repaired dent, whose order has to reopen if
   its patch goes.
@@ -122,7 +122,7 @@ The chart is saved in the browser, and can be downloaded and opened elsewhere. `
 - An oval's or a rectangle's width is its shorter side. A trace's is the diameter of the largest
   circle that fits inside it without crossing any line of its outline, and may read 1 mm less. So
   **a broad dent with a thin tail goes by its broad part,** however sharp the tail is.
-- A trace's ends are joined by a straight line, so **a curved crease has to be traced out and back.**
+- A trace's ends are joined by a straight line, so a curved crease has to be traced out and back.
 - A trace that encloses nothing, such as one straight stroke, is 0 wide.
 - A drag of only a few pixels counts as a click. With Trace, a click marks nothing and leaves Trace
   in hand, and the page says to zoom in. With Dent it makes an 80 × 80 oval, and with Repair a
@@ -134,8 +134,8 @@ The chart is saved in the browser, and can be downloaded and opened elsewhere. `
   so as not to fill its rectangle still opens, and its size, location and rivet rows go by that too.
 - Tracing needs a pointer. Enter marks only ovals and rectangles, of those usual sizes.
 - A trace keeps at most 48 corners, which are chosen from the whole of its path. It always keeps its
-  farthest reach fore, aft and each way around. A shape of up to 44 straight sides keeps them all,
-  to within 2 mm, and a 600 mm round dent with four thin tails is within 5 mm.
+  farthest reach fore, aft and each way around. In tests at any speed, a shape of up to 44 straight
+  sides keeps them all to within 2 mm, and a 600 mm round dent with four thin tails is within 5 mm.
 - **A more detailed shape loses its slightest bends first.** Its curves become straight edges, and
   its shortest tails, tips and notches can go, since a thin tail takes three corners. A 600 mm round
   dent with 16 tails kept every tip, and lost 8 mm of its curve. With 24, it lost tails of 10 mm, or
@@ -232,7 +232,8 @@ Changing the chart:
 - No two entries have the same number. A new dent has no depth. Adding, changing or deleting an
   entry leaves the others, and the limits, alone. No drag changes a decision.
 - The corners that are chosen for a trace are places on its path, and reach as far as the path does
-  fore, aft and each way around. How closely they follow the rest of it is only tested.
+  fore, aft and each way around. That's after the path has been kept on the skin and near its start.
+  How closely they follow the rest of it is only tested.
 - Whatever is drawn with Trace is a trace, and a click with it marks nothing. Telling a click from a
   drag is only tested.
 - **An entry that's changed to a repair or a dent keeps its number, center, size and remarks,** and
@@ -246,13 +247,13 @@ Changing the chart:
 
 - **All that the page shows and does:** the drawing and its tags, the panel, the register's table
   and its printout, dragging, typing, Undo, files, saving and a second tab. That includes reading a
-  typed depth, turning a drag into an outline, keeping a decision while a field is typed in, and
-  acting on the right chart, group or entry. Printing is tested by its styles, and PDFs were looked
-  over by hand. That a chart outlasts a crash was tried by hand, and the tests check only where
-  it's saved.
+  typed depth, turning a drag into an outline, keeping a decision while a field is typed in,
+  keeping what's typed for just its own dent, and acting on the right chart, group or entry.
+  Printing is tested by its styles, and PDFs were looked over by hand. That a chart outlasts a crash
+  was tried by hand, and the tests check only where it's saved.
 - **Words and names:** a result's label, its reason, the wording of a location or a decision, which
-  changes a lapse names, the panel's figures and the spreadsheet's text. So are the names of
-  entries, groups, frames, stringers, rivet rows, doors and windows.
+  changes a lapse names, why a mark doesn't count, the panel's figures and the spreadsheet's text.
+  So are the names of entries, groups, frames, stringers, rivet rows, doors and windows.
 - The size and the center on a line of the register, and the depth, order, patch and date on a
   repaired dent's line.
 - **That a trace's width is at most 1 mm short.** It's compared with a slow search, with the largest
@@ -280,13 +281,16 @@ seconds if each is a 280 mm zigzag that encloses nothing, and 40 seconds if each
 zigzag. An acceptance of all 200 made a key no slower. The largest chart that was tried, with 100
 accepted traces among 100 repairs, saves as 1.3 MB.
 
+A trace's corners are chosen again at each move. That took about 6 ms after 2,000 moves, and 60 ms
+after 20,000, which is over five minutes of tracing without letting go.
+
 ## The code
 
 In site/src, rules/ has plain functions and their claims, and rules/assessment.stet is the place to
 start. rules/promises.stet has the claims that go from a chart to its register, edges.stet and
 polygons.stet define "close", and rules/proofs/ has their lemmas. rules/deciding.stet records
-decisions, and rules/standing.stet says what they come to. state/ has what the page remembers,
-drawing/ has the SVG, and views/ has the rest.
+decisions, and rules/standing.stet says what they come to. rules/tracing.stet chooses a trace's
+corners. state/ has what the page remembers, drawing/ has the SVG, and views/ has the rest.
 
 It uses Stet's look, icons, data_table, gestures, undo, uploads, dialog, menus, tabs, toasts,
 tooltips and shortcuts. It leaves out three parts that might have fitted:

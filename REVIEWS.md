@@ -1,5 +1,8 @@
 # Reviews
 
+The two reviews below are settled. Both bugs are fixed, and the owner had old patches, short drags
+and half-typed decisions changed. The other questions stay as built.
+
 ## 2027-01-08, at 68f6c4b
 
 **No bug was found.**
