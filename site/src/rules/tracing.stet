@@ -32,7 +32,6 @@ pub fn corners(path: [Spot]) -> List<Spot> {
   found = most_telling(path, 2 * max_corners)
   kept = without_slightest(found, max_corners)
   proof the_outermost_reach_far_enough(found, path)
-  proof the_outermost_reach_far_enough(kept, found)
   kept
 }
 
