@@ -104,11 +104,12 @@ pub fn mark_repaired(edit target: Chart, number: Int, date: time.Date) {
   claim every i, dent in (old target).entries {
     if dent.number == number {
       target.entries[i].mark()
-        == if patch_for(dent, (old target).entries) is some(patch) and not patches.is_before_order(date, dent) {
-          some(Mark { patch: patch.number, date })
-        } else {
-          dent.mark()
-        }
+        == if patch_for(dent, (old target).entries) is some(patch)
+            and not patches.is_before_order(date, dent) {
+              some(Mark { patch: patch.number, date })
+            } else {
+              dent.mark()
+            }
     }
   }
 

@@ -139,9 +139,9 @@ fn some_of(dents: [Dent]) -> Text {
 }
 
 table MarkFault | words: Str {
-  old_patch | "its patch isn't newer than the dent"
-  early_date | "it's dated before the order"
-  uncovered | "its patch is gone or doesn't cover it"
+  old_patch     | "its patch isn't newer than the dent"
+  early_date    | "it's dated before the order"
+  uncovered     | "its patch is gone or doesn't cover it"
 }
 
 // Why an unrepaired dent's mark doesn't count, if it has one.

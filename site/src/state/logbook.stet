@@ -47,7 +47,10 @@ pub fn change(make_change: fn(edit Chart), is_keystroke: Bool = false) {
   make_change(edit next)
   if next == @saved { return }
 
-  if not (is_keystroke and @is_typing) { @history.record(Version { chart: @saved, edition: @edition }) }
+  if not (is_keystroke and @is_typing) {
+    @history.record(Version { chart: @saved, edition: @edition })
+  }
+
   @is_typing = is_keystroke
   save(next)
 }

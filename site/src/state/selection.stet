@@ -17,6 +17,7 @@ var number: Int? = none
 var clicked: Entry? = none
 
 pub live entry = draft.shown.find(draft.number else @number else 0)
+
 pub live has_usual_size = @entry is some(now)
   and @clicked is some(made)
   and now.number == made.number

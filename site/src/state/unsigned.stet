@@ -9,7 +9,12 @@ pub fn Day.date(self, today: time.Date?) -> time.Date? {
   if self is :entered(date) { date } else { today }
 }
 
-pub data Fields { engineer: Text = "", date: Day = :today, note: Text = "", repair_date: Day = :today }
+pub data Fields {
+  engineer: Text = "",
+  date: Day = :today,
+  note: Text = "",
+  repair_date: Day = :today,
+}
 
 // The dent's number, and its fields.
 var kept: (Int, Fields)? = none
