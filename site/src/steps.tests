@@ -3,11 +3,50 @@ import json
 import test_tabs { BrowserTab, css, open_blank_tab }
 import ./rules/chart { Chart }
 
+pub const storage_key = "dent-chart"
+
+// The chart is put where earlier versions saved it, and stands in until the first change.
 pub fn open_chart(saved: Chart) -> BrowserTab {
   tab = open_blank_tab()
-  tab.store(:local, "dent-chart", json.encode(saved))
+  tab.store(:local, storage_key, json.encode(saved))
   tab.visit("/")
   tab
+}
+
+pub fn open_sized(width: Int, height: Int, has_touch: Bool = true) -> BrowserTab {
+  tab = open_blank_tab()
+  if has_touch { tab.add_touch_screen() }
+  tab.resize(width, height)
+  tab.visit("/")
+  tab
+}
+
+// This is none until the first change.
+pub fn stored_chart(tab: BrowserTab) -> Chart? {
+  json.decode<Chart>(try tab.stored(:unsent, storage_key))
+}
+
+// A tab that's asleep doesn't hear of the change.
+pub fn save_in_another_tab(tab: BrowserTab, other: Chart, is_heard: Bool = true) {
+  tab.store(:unsent, storage_key, json.encode(other), is_heard: is_heard)
+}
+
+pub fn open_file(tab: BrowserTab, contents: Str) {
+  tab.add_file("mine.json", "application/json", contents.bytes)
+  tab.type(css("input[type=file]"), "mine.json")
+}
+
+pub fn downloaded_chart(tab: BrowserTab) -> Text { download(tab, "The chart, to open later") }
+
+// The spreadsheet's lines, without their quotation marks.
+pub fn downloaded_spreadsheet(tab: BrowserTab) -> List<Text> {
+  download(tab, "The register, as a spreadsheet").replace("\"", "").lines().map(line => "{line}")
+}
+
+fn download(tab: BrowserTab, choice: Str) -> Text {
+  tab.click("Download")
+  tab.click(choice)
+  tab.downloads()[0].text()
 }
 
 pub fn point(tab: BrowserTab, x: Int, y: Int) { tab.point_at(css("#sheet"), F64(x), F64(y)) }
@@ -27,8 +66,31 @@ pub fn drag(tab: BrowserTab, path: [(Int, Int)]) {
 // Chooses an entry by its tag on the sheet.
 pub fn pick(tab: BrowserTab, tag: Str) { tab.click(css("#sheet .tag", showing: tag)) }
 
-// How many dents need review, need a repair, lack a depth, are accepted, pass and are repaired.
-pub fn totals(tab: BrowserTab) -> List<Text> { tab.texts(css(".side-panel .totals dd")) }
+// How many dents have each result.
+pub data Counts {
+  review: Int = 0,
+  ordered: Int = 0,
+  incomplete: Int = 0,
+  accepted: Int = 0,
+  pass: Int = 0,
+  repaired: Int = 0,
+}
+
+pub const example_totals = Counts { review: 6, incomplete: 1, pass: 4 }
+
+pub fn totals(tab: BrowserTab) -> Counts {
+  shown = tab.texts(css(".side-panel .totals dd"))
+  counts = shown.map(count => count.to_int() else panic("a total isn't a number"))
+  [review, ordered, incomplete, accepted, pass, repaired] =
+    counts[..] else panic("the six totals aren't showing")
+  Counts { review, ordered, incomplete, accepted, pass, repaired }
+}
+
+// Such as "Dent D3". It's none while the panel shows no entry.
+pub fn heading(tab: BrowserTab) -> Text? {
+  found = tab.texts(css(".side-panel h2"))
+  if found.is_empty() { none } else { found.join(" and ") }
+}
 
 pub fn verdict(tab: BrowserTab) -> Text { tab.texts(css(".banner [role=status]")).join("") }
 

@@ -1,5 +1,5 @@
 import test_tabs { css, open_tab, role }
-import ../steps { bounds_fields, hold, pick, totals }
+import ../steps { bounds_fields, example_totals, hold, pick, totals }
 
 with test_tabs
 
@@ -10,7 +10,7 @@ test "a dent can be marked, moved and deleted with the keys alone" {
   for name in ["shift+right", "left", "up"] { tab.press_in(css("#sheet"), name) }
   expect bounds_fields(tab) == ["3045", "1995", "80", "80"]
   tab.press("delete")
-  expect totals(tab) == ["6", "0", "1", "0", "4", "0"]
+  expect totals(tab) == example_totals
   tab.press("ctrl+z")
   tab.press("ctrl+z")
   pick(tab, "D14")

@@ -1,7 +1,10 @@
 import test_tabs { css, open_blank_tab, open_tab, role }
 import ../rules/cases { decided_chart }
 import ../rules/shapes { oval }
-import ../steps { drag, enter, open_chart, pick, totals }
+import ../steps {
+  Counts, downloaded_chart, downloaded_spreadsheet, drag, enter, example_totals, open_chart,
+  open_file, pick, storage_key, totals,
+}
 
 with test_tabs
 
@@ -9,48 +12,43 @@ test "a blank chart asks before it replaces work, keeps the limits, and can be u
   tab = open_tab("/")
   tab.click(role(:tab, "Limits"))
   enter(tab, "Spacing limit (mm)", "99")
-  for (answer, left) in [("Cancel", "6 0 1 0 4 0"), ("Replace", "0 0 0 0 0 0")] {
+  for (answer, left) in [("Cancel", example_totals), ("Replace", Counts {})] {
     tab.click("New")
     tab.click("Blank chart")
     tab.click(answer)
-    expect totals(tab).join(" ") == left and tab.value("Spacing limit (mm)") == "99"
+    expect totals(tab) == left and tab.value("Spacing limit (mm)") == "99"
   }
 
   tab.click(role(:tab, "Register"))
   expect tab.is_visible("No damage has been recorded.")
   tab.click(role(:tab, "Chart"))
   tab.click("Undo")
-  expect totals(tab) == ["6", "0", "1", "0", "4", "0"]
+  expect totals(tab) == example_totals
 }
 
 test "a downloaded chart opens in another browser" {
   tab = open_tab("/")
   pick(tab, "D9")
   tab.type("Depth (mm)", "1")
-  tab.click("Download")
-  tab.click("The chart, to open later")
+  saved = downloaded_chart(tab)
 
   other = open_tab("/", browser: "other")
-  other.add_file("mine.json", "application/json", tab.downloads()[0].body)
-  other.type(css("input[type=file]"), "mine.json")
-  expect totals(other) == ["6", "0", "0", "0", "5", "0"]
+  open_file(other, saved)
+  expect totals(other) == Counts { review: 6, pass: 5 }
 }
 
 test "a file that isn't a chart changes nothing" {
   tab = open_tab("/")
-  tab.add_file("odd.json", "application/json", each(`{}`, "hello").bytes)
-  tab.type(css("input[type=file]"), "odd.json")
+  open_file(tab, each(`{}`, "hello"))
   expect tab.is_visible("That file isn't a dent chart, so nothing has changed.")
-  expect totals(tab) == ["6", "0", "1", "0", "4", "0"]
+  expect totals(tab) == example_totals
 }
 
 test "the spreadsheet has the register's figures, and no live formula" {
   tab = open_tab("/")
   pick(tab, "D11")
   tab.type("Remarks", "=1+1")
-  tab.click("Download")
-  tab.click("The register, as a spreadsheet")
-  lines = tab.downloads()[0].text().replace("\"", "").lines().map(line => "{line}")
+  lines = downloaded_spreadsheet(tab)
   expect lines.size == 14
   expect lines[0].ends_with(
     "Depth (mm),To rivets (mm),Rivet row,To repair (mm),Repair,Group,Span (mm),Remarks,"
@@ -64,16 +62,16 @@ test "the spreadsheet has the register's figures, and no live formula" {
 
 test "a saved chart that can't be read is reported" {
   tab = open_tab("/")
-  tab.store(each(:local, :unsent), "dent-chart", "[broken")
+  tab.store(each(:local, :unsent), storage_key, "[broken")
   tab.reload()
   expect tab.has_text(css(".unreadable"), "couldn't be read")
 }
 
 test "a saved chart that can't be read can be downloaded from its warning" {
   tab = open_tab("/")
-  tab.store(:unsent, "dent-chart", `{"entries": [`)
+  tab.store(:unsent, storage_key, `{"entries": [`)
   tab.reload()
-  expect totals(tab) == ["6", "0", "1", "0", "4", "0"]
+  expect totals(tab) == example_totals
   tab.click(css(".unreadable button"))
   expect tab.downloads().map(file => file.text()) == [`{"entries": [`]
 }
@@ -89,8 +87,8 @@ test "the warning's download is the very text that was refused, wherever it was 
   tab = open_tab("/")
 
   // An earlier version saved in :local, and may have left another chart there.
-  tab.store(:local, "dent-chart", "[older")
-  tab.store(each(:local, :unsent), "dent-chart", text)
+  tab.store(:local, storage_key, "[older")
+  tab.store(each(:local, :unsent), storage_key, text)
   tab.reload()
   tab.click(css(".unreadable button"))
   expect tab.downloads()[0].body == text.bytes and tab.is_visible(css(".unreadable"))
@@ -103,9 +101,7 @@ test "a full chart says why it takes no more, and its register is whole" {
     _ = full.add(:dent, oval(1000 + i % 20 * 240, i / 20 * 400, 60, 60))
   }
 
-  tab = open_blank_tab()
-  tab.store(:local, "dent-chart", json.encode(full))
-  tab.visit("/")
+  tab = open_chart(full)
   tab.click("Dent")
   drag(tab, [(250, 2000)])
   expect tab.is_visible("A chart holds up to 200 entries.")
@@ -119,19 +115,20 @@ test "decisions outlast a reload and a download, and an edited depth isn't accep
   pick(tab, "D9")
   tab.type("Remarks", "Saved again.")
   tab.reload()
-  expect totals(tab) == ["2", "2", "1", "1", "4", "1"]
-  tab.click("Download")
-  tab.click("The chart, to open later")
-  saved = tab.downloads()[0].text()
+  decided = Counts { review: 2, ordered: 2, incomplete: 1, accepted: 1, pass: 4, repaired: 1 }
+  expect totals(tab) == decided
+  saved = downloaded_chart(tab)
   expect json.decode<Chart>(saved).entries.map(entry => entry.decision)
     == decided_chart().entries.map(entry => entry.decision)
 
   // Only D3's own depth is followed by its remarks.
-  (depth, expected) =
-    each(("3.40", "2 2 1 1 4 1"), ("5.00", "3 2 1 0 4 1"), ("null", "2 2 2 0 4 1"))
+  (depth, expected) = each(
+    ("3.40", decided),
+    ("5.00", Counts { ..decided, review: 3, accepted: 0 }),
+    ("null", Counts { ..decided, incomplete: 2, accepted: 0 }),
+  )
   edited = saved.replace(`"depth":3.40,"remarks"`, "\"depth\":{depth},\"remarks\"")
   other = open_tab("/", browser: "other")
-  other.add_file("mine.json", "application/json", edited.bytes)
-  other.type(css("input[type=file]"), "mine.json")
-  expect totals(other).join(" ") == expected
+  open_file(other, edited)
+  expect totals(other) == expected
 }

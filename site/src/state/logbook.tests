@@ -1,7 +1,6 @@
-import json
 import test_tabs { BrowserTab, css, open_blank_tab, open_tab, role }
 import ../rules/shapes { chart_of, oval }
-import ../steps { totals }
+import ../steps { Counts, example_totals, open_chart, save_in_another_tab, stored_chart, totals }
 
 with test_tabs
 
@@ -48,16 +47,14 @@ test "each burst of typing is its own step to undo, however the one before was l
 test "a change is saved where a crash can't take it" {
   tab = open_tab("/")
   type_a_burst(tab, "Aircraft")
-  expect (tab.stored(:unsent, "dent-chart") else "").contains(`"aircraft":"12"`)
+  expect stored_chart(tab)?.aircraft == "12"
 }
 
 test "a chart that an earlier version saved still opens, and its changes are kept" {
   set_time_limit(120s)
   earlier_chart = chart_of([(oval(200, 950, 90, 90), none), (oval(1200, 950, 90, 90), 1.0)])
-  tab = open_blank_tab()
-  tab.store(:local, "dent-chart", json.encode(earlier_chart))
-  tab.visit("/")
-  expect totals(tab) == ["0", "0", "1", "0", "1", "0"]
+  tab = open_chart(earlier_chart)
+  expect totals(tab) == Counts { incomplete: 1, pass: 1 }
   is_replaced = each(false, true)
   if is_replaced {
     for button in ["New", "Example chart", "Replace"] { tab.click(button) }
@@ -67,7 +64,7 @@ test "a chart that an earlier version saved still opens, and its changes are kep
 
   tab.reload()
   expect totals(tab)
-    == if is_replaced { ["6", "0", "1", "0", "4", "0"] } else { ["1", "0", "1", "0", "0", "0"] }
+    == if is_replaced { example_totals } else { Counts { review: 1, incomplete: 1 } }
   expect tab.browser_messages().is_empty()
 }
 
@@ -80,15 +77,15 @@ test "a change that can't be saved is reported, and is saved with the next one t
   tab.set_storage_full(false)
   type_a_burst(tab, "Remarks")
   tab.reload()
-  expect totals(tab) == ["7", "0", "1", "0", "3", "0"]
+  expect totals(tab) == Counts { review: 7, incomplete: 1, pass: 3 }
 }
 
 test "a tab that has been asleep doesn't erase what another has saved" {
   tab = open_tab("/")
   type_a_burst(tab, "Remarks")
   other = chart_of([(oval(200, 950, 90, 90), none)])
-  tab.store(:unsent, "dent-chart", json.encode(other), is_heard: false)
+  save_in_another_tab(tab, other, is_heard: false)
   tab.click(each("Undo", "Delete"))
   tab.reload()
-  expect totals(tab) == ["0", "0", "1", "0", "0", "0"]
+  expect totals(tab) == Counts { incomplete: 1 }
 }

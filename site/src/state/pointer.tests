@@ -1,5 +1,7 @@
 import test_tabs { BrowserTab, css, open_blank_tab, open_tab, wait }
-import ../steps { bounds_fields, checks, drag, enter, hold, pick, pixel, verdict }
+import ../steps {
+  bounds_fields, checks, drag, enter, heading, hold, open_sized, pick, pixel, verdict,
+}
 
 with test_tabs
 
@@ -90,14 +92,6 @@ fn swipe(tab: BrowserTab, from: (F64, F64), to: (F64, F64)) {
   tab.finger_up()
 }
 
-fn open_on_phone() -> BrowserTab {
-  tab = open_blank_tab()
-  tab.add_touch_screen()
-  tab.resize(390, 800)
-  tab.visit("/")
-  tab
-}
-
 fn has_marked_nothing(tab: BrowserTab) -> Bool {
   tab.count(css("#sheet [data-turn='0'] .mark")) == 13
     and tab.is_disabled("Undo")
@@ -107,7 +101,7 @@ fn has_marked_nothing(tab: BrowserTab) -> Bool {
 
 test "a crease that's too short to trace on a phone marks nothing, until it's zoomed in on" {
   set_time_limit(120s)
-  tab = open_on_phone()
+  tab = open_sized(390, 800)
   tab.tap("Trace")
   swipe(tab, (660.0, 2000.0), (850.0, 2000.0))
   expect has_marked_nothing(tab)
@@ -118,7 +112,7 @@ test "a crease that's too short to trace on a phone marks nothing, until it's zo
   tab.finger_up()
   tab.finger_up(finger: 2)
   swipe(tab, (660.0, 2000.0), (850.0, 2000.0))
-  expect tab.texts(css(".side-panel h2")) == ["Dent D14"] and tab.value("Size along") == "190"
+  expect heading(tab) == "Dent D14" and tab.value("Size along") == "190"
   tab.type("Depth (mm)", "1.4")
   expect verdict(tab) == "Engineer review The dent is too sharp."
 }
@@ -150,7 +144,7 @@ test "a click with Dent or Repair makes the usual size, and says so each time" {
 test "a stroke of any length is marked as it was drawn, or else the page says that it wasn't" {
   set_time_limit(300s)
   tool = each("Trace", "Dent", "Repair")
-  tab = open_on_phone()
+  tab = open_sized(390, 800)
   for mm in [0, 60, 190, 230, 400] {
     tab.tap(tool)
     swipe(tab, (600.0, 1500.0), (600.0 + F64(mm), 1500.0))
@@ -168,7 +162,7 @@ test "a stroke of any length is marked as it was drawn, or else the page says th
 
 test "the note on the usual size is in view on a phone" {
   set_time_limit(120s)
-  tab = open_on_phone()
+  tab = open_sized(390, 800)
   if each(true, false) { tab.resize(740, 360) }
   tab.tap(each("Dent", "Repair"))
   swipe(tab, (660.0, 2000.0), (850.0, 2000.0))
@@ -199,5 +193,5 @@ test "Enter marks the usual size with any tool, and has nothing to say" {
 test "a click that wavers doesn't move a dent" {
   tab = open_tab("/")
   drag(tab, [(1250, 1000), (1265, 1000)])
-  expect tab.texts(css(".side-panel h2")) == ["Dent D2"] and tab.is_disabled("Undo")
+  expect heading(tab) == "Dent D2" and tab.is_disabled("Undo")
 }

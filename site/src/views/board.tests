@@ -1,6 +1,9 @@
 import test_tabs { css, open_tab, role, wait }
 import ../rules/chart { Chart }
-import ../steps { checks, drag, hold, open_chart, pick, totals, verdict, bounds_fields }
+import ../steps {
+  Counts, bounds_fields, checks, drag, example_totals, heading, hold, open_chart, pick,
+  stored_chart, totals, verdict,
+}
 
 with test_tabs
 
@@ -8,7 +11,7 @@ test "a new dent is located at once, and waits for its depth" {
   tab = open_tab("/")
   tab.click("Dent")
   drag(tab, [(650, 1690), (810, 1810)])
-  expect tab.texts(css(".side-panel h2")) == ["Dent D14"]
+  expect heading(tab) == "Dent D14"
   expect bounds_fields(tab) == ["730", "1750", "160", "120"]
   expect tab.texts(css(".location strong")) == ["FR2–FR3, S2R–S1R"]
   expect verdict(tab) == "Depth missing Measure the depth of D14."
@@ -42,9 +45,9 @@ test "a repair beside a dent that had passed sends it for review" {
   tab = open_tab("/")
   tab.click("Repair")
   drag(tab, [(1380, 900), (1600, 1100)])
-  expect tab.texts(css(".side-panel h2")) == ["Repair R14"]
+  expect heading(tab) == "Repair R14"
   tab.click("All entries")
-  expect totals(tab) == ["7", "0", "1", "0", "3", "0"]
+  expect totals(tab) == Counts { review: 7, incomplete: 1, pass: 3 }
 }
 
 test "an outline is assessed while it's drawn, but isn't saved until it's let go" {
@@ -53,7 +56,7 @@ test "an outline is assessed while it's drawn, but isn't saved until it's let go
   hold(tab, [(650, 1700), (1100, 1800)])
   expect verdict(tab)
     == "Engineer review The dent is too large and too near rivets. Measure the depth of D14."
-  expect tab.stored(:unsent, "dent-chart") is none
+  expect stored_chart(tab) is none
 }
 
 test "an interrupted touch, or a second finger, leaves no mark" {
@@ -70,7 +73,7 @@ test "an interrupted touch, or a second finger, leaves no mark" {
     tab.finger_up(finger: 2)
   }
 
-  expect totals(tab) == ["6", "0", "1", "0", "4", "0"] and tab.is_disabled("Undo")
+  expect totals(tab) == example_totals and tab.is_disabled("Undo")
 }
 
 test "dragging a dent out of a chain frees the others, as one step to undo" {
@@ -78,9 +81,9 @@ test "dragging a dent out of a chain frees the others, as one step to undo" {
   drag(tab, [(4240, 2280), (4250, 2000), (4250, 1750)])
   expect bounds_fields(tab) == ["4250", "1750", "70", "70"]
   tab.click("All entries")
-  expect totals(tab) == ["3", "0", "1", "0", "7", "0"]
+  expect totals(tab) == Counts { review: 3, incomplete: 1, pass: 7 }
   tab.click("Undo")
-  expect totals(tab) == ["6", "0", "1", "0", "4", "0"] and tab.is_disabled("Undo")
+  expect totals(tab) == example_totals and tab.is_disabled("Undo")
 }
 
 test "a dent that's dragged off one edge comes back at the other" {
@@ -187,12 +190,12 @@ test "dragging the blank board below the skin doesn't move a dent" {
   tab = open_tab("/")
   tab.resize(900, 1200)
   drag(tab, [(1250, 5000), (1500, 5000)])
-  expect tab.is_disabled("Undo") and totals(tab) == ["6", "0", "1", "0", "4", "0"]
+  expect tab.is_disabled("Undo") and totals(tab) == example_totals
 }
 
 test "a press chooses or marks something just where the skin shows" {
   set_time_limit(180s)
-  (tool, heading) = each(("Select", "Dent D7"), ("Dent", "Dent D14"))
+  (tool, chosen) = each(("Select", "Dent D7"), ("Dent", "Dent D14"))
   tab = open_tab("/")
   tab.resize(900, 1200)
   tab.click(tool)
@@ -200,12 +203,12 @@ test "a press chooses or marks something just where the skin shows" {
   // These are a turn away from D3, R10, D13 and D9, and then past each end.
   for spot in [(4750, 4750), (3150, 4500), (5250, -1000), (3250, -750), (-90, 900), (6090, 900)] {
     drag(tab, [spot])
-    expect tab.texts(css(".side-panel h2")).is_empty()
+    expect heading(tab) is none
   }
 
   // D7 shows again in the faded strip past the seam.
   drag(tab, [(2250, 4080)])
-  expect tab.texts(css(".side-panel h2")) == [heading]
+  expect heading(tab) == chosen
 }
 
 test "a dent in the middle of a large patch can be clicked" {
@@ -216,7 +219,7 @@ test "a dent in the middle of a large patch can be clicked" {
   drag(tab, [(800, 1800)])
   tab.click("All entries")
   drag(tab, [(800, 1800)])
-  expect tab.texts(css(".side-panel h2")) == ["Dent D15"]
+  expect heading(tab) == "Dent D15"
 }
 
 test "a bent crease is as sharp as its arms" {

@@ -1,8 +1,10 @@
-import json
 import test_tabs { BrowserTab, css, open_tab, role, wait }
 import ../rules/cases
 import ../rules/example { example_chart }
-import ../steps { drag, enter, hold, open_chart, pick, totals, verdict }
+import ../steps {
+  Counts, downloaded_chart, drag, enter, heading, hold, open_chart, open_file, pick,
+  save_in_another_tab, totals, verdict,
+}
 
 with test_tabs
 
@@ -33,7 +35,7 @@ test "an acceptance is recorded with its stamp, date and note, and is one step t
   expect verdict(tab) == "Accepted The dent is too deep."
   expect given(tab) == ["Accept as is ENG 12, Jan 8, 2027 Inspect at each check"]
   tab.click("All entries")
-  expect totals(tab) == ["5", "0", "1", "1", "4", "0"]
+  expect totals(tab) == Counts { review: 5, incomplete: 1, accepted: 1, pass: 4 }
 
   tab.click("Undo")
   pick(tab, "D3")
@@ -121,7 +123,7 @@ test "a tab that has been asleep doesn't accept damage that it hasn't shown" {
   pick(tab, "D3")
   var other = example_chart()
   cases.change(edit other, 3, it => it.depth = 3.9)
-  tab.store(:unsent, "dent-chart", json.encode(other), is_heard: false)
+  save_in_another_tab(tab, other, is_heard: false)
   decide(tab, "Accept as is")
   expect tab.is_visible("Another tab has changed the chart. Check it, and try again.")
   expect given(tab).is_empty() and tab.value("Depth (mm)") == "3.90"
@@ -249,8 +251,7 @@ test "a file whose mark names an old patch or an early date opens, with its orde
   first = open_dented_patch()
   cover_with_new_patch(first)
   mark_on(first, "2027-01-08")
-  for button in ["Download", "The chart, to open later"] { first.click(button) }
-  saved = first.downloads()[0].text()
+  saved = downloaded_chart(first)
   (mark, fault) = each(
     (`"patch":1,"date":"2027-01-08"`, "its patch isn't newer than the dent"),
     (`"patch":15,"date":"2027-01-07"`, "it's dated before the order"),
@@ -258,8 +259,7 @@ test "a file whose mark names an old patch or an early date opens, with its orde
   edited = saved.replace(`"patch":15,"date":"2027-01-08"`, mark)
 
   tab = open_tab("/", browser: "other")
-  tab.add_file("mine.json", "application/json", edited.bytes)
-  tab.type(css("input[type=file]"), "mine.json")
+  open_file(tab, edited)
   expect tab.count(css(".entries li")) == 15
   tab.click(role(:tab, "Register"))
   reason = "The mark on D14 doesn't count: {fault}."
@@ -344,15 +344,15 @@ test "what's typed stays for as long as its dent is chosen" {
     }
     :dropped_drag_of_another => {
       hold(tab, [(1490, 2500), (1490, 2400)])
-      expect tab.texts(css(".side-panel h2")) == ["Dent D12"] and typed(tab) == afresh
+      expect heading(tab) == "Dent D12" and typed(tab) == afresh
       tab.press("escape")
       tab.pointer_up()
     }
     :refused_replacement => for button in ["New", "Blank chart", "Cancel"] { tab.click(button) }
-    :change_in_another_tab => tab.store(:unsent, "dent-chart", json.encode(example_chart()))
+    :change_in_another_tab => save_in_another_tab(tab, example_chart())
   }
 
-  expect tab.texts(css(".side-panel h2")) == ["Dent D3"] and typed(tab) == half_typed
+  expect heading(tab) == "Dent D3" and typed(tab) == half_typed
 }
 
 // Each of these ends at a dent with the same number, which may be quite another one.
@@ -381,7 +381,7 @@ test "nothing that's typed stays once its dent is left, or its number means anot
     :reload => tab.reload()
     :replacement => for button in ["New", "Example chart"] { tab.click(button) }
     :undone_replacement => tab.click("Undo")
-    :replacement_in_another_tab => tab.store(:unsent, "dent-chart", json.encode(other))
+    :replacement_in_another_tab => save_in_another_tab(tab, other)
   }
 
   pick(tab, "D3")
@@ -396,7 +396,7 @@ test "a dent that takes the number of one that was undone doesn't take what was 
   type_half(tab)
   for button in ["Undo", "Dent"] { tab.click(button) }
   hold(tab, [(950, 1700), (1050, 1800)])
-  expect tab.texts(css(".side-panel h2")) == ["Dent D14"] and typed(tab) == afresh
+  expect heading(tab) == "Dent D14" and typed(tab) == afresh
   tab.pointer_up()
   expect typed(tab) == afresh
 }

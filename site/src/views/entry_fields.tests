@@ -1,5 +1,5 @@
 import test_tabs { css, open_tab, role }
-import ../steps { checks, enter, pick, totals, verdict }
+import ../steps { Counts, checks, enter, example_totals, pick, totals, verdict }
 
 with test_tabs
 
@@ -74,9 +74,9 @@ test "deleting the middle of a chain lets its ends pass" {
   tab = open_tab("/")
   pick(tab, "D5")
   tab.click("Delete")
-  expect totals(tab) == ["3", "0", "1", "0", "6", "0"]
+  expect totals(tab) == Counts { review: 3, incomplete: 1, pass: 6 }
   tab.click("Undo")
-  expect totals(tab) == ["6", "0", "1", "0", "4", "0"]
+  expect totals(tab) == example_totals
 }
 
 test "two tabs keep each other's work, and can't undo it" {
@@ -88,7 +88,7 @@ test "two tabs keep each other's work, and can't undo it" {
   expect first.is_disabled("Undo")
   pick(first, "D3")
   first.click("Delete")
-  expect totals(second) == ["5", "0", "0", "0", "5", "0"]
+  expect totals(second) == Counts { review: 5, pass: 5 }
 }
 
 test "undoing a name leaves the depth that was typed before Escape" {
@@ -100,5 +100,5 @@ test "undoing a name leaves the depth that was typed before Escape" {
   tab.type("Inspected by", "Ines")
   tab.click(role(:tab, "Chart"))
   tab.click("Undo")
-  expect totals(tab) == ["7", "0", "1", "0", "3", "0"]
+  expect totals(tab) == Counts { review: 7, incomplete: 1, pass: 3 }
 }

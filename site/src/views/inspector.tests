@@ -1,12 +1,12 @@
 import test_tabs { css, open_tab, wait }
 import ../rules/shapes { chart_of, disc, without_rivet_limit }
-import ../steps { checks, drag, enter, open_chart, pick, totals, verdict }
+import ../steps { checks, drag, enter, example_totals, open_chart, pick, totals, verdict }
 
 with test_tabs
 
 test "the overview counts dents, and lists repairs too" {
   tab = open_tab("/")
-  expect totals(tab) == ["6", "0", "1", "0", "4", "0"]
+  expect totals(tab) == example_totals
   expect tab.count(css(".entries li")) == 13
   expect tab.texts(css(".entries li"))[..3] == [
     "R1 Old repair FR6–FR7, S1R–S1L",
@@ -57,7 +57,7 @@ test "choosing from the list zooms in, and a click on bare skin goes back to the
   wait(1s)
   expect tab.texts(css("#sheet .tag")) == ["D7 ✓", "D8 ✓"]
   drag(tab, [(2400, 250)])
-  expect totals(tab) == ["6", "0", "1", "0", "4", "0"]
+  expect totals(tab) == example_totals
 }
 
 test "a dent on a door has a failed row, which goes when it's moved off" {

@@ -4,18 +4,17 @@ import ../rules/cases
 import ../rules/chart { Chart }
 import ../rules/example { example_chart }
 import ../rules/shapes { chart_of, oval }
-import ../steps { bounds_fields, checks, drag, open_chart, pick, totals, verdict }
+import ../steps {
+  Counts, bounds_fields, checks, downloaded_chart, drag, heading, open_chart, pick,
+  save_in_another_tab, stored_chart, totals, verdict,
+}
 
 with test_tabs
 
 const to_repair = "Change to a repair"
 const to_dent = "Change to a dent"
 
-fn heading(tab: BrowserTab) -> Text { tab.texts(css(".side-panel h2")).join("") }
-
-fn saved(tab: BrowserTab) -> Chart {
-  json.decode<Chart>(tab.stored(:unsent, "dent-chart") else panic("nothing is saved"))
-}
+fn saved(tab: BrowserTab) -> Chart { stored_chart(tab) else panic("nothing is saved") }
 
 fn drawn_corners(tab: BrowserTab, number: Int) -> List<Text> {
   points = tab.attribute(css("#sheet [data-turn='0'] [data-entry='{number}'] .outline"), "points")
@@ -37,7 +36,7 @@ test "a changed dent stays chosen, and the totals, the register, a reload and a 
   expect tab.value("Remarks") == "Air bridge canopy. Check the frame from inside."
 
   if each(false, true) { tab.reload() } else { tab.click("All entries") }
-  expect totals(tab) == ["5", "0", "1", "0", "4", "0"]
+  expect totals(tab) == Counts { review: 5, incomplete: 1, pass: 4 }
   tab.click(role(:tab, "Register"))
   expect tab.count(css(".register-table tbody tr")) == 13
   expect register_line(tab, "R12").starts_with("R12 Old repair")
@@ -45,9 +44,7 @@ test "a changed dent stays chosen, and the totals, the register, a reload and a 
     .ends_with("130 × 100 – – – Air bridge canopy. Check the frame from inside.")
   expect register_line(tab, "D2").contains(" 1410 R12 ")
 
-  tab.click("Download")
-  tab.click("The chart, to open later")
-  expect json.decode<Chart>(tab.downloads()[0].text()).find(12)?.tag() == "R12"
+  expect json.decode<Chart>(downloaded_chart(tab)).find(12)?.tag() == "R12"
   tab.click(role(:tab, "Chart"))
   tab.click("Dent")
   drag(tab, [(250, 2000)])
@@ -181,7 +178,7 @@ test "a tab that has been asleep neither closes another's order nor reverses its
   var other = example_chart()
   is_ordered = each(true, false)
   if is_ordered { cases.order(edit other, 3) } else { other.change_kind(3, :repair) }
-  tab.store(:unsent, "dent-chart", json.encode(other), is_heard: false)
+  save_in_another_tab(tab, other, is_heard: false)
   tab.press_in(to_repair, "enter")
   expect saved(tab) == other and heading(tab) == if is_ordered { "Dent D3" } else { "Repair R3" }
   expect tab.count(css(".side-panel :focus:not(:disabled)")) == 1

@@ -1,5 +1,5 @@
 import test_tabs { css, open_tab, role }
-import ../steps { enter, pick, totals, verdict }
+import ../steps { Counts, enter, example_totals, pick, totals, verdict }
 
 with test_tabs
 
@@ -9,11 +9,11 @@ test "the spacing limit decides which dents are grouped" {
 
   // The hail dents are 91 mm and 94 mm apart, and either pair alone is too large.
   enter(tab, "Spacing limit (mm)", "92")
-  expect totals(tab) == ["5", "0", "1", "0", "5", "0"]
+  expect totals(tab) == Counts { review: 5, incomplete: 1, pass: 5 }
   enter(tab, "Spacing limit (mm)", "91")
-  expect totals(tab) == ["3", "0", "1", "0", "7", "0"]
+  expect totals(tab) == Counts { review: 3, incomplete: 1, pass: 7 }
   tab.click("Restore the standard limits")
-  expect totals(tab) == ["6", "0", "1", "0", "4", "0"] and tab.value("Spacing limit (mm)") == "100"
+  expect totals(tab) == example_totals and tab.value("Spacing limit (mm)") == "100"
 }
 
 test "each cell of the table sets its own limit" {
@@ -53,7 +53,7 @@ test "the loosest limits don't pass a dent that has no depth" {
   tab.click(role(:tab, "Limits"))
   enter(tab, "Max depth, side", "99.99")
   enter(tab, "Min width ÷ depth, side", "0")
-  expect totals(tab) == ["5", "0", "1", "0", "5", "0"]
+  expect totals(tab) == Counts { review: 5, incomplete: 1, pass: 5 }
   pick(tab, "D9")
   expect verdict(tab) == "Depth missing Measure the depth of D9."
 }
@@ -74,7 +74,7 @@ test "a depth limit can have a comma, but not an exponent" {
   tab.click(role(:tab, "Limits"))
   for text in ["1,5", "1e1"] {
     enter(tab, "Max depth, side", text)
-    expect totals(tab) == ["7", "0", "1", "0", "3", "0"]
+    expect totals(tab) == Counts { review: 7, incomplete: 1, pass: 3 }
   }
 }
 

@@ -5,7 +5,7 @@ import ../rules/deciding
 import ../rules/decision { Signature }
 import ../rules/example { example_chart }
 import ../rules/shapes { box, chart_of, disc, without_rivet_limit }
-import ../steps { enter, open_chart, pick }
+import ../steps { downloaded_spreadsheet, enter, heading, open_chart, pick }
 
 with test_tabs
 
@@ -68,7 +68,7 @@ test "a line leads to its entry on the chart" {
   tab = open_tab("/")
   tab.click(role(:tab, "Register"))
   tab.click("Show D12 on the chart")
-  expect tab.texts(css(".side-panel h2")) == ["Dent D12"]
+  expect heading(tab) == "Dent D12"
 }
 
 test "printing from the chart's screen gives the register" {
@@ -88,16 +88,10 @@ fn results(tab: BrowserTab) -> List<Text> {
   tab.texts(css(".register-table tbody tr > :nth-child(2)"))
 }
 
-fn spreadsheet(tab: BrowserTab) -> List<Text> {
-  tab.click("Download")
-  tab.click("The register, as a spreadsheet")
-  tab.downloads()[0].text().replace("\"", "").lines().map(line => "{line}")
-}
-
 test "a dent whose own figures are fine is told which neighbor fails its group" {
   tab = open_chart(chart_of([(disc(2140, 2000, 60), 0.5), (disc(2040, 2000, 60), 0.5)]))
   reason = "The group is too near rivets. D2 is 10 mm from FR5 (crown min 25)."
-  saved = spreadsheet(tab)
+  saved = downloaded_spreadsheet(tab)
   expect saved[1].starts_with("D1,Engineer review,{reason},") and saved[1].contains(",0.50,95,")
   expect saved[2].starts_with("D2,Engineer review,{reason},")
   if each(true, false) { tab.click(role(:tab, "Register")) } else { tab.set_printing(true) }
@@ -148,7 +142,7 @@ test "the register says when a minimum of 0 has switched a limit off" {
   for zone in ["crown", "side", "belly"] { enter(tab, "Min to rivets, {zone}", "0") }
 
   note = "The rivet limit is off for the crown, side and belly, where its minimum is 0."
-  saved = spreadsheet(tab)
+  saved = downloaded_spreadsheet(tab)
   expect saved.size == 2
     and saved[0].ends_with("Repair date,Limits off")
     and saved[1].ends_with(note)
@@ -189,7 +183,7 @@ test "an accepted line gives its broken limit, and who accepted it, when and why
   cases.accept(edit made, 3)
   tab = open_chart(made)
   reason = "The dent is too deep. D3 is 3.40 mm deep (side max 2.00)."
-  saved = spreadsheet(tab)[3]
+  saved = downloaded_spreadsheet(tab)[3]
   expect saved.starts_with("D3,Accepted,{reason},")
   expect saved.ends_with(",Accept as is,ENG 12,2027-01-08,Inspect at each check,,")
   if each(true, false) { tab.click(role(:tab, "Register")) } else { tab.set_printing(true) }
@@ -200,7 +194,7 @@ test "an accepted line gives its broken limit, and who accepted it, when and why
 
 test "the register has the six results in order, and a repaired line has its patch and date" {
   tab = open_chart(cases.decided_chart())
-  saved = spreadsheet(tab)[5]
+  saved = downloaded_spreadsheet(tab)[5]
   expect saved.starts_with("D5,Repaired,The dent is covered by R14.,")
   expect saved.ends_with(",Repair required,ENG 12,2027-01-08,Inspect at each check,R14,2027-02-03")
   if each(true, false) { tab.click(role(:tab, "Register")) } else { tab.set_printing(true) }

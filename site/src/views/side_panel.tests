@@ -1,5 +1,5 @@
 import test_tabs { css, open_tab, role }
-import ../steps { pick }
+import ../steps { heading, pick }
 
 with test_tabs
 
@@ -8,8 +8,7 @@ test "the keyboard goes from the list into an entry's panel, and back to that en
   listed = css(".entries button", showing: "D3")
   tab.press_in(listed, "enter")
   tab.press("tab")
-  expect tab.texts(css(".side-panel h2")) == ["Dent D3"]
-    and tab.is_focused(role(:button, "All entries"))
+  expect heading(tab) == "Dent D3" and tab.is_focused(role(:button, "All entries"))
   tab.press("enter")
   expect tab.is_focused(listed)
 }
@@ -22,8 +21,7 @@ test "whichever button opens an entry, Tab goes on in its panel" {
   if button != "Open D5" { tab.click(role(:tab, "Register")) }
   tab.press_in(button, "enter")
   tab.press("tab")
-  expect tab.texts(css(".side-panel h2")) == ["Dent D5"]
-    and tab.is_focused(role(:button, "All entries"))
+  expect heading(tab) == "Dent D5" and tab.is_focused(role(:button, "All entries"))
 }
 
 test "Escape in an entry's panel goes back to that entry in the list" {

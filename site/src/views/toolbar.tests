@@ -1,14 +1,7 @@
 import test_tabs { BoundingBox, BrowserTab, css, open_blank_tab }
+import ../steps { heading, open_sized }
 
 with test_tabs
-
-fn open_sized(width: Int, height: Int, has_touch: Bool = true) -> BrowserTab {
-  tab = open_blank_tab()
-  if has_touch { tab.add_touch_screen() }
-  tab.resize(width, height)
-  tab.visit("/")
-  tab
-}
 
 test "every tool is clear of the panel on a phone that's held sideways" {
   set_time_limit(180s)
@@ -22,7 +15,7 @@ test "every tool is clear of the panel on a phone that's held sideways" {
   tab.tap(css(".tool", text: "Repair"))
   tab.finger_down(css("#sheet"), 750.0, 1750.0)
   tab.finger_up()
-  expect tab.texts(css(".side-panel h2")) == ["Repair R14"]
+  expect heading(tab) == "Repair R14"
 }
 
 fn holds(outer: BoundingBox, inner: BoundingBox) -> Bool {
