@@ -64,12 +64,18 @@ pub fn results(made: Chart, numbers: [Int]) -> List<Text> {
   numbers.map(number => line_of(made, number).result())
 }
 
-// The example with each of the six results. D3 is accepted, and D5 is repaired by R14.
-pub fn decided_chart() -> Chart {
+// The example, in which D4, D5 and D6 have an order, and R14 lies over D5.
+pub fn patched_chart() -> Chart {
   var made = example_chart()
-  accept(edit made, 3)
   order(edit made, 4)
   add_repair(edit made, 4240, 2280, 120, 120)
+  made
+}
+
+// The example with each of the six results. D3 is accepted, and D5 is repaired by R14.
+pub fn decided_chart() -> Chart {
+  var made = patched_chart()
+  accept(edit made, 3)
   deciding.mark_repaired(edit made, 5, time.Date { year: 2027, month: 2, day: 3 })
   made
 }

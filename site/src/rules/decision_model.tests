@@ -1,5 +1,6 @@
-// A slow record of decisions, written from the ticket, for the slow register's charts. It keeps a
-// whole copy of the chart with each decision, and never reads a decision from the real one.
+// A slow record of decisions, for the slow register's charts in model.tests. It follows the rules
+// for decisions and repair marks in README.md. It keeps a whole copy of the chart with each
+// decision, and never reads a decision from the real one.
 import random
 import time
 import ./assessment { assess }
@@ -100,15 +101,26 @@ fn result_of(dent: Entry, open: Chart, book: Book) -> (Text, Bool) {
   (result, not stands and held.any(given => not given.is_order))
 }
 
+// An action's weight says how often it's drawn.
+table Action | weight: Int {
+  take_back  | 1
+  mark       | 3
+  withdraw   | 1
+  order      | 3
+  accept     | 4
+}
+
+const actions = Action.all.flat_map(each_one => List.filled(each_one.weight, each_one))
+
 // Takes a decision, or a mark, in both the chart and the book.
-fn decide(edit made: Chart, edit book: Book, dent: Entry, step: Int, choice: Int) {
+fn decide(edit made: Chart, edit book: Book, dent: Entry, step: Int, choice: Action) {
   open = without_repaired(made, book)
-  if choice == 0 {
+  if choice == :take_back {
     if edit book.get(dent.number) is some(given) { given.patch = none }
     return deciding.take_back_mark(edit made, dent.number)
   }
 
-  if choice < 4 {
+  if choice == :mark {
     patch =
       made.entries.first_where(other => other.number > dent.number and covers(other, dent))?.number
     if edit book.get(dent.number) is some(given) {
@@ -121,12 +133,12 @@ fn decide(edit made: Chart, edit book: Book, dent: Entry, step: Int, choice: Int
 
   if open.find(dent.number) is none { return }
   (chain, group) = (chain_of(dent, open), cases.group_of(made, dent.number))
-  if choice == 4 {
+  if choice == :withdraw {
     for link in chain { _ = book.swap_remove(link.number) }
     return deciding.withdraw(edit made, group)
   }
 
-  is_order = choice < 8
+  is_order = choice == :order
   is_allowed = faults_of(chain, open).any(fault => fault.1)
     and (is_order or chain.all(link => link.depth is not none))
   for link in chain {
@@ -141,21 +153,33 @@ fn decide(edit made: Chart, edit book: Book, dent: Entry, step: Int, choice: Int
   }
 }
 
+table Disturbance | weight: Int {
+  move            | 1
+  depth           | 1
+  zone_limits     | 1
+  spacing         | 1
+  remove          | 1
+  patch           | 3
+  put_back        | 2
+}
+
+const disturbances = Disturbance.all.flat_map(each_one => List.filled(each_one.weight, each_one))
+
 // Changes the damage or the limits, or puts them back as they first were.
 fn disturb(edit made: Chart, entry: Entry, first: Chart, edit rng: random.Rng) {
   (number, bounds) = (entry.number, entry.outline.bounds)
   depth = Depth.of(Hundredths.units(40 * rng.below(6)))
-  match rng.below(10) {
-    0 => cases.move(edit made, number, 0, [1, -1, 150, -150][rng.below(4)])
-    1 => cases.change(edit made, number, it => it.depth = depth)
-    2 => made.limits.for_zone(fuselage.Zone.all[rng.below(3)]) = some_limits(edit rng)
-    3 => made.limits.spacing = 1 + rng.below(200)
-    4 => made.remove(number)
-    5..=7 => {
+  match disturbances[rng.below(disturbances.size)] {
+    :move => cases.move(edit made, number, 0, [1, -1, 150, -150][rng.below(4)])
+    :depth => cases.change(edit made, number, it => it.depth = depth)
+    :zone_limits => made.limits.for_zone(fuselage.Zone.all[rng.below(3)]) = some_limits(edit rng)
+    :spacing => made.limits.spacing = 1 + rng.below(200)
+    :remove => made.remove(number)
+    :patch => {
       top = bounds.top + 1 - rng.below(4)
       _ = made.add(:repair, box(bounds.left, top, bounds.along, bounds.around + 2))
     }
-    else => {
+    :put_back => {
       made.limits = first.limits
       for was in first.entries {
         now = made.find(was.number) else continue
@@ -190,7 +214,7 @@ fn compare(seed: u64) -> Set<(Text, Bool)> {
     if made.entries.is_empty() { break }
     entry = copy made.entries[rng.below(made.entries.size)]
     if entry.kind == :dent and rng.below(3) > 0 {
-      decide(edit made, edit book, entry, step, rng.below(12))
+      decide(edit made, edit book, entry, step, actions[rng.below(actions.size)])
     } else {
       disturb(edit made, entry, first, edit rng)
     }

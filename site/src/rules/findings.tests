@@ -5,7 +5,7 @@ import ./shapes { chart_of, disc, oval, without_rivet_limit }
 import ./structure
 
 // A row of dents on the border between the belly and the side.
-fn group_of(depths: [Depth?]) -> Group {
+fn row_on_border(depths: [Depth?]) -> Group {
   dents = List.filled_by(depths.size, i => {
     outline = oval(100 + 30 * i, 600, 60, 60)
     survey.measure(Entry { number: i + 1, kind: :dent, outline, depth: depths[i] }, [])
@@ -14,17 +14,17 @@ fn group_of(depths: [Depth?]) -> Group {
   survey.assess_together(dents, limits.standard)
 }
 
-expect limits_used(group_of([1.0])) == "Strictest of the side and belly limits"
+expect limits_used(row_on_border([1.0])) == "Strictest of the side and belly limits"
 
 test "a reason gives every fault, and says which depths are missing" {
-  expect reason(group_of([3.0, none]))
+  expect reason(row_on_border([3.0, none]))
     == "The group is too deep, too sharp and too near rivets. Measure the depth of D2."
-  expect reason(group_of([none, none, none, 1.0, none, none, none]))
+  expect reason(row_on_border([none, none, none, 1.0, none, none, none]))
     == "The group is too near rivets. Measure the depth of 6 of its dents."
 }
 
 test "a known depth isn't ticked while a neighbor's is missing" {
-  found = checks(group_of([none, 1.0]))
+  found = checks(row_on_border([none, 1.0]))
   expect found.map(check => check.measured) == ["1.00 mm", "90 mm", "60", "0 mm", "No repairs"]
   expect found.map(check => check.outcome) == [:incomplete, :pass, :incomplete, :review, :pass]
 }
@@ -47,7 +47,7 @@ test "a group's verdict is that of its worst row, on or around any door or windo
 }
 
 test "a full reason gives each figure after the whole of the reason" {
-  expect full_reason(group_of([none, 2.4, 3.0, 3.0]), limits.standard)
+  expect full_reason(row_on_border([none, 2.4, 3.0, 3.0]), limits.standard)
     == "The group is too deep, too sharp and too near rivets. Measure the depth of D1. "
       + "D3 is 3.00 mm deep (side max 2.00). D3's width ÷ depth is 20 (side min 30). "
       + "D1 is 0 mm from S6R (side min 20)."

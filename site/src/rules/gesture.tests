@@ -1,6 +1,6 @@
 import random
 import ./gap
-import ./shapes { box }
+import ./shapes { box, crawled, toward }
 
 fn perform(edit target: Chart, job: Job, path: [(Int, Int)]) -> Outline {
   var made = Gesture(job, Spot { x: path[0].0, y: path[0].1 })
@@ -82,23 +82,6 @@ test "a trace that goes out, or out and back, along one line has no width" (
   expect draw(:freehand, if comes_back { out + out.reversed() } else { out }).width() == 0
 }
 
-// The whole millimeters that a pointer reports as it goes along each stroke, `step` at a time.
-fn crawled(corners: [(Int, Int)], step: F64) -> List<(Int, Int)> {
-  var path: List<(Int, Int)> = [corners[0]]
-  for i, (x, y) in corners[1..] {
-    (dx, dy) = (F64(x - corners[i].0), F64(y - corners[i].1))
-    moves = (dx.hypot(dy) / step).ceil().to_int_clamped()
-    for left in reverse 0..moves {
-      part = F64(left) / F64(moves)
-      path.push((x - whole(dx * part), y - whole(dy * part)))
-    }
-  }
-
-  path
-}
-
-fn whole(mm: F64) -> Int { mm.round().to_int_clamped() }
-
 test "a triangle keeps its tips at any speed" {
   triangle = [(1140, 1030), (1030, 970), (1210, 1107), (1140, 1030)]
   step = each(500.0, 2.0, 1.5, 1.4, 1.3, 1.2, 1.0, 0.5)
@@ -119,11 +102,6 @@ fn mismatch(path: [(Int, Int)], made: Outline) -> F64 {
   }
 
   F64(squared).sqrt() / 10.0
-}
-
-fn toward(from: (Int, Int), degrees: Int, mm: Int) -> (Int, Int) {
-  angle = F64(degrees).to_radians()
-  (from.0 + whole(F64(mm) * angle.cos()), from.1 + whole(F64(mm) * angle.sin()))
 }
 
 fn some_speed(edit rng: random.Rng) -> F64 { [0.5, 1.0, 1.3, 2.0, 7.5, 500.0][rng.below(6)] }

@@ -1,5 +1,5 @@
 import ./assessment { assess }
-import ./cases { add_dent, add_repair, change, line_of, mark, move, order, results }
+import ./cases { add_dent, add_repair, change, line_of, mark, move, order, patched_chart, results }
 import ./chart { Chart }
 import ./decision { Decision, Mark }
 import ./example { example_chart }
@@ -7,24 +7,16 @@ import ./shapes { box }
 import ./register
 import ./deciding
 
-// D4, D5 and D6 have an order, and R14 lies over D5.
-fn patched() -> Chart {
-  var made = example_chart()
-  order(edit made, 4)
-  add_repair(edit made, 4240, 2280, 120, 120)
-  made
-}
-
 fn repaired() -> Chart {
-  var made = patched()
+  var made = patched_chart()
   mark(edit made, 5)
   made
 }
 
 test "a patch repairs nothing by itself, and only the dent that it covers can be marked" {
-  var made = patched()
+  var made = patched_chart()
   mark(edit made, each(4, 6, 14))
-  expect made == patched() and results(made, [5]) == ["Repair required"]
+  expect made == patched_chart() and results(made, [5]) == ["Repair required"]
 }
 
 test "a repaired dent keeps its line, and no longer links its neighbors" {
@@ -56,7 +48,7 @@ test "a dent is repaired while its patch covers it, even with their edges meetin
 }
 
 test "another patch doesn't stand in for one that's gone, until the dent is marked again" {
-  var made = patched()
+  var made = patched_chart()
   add_repair(edit made, 4240, 2280, 80, 80)
   mark(edit made, 5)
   expect line_of(made, 5).patch == "R14"
@@ -77,7 +69,7 @@ test "a mark can be taken back, and withdrawing a neighbor's order leaves it alo
   expect results(made, [4, 5]) == ["Engineer review", "Repaired"]
   made = repaired()
   deciding.take_back_mark(edit made, 5)
-  expect made == patched()
+  expect made == patched_chart()
 }
 
 test "a patch across the seam repairs ordered dents on both sides, and not a new one on it" {

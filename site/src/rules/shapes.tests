@@ -1,4 +1,4 @@
-// Short ways for tests to write outlines and charts.
+// Short ways for tests to write outlines, charts and the paths of a pointer.
 import ./chart { Chart, Entry }
 import ./fuselage { Bounds, Extent }
 import ./limits { Depth }
@@ -30,3 +30,26 @@ pub fn chart_of(dents: [(Outline, Depth?)]) -> Chart {
 
   made
 }
+
+// The whole millimeters that a pointer reports as it goes along each stroke, `step` at a time.
+pub fn crawled(corners: [(Int, Int)], step: F64) -> List<(Int, Int)> {
+  var path: List<(Int, Int)> = [corners[0]]
+  for i, (x, y) in corners[1..] {
+    (dx, dy) = (F64(x - corners[i].0), F64(y - corners[i].1))
+    moves = (dx.hypot(dy) / step).ceil().to_int_clamped()
+    for left in reverse 0..moves {
+      part = F64(left) / F64(moves)
+      path.push((x - whole(dx * part), y - whole(dy * part)))
+    }
+  }
+
+  path
+}
+
+// The place that's this far from another, in this direction.
+pub fn toward(from: (Int, Int), degrees: Int, mm: Int) -> (Int, Int) {
+  angle = F64(degrees).to_radians()
+  (from.0 + whole(F64(mm) * angle.cos()), from.1 + whole(F64(mm) * angle.sin()))
+}
+
+fn whole(mm: F64) -> Int { mm.round().to_int_clamped() }

@@ -1,7 +1,6 @@
-import test_tabs { BrowserTab, css, open_blank_tab, open_tab, wait }
-import ../steps {
-  bounds_fields, checks, drag, enter, heading, hold, open_sized, pick, pixel, verdict,
-}
+import test_tabs { BrowserTab, css, open_tab, wait }
+import ../rules/shapes { crawled }
+import ../steps { bounds_fields, checks, drag, enter, heading, open_sized, pick, pixel, verdict }
 
 with test_tabs
 
@@ -10,18 +9,6 @@ fn open_at_d2() -> BrowserTab {
   tab.click(css("#entry-2"))
   wait(1s)
   tab
-}
-
-// Moves the pointer along each stroke, by `step` millimeters at a time.
-fn crawl(tab: BrowserTab, path: [(Int, Int)], step: F64) {
-  for i, (x, y) in path[1..] {
-    (dx, dy) = (F64(x - path[i].0), F64(y - path[i].1))
-    moves = (dx.hypot(dy) / step).ceil().to_int_clamped()
-    for left in reverse 0..moves {
-      part = F64(left) / F64(moves)
-      tab.point_at(css("#sheet"), F64(x) - dx * part, F64(y) - dy * part)
-    }
-  }
 }
 
 // Traces a 600 mm circle beside D2, starting at this angle, and then a tail, a pixel at a time.
@@ -38,9 +25,7 @@ fn trace_with_tail(degrees: F64, tip: (Int, Int)) -> BrowserTab {
   })
 
   tab.click("Trace")
-  hold(tab, circle)
-  crawl(tab, [circle[0], tip, circle[0]], pixel(tab))
-  tab.pointer_up()
+  drag(tab, circle + crawled([circle[0], tip, circle[0]], pixel(tab)))
   tab.type("Depth (mm)", "1")
   tab
 }
@@ -69,9 +54,8 @@ test "a triangle's tip is too near the rivets, however slowly it's traced" {
   tab = open_at_d2()
   tab.click("Delete")
   tab.click("Trace")
-  hold(tab, [(1140, 1030)])
-  crawl(tab, [(1140, 1030), (1030, 970), (1210, 1107), (1140, 1030)], each(500.0, pixel(tab)))
-  tab.pointer_up()
+  triangle = [(1140, 1030), (1030, 970), (1210, 1107), (1140, 1030)]
+  drag(tab, crawled(triangle, each(500.0, pixel(tab))))
   tab.type("Depth (mm)", "0.5")
   expect checks(tab)[3].contains("D14 to S4R") and millimeters(tab, 3) is 17..=19
   expect verdict(tab).starts_with("Engineer review")

@@ -1,9 +1,6 @@
 import test_tabs { css, open_tab, role, wait }
 import ../rules/chart { Chart }
-import ../steps {
-  Counts, bounds_fields, checks, drag, example_totals, heading, hold, open_chart, pick,
-  stored_chart, totals, verdict,
-}
+import ../steps { Counts, bounds_fields, checks, drag, example_totals, heading, hold, open_chart, pick, stored_chart, totals, verdict }
 
 with test_tabs
 

@@ -142,17 +142,14 @@ test "a date that's half erased, or isn't in the calendar, is refused and not pu
   expect tab.is_visible("Enter a valid date.") and given(tab).is_empty()
 }
 
-fn open_patched() -> BrowserTab {
-  var made = example_chart()
-  cases.order(edit made, 4)
-  cases.add_repair(edit made, 4240, 2280, 120, 120)
-  tab = open_chart(made)
+fn open_at_patched_d5() -> BrowserTab {
+  tab = open_chart(cases.patched_chart())
   tab.click(css("#entry-5"))
   tab
 }
 
 test "only the dent that a patch covers offers to be marked, and its date has to be valid" {
-  tab = open_patched()
+  tab = open_at_patched_d5()
   for (tag, is_offered) in [("D4", false), ("D6", false), ("D5", true)] {
     tab.click("Open {tag}")
     expect tab.is_visible("Mark repaired") == is_offered
@@ -165,7 +162,7 @@ test "only the dent that a patch covers offers to be marked, and its date has to
 }
 
 test "the keyboard marks a dent repaired and takes that back, each in one step to undo" {
-  tab = open_patched()
+  tab = open_at_patched_d5()
   tab.type("Date repaired", "2027-02-03")
   tab.press_in("Mark repaired", "enter")
   expect verdict(tab) == "Repaired The dent is covered by R14."
@@ -187,7 +184,7 @@ test "the keyboard marks a dent repaired and takes that back, each in one step t
 
 test "a finger can decide, mark and withdraw on a phone" {
   set_time_limit(120s)
-  tab = open_patched()
+  tab = open_at_patched_d5()
   tab.resize(375, 740)
   tab.type(name_field, "W".repeat(60))
   tab.tap("Accept as is")
@@ -305,7 +302,7 @@ test "a half-typed decision outlasts a look at Limits and the Register, for its 
 
 test "a repair date outlasts a look away too, even an empty one" {
   set_time_limit(120s)
-  tab = open_patched()
+  tab = open_at_patched_d5()
   date = each("2027-02-03", "")
   tab.type("Date repaired", date)
   look_away(tab)
