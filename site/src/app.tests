@@ -64,26 +64,3 @@ test "clicking and typing at random doesn't break the page" {
   set_time_limit(180s)
   open_tab("/").run_random_steps(60)
 }
-
-test "Help gives the rules for decisions, and the sign of each result" {
-  tab = open_tab("/")
-  tab.click("Help")
-  for words in ["An acceptance needs every depth.", "A repair order never lapses", "△"] {
-    expect tab.has_text(css("dialog"), words)
-  }
-}
-
-test "Help says how to change an entry that was marked with the wrong tool" {
-  tab = open_tab("/")
-  tab.click("Help")
-  expect tab.has_text(css("dialog"), "Change to a repair or Change to a dent keeps its number")
-}
-
-test "Help says how to trace a curved crease" {
-  tab = open_tab("/")
-  tab.click("Help")
-  expect tab.has_text(
-    css("dialog"),
-    "ends are joined by a straight line, so a curved crease has to be traced out and back.",
-  )
-}

@@ -6,7 +6,9 @@ import ./deciding
 import ./decision { Signature }
 import ./example { example_chart }
 import ./fuselage { Extent }
+import ./gesture { Gesture, Job, Pen, Spot }
 import ./limits { Depth }
+import ./outline { Outline }
 import ./register { Line }
 import ./shapes { box, disc }
 import ./survey { Group }
@@ -78,4 +80,17 @@ pub fn decided_chart() -> Chart {
   accept(edit made, 3)
   deciding.mark_repaired(edit made, 5, time.Date { year: 2027, month: 2, day: 3 })
   made
+}
+
+// Drags along the path, and returns the outline that this makes or changes.
+pub fn perform(edit target: Chart, job: Job, path: [(Int, Int)]) -> Outline {
+  var made = Gesture(job, Spot { x: path[0].0, y: path[0].1 })
+  for (x, y) in path { made.extend(Spot { x, y }) }
+  number = made.apply(edit target) else panic("the gesture did nothing")
+  target.find(number)?.outline else panic("the entry is missing")
+}
+
+pub fn draw(pen: Pen, path: [(Int, Int)]) -> Outline {
+  var blank = Chart()
+  perform(edit blank, :draw(pen), path)
 }

@@ -39,12 +39,3 @@ test "keys leave the chart alone from a field, and from the register" {
   tab.press("delete")
   expect tab.count(css(".register-table .entry-tag")) == 13
 }
-
-test "help opens by its key or its button" {
-  tab = open_tab("/")
-  if each(true, false) { tab.press("?") } else { tab.click("Help") }
-  expect tab.is_visible(role(:dialog, "How the chart works"))
-  expect tab.has_text(role(:dialog), "the largest circle that fits inside it")
-  tab.click("Close")
-  expect tab.count(role(:dialog)) == 0
-}

@@ -1,6 +1,8 @@
 import test_tabs { BrowserTab, css, open_blank_tab, open_tab, role }
 import ../rules/shapes { chart_of, oval }
-import ../steps { Counts, example_totals, open_chart, save_in_another_tab, stored_chart, totals }
+import ../steps {
+  Counts, example_totals, open_chart, pick, save_in_another_tab, stored_chart, totals,
+}
 
 with test_tabs
 
@@ -88,4 +90,28 @@ test "a tab that has been asleep doesn't erase what another has saved" {
   tab.click(each("Undo", "Delete"))
   tab.reload()
   expect totals(tab) == Counts { incomplete: 1 }
+}
+
+test "undoing a name leaves the depth that was typed before Escape" {
+  tab = open_tab("/")
+  pick(tab, "D2")
+  tab.type("Depth (mm)", "3")
+  tab.press("escape")
+  tab.click(role(:tab, "Register"))
+  tab.type("Inspected by", "Ines")
+  tab.click(role(:tab, "Chart"))
+  tab.click("Undo")
+  expect totals(tab) == Counts { review: 7, incomplete: 1, pass: 3 }
+}
+
+test "two tabs keep each other's work, and can't undo it" {
+  (first, second) = (open_tab("/"), open_tab("/"))
+  pick(first, "D9")
+  pick(second, "D3")
+  first.type("Depth (mm)", "1")
+  second.type("Depth (mm)", "1")
+  expect first.is_disabled("Undo")
+  pick(first, "D3")
+  first.click("Delete")
+  expect totals(second) == Counts { review: 5, pass: 5 }
 }

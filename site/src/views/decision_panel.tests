@@ -1,10 +1,7 @@
 import test_tabs { BrowserTab, css, open_tab, role, wait }
 import ../rules/cases
 import ../rules/example { example_chart }
-import ../steps {
-  Counts, downloaded_chart, drag, enter, heading, hold, open_chart, open_file, pick,
-  save_in_another_tab, totals, verdict,
-}
+import ../steps { Counts, downloaded_chart, drag, enter, heading, hold, open_chart, open_file, pick, save_in_another_tab, totals, verdict }
 
 with test_tabs
 

@@ -78,27 +78,3 @@ test "deleting the middle of a chain lets its ends pass" {
   tab.click("Undo")
   expect totals(tab) == example_totals
 }
-
-test "two tabs keep each other's work, and can't undo it" {
-  (first, second) = (open_tab("/"), open_tab("/"))
-  pick(first, "D9")
-  pick(second, "D3")
-  first.type("Depth (mm)", "1")
-  second.type("Depth (mm)", "1")
-  expect first.is_disabled("Undo")
-  pick(first, "D3")
-  first.click("Delete")
-  expect totals(second) == Counts { review: 5, pass: 5 }
-}
-
-test "undoing a name leaves the depth that was typed before Escape" {
-  tab = open_tab("/")
-  pick(tab, "D2")
-  tab.type("Depth (mm)", "3")
-  tab.press("escape")
-  tab.click(role(:tab, "Register"))
-  tab.type("Inspected by", "Ines")
-  tab.click(role(:tab, "Chart"))
-  tab.click("Undo")
-  expect totals(tab) == Counts { review: 7, incomplete: 1, pass: 3 }
-}
