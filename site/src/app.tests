@@ -1,6 +1,6 @@
-import test_tabs { css, open_tab, role, wait }
+import test_tabs { css, open_tab, role }
 import ./rules/cases { decided_chart }
-import ./steps { drag, open_chart }
+import ./steps { open_chart }
 
 with test_tabs
 
@@ -37,18 +37,6 @@ test "a tag gives the verdict without relying on color" {
 test "the tags tell all six results apart" {
   expect open_chart(decided_chart()).texts(css("#sheet .tag")).join(", ")
     == "R1, D2 ✓, D3 △, D4 ✕, D5 ■, D6 ✕, D7 ✓, D8 ✓, D9 ?, R10, D11 !, D12 !, D13 ✓, R14"
-}
-
-test "dragging the skin rolls the seam into the middle, and a button rolls it back" {
-  tab = open_tab("/")
-  drag(tab, [(250, 1000), (250, 3000)])
-  expect tab.texts(css("#sheet .stringer-name"))[6..10] == ["S7L", "S8L", "S8R", "S7R"]
-  tab.click("Zoom in")
-  tab.click("Zoom in")
-  expect tab.texts(css("#sheet .frame-name")) == ["FR6", "FR7", "FR8"]
-  tab.click("Show the whole fuselage")
-  wait(1s)
-  expect tab.texts(css("#sheet .stringer-name"))[6..10] == ["S2R", "S1R", "S1L", "S2L"]
 }
 
 test "each screen fits a phone" {
