@@ -21,6 +21,8 @@ pub fn open_sized(width: Int, height: Int, has_touch: Bool = true) -> BrowserTab
   tab
 }
 
+pub fn open_on_desktop() -> BrowserTab { open_sized(1280, 800, has_touch: false) }
+
 // This is none until the first change.
 pub fn stored_chart(tab: BrowserTab) -> Chart? {
   json.decode<Chart>(try tab.stored(:unsent, storage_key))

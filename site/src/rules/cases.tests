@@ -3,7 +3,7 @@ import time
 import ./assessment { assess }
 import ./chart { Chart, Entry }
 import ./deciding
-import ./decision { Signature }
+import ./decision { Decision, Mark, Signature }
 import ./example { example_chart }
 import ./fuselage { Extent }
 import ./gesture { Gesture, Job, Pen, Spot }
@@ -36,6 +36,13 @@ pub fn withdraw(edit made: Chart, number: Int) {
 }
 
 pub fn mark(edit made: Chart, number: Int) { deciding.mark_repaired(edit made, number, day) }
+
+// Gives the dent an order of 8 January and a mark on this day of January, as an edited file could.
+pub fn write_mark(edit made: Chart, number: Int, patch: Int, day_of_month: Int) {
+  date = day.plus_days(day_of_month - day.day) else panic("there's no such day")
+  ordered = Decision { signature: stamp, ruling: :repair(Mark { patch, date }) }
+  change(edit made, number, it => it.decision = copy ordered)
+}
 
 pub fn change(edit made: Chart, number: Int, make_change: fn(edit Entry)) {
   var entry = made.find(number) else panic("there's no such entry")

@@ -1,7 +1,6 @@
 import ./assessment { assess }
 import ./cases { add_dent, add_repair, change, line_of, mark, move, order, patched_chart, results }
 import ./chart { Chart }
-import ./decision { Decision, Mark }
 import ./example { example_chart }
 import ./shapes { box }
 import ./register
@@ -130,12 +129,7 @@ test "marking takes the first of the newer patches, and no date before the order
 test "a mark that was edited by hand counts only with a newer patch, and a date that isn't early" {
   (patch, day) = (each(1, 14, 15, 16), each(7, 8, 9))
   var made = dented_patch()
-  edited = Mark { patch, date: time.Date { year: 2027, month: 1, day } }
-  change(edit made, 14, it => it.decision = Decision {
-    signature: cases.stamp,
-    ruling: :repair(edited),
-  })
-
+  cases.write_mark(edit made, 14, patch, day)
   line = line_of(made, 14)
   if patch >= 15 and day >= 8 {
     expect (line.result(), line.patch) == ("Repaired", "R{patch}")

@@ -3,8 +3,8 @@ import test_tabs { BrowserTab, css, open_tab, role, wait }
 import ../rules/chart { Chart }
 import ../rules/shapes { crawled }
 import ../steps {
-  Counts, bounds_fields, checks, drag, enter, example_totals, heading, hold, open_chart, open_sized,
-  pick, pixel, stored_chart, totals, verdict,
+  Counts, bounds_fields, checks, drag, enter, example_totals, heading, hold, open_chart,
+  open_on_desktop, open_sized, pick, pixel, stored_chart, totals, verdict,
 }
 
 with test_tabs
@@ -89,6 +89,13 @@ test "a trace can run off the edge of the drawing" {
   expect bounds_fields(tab) == ["730", "0", "160", "120"]
   expect checks(tab)[1..3]
     == ["✓ Span end to end 200 mm max 300", "✓ Width ÷ depth D14 is 79 mm wide 39 min 25"]
+}
+
+test "a trace stays within 1,000 mm of its start" {
+  tab = open_on_desktop()
+  tab.click("Trace")
+  drag(tab, [(500, 1700), (2000, 1700), (2000, 1800), (500, 1800)])
+  expect heading(tab) == "Dent D14" and bounds_fields(tab) == ["1000", "1750", "1000", "100"]
 }
 
 test "a bent crease is as sharp as its arms" {
@@ -280,6 +287,20 @@ test "the note on the usual size goes once a size is entered, or another entry i
   expect size_note(tab) != ""
   if each(true, false) { enter(tab, "Size around", "90") } else { pick(tab, "D2") }
   expect size_note(tab) == ""
+}
+
+test "the note on the usual size outlasts a move and a look at Limits, but not leaving its entry" {
+  set_time_limit(120s)
+  tab = open_on_desktop()
+  tab.click("Dent")
+  drag(tab, [(750, 1750)])
+  enter(tab, "Aft of FR1", "760")
+  expect tab.value("Aft of FR1") == "760" and size_note(tab) != ""
+  for name in ["Limits", "Damage"] { tab.click(role(:tab, name)) }
+  expect size_note(tab) != ""
+  tab.click("All entries")
+  pick(tab, "D14")
+  expect heading(tab) == "Dent D14" and size_note(tab) == ""
 }
 
 test "Enter marks the usual size with any tool, and has nothing to say" {

@@ -1,7 +1,11 @@
+import json
 import test_tabs { BrowserTab, css, open_tab, role, wait }
 import ../rules/cases
 import ../rules/example { example_chart }
-import ../steps { Counts, downloaded_chart, drag, enter, heading, hold, open_chart, open_file, pick, save_in_another_tab, totals, verdict }
+import ../steps {
+  Counts, downloaded_chart, drag, enter, heading, hold, open_chart, open_file, open_on_desktop,
+  pick, save_in_another_tab, totals, verdict,
+}
 
 with test_tabs
 
@@ -265,6 +269,61 @@ test "a file whose mark names an old patch or an early date opens, with its orde
   expect verdict(tab) == "Repaired The dent is covered by R15."
 }
 
+fn resize_along(tab: BrowserTab, tag: Str, along: Str) {
+  pick(tab, tag)
+  enter(tab, "Size along", along)
+}
+
+test "a new order removes a mark that had stopped counting, so its patch doesn't bring it back" {
+  set_time_limit(120s)
+  tab = open_on_desktop()
+  pick(tab, "D3")
+  tab.type("Date", "2027-01-08")
+  decide(tab, "Repair required")
+  tab.click("Repair")
+  drag(tab, [(4750, 750)])
+  pick(tab, "D3")
+  mark_on(tab, "2027-01-08")
+  expect verdict(tab) == "Repaired The dent is covered by R14."
+
+  resize_along(tab, "R14", "180")
+  pick(tab, "D3")
+  ordered =
+    "Repair required The dent is too deep and too near a repair. A repair is ordered for D3."
+  expect verdict(tab)
+    == "{ordered} The mark on D3 doesn't count: its patch is gone or doesn't cover it."
+  expect tab.count(css(".marked")) == 1 and not tab.is_visible("Mark repaired")
+  expect tab.is_visible(
+    "It can be marked repaired once the rectangle around it lies wholly inside one new repair."
+  )
+
+  tab.type(name_field, "ENG 14")
+  tab.type("Date", "2027-01-09")
+  tab.click(role(:button, "Repair required"))
+  expect given(tab) == ["Repair required ENG 14, Jan 9, 2027"] and tab.count(css(".marked")) == 0
+
+  resize_along(tab, "R14", "200")
+  pick(tab, "D3")
+  expect verdict(tab) == ordered and tab.is_visible("Mark repaired")
+}
+
+test "a mark that has several faults is said to have the first: an old patch, then an early date" {
+  set_time_limit(120s)
+  (patch, day, fault) = each(
+    (20, 7, "it's dated before the order"),
+    (20, 8, "its patch is gone or doesn't cover it"),
+    (1, 7, "its patch isn't newer than the dent"),
+  )
+  var made = example_chart()
+  cases.write_mark(edit made, 3, patch, day)
+  tab = open_on_desktop()
+  open_file(tab, json.encode(made))
+  pick(tab, "D3")
+  expect verdict(tab)
+    == "Repair required The dent is too deep. A repair is ordered for D3. "
+      + "The mark on D3 doesn't count: {fault}."
+}
+
 fn typed(tab: BrowserTab) -> List<Text> {
   [name_field, "Date", "Note (optional)"].map(field => tab.value(field))
 }
@@ -393,6 +452,57 @@ test "a dent that takes the number of one that was undone doesn't take what was 
   expect heading(tab) == "Dent D14" and typed(tab) == afresh
   tab.pointer_up()
   expect typed(tab) == afresh
+}
+
+test "what's typed outlasts another tab's change to its dent's depth, but not to its outline" {
+  set_time_limit(120s)
+  (tab, other) = (open_on_desktop(), open_on_desktop())
+  for each_tab in [tab, other] { pick(each_tab, "D3") }
+  type_half(tab)
+  if each(true, false) {
+    other.type("Depth (mm)", "3.5")
+    expect tab.value("Depth (mm)") == "3.50" and typed(tab) == half_typed
+  } else {
+    for x in ["4751", "4750"] {
+      enter(other, "Aft of FR1", x)
+      expect tab.value("Aft of FR1") == x and typed(tab) == afresh
+    }
+  }
+}
+
+test "a move in this tab isn't taken for another tab's change to the outline" {
+  set_time_limit(120s)
+  (tab, other) = (open_tab("/"), open_tab("/"))
+  for each_tab in [tab, other] { pick(each_tab, "D3") }
+  type_half(tab)
+  enter(tab, "Aft of FR1", "4740")
+  if each(true, false) { tab.click("Undo") }
+  other.type("Depth (mm)", "3.5")
+  expect tab.value("Depth (mm)") == "3.50" and typed(tab) == half_typed
+}
+
+test "undoing a replacement starts afresh even if both charts have the same dent, and so does Redo" {
+  set_time_limit(120s)
+  var other = example_chart()
+  other.remove(2)
+  tab = open_chart(other)
+  for button in ["New", "Example chart", "Replace"] { tab.click(button) }
+  wait(1s)
+  pick(tab, "D3")
+  for button in ["Undo", "Redo"] {
+    type_half(tab)
+    tab.click(button)
+    expect heading(tab) == "Dent D3" and typed(tab) == afresh
+  }
+}
+
+test "recording a decision empties the name and the note, and keeps the date" {
+  tab = open_on_desktop()
+  pick(tab, "D3")
+  type_half(tab)
+  tab.click(role(:button, "Repair required"))
+  expect given(tab) == ["Repair required ENG 12, Jan 5, 2027 Inspect at each check"]
+  expect typed(tab) == ["", "2027-01-05", ""]
 }
 
 test "a date can be half erased, and then typed again a key at a time" {

@@ -1,5 +1,5 @@
 import test_tabs { css, open_tab, role }
-import ../steps { Counts, checks, enter, example_totals, pick, totals, verdict }
+import ../steps { Counts, checks, enter, example_totals, open_on_desktop, pick, totals, verdict }
 
 with test_tabs
 
@@ -68,6 +68,17 @@ test "a dent can be placed and sized by numbers" {
     "✓ Width ÷ depth D2 is 50 mm wide 41 min 25",
     "! To rivets D2 to FR3 10 mm min 15",
   ]
+}
+
+test "a dent that's placed past the nose or the tail is moved back onto the skin" {
+  tab = open_on_desktop()
+  pick(tab, "D2")
+  for (typed, shown, frame) in [("0", "70", "FR1"), ("6000", "5930", "FR13")] {
+    enter(tab, "Aft of FR1", typed)
+    expect tab.value("Aft of FR1") == shown
+    expect checks(tab)[3] == "! To rivets D2 to {frame} 0 mm min 20"
+    expect verdict(tab) == "Engineer review The dent is too near rivets."
+  }
 }
 
 test "deleting the middle of a chain lets its ends pass" {

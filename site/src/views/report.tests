@@ -5,7 +5,7 @@ import ../rules/deciding
 import ../rules/decision { Signature }
 import ../rules/example { example_chart }
 import ../rules/shapes { box, chart_of, disc, without_rivet_limit }
-import ../steps { downloaded_spreadsheet, enter, heading, open_chart, pick }
+import ../steps { downloaded_spreadsheet, enter, heading, open_chart, open_on_desktop, pick }
 
 with test_tabs
 
@@ -33,6 +33,18 @@ test "the register has every entry, with those for an engineer first" {
     == "R1 Old repair FR6–FR7, S1R–S1L 250 mm aft of FR6, 125 mm from S1R "
       + "toward S1L 320 × 200 – – – Doubler over a lightning strike."
   expect lines[2].contains("0.80 60 S2L") and lines[9].contains("G2 spans 190")
+}
+
+test "the register can be sorted by depth, and is printed whole in that order" {
+  tab = open_on_desktop()
+  tab.click(role(:tab, "Register"))
+  tab.click(css(".register-table th button", text: "Depth"))
+  for is_printing in [false, true] {
+    tab.set_printing(is_printing)
+    listed = tab.texts(css(".register-table .entry-tag"))
+    expect listed[..10].join(" ") == "D6 D4 D12 D5 D8 D11 D7 D2 D13 D3"
+    expect listed[10..].join(" ") == "R1 D9 R10"
+  }
 }
 
 test "the register follows the chart and the limits" {
