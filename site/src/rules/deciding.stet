@@ -78,12 +78,6 @@ pub fn withdraw(edit target: Chart, group: Group) {
   target.set_decisions(entry => if group.has(entry.number) { none } else { entry.decision })
 }
 
-// The patch that the dent would be marked repaired by, if it can be.
-pub fn patch_for(dent: Entry, entries: [Entry]) -> Entry? {
-  if not dent.has_order() or not patches.is_unrepaired(dent, entries) { return none }
-  patches.first_over(dent, entries)
-}
-
 // Whether the charts differ in nothing but the mark on this dent's order.
 spec fn differ_only_in_mark(before: Chart, after: Chart, number: Int) -> Bool {
   after.limits == before.limits
@@ -103,20 +97,13 @@ pub fn mark_repaired(edit target: Chart, number: Int, date: time.Date) {
   claim differ_only_in_mark(old target, target, number)
   claim every i, dent in (old target).entries {
     if dent.number == number {
-      target.entries[i].mark()
-        == if patch_for(dent, (old target).entries) is some(patch)
-            and not patches.is_before_order(date, dent) {
-              some(Mark { patch: patch.number, date })
-            } else {
-              dent.mark()
-            }
+      attempt = patches.new_mark(dent, date, old target)
+      target.entries[i].mark() == if attempt is :allowed(mark) { some(mark) } else { dent.mark() }
     }
   }
 
   dent = target.find(number) else return
-  patch = patch_for(dent, target.entries) else return
-  if patches.is_before_order(date, dent) { return }
-  set_mark(edit target, number, Mark { patch: patch.number, date })
+  if patches.new_mark(dent, date, target) is :allowed(mark) { set_mark(edit target, number, mark) }
 }
 
 pub fn take_back_mark(edit target: Chart, number: Int) {

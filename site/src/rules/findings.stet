@@ -138,32 +138,27 @@ fn some_of(dents: [Dent]) -> Text {
   in_words(dents.map(dent => dent.entry.tag()))
 }
 
-table MarkFault | words: Str {
-  old_patch     | "its patch isn't newer than the dent"
-  early_date    | "it's dated before the order"
-  uncovered     | "its patch is gone or doesn't cover it"
-}
-
-// Why an unrepaired dent's mark doesn't count, if it has one.
-fn fault_in_mark(dent: Entry) -> MarkFault? {
-  mark = try dent.mark()
-  if not patches.is_newer(mark.patch, dent) { return :old_patch }
-  if patches.is_before_order(mark.date, dent) { :early_date } else { :uncovered }
+table why_not_counted(fault: patches.Fault) -> Str {
+  :old_patch  => "its patch isn't newer than the dent"
+  :early_date => "it's dated before the order"
+  :uncovered  => "its patch is gone or doesn't cover it"
 }
 
 // The sentences that follow a reason, if an order holds the group or an acceptance has lapsed.
-pub fn on_decisions(group: Group, standing: Standing) -> List<Text> {
+pub fn on_decisions(group: Group, standing: Standing, entries: [Entry]) -> List<Text> {
   var sentences = List<Text>()
   ordered = group.dents.filter(dent => dent.entry.has_order())
   if not ordered.is_empty() {
     sentences.push("A repair is ordered for {some_of(ordered)}.")
   }
 
-  // A dent whose mark counts is in no group.
-  for fault in MarkFault.all {
-    marked = ordered.filter(dent => fault_in_mark(dent.entry) == fault)
+  for fault in patches.Fault.all {
+    marked = ordered.filter(dent => {
+      dent.entry.mark() is some(mark) and patches.fault_in(mark, dent.entry, entries) == fault
+    })
+
     if not marked.is_empty() {
-      sentences.push("The mark on {some_of(marked)} doesn't count: {fault.words}.")
+      sentences.push("The mark on {some_of(marked)} doesn't count: {why_not_counted(fault)}.")
     }
   }
 

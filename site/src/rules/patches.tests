@@ -144,3 +144,15 @@ test "a mark that was edited by hand counts only with a newer patch, and a date 
   mark(edit made, 14)
   expect line_of(made, 14).patch == "R15"
 }
+
+test "a new mark is refused for the fault that it would have under the newest patch over its dent" {
+  var made = dented_patch()
+  dent = made.find(14) else panic("the dent has gone")
+  early = time.Date { year: 2027, month: 1, day: 7 }
+  expect new_mark(dent, cases.day, made) == :allowed(Mark { patch: 15, date: cases.day })
+  expect new_mark(dent, early, made) == :refused(:early_date)
+  for number in [15, 16] { made.remove(number) }
+  expect new_mark(dent, cases.day, made) == :refused(:old_patch)
+  made.remove(1)
+  expect new_mark(dent, cases.day, made) == :refused(:uncovered)
+}

@@ -53,23 +53,22 @@ pub fn lines(chart: Chart, assessed: Assessment) -> List<Line> {
       if dent.entry == entry {
         at = assessed.group_of[position]
         reports(result[i], dent, assessed.groups[at])
-          and result[i].reason
-            == reason_for(assessed.groups[at], assessed.standings[at], chart.limits)
+          and result[i].reason == reason_for(assessed.groups[at], assessed.standings[at], chart)
       }
     }
   }
 
   names = group_names(assessed.groups)
   reasons = List.filled_by(assessed.groups.size, i => {
-    reason_for(assessed.groups[i], assessed.standings[i], chart.limits)
+    reason_for(assessed.groups[i], assessed.standings[i], chart)
   })
 
   chart.entries.map(entry => line_for(entry, assessed, names, reasons))
 }
 
-fn reason_for(group: Group, standing: Standing, table: limits.Table) -> Text {
-  var sentences = findings.on_decisions(group, standing)
-  sentences.insert(0, findings.full_reason(group, table))
+fn reason_for(group: Group, standing: Standing, chart: Chart) -> Text {
+  var sentences = findings.on_decisions(group, standing, chart.entries)
+  sentences.insert(0, findings.full_reason(group, chart.limits))
   sentences.join(" ")
 }
 

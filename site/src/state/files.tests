@@ -1,7 +1,10 @@
 import test_tabs { css, open_blank_tab, open_tab, role }
 import ../rules/cases { decided_chart }
 import ../rules/shapes { oval }
-import ../steps { Counts, downloaded_chart, downloaded_spreadsheet, drag, enter, example_totals, open_chart, open_file, pick, storage_key, totals }
+import ../steps {
+  Counts, downloaded_chart, downloaded_spreadsheet, drag, enter, example_totals, open_chart,
+  open_file, pick, storage_key, totals,
+}
 
 with test_tabs
 

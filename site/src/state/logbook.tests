@@ -1,6 +1,8 @@
 import test_tabs { BrowserTab, css, open_blank_tab, open_tab, role }
 import ../rules/shapes { chart_of, oval }
-import ../steps { Counts, example_totals, open_chart, pick, save_in_another_tab, stored_chart, totals }
+import ../steps {
+  Counts, example_totals, open_chart, pick, save_in_another_tab, stored_chart, totals,
+}
 
 with test_tabs
 

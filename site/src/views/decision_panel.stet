@@ -33,7 +33,9 @@ pub view DecisionPanel(entry: Entry, group: Group?) {
         }
       </div>
     }
-    if entry.has_order() { <Marking entry={entry}/> }
+    if entry.has_order() and entry.decision is some(order) {
+      <Marking entry={entry} ordered_on={order.signature.date}/>
+    }
     if can_decide and group is some(shown) {
       if can_withdraw { <h3 class="again">"Replace the decision"</h3> }
       <DecisionFields number={entry.number} group={shown}/>
@@ -53,12 +55,16 @@ view Recorded(entry: Entry, label: Str) {
   </p>
 }
 
-view Marking(entry: Entry) {
+view Marking(entry: Entry, ordered_on: time.Date) {
   var today = locale.local_date(Clock.now())
   var was_refused = false
 
   live date = unsigned.fields_for(entry.number).repair_date.date(@today)
-  live problem = repair_date_problem(@date, entry)
+  live problem: Text? = match @date.map(day => patches.new_mark(entry, day, draft.shown)) {
+    none => invalid_date
+    some(:refused(fault)) => why_refused(fault, ordered_on)
+    some(:allowed(_) | :no_open_order) => none
+  }
 
   fn mark_repaired() {
     @was_refused = @problem is not none
@@ -77,33 +83,34 @@ view Marking(entry: Entry) {
       <button on.click={decisions.take_back_mark(entry.number)}>"Take back"</button>
     </div>
   }
-  if deciding.patch_for(entry, draft.shown.entries) is some(patch) {
-    <DateField
-      id="repair-date"
-      label="Date repaired"
-      date={@date}
-      on.enter={unsigned.change(entry.number, it => it.repair_date = :entered(value))}
-      problem={if @was_refused { @problem } else { none }}
-    />
-    <div class="row">
-      <button on.click={mark_repaired()}>"Mark repaired"</button>
-      <small>"{patch.tag()} covers it."</small>
-    </div>
-  } else if draft.assessed.status_on(entry.number) != :repaired {
-    <small>
-      if draft.shown.entries.any(patch => patches.covers(patch, entry)) {
-        "It needs a new patch. One that's older than the dent can't repair it."
-      } else {
-        "It can be marked repaired once the rectangle around it lies wholly inside one new repair."
-      }
-    </small>
+
+  // No rule refuses the order's own date, so this asks only whether there's a patch that will do.
+  match patches.new_mark(entry, ordered_on, draft.shown) {
+    :allowed(mark) => {
+      <DateField
+        id="repair-date"
+        label="Date repaired"
+        date={@date}
+        on.enter={unsigned.change(entry.number, it => it.repair_date = :entered(value))}
+        problem={if @was_refused { @problem } else { none }}
+      />
+      <div class="row">
+        <button on.click={mark_repaired()}>"Mark repaired"</button>
+        <small>"{findings.patch_tag(mark)} covers it."</small>
+      </div>
+    }
+    :refused(fault) => <small>{why_refused(fault, ordered_on)}</small>
+    :no_open_order => {}
   }
 }
 
-fn repair_date_problem(date: time.Date?, dent: Entry) -> Text? {
-  day = date else return invalid_date
-  if not patches.is_before_order(day, dent) { return none }
-  "A repair can't be dated before its order, which is {locale.date(try dent.decision?.signature.date)}."
+fn why_refused(fault: patches.Fault, ordered_on: time.Date) -> Text {
+  match fault {
+    :old_patch => "It needs a new patch. One that's older than the dent can't repair it."
+    :early_date => "A repair can't be dated before its order, which is {locale.date(ordered_on)}."
+    :uncovered =>
+      "It can be marked repaired once the rectangle around it lies wholly inside one new repair."
+  }
 }
 
 // This isn't a form, since Enter in a field mustn't choose between the two decisions.

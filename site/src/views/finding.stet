@@ -1,5 +1,6 @@
 // A group's verdict, and the figures that it rests on.
 import ../drawing/marks { tone }
+import ../rules/chart { Entry }
 import ../rules/decision { Mark }
 import ../rules/findings
 import ../rules/standing { Standing }
@@ -7,12 +8,12 @@ import ../rules/status
 import ../rules/survey { Group }
 import ../state/selection
 
-pub view Banner(group: Group, standing: Standing) {
+pub view Banner(group: Group, standing: Standing, entries: [Entry]) {
   <div class="banner {tone(standing.status)}">
     <div role="status">
       <strong>{standing.status.label}</strong>
       <p>{findings.reason(group)}</p>
-      for i, sentence in findings.on_decisions(group, standing) key i { <p>{sentence}</p> }
+      for i, sentence in findings.on_decisions(group, standing, entries) key i { <p>{sentence}</p> }
     </div>
     if group.dents.size > 1 {
       <div class="members">

@@ -34,7 +34,7 @@ pub view Inspector(entry: Entry) {
   </header>
   <KindButton entry={entry}/>
   if @group is some(group) and @standing is some(standing) {
-    <Banner group={group} standing={standing}/>
+    <Banner group={group} standing={standing} entries={draft.shown.entries}/>
   } else if entry.kind == :dent and entry.mark() is some(mark) {
     <RepairedBanner mark={mark}/>
   }

@@ -4,7 +4,10 @@ import ../rules/cases
 import ../rules/chart { Chart }
 import ../rules/example { example_chart }
 import ../rules/shapes { chart_of, oval }
-import ../steps { Counts, bounds_fields, checks, downloaded_chart, drag, heading, open_chart, pick, save_in_another_tab, stored_chart, totals, verdict }
+import ../steps {
+  Counts, bounds_fields, checks, downloaded_chart, drag, heading, open_chart, pick,
+  save_in_another_tab, stored_chart, totals, verdict,
+}
 
 with test_tabs
 
