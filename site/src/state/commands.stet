@@ -1,9 +1,9 @@
 // What the keys do.
 import extra/gestures
 import widgets/shortcuts
-import ./draft
 import ./logbook
 import ./pointer
+import ./preview
 import ./screen
 import ./selection
 import ./viewport
@@ -32,7 +32,7 @@ pub fn press(event: KeyEvent) {
     :dent => pointer.take_up(:oval)
     :trace => pointer.take_up(:freehand)
     :repair => pointer.take_up(:patch)
-    :cancel => if draft.is_open or pointer.pen is not none {
+    :cancel => if preview.is_open or pointer.pen is not none {
       pointer.take_up(none)
     } else {
       selection.clear()
@@ -40,7 +40,7 @@ pub fn press(event: KeyEvent) {
     :help => screen.show_help(true)
 
     // In the middle of a drag, these take back just the drag.
-    :delete | :undo | :redo if draft.is_open => pointer.abandon()
+    :delete | :undo | :redo if preview.is_open => pointer.abandon()
     :delete => selection.delete()
     :undo => logbook.step_back()
     :redo => logbook.step_forward()
@@ -49,7 +49,7 @@ pub fn press(event: KeyEvent) {
 
 // These keys work while the drawing has the focus.
 pub fn press_on_sheet(event: KeyEvent) {
-  if draft.is_open or event.ctrl or event.meta or event.alt { return }
+  if preview.is_open or event.ctrl or event.meta or event.alt { return }
   if event.key == "Enter" {
     pointer.mark_middle()
   } else if event.key == "Backspace" {

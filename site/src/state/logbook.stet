@@ -5,7 +5,7 @@ import ../rules/assessment { assess }
 import ../rules/chart { Chart, Entry }
 import ../rules/example { example_chart }
 import ../rules/widths { Widths }
-import ./unsigned
+import ./decision_form
 
 const key = "dent-chart"
 
@@ -80,7 +80,9 @@ fn travel(is_back: Bool) {
   has_moved = if is_back { @history.undo(edit next) } else { @history.redo(edit next) }
   if not has_moved { return }
 
-  unsigned.forget_unless(number => next.edition == @edition and next.chart.find(number) is not none)
+  decision_form.forget_unless(
+    number => next.edition == @edition and next.chart.find(number) is not none
+  )
   @edition = next.edition
   save(next.chart)
 }
@@ -93,7 +95,9 @@ fn save(next: Chart) {
 
 fn follow_outside_change() {
   // Another tab may have replaced the chart, so only its outline can tell that a dent is the same.
-  unsigned.forget_unless(number => @saved.find(number)?.outline == @last_seen.find(number)?.outline)
+  decision_form.forget_unless(
+    number => @saved.find(number)?.outline == @last_seen.find(number)?.outline
+  )
   @last_seen = @saved
   @known_widths = @known_widths.updated(@saved)
   @history.clear()

@@ -3,7 +3,7 @@ import extra/gestures
 import widgets/toasts
 import ../rules/chart { max_entries }
 import ../rules/gesture { Gesture, Job, Pen, Spot }
-import ./draft
+import ./preview
 import ./selection
 import ./viewport
 
@@ -34,7 +34,7 @@ pub fn press(event: PointerEvent) {
   if event.touch or event.pen { take_focus(event) }
   viewport.hold_still()
   @pointers.press(event)
-  draft.discard()
+  preview.discard()
   @held = none
 
   // A second finger turns whatever the first was doing into a pinch.
@@ -58,7 +58,7 @@ pub fn move(event: PointerEvent) {
   motion = @pointers.move(event)
   if edit @held is some(held) {
     if held.id == event.id { held.gesture.extend(spot_under(event)) }
-    if motion is not none { draft.show(held.gesture) }
+    if motion is not none { preview.show(held.gesture) }
   } else {
     viewport.follow(motion else return)
   }
@@ -71,7 +71,7 @@ pub fn lift(event: PointerEvent) {
     return
   }
 
-  if draft.is_open { return finish(gesture) }
+  if preview.is_open { return finish(gesture) }
   if gesture.as_click() is some(click) { return finish(click, was_click: true) }
   toasts.show("Nothing was marked. Zoom in, and drag all the way around the dent.")
 }
@@ -83,7 +83,7 @@ pub fn mark_middle() {
 }
 
 fn finish(gesture: Gesture, was_click: Bool = false) {
-  changed = draft.keep(gesture)
+  changed = preview.keep(gesture)
   if gesture.job is :draw(used) | :place(used) {
     if changed is some(number) { selection.choose_new(number, was_click) }
     put_down(used, has_drawn: changed is not none)
@@ -105,7 +105,7 @@ fn put_down(used: Pen, has_drawn: Bool) {
 pub fn abandon() {
   @pointers = gestures.Pointers.new()
   @held = none
-  draft.discard()
+  preview.discard()
 }
 
 pub fn turn_wheel(event: PointerEvent) {

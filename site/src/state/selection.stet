@@ -1,8 +1,8 @@
 // The entry that the person is working on, and what the side panel shows.
 import ../rules/chart { Entry }
-import ./draft
+import ./decision_form
 import ./logbook
-import ./unsigned
+import ./preview
 import ./viewport
 
 pub table Panel | label: Str {
@@ -16,7 +16,7 @@ var number: Int? = none
 // The chosen entry, if a click has just made it.
 var clicked: Entry? = none
 
-pub live entry = draft.shown.find(draft.number else @number else 0)
+pub live entry = preview.shown.find(preview.number else @number else 0)
 
 pub live has_usual_size = @entry is some(now)
   and @clicked is some(made)
@@ -40,7 +40,7 @@ pub fn choose_new(made: Int, was_click: Bool) {
 
 pub fn clear() {
   (@number, @clicked) = (none, none)
-  unsigned.forget()
+  decision_form.forget()
 }
 
 // Chooses an entry, and brings it into close view.

@@ -7,14 +7,14 @@ import ../drawing/sheet { Sheet }
 import ../rules/gesture { Pen }
 import ../rules/tags
 import ../state/commands
-import ../state/draft
 import ../state/logbook
 import ../state/pointer
+import ../state/preview
 import ../state/selection
 import ../state/viewport
 
 pub view Board() {
-  live layout = tags.place(draft.shown.entries, viewport.current, chosen: selection.entry?.number)
+  live layout = tags.place(preview.shown.entries, viewport.current, chosen: selection.entry?.number)
 
   task follow_size {
     await page.watch_rect("#board", box => if box is some(seen) {
@@ -28,8 +28,8 @@ pub view Board() {
       role="application"
       tabindex="0"
       aria-label="Unrolled fuselage"
-      chart={draft.shown}
-      assessed={draft.assessed}
+      chart={preview.shown}
+      assessed={preview.assessed}
       camera={viewport.current}
       layout={@layout}
       on.keydown={commands.press_on_sheet(event)}
@@ -41,7 +41,7 @@ pub view Board() {
       on.wheel={pointer.turn_wheel(event)}
     >
       if selection.entry is some(entry) {
-        <Dimensions assessed={draft.assessed} number={entry.number} camera={viewport.current}/>
+        <Dimensions assessed={preview.assessed} number={entry.number} camera={viewport.current}/>
         <Handles
           entry={entry}
           camera={viewport.current}

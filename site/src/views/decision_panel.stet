@@ -7,15 +7,15 @@ import ../rules/decision { Name, Signature }
 import ../rules/findings
 import ../rules/patches
 import ../rules/survey { Group }
+import ../state/decision_form
 import ../state/decisions
-import ../state/draft
-import ../state/unsigned
+import ../state/preview
 
 const invalid_date = "Enter a valid date."
 
 // A repaired dent is in no group.
 pub view DecisionPanel(entry: Entry, group: Group?) {
-  live label = findings.own_decision(entry, draft.assessed.status_on(entry.number))
+  live label = findings.own_decision(entry, preview.assessed.status_on(entry.number))
 
   can_withdraw = group is some(shown) and shown.dents.any(dent => dent.entry.decision is not none)
   can_decide = group is some(shown) and deciding.can_decide(shown)
@@ -59,8 +59,8 @@ view Marking(entry: Entry, ordered_on: time.Date) {
   var today = locale.local_date(Clock.now())
   var was_refused = false
 
-  live date = unsigned.fields_for(entry.number).repair_date.date(@today)
-  live problem: Text? = match @date.map(day => patches.new_mark(entry, day, draft.shown)) {
+  live date = decision_form.fields_for(entry.number).repair_date.date(@today)
+  live problem: Text? = match @date.map(day => patches.new_mark(entry, day, preview.shown)) {
     none => invalid_date
     some(:refused(fault)) => why_refused(fault, ordered_on)
     some(:allowed(_) | :no_open_order) => none
@@ -85,13 +85,13 @@ view Marking(entry: Entry, ordered_on: time.Date) {
   }
 
   // No rule refuses the order's own date, so this asks only whether there's a patch that will do.
-  match patches.new_mark(entry, ordered_on, draft.shown) {
+  match patches.new_mark(entry, ordered_on, preview.shown) {
     :allowed(mark) => {
       <DateField
         id="repair-date"
         label="Date repaired"
         date={@date}
-        on.enter={unsigned.change(entry.number, it => it.repair_date = :entered(value))}
+        on.enter={decision_form.change(entry.number, it => it.repair_date = :entered(value))}
         problem={if @was_refused { @problem } else { none }}
       />
       <div class="row">
@@ -118,7 +118,7 @@ view DecisionFields(number: Int, group: Group) {
   var today = locale.local_date(Clock.now())
   var was_refused = false
 
-  live typed = unsigned.fields_for(number)
+  live typed = decision_form.fields_for(number)
   live date = @typed.date.date(@today)
   live lacks_name = @was_refused and @typed.engineer.is_blank()
 
@@ -127,7 +127,7 @@ view DecisionFields(number: Int, group: Group) {
     name = Name.of(@typed.engineer.trim()) else return Window.focus("engineer")
     day = @date else return Window.focus("decision-date")
     if record(Signature { engineer: name, date: day, note: @typed.note.trim() }) {
-      unsigned.change(number, it => (it.engineer, it.note) = ("", ""))
+      decision_form.change(number, it => (it.engineer, it.note) = ("", ""))
       @was_refused = false
     }
   }
@@ -140,7 +140,7 @@ view DecisionFields(number: Int, group: Group) {
         aria-invalid={@lacks_name}
         aria-describedby="engineer-problem"
         value={@typed.engineer}
-        on.input={unsigned.change(number, it => it.engineer = copy value)}
+        on.input={decision_form.change(number, it => it.engineer = copy value)}
       />
     </label>
     <small id="engineer-problem" class="danger">
@@ -151,7 +151,7 @@ view DecisionFields(number: Int, group: Group) {
     id="decision-date"
     label="Date"
     date={@date}
-    on.enter={unsigned.change(number, it => it.date = :entered(value))}
+    on.enter={decision_form.change(number, it => it.date = :entered(value))}
     problem={if @was_refused and @date is none { invalid_date } else { none }}
   />
   <label>
@@ -159,7 +159,7 @@ view DecisionFields(number: Int, group: Group) {
     <textarea
       rows="1"
       value={@typed.note}
-      on.input={unsigned.change(number, it => it.note = copy value)}
+      on.input={decision_form.change(number, it => it.note = copy value)}
     ></textarea>
   </label>
   <div class="row">

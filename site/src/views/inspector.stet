@@ -4,7 +4,7 @@ import ../drawing/airframe { Airframe }
 import ../rules/chart { Entry }
 import ../rules/fuselage { Bounds }
 import ../rules/structure
-import ../state/draft
+import ../state/preview
 import ../state/selection
 import ./decision_panel { DecisionPanel }
 import ./entry_fields { BoundsFields, DepthField, RemarksField }
@@ -13,8 +13,8 @@ import ./kind_button { KindButton }
 import ./toolbar { IconButton }
 
 pub view Inspector(entry: Entry) {
-  live group = draft.assessed.group_with(entry.number)
-  live standing = draft.assessed.standing_on(entry.number)
+  live group = preview.assessed.group_with(entry.number)
+  live standing = preview.assessed.standing_on(entry.number)
 
   <header id="entry-heading" class="row" tabindex="-1">
     <IconButton
@@ -34,7 +34,7 @@ pub view Inspector(entry: Entry) {
   </header>
   <KindButton entry={entry}/>
   if @group is some(group) and @standing is some(standing) {
-    <Banner group={group} standing={standing} entries={draft.shown.entries}/>
+    <Banner group={group} standing={standing} entries={preview.shown.entries}/>
   } else if entry.kind == :dent and entry.mark() is some(mark) {
     <RepairedBanner mark={mark}/>
   }
@@ -50,8 +50,8 @@ pub view Inspector(entry: Entry) {
       "The center is {structure.directions(entry.outline.bounds)}."
     </p>
     <Airframe
-      chart={draft.shown}
-      assessed={draft.assessed}
+      chart={preview.shown}
+      assessed={preview.assessed}
       facing={F64(entry.outline.bounds.center_y())}
       chosen={entry.number}
     />

@@ -3,21 +3,21 @@ import ../drawing/airframe { Airframe }
 import ../drawing/marks { tone }
 import ../rules/status { Status }
 import ../rules/structure
-import ../state/draft
+import ../state/preview
 import ../state/selection
 import ../state/viewport
 
 pub view Overview() {
-  <Airframe chart={draft.shown} assessed={draft.assessed} facing={viewport.current.y}/>
+  <Airframe chart={preview.shown} assessed={preview.assessed} facing={viewport.current.y}/>
   <Totals/>
-  if draft.shown.entries.is_empty() {
+  if preview.shown.entries.is_empty() {
     <p class="empty">
       "The skin is clean. Choose a tool above the drawing, and mark the first dent."
     </p>
   }
   <ul class="entries" aria-label="Entries">
-    for entry in draft.shown.entries {
-      given = draft.assessed.status_on(entry.number)
+    for entry in preview.shown.entries {
+      given = preview.assessed.status_on(entry.number)
       <li>
         <button id="entry-{entry.number}" class="plain {tone(given)}" on.click={open(entry.number)}>
           <b class="entry-tag">{entry.tag()}</b>
@@ -41,7 +41,7 @@ pub view Totals() {
   <dl class="totals">
     for given in Status.all {
       <div class={tone(given)}>
-        <dt>{given.label}</dt><dd>{draft.assessed.judged(given).size}</dd>
+        <dt>{given.label}</dt><dd>{preview.assessed.judged(given).size}</dd>
       </div>
     }
   </dl>

@@ -6,11 +6,11 @@ import ./logbook
 
 var current: Gesture? = none
 
-live preview = preview_of(logbook.saved, @current)
+live dragged = with_drag(logbook.saved, @current)
 
 pub live is_open = @current is not none
-pub live shown = @preview.0
-pub live number = @preview.1
+pub live shown = @dragged.0
+pub live number = @dragged.1
 
 pub live assessed = if @is_open {
   assess(@shown, known: logbook.known_widths)
@@ -18,7 +18,7 @@ pub live assessed = if @is_open {
   logbook.assessed
 }
 
-fn preview_of(take chart: Chart, pending: Gesture?) -> (Chart, Int?) {
+fn with_drag(take chart: Chart, pending: Gesture?) -> (Chart, Int?) {
   changed = if pending is some(drag) { drag.apply(edit chart) } else { none }
   (chart, changed)
 }
