@@ -4,8 +4,8 @@ import widgets/toasts
 import widgets/tooltips
 import ./state/commands
 import ./state/files
-import ./state/logbook
 import ./state/screen
+import ./state/session
 import ./views/board { Board }
 import ./views/help { Help }
 import ./views/masthead { Masthead }
@@ -14,9 +14,9 @@ import ./views/side_panel { SidePanel }
 import ./views/toolbar { Toolbar }
 
 view Page() {
-  <div class="app" on.keydown={commands.press(event)} on.focusin={logbook.end_typing()}>
+  <div class="app" on.keydown={commands.press(event)} on.focusin={session.book.end_typing()}>
     <Masthead/>
-    if logbook.is_unreadable {
+    if session.book.is_unreadable {
       <p class="alert warning unreadable" role="alert">
         <span>
           "The chart that was saved in this browser couldn't be read, so this is the example. "

@@ -1,11 +1,11 @@
 // What the keys do.
 import extra/gestures
 import widgets/shortcuts
-import ./logbook
 import ./pointer
 import ./preview
 import ./screen
 import ./selection
+import ./session
 import ./viewport
 
 pub type Command = select | dent | trace | repair | delete | cancel | undo | redo | help
@@ -42,8 +42,8 @@ pub fn press(event: KeyEvent) {
     // In the middle of a drag, these take back just the drag.
     :delete | :undo | :redo if preview.is_open => pointer.abandon()
     :delete => selection.delete()
-    :undo => logbook.step_back()
-    :redo => logbook.step_forward()
+    :undo => session.book.step_back()
+    :redo => session.book.step_forward()
   }
 }
 
@@ -59,7 +59,7 @@ pub fn press_on_sheet(event: KeyEvent) {
       and pointer.pen is none
       and arrow(event.key) is some((x, y)) {
     mm = if event.shift { 50 } else { 5 }
-    logbook.change_entry(
+    session.book.change_entry(
       entry.number,
       it => it.outline.bounds = it.outline.bounds.moved(x * mm, y * mm),
       is_keystroke: true,

@@ -5,7 +5,7 @@ import ../rules/chart { Chart }
 import ../rules/deciding
 import ../rules/decision { Signature }
 import ../rules/survey { Group }
-import ./logbook
+import ./session
 
 pub fn accept(number: Int, signature: Signature) -> Bool {
   change_group(number, (chart, group) => deciding.accept(edit chart, group, signature))
@@ -28,16 +28,16 @@ pub fn take_back_mark(number: Int) {
 }
 
 fn change_group(number: Int, make_change: fn(edit Chart, Group)) -> Bool {
-  group = copy logbook.assessed.group_with(number) else return false
+  group = copy session.assessed.group_with(number) else return false
   change_as_seen(chart => make_change(edit chart, group))
 }
 
 // A tab that has been asleep may show an old chart, and nobody should sign for what they can't see.
 // Then this changes nothing, and returns false.
 fn change_as_seen(make_change: fn(edit Chart)) -> Bool {
-  seen = copy logbook.saved
+  seen = copy session.book.saved
   var is_current = false
-  logbook.change(chart => {
+  session.book.change(chart => {
     is_current = chart == seen
     if is_current { make_change(edit chart) }
   })

@@ -7,34 +7,34 @@ import ../rules/chart { Chart }
 import ../rules/example { example_chart }
 import ../rules/findings
 import ../rules/register
-import ./logbook
 import ./pointer
 import ./selection
+import ./session
 import ./viewport
 
 // A browser has no room to save a chart that's larger than this.
 const max_file_bytes = 5_000_000
 
 pub fn download_chart() {
-  Files.download(File([json.encode(logbook.saved)], "dent-chart.json"))
+  Files.download(File([json.encode(session.book.saved)], "dent-chart.json"))
 }
 
 pub fn download_unreadable() {
-  text =
-    logbook.saved_text() else return toasts.show("That chart is no longer saved.", kind: :error)
+  text = session.book.saved_text()
+    else return toasts.show("That chart is no longer saved.", kind: :error)
   Files.download(File([text], "unreadable-dent-chart.json"))
 }
 
 pub fn download_register() {
-  lines = register.lines(logbook.saved, logbook.assessed)
-  text = register.to_csv(lines, limits_off: findings.limits_off(logbook.saved.limits))
+  lines = register.lines(session.book.saved, session.assessed)
+  text = register.to_csv(lines, limits_off: findings.limits_off(session.book.saved.limits))
   Files.download(File([text], "damage-register.csv"))
 }
 
 // The limits are kept, since an instructor may have set them for the whole class.
 pub fn start_blank() {
   var blank = Chart()
-  blank.limits = logbook.saved.limits
+  blank.limits = session.book.saved.limits
   replace_with(blank)
 }
 
@@ -54,7 +54,7 @@ pub action open(file: File) {
 action replace_with(next: Chart) {
   skip if running
 
-  if logbook.saved != example_chart() and logbook.saved != Chart() {
+  if session.book.saved != example_chart() and session.book.saved != Chart() {
     detail =
       "Undo can bring it back until you leave the page. To keep it for longer, download it first."
     if not await dialog.confirm(
@@ -69,6 +69,6 @@ action replace_with(next: Chart) {
 
   pointer.take_up(none)
   selection.clear()
-  logbook.replace(next)
+  session.book.replace(next)
   viewport.show_whole()
 }

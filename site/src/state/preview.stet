@@ -2,20 +2,20 @@
 import ../rules/assessment { assess }
 import ../rules/chart { Chart }
 import ../rules/gesture { Gesture }
-import ./logbook
+import ./session
 
 var current: Gesture? = none
 
-live dragged = with_drag(logbook.saved, @current)
+live dragged = with_drag(session.book.saved, @current)
 
 pub live is_open = @current is not none
 pub live shown = @dragged.0
 pub live number = @dragged.1
 
 pub live assessed = if @is_open {
-  assess(@shown, known: logbook.known_widths)
+  assess(@shown, known: session.known_widths)
 } else {
-  logbook.assessed
+  session.assessed
 }
 
 fn with_drag(take chart: Chart, pending: Gesture?) -> (Chart, Int?) {
@@ -30,6 +30,6 @@ pub fn discard() { @current = none }
 pub fn keep(drag: Gesture) -> Int? {
   discard()
   var changed: Int? = none
-  logbook.change(chart => changed = drag.apply(edit chart))
+  session.book.change(chart => changed = drag.apply(edit chart))
   changed
 }

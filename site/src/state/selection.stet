@@ -1,8 +1,8 @@
 // The entry that the person is working on, and what the side panel shows.
 import ../rules/chart { Entry }
 import ./decision_form
-import ./logbook
 import ./preview
+import ./session
 import ./viewport
 
 pub table Panel | label: Str {
@@ -27,7 +27,7 @@ pub live has_usual_size = @entry is some(now)
 pub fn open(wanted: Panel) { @panel = wanted }
 
 pub fn choose(chosen: Int) {
-  logbook.end_typing()
+  session.book.end_typing()
   if @number != chosen { clear() }
   @number = chosen
   @panel = :damage
@@ -35,17 +35,17 @@ pub fn choose(chosen: Int) {
 
 pub fn choose_new(made: Int, was_click: Bool) {
   choose(made)
-  @clicked = if was_click { logbook.saved.find(made) } else { none }
+  @clicked = if was_click { session.book.saved.find(made) } else { none }
 }
 
 pub fn clear() {
   (@number, @clicked) = (none, none)
-  decision_form.forget()
+  decision_form.leave_dent()
 }
 
 // Chooses an entry, and brings it into close view.
 pub fn go_to(chosen: Int) {
-  found = logbook.saved.find(chosen) else return
+  found = session.book.saved.find(chosen) else return
   choose(chosen)
   viewport.show(found.outline.bounds)
 }
@@ -60,5 +60,5 @@ pub fn focus_in_list() {
 pub fn delete() {
   chosen = @number else return
   clear()
-  logbook.change(chart => chart.remove(chosen))
+  session.book.change(chart => chart.remove(chosen))
 }

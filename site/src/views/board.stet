@@ -7,7 +7,6 @@ import ../drawing/sheet { Sheet }
 import ../rules/gesture { Pen }
 import ../rules/tags
 import ../state/commands
-import ../state/logbook
 import ../state/pointer
 import ../state/preview
 import ../state/selection

@@ -7,9 +7,10 @@ import ../rules/decision { Name, Signature }
 import ../rules/findings
 import ../rules/patches
 import ../rules/survey { Group }
-import ../state/decision_form
+import ../state/decision_form { Fields }
 import ../state/decisions
 import ../state/preview
+import ../state/session
 
 const invalid_date = "Enter a valid date."
 
@@ -91,7 +92,7 @@ view Marking(entry: Entry, ordered_on: time.Date) {
         id="repair-date"
         label="Date repaired"
         date={@date}
-        on.enter={decision_form.change(entry.number, it => it.repair_date = :entered(value))}
+        on.enter={type_in(entry.number, it => it.repair_date = :entered(value))}
         problem={if @was_refused { @problem } else { none }}
       />
       <div class="row">
@@ -127,7 +128,7 @@ view DecisionFields(number: Int, group: Group) {
     name = Name.of(@typed.engineer.trim()) else return Window.focus("engineer")
     day = @date else return Window.focus("decision-date")
     if record(Signature { engineer: name, date: day, note: @typed.note.trim() }) {
-      decision_form.change(number, it => (it.engineer, it.note) = ("", ""))
+      type_in(number, it => (it.engineer, it.note) = ("", ""))
       @was_refused = false
     }
   }
@@ -140,7 +141,7 @@ view DecisionFields(number: Int, group: Group) {
         aria-invalid={@lacks_name}
         aria-describedby="engineer-problem"
         value={@typed.engineer}
-        on.input={decision_form.change(number, it => it.engineer = copy value)}
+        on.input={type_in(number, it => it.engineer = copy value)}
       />
     </label>
     <small id="engineer-problem" class="danger">
@@ -151,7 +152,7 @@ view DecisionFields(number: Int, group: Group) {
     id="decision-date"
     label="Date"
     date={@date}
-    on.enter={decision_form.change(number, it => it.date = :entered(value))}
+    on.enter={type_in(number, it => it.date = :entered(value))}
     problem={if @was_refused and @date is none { invalid_date } else { none }}
   />
   <label>
@@ -159,7 +160,7 @@ view DecisionFields(number: Int, group: Group) {
     <textarea
       rows="1"
       value={@typed.note}
-      on.input={decision_form.change(number, it => it.note = copy value)}
+      on.input={type_in(number, it => it.note = copy value)}
     ></textarea>
   </label>
   <div class="row">
@@ -174,6 +175,10 @@ view DecisionFields(number: Int, group: Group) {
     </button>
   </div>
   if not deciding.can_accept(group) { <small>{findings.refusal(group)}</small> }
+}
+
+fn type_in(number: Int, make_change: fn(edit Fields)) {
+  decision_form.change(session.book.saved, number, make_change)
 }
 
 view DateField(id: Literal, label: Str, date: time.Date?, problem: Text?, on.enter: time.Date?) {

@@ -2,7 +2,7 @@
 import ../rules/chart { Entry }
 import ../rules/fuselage { Bounds, Extent, X, Y }
 import ../rules/limits { read_depth }
-import ../state/logbook
+import ../state/session
 
 // Text that isn't a depth clears the saved one, so an old figure can't pass in place of a mistyped
 // one.
@@ -15,7 +15,11 @@ pub view DepthField(entry: Entry) {
 
   fn enter(entered: Str) {
     @typed = entered
-    logbook.change_entry(entry.number, it => it.depth = read_depth(entered), is_keystroke: true)
+    session.book.change_entry(
+      entry.number,
+      it => it.depth = read_depth(entered),
+      is_keystroke: true,
+    )
   }
 
   <div>
@@ -47,7 +51,7 @@ pub view RemarksField(entry: Entry) {
       rows="1"
       placeholder="What caused it? Is the paint cracked?"
       value={entry.remarks}
-      on.input={logbook.change_entry(
+      on.input={session.book.change_entry(
         entry.number,
         it => it.remarks = copy value,
         is_keystroke: true,
@@ -60,7 +64,7 @@ pub view BoundsFields(entry: Entry) {
   live bounds = entry.outline.bounds
 
   fn place(x: X, y: Y, along: Extent, around: Extent) {
-    logbook.change_entry(
+    session.book.change_entry(
       entry.number,
       it => it.outline.bounds = Bounds.centered(x, y, along, around),
     )

@@ -1,10 +1,10 @@
 // Puts right an entry that was marked with the wrong tool.
 import ../rules/chart { Entry, Kind }
-import ../state/logbook
+import ../state/session
 
 pub view KindButton(entry: Entry) {
   fn change_to(kind: Kind) {
-    logbook.change(chart => chart.change_kind(entry.number, kind))
+    session.book.change(chart => chart.change_kind(entry.number, kind))
     Window.focus("change-kind")
   }
 

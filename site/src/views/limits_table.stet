@@ -5,7 +5,7 @@ import widgets/toasts
 import ../rules/fuselage { Zone }
 import ../rules/limits { Limits, read_depth }
 import ../rules/verdict { Rule }
-import ../state/logbook
+import ../state/session
 import ./overview { Totals }
 
 pub data RuleRow { rule: Rule, title: Text }
@@ -32,7 +32,7 @@ pub view LimitsTable(figure: view(RuleRow, Zone)) {
 }
 
 pub view LimitsEditor() {
-  live current = logbook.saved.limits
+  live current = session.book.saved.limits
 
   <Totals/>
   <label>
@@ -40,7 +40,7 @@ pub view LimitsEditor() {
     <input
       inputmode="numeric"
       value={@current.spacing}
-      on.change={logbook.change(it => it.limits.spacing = value)}
+      on.change={session.book.change(it => it.limits.spacing = value)}
     />
   </label>
   <p class="note">
@@ -57,16 +57,18 @@ pub view LimitsEditor() {
   </p>
   <button
     disabled={@current == limits.standard}
-    on.click={logbook.change(it => it.limits = limits.standard)}
+    on.click={session.book.change(it => it.limits = limits.standard)}
   >
     "Restore the standard limits"
   </button>
 }
 
 view LimitField(row: RuleRow, zone: Zone) {
-  live allowed = logbook.saved.limits.for_zone(zone)
+  live allowed = session.book.saved.limits.for_zone(zone)
 
-  fn set(change: fn(edit Limits)) { logbook.change(it => change(edit it.limits.for_zone(zone))) }
+  fn set(change: fn(edit Limits)) {
+    session.book.change(it => change(edit it.limits.for_zone(zone)))
+  }
 
   fn set_depth(text: Str) {
     if read_depth(text) is some(depth) {

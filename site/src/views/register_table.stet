@@ -4,9 +4,9 @@ import extra/data_table { Query, column }
 import ../drawing/marks { tone }
 import ../rules/chart { max_entries }
 import ../rules/register { Line }
-import ../state/logbook
 import ../state/screen
 import ../state/selection
+import ../state/session
 
 pub view RegisterTable() {
   // There's one page and no filter, so that a printout can't leave an entry out.
@@ -24,7 +24,7 @@ pub view RegisterTable() {
     column("group", "Group"),
     column("remarks", "Remarks", sortable: false, cell_class: "wrap"),
   ]
-  live lines = register.lines(logbook.saved, logbook.assessed)
+  live lines = register.lines(session.book.saved, session.assessed)
   live table = data_table.table(
     @lines,
     line => line.tag,

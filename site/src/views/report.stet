@@ -7,20 +7,20 @@ import ../rules/camera { Camera }
 import ../rules/findings
 import ../rules/status { Status }
 import ../rules/tags
-import ../state/logbook
+import ../state/session
 import ./limits_table { LimitsTable }
 import ./register_table { RegisterTable }
 
 const whole_sheet = Camera { width: 860.0, height: 610.0 }
 
 pub view Report() {
-  live limits_off = findings.limits_off(logbook.saved.limits)
+  live limits_off = findings.limits_off(session.book.saved.limits)
 
   <article class="report">
     <Heading/>
     <dl class="summary">
       for given in Status.all {
-        dents = logbook.assessed.judged(given)
+        dents = session.assessed.judged(given)
         <div class={tone(given)}>
           <dt>"{given.sign} {given.label} ({dents.size})"</dt>
           <dd>{findings.tags(dents)}</dd>
@@ -28,7 +28,7 @@ pub view Report() {
       }
       <div class="to-measure incomplete">
         <dt>"To measure"</dt>
-        <dd>{findings.tags(logbook.assessed.to_measure())}</dd>
+        <dd>{findings.tags(session.assessed.to_measure())}</dd>
       </div>
     </dl>
     if not @limits_off.is_empty() { <p class="alert warning limits-off">{@limits_off}</p> }
@@ -65,29 +65,29 @@ view Heading() {
     <label>
       "Aircraft"
       <input
-        value={logbook.saved.aircraft}
-        on.input={logbook.change(it => it.aircraft = copy value, is_keystroke: true)}
+        value={session.book.saved.aircraft}
+        on.input={session.book.change(it => it.aircraft = copy value, is_keystroke: true)}
       />
     </label>
     <label>
       "Inspected by"
       <input
-        value={logbook.saved.inspector}
-        on.input={logbook.change(it => it.inspector = copy value, is_keystroke: true)}
+        value={session.book.saved.inspector}
+        on.input={session.book.change(it => it.inspector = copy value, is_keystroke: true)}
       />
     </label>
   </header>
 }
 
 view WholeChart() {
-  live layout = tags.place(logbook.saved.entries, whole_sheet)
+  live layout = tags.place(session.book.saved.entries, whole_sheet)
 
   <figure>
     <Sheet
       role="img"
       aria-label="The whole chart"
-      chart={logbook.saved}
-      assessed={logbook.assessed}
+      chart={session.book.saved}
+      assessed={session.assessed}
       camera={whole_sheet}
       layout={@layout}
     />
@@ -96,7 +96,7 @@ view WholeChart() {
 }
 
 view AppliedLimits() {
-  live applied = logbook.saved.limits
+  live applied = session.book.saved.limits
 
   <h3>"Limits applied"</h3>
   <LimitsTable>

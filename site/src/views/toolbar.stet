@@ -2,8 +2,8 @@
 import icons { Icon }
 import ../rules/camera { max_zoom }
 import ../rules/gesture { Pen }
-import ../state/logbook
 import ../state/pointer
+import ../state/session
 import ../state/viewport
 
 pub view Toolbar() {
@@ -15,10 +15,18 @@ pub view Toolbar() {
       <Tool pen={Pen.patch}><Icon name={icons.bandage}/>"Repair"</Tool>
     </div>
     <div class="cluster end">
-      <IconButton label="Undo" disabled={not logbook.can_undo} on.click={logbook.step_back()}>
+      <IconButton
+        label="Undo"
+        disabled={not session.book.can_undo}
+        on.click={session.book.step_back()}
+      >
         <Icon name={icons.undo_2}/>
       </IconButton>
-      <IconButton label="Redo" disabled={not logbook.can_redo} on.click={logbook.step_forward()}>
+      <IconButton
+        label="Redo"
+        disabled={not session.book.can_redo}
+        on.click={session.book.step_forward()}
+      >
         <Icon name={icons.redo_2}/>
       </IconButton>
     </div>
