@@ -214,17 +214,16 @@ pub fn limits_used(group: Group) -> Text {
   }
 }
 
-const minimums: List<(Rule, Text)> = [
-  (:ratio, "sharpness"), (:rivets, "rivet"), (:repair, "repair"),
-]
-
 // A sentence for each minimum that's 0 in some zone. It's empty if there's none.
 pub fn limits_off(table: limits.Table) -> Text {
   var sentences = List<Text>()
-  for (rule, name) in minimums {
+  for rule in Rule.all {
+    if rule.is_maximum { continue }
     zones = Zone.all.filter(zone => causes.limit(table.for_zone(zone), rule) == 0)
     if zones.is_empty() { continue }
-    sentences.push("The {name} limit is off for the {names_of(zones)}, where its minimum is 0.")
+    sentences.push(
+      "The {rule.noun} limit is off for the {names_of(zones)}, where its minimum is 0."
+    )
   }
 
   sentences.join(" ")

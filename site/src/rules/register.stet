@@ -39,7 +39,7 @@ pub data Line {
 
 pub Line is fields.Fields
 
-pub fn Line.result(self) -> Text { @status?.label else "Old repair" }
+pub fn Line.result(self) -> Text { status.label_of(@status) }
 
 pub fn lines(chart: Chart, assessed: Assessment) -> List<Line> {
   // Each entry has one line, in the chart's order, with the result that the drawing shows.

@@ -11,6 +11,9 @@ pub table Status | label: Str        | sign: Str {
   repaired       | "Repaired"        | "■"
 }
 
+// A repair has no result.
+pub fn label_of(given: Status?) -> Text { given?.label else "Old repair" }
+
 // The result where no decision applies.
 pub table of(verdict: Verdict) -> Status {
   :review     => :review

@@ -17,15 +17,21 @@ pub fn Reading.ratio(self) -> Int? { @width * 100 / (try @depth).units }
 // What the limits say, whatever an engineer has decided.
 pub type Verdict = review | incomplete | pass
 
-pub table Rule | label: Str      | fault: Str          | is_maximum: Bool {
-  depth        | "Depth"         | "too deep"          | true
-  span         | "Span"          | "too large"         | true
-  ratio        | "Width ÷ depth" | "too sharp"         | false
-  rivets       | "To rivets"     | "too near rivets"   | false
-  repair       | "To a repair"   | "too near a repair" | false
+// The five limits, with all of the words for each. `noun` goes in "the … limit".
+pub table Rule | label: Str      | noun: Str   | fault: Str          | is_maximum: Bool {
+  depth        | "Depth"         | "depth"     | "too deep"          | true
+  span         | "Span"          | "span"      | "too large"         | true
+  ratio        | "Width ÷ depth" | "sharpness" | "too sharp"         | false
+  rivets       | "To rivets"     | "rivet"     | "too near rivets"   | false
+  repair       | "To a repair"   | "repair"    | "too near a repair" | false
 }
 
 pub Rule is Json
+
+// Such as "Max depth".
+pub fn Rule.title(self) -> Text {
+  "{if @is_maximum { "Max" } else { "Min" }} {@label.lower_ascii()}"
+}
 
 pub fn Rule.is_broken(self, dent: Reading, span: Int, allowed: Limits) -> Bool {
   match self {

@@ -11,13 +11,7 @@ import ./overview { Totals }
 pub data RuleRow { rule: Rule, title: Text }
 pub RuleRow is fields.Fields
 
-const rows: List<RuleRow> = [
-  RuleRow { rule: :depth, title: "Max depth" },
-  RuleRow { rule: :span, title: "Max span" },
-  RuleRow { rule: :ratio, title: "Min width ÷ depth" },
-  RuleRow { rule: :rivets, title: "Min to rivets" },
-  RuleRow { rule: :repair, title: "Min to a repair" },
-]
+const rows = Rule.all.map(rule => RuleRow { rule, title: rule.title() })
 
 pub view LimitsTable(figure: view(RuleRow, Zone)) {
   live columns = [data_table.column("title", "Limit", sortable: false, cell_class: "wrap")]

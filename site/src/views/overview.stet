@@ -22,7 +22,7 @@ pub view Overview() {
         <button id="entry-{entry.number}" class="plain {tone(given)}" on.click={open(entry.number)}>
           <b class="entry-tag">{entry.tag()}</b>
           <span>
-            <strong>{given?.label else "Old repair"}</strong>
+            <strong>{status.label_of(given)}</strong>
             <small>{structure.location(entry.outline.bounds)}</small>
           </span>
           if entry.kind == :dent and entry.depth is some(depth) { <small>"{depth} mm deep"</small> }
