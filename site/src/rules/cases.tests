@@ -10,7 +10,7 @@ import ./gesture { Gesture, Job, Pen, Spot }
 import ./limits { Depth }
 import ./outline { Outline }
 import ./register { Line }
-import ./shapes { box, disc }
+import ./shapes { box, disc, oval }
 import ./survey { Group }
 
 pub const day = time.Date { year: 2027, month: 1, day: 8 }
@@ -18,6 +18,16 @@ pub const stamp = Signature { engineer: "ENG 12", date: day, note: "Inspect at e
 
 pub fn group_of(made: Chart, number: Int) -> Group {
   assess(made).group_with(number) else panic("that dent is in no group")
+}
+
+// A row of dents on the border between the belly and the side.
+pub fn row_on_border(depths: [Depth?]) -> Group {
+  dents = List.filled_by(depths.size, i => {
+    outline = oval(100 + 30 * i, 600, 60, 60)
+    survey.measure(Entry { number: i + 1, kind: :dent, outline, depth: depths[i] }, [])
+  })
+
+  survey.assess_together(dents, limits.standard)
 }
 
 pub fn accept(edit made: Chart, number: Int) {

@@ -4,9 +4,9 @@ import ./assessment { assess }
 import ./cases { accept, add_dent, change, decided_chart, line_of, order, results, withdraw }
 import ./chart { Chart, Entry, Kind }
 import ./example { example_chart }
-import ./findings
 import ./register
 import ./shapes { box, oval }
+import ./wording
 
 fn example_with(number: Int, kind: Kind) -> Chart {
   var made = example_chart()
@@ -20,7 +20,7 @@ fn summary(made: Chart, number: Int) -> Text {
   "{line.result()}, {line.group}, {line.to_repair else panic("no repair")} to {line.repair}"
 }
 
-fn to_measure(made: Chart) -> Text { findings.tags(assess(made).to_measure()) }
+fn to_measure(made: Chart) -> Text { wording.tags(assess(made).to_measure()) }
 
 test "a dent becomes the rectangle around it, with its number and remarks but no depth" {
   var made = example_with(12, :repair)
@@ -51,7 +51,7 @@ test "a repair becomes an oval with no depth, which joins its neighbor" {
   remarks = "Patch over blended corrosion."
   expect made.find(10)
     == Entry { number: 10, kind: :dent, outline: oval(3050, 410, 200, 180), remarks }
-  expect findings.tags(cases.group_of(made, 10).dents.map(dent => dent.entry)) == "D10, D11"
+  expect wording.tags(cases.group_of(made, 10).dents.map(dent => dent.entry)) == "D10, D11"
   expect summary(made, 11) == "Engineer review, G3, 1419 to R1"
   expect line_of(made, 10).reason.ends_with("The group spans 340 mm (belly max 300).")
   expect to_measure(made) == "D9, D10"

@@ -4,8 +4,9 @@ import fields
 import time
 import ./assessment { Assessment }
 import ./chart { Chart, Entry }
-import ./findings
+import ./decision_words
 import ./limits { Depth }
+import ./reason
 import ./standing { Standing }
 import ./status { Status }
 import ./structure
@@ -67,8 +68,8 @@ pub fn lines(chart: Chart, assessed: Assessment) -> List<Line> {
 }
 
 fn reason_for(group: Group, standing: Standing, chart: Chart) -> Text {
-  var sentences = findings.on_decisions(group, standing, chart.entries)
-  sentences.insert(0, findings.full_reason(group, chart.limits))
+  var sentences = decision_words.on_group(group, standing, chart.entries)
+  sentences.insert(0, reason.in_full(group, chart.limits))
   sentences.join(" ")
 }
 
@@ -126,7 +127,7 @@ fn line_for(entry: Entry, assessed: Assessment, names: [Text], reasons: [Text]) 
     group: names[group],
     status: assessed.standings[group].status,
     reason: reasons[group],
-    decision: findings.own_decision(entry, assessed.standings[group].status),
+    decision: decision_words.own_decision(entry, assessed.standings[group].status),
   }
 }
 
@@ -153,9 +154,9 @@ fn repaired_line(take line: Line, dent: Entry) -> Line {
     ..signed(line, dent),
     depth: dent.depth,
     status: :repaired,
-    reason: findings.repaired_reason(mark),
-    decision: findings.own_decision(dent, :repaired),
-    patch: findings.patch_tag(mark),
+    reason: decision_words.repaired_reason(mark),
+    decision: decision_words.own_decision(dent, :repaired),
+    patch: decision_words.patch_tag(mark),
     repaired_on: mark.date,
   }
 }

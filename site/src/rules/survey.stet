@@ -80,6 +80,14 @@ pub data Group {
 
 pub fn Group.has(self, number: Int) -> Bool { @dents.any(dent => dent.entry.number == number) }
 
+pub fn Group.unmeasured(self) -> List<Dent> { @dents.filter(dent => dent.entry.depth is none) }
+
+// The tag of the first dent that's on a door or a window, and that opening's name.
+pub fn Group.first_on_opening(self) -> (Text, Text)? {
+  dent = try @dents.first_where(each_one => each_one.opening is not none)
+  (dent.entry.tag(), try dent.opening)
+}
+
 // Every dent meets the limits of every zone that any of them touches.
 pub spec fn deserves_pass(group: Group, table: limits.Table) -> Bool {
   every zone: Zone {

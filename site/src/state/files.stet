@@ -5,8 +5,8 @@ import widgets/dialog
 import widgets/toasts
 import ../rules/chart { Chart }
 import ../rules/example { example_chart }
-import ../rules/findings
 import ../rules/register
+import ../rules/switched_off
 import ./pointer
 import ./selection
 import ./session
@@ -27,7 +27,7 @@ pub fn download_unreadable() {
 
 pub fn download_register() {
   lines = register.lines(session.book.saved, session.assessed)
-  text = register.to_csv(lines, limits_off: findings.limits_off(session.book.saved.limits))
+  text = register.to_csv(lines, limits_off: switched_off.note(session.book.saved.limits))
   Files.download(File([text], "damage-register.csv"))
 }
 

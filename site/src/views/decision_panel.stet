@@ -4,7 +4,7 @@ import time
 import ../rules/chart { Entry }
 import ../rules/deciding
 import ../rules/decision { Name, Signature }
-import ../rules/findings
+import ../rules/decision_words
 import ../rules/patches
 import ../rules/survey { Group }
 import ../state/decision_form { Fields }
@@ -16,7 +16,7 @@ const invalid_date = "Enter a valid date."
 
 // A repaired dent is in no group.
 pub view DecisionPanel(entry: Entry, group: Group?) {
-  live label = findings.own_decision(entry, preview.assessed.status_on(entry.number))
+  live label = decision_words.own_decision(entry, preview.assessed.status_on(entry.number))
 
   can_withdraw = group is some(shown) and shown.dents.any(dent => dent.entry.decision is not none)
   can_decide = group is some(shown) and deciding.can_decide(shown)
@@ -79,7 +79,7 @@ view Marking(entry: Entry, ordered_on: time.Date) {
   if entry.mark() is some(mark) {
     <div class="row">
       <p class="marked">
-        "Marked repaired by {findings.patch_tag(mark)}, {locale.date(mark.date)}"
+        "Marked repaired by {decision_words.patch_tag(mark)}, {locale.date(mark.date)}"
       </p>
       <button on.click={decisions.take_back_mark(entry.number)}>"Take back"</button>
     </div>
@@ -97,7 +97,7 @@ view Marking(entry: Entry, ordered_on: time.Date) {
       />
       <div class="row">
         <button on.click={mark_repaired()}>"Mark repaired"</button>
-        <small>"{findings.patch_tag(mark)} covers it."</small>
+        <small>"{decision_words.patch_tag(mark)} covers it."</small>
       </div>
     }
     :refused(fault) => <small>{why_refused(fault, ordered_on)}</small>
@@ -174,7 +174,7 @@ view DecisionFields(number: Int, group: Group) {
       "Repair required"
     </button>
   </div>
-  if not deciding.can_accept(group) { <small>{findings.refusal(group)}</small> }
+  if not deciding.can_accept(group) { <small>{decision_words.why_not_accepted(group)}</small> }
 }
 
 fn type_in(number: Int, make_change: fn(edit Fields)) {

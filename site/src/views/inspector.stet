@@ -8,8 +8,8 @@ import ../state/preview
 import ../state/selection
 import ./decision_panel { DecisionPanel }
 import ./entry_fields { BoundsFields, DepthField, RemarksField }
-import ./finding { Banner, Checks, RepairedBanner }
 import ./kind_button { KindButton }
+import ./result_panel { Banner, Checks, RepairedBanner }
 import ./toolbar { IconButton }
 
 pub view Inspector(entry: Entry) {

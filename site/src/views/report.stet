@@ -4,9 +4,10 @@ import ../drawing/lettering { LeftOff }
 import ../drawing/marks { tone }
 import ../drawing/sheet { Sheet }
 import ../rules/camera { Camera }
-import ../rules/findings
 import ../rules/status { Status }
+import ../rules/switched_off
 import ../rules/tags
+import ../rules/wording
 import ../state/session
 import ./limits_table { LimitsTable }
 import ./register_table { RegisterTable }
@@ -14,7 +15,7 @@ import ./register_table { RegisterTable }
 const whole_sheet = Camera { width: 860.0, height: 610.0 }
 
 pub view Report() {
-  live limits_off = findings.limits_off(session.book.saved.limits)
+  live limits_off = switched_off.note(session.book.saved.limits)
 
   <article class="report">
     <Heading/>
@@ -23,12 +24,12 @@ pub view Report() {
         dents = session.assessed.judged(given)
         <div class={tone(given)}>
           <dt>"{given.sign} {given.label} ({dents.size})"</dt>
-          <dd>{findings.tags(dents)}</dd>
+          <dd>{wording.tags(dents)}</dd>
         </div>
       }
       <div class="to-measure incomplete">
         <dt>"To measure"</dt>
-        <dd>{findings.tags(session.assessed.to_measure())}</dd>
+        <dd>{wording.tags(session.assessed.to_measure())}</dd>
       </div>
     </dl>
     if not @limits_off.is_empty() { <p class="alert warning limits-off">{@limits_off}</p> }
@@ -100,7 +101,7 @@ view AppliedLimits() {
 
   <h3>"Limits applied"</h3>
   <LimitsTable>
-    view figure(row, zone) { {findings.limit(@applied.for_zone(zone), row.rule)} }
+    view figure(row, zone) { {wording.limit_amount(@applied.for_zone(zone), row.rule)} }
   </LimitsTable>
   <p class="spacing">"Dents closer than {@applied.spacing} mm are assessed as one group."</p>
 }

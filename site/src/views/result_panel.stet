@@ -1,8 +1,10 @@
-// A group's verdict, and the figures that it rests on.
+// The chosen dent's result, and the figures that it rests on.
 import ../drawing/marks { tone }
 import ../rules/chart { Entry }
+import ../rules/checks
 import ../rules/decision { Mark }
-import ../rules/findings
+import ../rules/decision_words
+import ../rules/reason
 import ../rules/standing { Standing }
 import ../rules/status
 import ../rules/survey { Group }
@@ -12,8 +14,10 @@ pub view Banner(group: Group, standing: Standing, entries: [Entry]) {
   <div class="banner {tone(standing.status)}">
     <div role="status">
       <strong>{standing.status.label}</strong>
-      <p>{findings.reason(group)}</p>
-      for i, sentence in findings.on_decisions(group, standing, entries) key i { <p>{sentence}</p> }
+      <p>{reason.in_brief(group)}</p>
+      for i, sentence in decision_words.on_group(group, standing, entries) key i {
+        <p>{sentence}</p>
+      }
     </div>
     if group.dents.size > 1 {
       <div class="members">
@@ -39,16 +43,16 @@ pub view RepairedBanner(mark: Mark) {
   <div class="banner repaired">
     <div role="status">
       <strong>{status.Status.repaired.label}</strong>
-      <p>{findings.repaired_reason(mark)}</p>
+      <p>{decision_words.repaired_reason(mark)}</p>
     </div>
   </div>
 }
 
 pub view Checks(group: Group) {
   <section>
-    <h3>{findings.limits_used(group)}</h3>
+    <h3>{checks.heading(group)}</h3>
     <ul class="checks">
-      for check in findings.checks(group) key check.label() {
+      for check in checks.of(group) key check.label() {
         outcome = status.of(check.outcome)
         <li class={tone(outcome)}>
           <b class="sign" role="img" aria-label={outcome.label}>{outcome.sign}</b>
