@@ -6,11 +6,12 @@ import ./deciding
 import ./decision { Decision, Mark, Signature }
 import ./example { example_chart }
 import ./fuselage { Extent }
-import ./gesture { Gesture, Job, Pen, Spot }
+import ./gesture { Gesture, Job, Pen }
 import ./limits { Depth }
 import ./outline { Outline }
 import ./register { Line }
 import ./shapes { box, disc, oval }
+import ./spots { Spot }
 import ./survey { Group }
 
 pub const day = time.Date { year: 2027, month: 1, day: 8 }

@@ -1,11 +1,9 @@
 // What a drag on the sheet does to the chart. The same code gives the preview and the result.
 import ./chart { Chart, Kind }
-import ./fuselage { Bounds, Extent, length, max_extent, min_extent }
+import ./fuselage { Bounds, Extent }
 import ./outline { Outline, Shape }
+import ./spots { Spot, spanning }
 import ./tracing
-
-// A place under the pointer, in millimeters. `y` isn't wrapped, so a drag can cross the seam.
-pub data Spot { x: Int, y: Int }
 
 // A pen has a usual size, for an outline that's placed and not drawn.
 pub table Pen | kind: Kind | along: Extent | around: Extent {
@@ -97,41 +95,6 @@ fn placed(pen: Pen, at: Spot) -> Outline {
 }
 
 fn drawn(pen: Pen, path: [Spot]) -> Outline {
-  if pen == :freehand { return traced(path) }
+  if pen == :freehand { return tracing.outline_of(path) }
   Outline { bounds: spanning(path[0], path[path.size - 1]), shape: plain_shape(pen) }
-}
-
-fn traced(path: [Spot]) -> Outline {
-  spots = tracing.corners(path.map(spot => spot.kept_near(path[0], max_extent / 2)))
-  var low = spots[0], high = spots[0]
-  for spot in spots {
-    low = Spot { x: min(low.x, spot.x), y: min(low.y, spot.y) }
-    high = Spot { x: max(high.x, spot.x), y: max(high.y, spot.y) }
-  }
-
-  bounds = spanning(low, high)
-  if low.x == high.x or low.y == high.y { return Outline { bounds, shape: outline.stroke } }
-
-  var trace =
-    spots.map(spot => (outline.share(spot.x, low.x, high.x), outline.share(spot.y, low.y, high.y)))
-
-  // A polygon needs a third corner, so a single stroke goes back to its start.
-  if trace.size == 2 { trace.push(trace[0]) }
-  Outline { bounds, shape: :traced(trace) }
-}
-
-// The bounds that have one corner at the anchor, and the opposite one as near to `far` as it can
-// be.
-fn spanning(anchor: Spot, far: Spot) -> Bounds {
-  corner = far.kept_near(anchor, max_extent)
-  along = (corner.x - anchor.x).abs().clamp(min_extent, max_extent)
-  around = (corner.y - anchor.y).abs().clamp(min_extent, max_extent)
-  Bounds.at(min(anchor.x, corner.x), min(anchor.y, corner.y), along, around)
-}
-
-fn Spot.kept_near(self, anchor: Spot, reach: Int) -> Spot {
-  Spot {
-    x: @x.clamp(anchor.x - reach, anchor.x + reach).clamp(0, length),
-    y: @y.clamp(anchor.y - reach, anchor.y + reach),
-  }
 }

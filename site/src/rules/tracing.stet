@@ -1,7 +1,27 @@
-// Chooses the corners of a traced outline from the path that the pointer took. A path is a ring,
-// since its ends are joined by a straight line.
-import ./gesture { Spot }
-import ./outline { max_corners }
+// Turns the path that the pointer took into a traced outline. A path is a ring, since its ends are
+// joined by a straight line.
+import ./fuselage { max_extent }
+import ./outline { Outline, max_corners }
+import ./spots { Spot, spanning }
+
+pub fn outline_of(path: [Spot]) -> Outline {
+  chosen = corners(path.map(spot => spot.kept_near(path[0], max_extent / 2)))
+  var low = chosen[0], high = chosen[0]
+  for spot in chosen {
+    low = Spot { x: min(low.x, spot.x), y: min(low.y, spot.y) }
+    high = Spot { x: max(high.x, spot.x), y: max(high.y, spot.y) }
+  }
+
+  bounds = spanning(low, high)
+  if low.x == high.x or low.y == high.y { return Outline { bounds, shape: outline.stroke } }
+
+  var trace =
+    chosen.map(spot => (outline.share(spot.x, low.x, high.x), outline.share(spot.y, low.y, high.y)))
+
+  // A polygon needs a third corner, so a single stroke goes back to its start.
+  if trace.size == 2 { trace.push(trace[0]) }
+  Outline { bounds, shape: :traced(trace) }
+}
 
 // A straight edge between two of a path's positions, which go on around the ring past its end. Of
 // the spots that it skips, `farthest` is the one that it misses by most. `miss` is squared.
@@ -22,7 +42,8 @@ spec fn keep_outermost(corners: [Spot], path: [Spot]) -> Bool {
     and every end in outermost(path) { corners.has(path[end]) }
 }
 
-pub fn corners(path: [Spot]) -> List<Spot> {
+// Chooses the outline's corners from the whole of the path.
+fn corners(path: [Spot]) -> List<Spot> {
   require path.size > 0
   claim result.size <= max_corners and reach_as_far(result, path)
 
@@ -113,15 +134,16 @@ fn edge(path: [Spot], from: Int, to: Int) -> Edge {
   (start, end) = (path[from.floor_mod(path.size)], path[to.floor_mod(path.size)])
   var found = Edge { from, to, farthest: from, miss: 0.0 }
   for i in from + 1..to {
-    miss = squared_gap(path[i.floor_mod(path.size)], start, end)
+    miss = squared_miss(path[i.floor_mod(path.size)], start, end)
     if miss > found.miss { found = Edge { from, to, farthest: i, miss } }
   }
 
   found
 }
 
-// This is to the edge itself and not to its line, which a tail may lie along.
-fn squared_gap(spot: Spot, start: Spot, end: Spot) -> F64 {
+// How far an edge misses a spot. It goes by the edge itself and not by its line, which a tail may
+// lie along.
+fn squared_miss(spot: Spot, start: Spot, end: Spot) -> F64 {
   (dx, dy) = (F64(end.x - start.x), F64(end.y - start.y))
   (x, y) = (F64(spot.x - start.x), F64(spot.y - start.y))
   (along, across, squared_length) = (x * dx + y * dy, x * dy - y * dx, dx * dx + dy * dy)

@@ -2,7 +2,6 @@ import random
 import ./cases { draw }
 import ./fuselage { Bounds }
 import ./gap
-import ./outline { Outline }
 import ./shapes { box, crawled, toward }
 
 test "a long trace keeps the corners that matter" {

@@ -2,7 +2,8 @@
 import extra/gestures
 import widgets/toasts
 import ../rules/chart { max_entries }
-import ../rules/gesture { Gesture, Job, Pen, Spot }
+import ../rules/gesture { Gesture, Job, Pen }
+import ../rules/spots { Spot }
 import ./preview
 import ./selection
 import ./viewport
