@@ -152,12 +152,12 @@ fn flat_gap(a: Outline, b: Outline, turns: Turns, reach: Reach) -> Gap? {
     return none
   }
 
-  line = shortest_line(a.corners(), carried(b, turns))
-  whole_mm = to_whole_mm(line.squared)
-  prove (whole_mm < reach) == (line.squared < (reach * per_mm) * (reach * per_mm))
+  segment = shortest_segment(a.corners(), carried(b, turns))
+  whole_mm = to_whole_mm(segment.squared)
+  prove (whole_mm < reach) == (segment.squared < (reach * per_mm) * (reach * per_mm))
   if whole_mm >= reach { return none }
 
-  Gap { mm: whole_mm, from: line.from, to: line.to }
+  Gap { mm: whole_mm, from: segment.from, to: segment.to }
 }
 
 fn to_whole_mm(squared: Size) -> Int {
@@ -194,9 +194,9 @@ fn bounds_gap(a: Bounds, b: Bounds, turns: Turns) -> Int {
 }
 
 // `squared` is the square of the length, rounded down.
-pub data Line { squared: Size, from: Point, to: Point }
+pub data Segment { squared: Size, from: Point, to: Point }
 
-fn shortest_line(a: [Point], b: [Point]) -> Line {
+fn shortest_segment(a: [Point], b: [Point]) -> Segment {
   claim every p in a {
     every q in b { result.squared <= edges.squared_gap(p, q) }
   }
@@ -212,13 +212,17 @@ fn shortest_line(a: [Point], b: [Point]) -> Line {
     polygons.corners_and_crossings_decide(a, b, limit)
   }
 
-  if shared_point(a, b) is some(point) { return Line { squared: 0, from: point, to: point } }
+  if shared_point(a, b) is some(point) { return Segment { squared: 0, from: point, to: point } }
 
   (forth, back) = (corners_to_edges(a, b), corners_to_edges(b, a))
-  if forth.squared <= back.squared { forth } else { Line { ..back, from: back.to, to: back.from } }
+  if forth.squared <= back.squared {
+    forth
+  } else {
+    Segment { ..back, from: back.to, to: back.from }
+  }
 }
 
-fn corners_to_edges(corners: [Point], polygon: [Point]) -> Line {
+fn corners_to_edges(corners: [Point], polygon: [Point]) -> Segment {
   claim every p in corners {
     every q in polygon { result.squared <= edges.squared_gap(p, q) }
   }
@@ -227,17 +231,17 @@ fn corners_to_edges(corners: [Point], polygon: [Point]) -> Line {
     (result.squared < limit) == polygons.has_near_corner(corners, polygon, limit)
   }
 
-  lines = corners.map(corner => to_edges(corner, polygon))
-  lines.min_by(line => line.squared) else panic("an outline has no corners")
+  segments = corners.map(corner => to_edges(corner, polygon))
+  segments.min_by(segment => segment.squared) else panic("an outline has no corners")
 }
 
-pub fn to_edges(from: Point, polygon: [Point]) -> Line {
+pub fn to_edges(from: Point, polygon: [Point]) -> Segment {
   claim every corner in polygon { result.squared <= edges.squared_gap(from, corner) }
   claim every limit: Int {
     (result.squared < limit) == polygons.is_near(from, polygon, limit)
   }
 
-  var best = Line { squared: from.squared_distance(polygon[0]), from, to: polygon[0] }
+  var best = Segment { squared: from.squared_distance(polygon[0]), from, to: polygon[0] }
   for i, corner in polygon {
     invariant every limit: Int {
       if best.squared < limit { polygons.is_near(from, polygon, limit) }
@@ -251,18 +255,19 @@ pub fn to_edges(from: Point, polygon: [Point]) -> Line {
     }
 
     squared = from.squared_distance(corner)
-    if squared < best.squared { best = Line { squared, from, to: corner } }
-    line = perpendicular(from, corner, polygon[(i + 1) % polygon.size]) else continue
-    if line.squared < best.squared { best = line }
+    if squared < best.squared { best = Segment { squared, from, to: corner } }
+    segment = perpendicular(from, corner, polygon[(i + 1) % polygon.size]) else continue
+    if segment.squared < best.squared { best = segment }
   }
 
   best
 }
 
 // Returns none if the perpendicular misses the edge.
-fn perpendicular(from: Point, start: Point, end: Point) -> Line? {
+fn perpendicular(from: Point, start: Point, end: Point) -> Segment? {
   claim every limit: Int {
-    (result is some(line) and line.squared < limit) == edges.is_alongside(from, start, end, limit)
+    (result is some(segment) and segment.squared < limit)
+      == edges.is_alongside(from, start, end, limit)
   }
 
   (dx, dy) = (end.x - start.x, end.y - start.y)
@@ -272,7 +277,7 @@ fn perpendicular(from: Point, start: Point, end: Point) -> Line? {
 
   area = side_of(start, end, from)
   to = Point { x: start.x + dx * part / whole, y: start.y + dy * part / whole }
-  Line { squared: squared_height(area, whole), from, to }
+  Segment { squared: squared_height(area, whole), from, to }
 }
 
 fn squared_height(area: Int, squared_base: Int) -> Size {

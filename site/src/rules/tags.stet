@@ -71,22 +71,22 @@ fn drawn_at(bounds: Bounds, turns: Int, camera: Camera) -> Area {
 }
 
 // An outline as it's drawn. One that's near an edge of the sheet is also drawn past the other.
-data Mark { entry: Entry, turns: Int, area: Area, corners: List<Point>, camera: Camera }
+data Footprint { entry: Entry, turns: Int, area: Area, corners: List<Point>, camera: Camera }
 
-fn marks_in(frame: Area, entries: [Entry], camera: Camera) -> List<Mark> {
-  var marks = List<Mark>()
+fn footprints_in(frame: Area, entries: [Entry], camera: Camera) -> List<Footprint> {
+  var footprints = List<Footprint>()
   for entry in entries {
     for turns in -1..=1 {
       area = drawn_at(entry.outline.bounds, turns, camera)
       if not area.overlaps(frame) { continue }
-      marks.push(Mark { entry, turns, area, corners: entry.outline.corners(), camera })
+      footprints.push(Footprint { entry, turns, area, corners: entry.outline.corners(), camera })
     }
   }
 
-  marks
+  footprints
 }
 
-fn Mark.to_point(self, x: F64, y: F64) -> Point {
+fn Footprint.to_point(self, x: F64, y: F64) -> Point {
   (along, around) = @camera.to_skin(x, y)
   Point {
     x: (along * F64(per_mm)).to_int_clamped(),
@@ -95,7 +95,7 @@ fn Mark.to_point(self, x: F64, y: F64) -> Point {
 }
 
 // A large trace may leave most of its bounds bare, so that goes by the outline itself.
-fn Mark.is_under(self, area: Area) -> Bool {
+fn Footprint.is_under(self, area: Area) -> Bool {
   if not @area.overlaps(area) { return false }
   if @entry.outline.shape is not :traced(_) or not @area.has_room_for_tag(area.width) {
     return true
@@ -106,7 +106,7 @@ fn Mark.is_under(self, area: Area) -> Bool {
 }
 
 // The corner, or the middle of an edge, that's nearest to this pixel.
-fn Mark.nearest_to(self, pixel: (F64, F64)) -> (F64, F64) {
+fn Footprint.nearest_to(self, pixel: (F64, F64)) -> (F64, F64) {
   from = @to_point(pixel.0, pixel.1)
   middles = List.filled_by(@corners.size, i => {
     (a, b) = (@corners[i], @corners[(i + 1) % @corners.size])
@@ -121,7 +121,7 @@ fn Mark.nearest_to(self, pixel: (F64, F64)) -> (F64, F64) {
   )
 }
 
-fn Mark.tag_at(self, area: Area) -> Tag {
+fn Footprint.tag_at(self, area: Area) -> Tag {
   points_at = if @is_under(area) { none } else { some(@nearest_to(area.middle())) }
   Tag { number: @entry.number, text: @entry.tag(), area, points_at }
 }
@@ -137,17 +137,17 @@ fn Tag.clashes_with(self, other: Tag) -> Bool {
 
 pub fn place(entries: [Entry], camera: Camera, chosen: Int? = none) -> Layout {
   frame = Area.between((side_ruler, top_ruler), (camera.width, camera.height))
-  marks = marks_in(frame, entries, camera)
-  owners = marks.filter(mark => mark.turns == camera.turns_to(mark.entry.outline.bounds))
+  footprints = footprints_in(frame, entries, camera)
+  owners = footprints.filter(it => it.turns == camera.turns_to(it.entry.outline.bounds))
   var tags = List<Tag>()
   for owner in owners {
-    if free_place(owner, frame, marks, tags) is some(tag) { tags.push(tag) }
+    if free_place(owner, frame, footprints, tags) is some(tag) { tags.push(tag) }
   }
 
   // This comes last, so that choosing an entry doesn't move the other tags.
-  if owners.first_where(mark => mark.entry.number == chosen) is some(owner)
+  if owners.first_where(footprint => footprint.entry.number == chosen) is some(owner)
       and not tags.any(tag => tag.number == chosen) {
-    forced = least_bad_place(owner, frame, marks, tags)
+    forced = least_bad_place(owner, frame, footprints, tags)
     tags.retain(tag => not tag.clashes_with(forced))
     tags.push(forced)
   }
@@ -156,37 +156,37 @@ pub fn place(entries: [Entry], camera: Camera, chosen: Int? = none) -> Layout {
 }
 
 // A tag's line crosses no outline either, except those that its own lies on.
-fn free_place(owner: Mark, frame: Area, marks: [Mark], tags: [Tag]) -> Tag? {
+fn free_place(owner: Footprint, frame: Area, footprints: [Footprint], tags: [Tag]) -> Tag? {
   for area in choices(owner, frame) {
     if tags.any(other => other.area.overlaps(area)) { continue }
-    if marks.any(mark => is_in_the_way(mark, area, owner, outline_clearance)) { continue }
+    if footprints.any(it => is_in_the_way(it, area, owner, outline_clearance)) { continue }
     tag = owner.tag_at(area)
     line = tag.line()
     if tags.any(other => other.clashes_with(tag)) { continue }
-    if marks.all(mark => not mark.is_under(line) or mark.area.overlaps(owner.area)) { return tag }
+    if footprints.all(it => not it.is_under(line) or it.area.overlaps(owner.area)) { return tag }
   }
 
   none
 }
 
-fn least_bad_place(owner: Mark, frame: Area, marks: [Mark], tags: [Tag]) -> Tag {
+fn least_bad_place(owner: Footprint, frame: Area, footprints: [Footprint], tags: [Tag]) -> Tag {
   options = choices(owner, frame).map(area => owner.tag_at(area))
   options.min_by(tag => {
-    covered = marks.count(mark => is_in_the_way(mark, tag.area, owner, 1.0))
+    covered = footprints.count(footprint => is_in_the_way(footprint, tag.area, owner, 1.0))
     (covered, tags.count(other => other.clashes_with(tag)))
   }) else panic("a tag has nowhere to go")
 }
 
 // A tag may lie on its own outline, or on the patch beneath that, if it leaves most of it showing.
-fn is_in_the_way(mark: Mark, area: Area, owner: Mark, clearance: F64) -> Bool {
-  is_own = mark.entry.number == owner.entry.number
-  if not mark.is_under(if is_own { area } else { area.grown(clearance) }) { return false }
-  is_beneath = mark.entry.kind == :repair and mark.area.overlaps(owner.area)
-  not ((is_own or is_beneath) and mark.area.has_room_for_tag(area.width))
+fn is_in_the_way(footprint: Footprint, area: Area, owner: Footprint, clearance: F64) -> Bool {
+  is_own = footprint.entry.number == owner.entry.number
+  if not footprint.is_under(if is_own { area } else { area.grown(clearance) }) { return false }
+  is_beneath = footprint.entry.kind == :repair and footprint.area.overlaps(owner.area)
+  not ((is_own or is_beneath) and footprint.area.has_room_for_tag(area.width))
 }
 
 // The best comes first. Inside its outline, a tag is off the dimension lines of a close-up.
-fn choices(owner: Mark, frame: Area) -> List<Area> {
+fn choices(owner: Footprint, frame: Area) -> List<Area> {
   (seen, width) = (owner.area.cut_to(frame), 22.0 + 7.0 * F64(owner.entry.tag().size))
   (x, y) = (seen.middle().0 - width / 2.0, seen.middle().1 - tag_height / 2.0)
   var corners = List<(F64, F64)>()

@@ -43,8 +43,8 @@ test "when one outline lies on another, both tags and most of each outline show"
   placed = place(made.entries, view).tags
   expect not placed[0].area.overlaps(placed[1].area)
   for entry in made.entries {
-    mark = on_screen(entry.outline.bounds, view)
-    expect placed.all(tag => share_covered(mark, tag.area) <= 0.5)
+    footprint = on_screen(entry.outline.bounds, view)
+    expect placed.all(tag => share_covered(footprint, tag.area) <= 0.5)
   }
 }
 
