@@ -51,6 +51,7 @@ pub fn assess(chart: Chart, known: Widths = Widths()) -> Assessment {
     == chart.entries.filter(entry => patches.is_unrepaired(entry, chart.entries))
   claim result.repaired == chart.entries.filter(entry => patches.is_repaired(entry, chart.entries))
 
+  // Each dent's figures are those of its outline.
   claim every dent in result.dents {
     survey.is_measured(dent, chart.entries.filter(entry => entry.kind == :repair))
   }
@@ -63,25 +64,17 @@ pub fn assess(chart: Chart, known: Widths = Widths()) -> Assessment {
     }
   }
 
+  // Each group is judged by its own figures, and neither a fault nor a missing depth yields a pass.
   claim every group in result.groups {
     survey.has_its_span(group) and group.verdict == survey.deserved_verdict(group, chart.limits)
   }
 
+  // A verdict doesn't say which limits are broken or what they are, and an acceptance records both.
   claim every group in result.groups {
     survey.lists_its_faults(group, chart.limits) and survey.has_its_limits(group, chart.limits)
   }
 
-  // A missing depth never yields a pass, and nor does a broken limit.
-  claim every group in result.groups {
-    every dent in group.dents {
-      if dent.entry.depth is none { group.verdict != :pass }
-    }
-  }
-
-  claim every group in result.groups {
-    if group.verdict == :pass { survey.deserves_pass(group, chart.limits) }
-  }
-
+  // Each group's result is what its verdict and its decisions come to.
   claim every i, group in result.groups {
     standing.is_deserved(
       result.standings[i],

@@ -44,11 +44,6 @@ pub fn between(a: Outline, b: Outline, reach: Reach) -> Gap? {
 
   claim if result is some(found) { is_gap(a, b, found.mm) }
 
-  // Outlines are never taken to be apart if two of their corners are close, whichever way around.
-  claim every turns: Turns {
-    if have_close_corners(a, b, turns, reach) { result is not none }
-  }
-
   over_seam = shorter(flat_gap(a, b, -1, reach), flat_gap(a, b, 1, reach))
   shorter(flat_gap(a, b, 0, reach), over_seam)
 }
@@ -106,20 +101,6 @@ fn rough_distance(a: Bounds, b: Bounds) -> Int {
   (a.center_x() - b.center_x()).abs() + fuselage.distance_around(a.center_y(), b.center_y())
 }
 
-spec fn have_close_corners(a: Outline, b: Outline, turns: Int, reach: Int) -> Bool {
-  any p in a.corners() {
-    any q in b.corners() {
-      is_shorter(p.x - q.x, p.y - q.y - turns * full_turn, reach * per_mm)
-    }
-  }
-}
-
-spec fn is_shorter(dx: Int, dy: Int, length: Int) -> Bool {
-  claim if result and length >= 0 { -length < dx < length and -length < dy < length }
-
-  dx * dx + dy * dy < length * length
-}
-
 fn shorter(a: Gap?, b: Gap?) -> Gap? {
   first = a else return b
   if b is some(second) and second.mm < first.mm { second } else { first }
@@ -128,7 +109,6 @@ fn shorter(a: Gap?, b: Gap?) -> Gap? {
 // The gap on the flat drawing, once `b` has been carried this many turns around the barrel.
 fn flat_gap(a: Outline, b: Outline, turns: Turns, reach: Reach) -> Gap? {
   claim if result is some(found) { 0 <= found.mm < reach }
-  claim if have_close_corners(a, b, turns, reach) { result is not none }
   claim every mm in 0..=reach {
     (result is some(found) and found.mm < mm) == are_closer_flat(a, b, turns, mm)
   }
@@ -197,10 +177,6 @@ fn bounds_gap(a: Bounds, b: Bounds, turns: Turns) -> Int {
 pub data Segment { squared: Size, from: Point, to: Point }
 
 fn shortest_segment(a: [Point], b: [Point]) -> Segment {
-  claim every p in a {
-    every q in b { result.squared <= edges.squared_gap(p, q) }
-  }
-
   claim every limit: Int { (result.squared < limit) == polygons.are_closer(a, b, limit) }
 
   prove every limit: Int {
@@ -223,10 +199,6 @@ fn shortest_segment(a: [Point], b: [Point]) -> Segment {
 }
 
 fn corners_to_edges(corners: [Point], polygon: [Point]) -> Segment {
-  claim every p in corners {
-    every q in polygon { result.squared <= edges.squared_gap(p, q) }
-  }
-
   claim every limit: Int {
     (result.squared < limit) == polygons.has_near_corner(corners, polygon, limit)
   }
@@ -236,7 +208,6 @@ fn corners_to_edges(corners: [Point], polygon: [Point]) -> Segment {
 }
 
 pub fn to_edges(from: Point, polygon: [Point]) -> Segment {
-  claim every corner in polygon { result.squared <= edges.squared_gap(from, corner) }
   claim every limit: Int {
     (result.squared < limit) == polygons.is_near(from, polygon, limit)
   }

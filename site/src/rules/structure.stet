@@ -122,17 +122,6 @@ spec fn is_near(row: Int, low: Int, high: Int, mm: Int) -> Bool {
 pub fn rivet_clearance(dent: Outline) -> Clearance {
   claim every mm in 0..=gap.anywhere { (result.gap.mm < mm) == is_near_rivets(dent, mm) }
 
-  spec bounds = dent.bounds
-  claim every x in bounds.left..=bounds.right() {
-    every frame in 0..frame_count { result.gap.mm <= max(x - frame_x(frame), frame_x(frame) - x) }
-  }
-
-  claim every y in bounds.top..=bounds.bottom() {
-    every stringer in 0..stringer_count {
-      result.gap.mm <= fuselage.distance_around(y, stringer_y(stringer))
-    }
-  }
-
   (frame, stringer) = (frame_clearance(dent), stringer_clearance(dent))
   row = if frame.gap.mm <= stringer.gap.mm { frame } else { stringer }
   (index, nearer) = gap.to_nearest(dent, opening_outlines, row.gap.mm) else return row

@@ -88,17 +88,6 @@ pub fn Group.first_on_opening(self) -> (Text, Text)? {
   (dent.entry.tag(), try dent.opening)
 }
 
-// Every dent meets the limits of every zone that any of them touches.
-pub spec fn deserves_pass(group: Group, table: limits.Table) -> Bool {
-  every zone: Zone {
-    if any dent in group.dents { dent.touches(zone) } {
-      every dent in group.dents {
-        verdict.is_acceptable(dent.reading(), group.span, table.for_zone(zone))
-      }
-    }
-  }
-}
-
 // Some dent is at fault by the limits of a zone that one of them touches.
 pub spec fn deserves_review(group: Group, table: limits.Table) -> Bool {
   any zone: Zone {
@@ -143,10 +132,6 @@ pub fn assess_together(take dents: List<Dent>, table: limits.Table) -> Group {
   claim result.dents == old dents and has_its_span(result)
   claim result.verdict == deserved_verdict(result, table)
   claim lists_its_faults(result, table) and has_its_limits(result, table)
-  claim if result.verdict == :pass { deserves_pass(result, table) }
-  claim every dent in result.dents {
-    if dent.entry.depth is none { result.verdict != :pass }
-  }
 
   zones = zones_under(dents)
   allowed = table.strictest(zones)
