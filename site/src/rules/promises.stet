@@ -32,92 +32,13 @@ pub proof fn the_register_can_be_trusted(chart: Chart, known: Widths) {
 
   if assess(chart, known: known) returns assessed {
     if register.lines(chart, assessed) returns lines {
-      prove every i, entry in chart.entries {
-        if not patches.is_unrepaired(entry, chart.entries) {
-          lines[i].status == if entry.kind == :dent { some(Status.repaired) } else { none }
-        }
-      } by {
-        the_rest_are_not_assessed(assessed, chart, i)
-      }
-
-      prove every i, entry in chart.entries {
-        if patches.is_unrepaired(entry, chart.entries) {
-          lines[i].status
-            == assessed.standings[assessed.group_of[position_of(assessed, chart, i)]].status
-        }
-      }
-
-      prove every j, second in chart.entries {
-        every i, first in chart.entries {
-          if i < j and are_neighbors(first, second, chart) { lines[i].status == lines[j].status }
-        }
-      } by {
-        prove position_of(assessed, chart, i) < position_of(assessed, chart, j)
-        prove assessed.group_of[position_of(assessed, chart, i)]
-          == assessed.group_of[position_of(assessed, chart, j)]
-      }
-
-      prove every i, entry in chart.entries {
-        if patches.is_unrepaired(entry, chart.entries) and needs_engineer(entry, chart) {
-          is_referred(lines[i].status, chart)
-        }
-      } by {
-        spec at = position_of(assessed, chart, i)
-        spec group = assessed.group_of[at]
-        a_fault_is_the_groups(chart, assessed.dents[at], assessed.groups[group])
-        members_are_on_the_chart(assessed, chart, group)
-        only_a_decision_ends_a_review(chart, assessed.groups[group], assessed.standings[group])
-      }
-
-      spec repairs = chart.entries.filter(entry => entry.kind == :repair)
-      prove every i, entry in chart.entries {
-        if lines[i].status == :accepted { is_as_recorded(entry) }
-      } by {
-        spec at = position_of(assessed, chart, i)
-        spec group = assessed.groups[assessed.group_of[at]]
-        an_acceptance_names_each_member(group, repairs, assessed.dents[at], assessed.dents[at])
-      }
-
-      prove every j, second in chart.entries {
-        every i, first in chart.entries {
-          if i < j and are_neighbors(first, second, chart) and lines[i].status == :accepted {
-            names(first, second) and names(second, first)
-          }
-        }
-      } by {
-        spec a = position_of(assessed, chart, i)
-        spec b = position_of(assessed, chart, j)
-        prove a < b
-        prove assessed.group_of[a] == assessed.group_of[b]
-        spec group = assessed.groups[assessed.group_of[a]]
-        an_acceptance_names_each_member(group, repairs, assessed.dents[a], assessed.dents[b])
-        an_acceptance_names_each_member(group, repairs, assessed.dents[b], assessed.dents[a])
-      }
+      each_line_has_its_result(chart, known, assessed, lines)
+      neighbors_share_a_result(chart, known, assessed, lines)
+      no_missing_depth_passes(chart, known, assessed, lines)
+      known_faults_are_referred(chart, known, assessed, lines)
+      acceptances_are_as_recorded(chart, known, assessed, lines)
     }
   }
-}
-
-// Changing any entry to a repair or a dent is no way to be rid of an order, or to get a pass.
-pub proof fn a_change_of_kind_hides_nothing(before: Chart, number: Int, kind: Kind, known: Widths) {
-  claim if with_kind(before, number, kind) returns after {
-    if assess(after, known: known) returns assessed {
-      if register.lines(after, assessed) returns lines {
-        lines.size == before.entries.size and every i, entry in before.entries {
-          (if entry.kind == :dent and entry.has_order() {
-            lines[i].status is some(:ordered | :repaired)
-          }) and if entry.kind == :repair { lines[i].status is not some(:pass | :accepted) }
-        }
-      }
-    }
-  }
-
-  if with_kind(before, number, kind) returns after { the_register_can_be_trusted(after, known) }
-}
-
-spec fn with_kind(before: Chart, number: Int, kind: Kind) -> Chart {
-  var after = before
-  after.change_kind(number, kind)
-  after
 }
 
 // Every dent has a result, and no repair does.
@@ -238,4 +159,27 @@ spec fn breaks(allowed: Limits, dent: Entry, chart: Chart) -> Bool {
     or any other in chart.entries {
       other.kind == :repair and gap.are_closer(dent.outline, other.outline, allowed.min_to_repair)
     }
+}
+
+// Changing any entry to a repair or a dent is no way to be rid of an order, or to get a pass.
+pub proof fn a_change_of_kind_hides_nothing(before: Chart, number: Int, kind: Kind, known: Widths) {
+  claim if with_kind(before, number, kind) returns after {
+    if assess(after, known: known) returns assessed {
+      if register.lines(after, assessed) returns lines {
+        lines.size == before.entries.size and every i, entry in before.entries {
+          (if entry.kind == :dent and entry.has_order() {
+            lines[i].status is some(:ordered | :repaired)
+          }) and if entry.kind == :repair { lines[i].status is not some(:pass | :accepted) }
+        }
+      }
+    }
+  }
+
+  if with_kind(before, number, kind) returns after { the_register_can_be_trusted(after, known) }
+}
+
+spec fn with_kind(before: Chart, number: Int, kind: Kind) -> Chart {
+  var after = before
+  after.change_kind(number, kind)
+  after
 }
