@@ -19,8 +19,10 @@ pub fn labels(count: Size, links: [Link]) -> List<Int> {
 
   var found: List<Int> = List.filled_by(count, i => i)
   for done, link in links {
-    // Each link joins the labels at its ends, and nothing else joins any.
+    // Each link joins the labels at its ends.
     invariant found.size == count and keeps_together(found, links[..done])
+
+    // Nothing else joins any.
     invariant every parts: List<Int> {
       if keeps_together(parts, links) { splits_no_group(parts, found) }
     }

@@ -134,7 +134,6 @@ fn flat_gap(a: Outline, b: Outline, turns: Turns, reach: Reach) -> Gap? {
 
   segment = shortest_segment(a.corners(), carried(b, turns))
   whole_mm = to_whole_mm(segment.squared)
-  prove (whole_mm < reach) == (segment.squared < (reach * per_mm) * (reach * per_mm))
   if whole_mm >= reach { return none }
 
   Gap { mm: whole_mm, from: segment.from, to: segment.to }

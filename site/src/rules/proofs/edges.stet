@@ -66,7 +66,6 @@ proof fn passing_an_end(p: Point, q: Point, r: Point, s: Point, steps: Steps, sq
     // This is the place that's level with p.
     (x, y) = offset(p, r, s, -from, to - from)
     prove dx != 0 or dy != 0
-    has_length(dx, dy)
     stays_by_the_line(p, q, r, s, steps, -from, to - from, squared)
     height = partway(across(p, q, r), across(p, q, s), -from, to - from)
     splits(x, y, dx, dy, 0, height)
@@ -226,10 +225,6 @@ proof fn behind(x: Int, y: Int, dx: Int, dy: Int, step: Int, count: Int, squared
 proof fn start_is_nearest(x: Int, y: Int, dx: Int, dy: Int, step: Int) {
   require step >= 0 and x * dx + y * dy <= 0
   claim squared_length(x, y) <= squared_length(x - dx * step, y - dy * step)
-}
-
-proof fn has_length(x: Int, y: Int) {
-  claim squared_length(x, y) >= if x == 0 and y == 0 { 0 } else { 1 }
 }
 
 // Pythagoras, for the parts of (x, y) that are along and across (dx, dy).

@@ -47,15 +47,6 @@ proof fn neighbors_share_a_result(
   claim judges_neighbors_alike(lines, chart)
 
   each_line_has_its_result(chart, known, assessed, lines)
-  prove every j, second in chart.entries {
-    every i, first in chart.entries {
-      if i < j and are_neighbors(first, second, chart) { lines[i].status == lines[j].status }
-    }
-  } by {
-    prove position_of(assessed, chart, i) < position_of(assessed, chart, j)
-    prove assessed.group_of[position_of(assessed, chart, i)]
-      == assessed.group_of[position_of(assessed, chart, j)]
-  }
 }
 
 proof fn no_missing_depth_passes(
