@@ -1,6 +1,6 @@
 import test_tabs { css, open_tab, role }
 import ./rules/cases { decided_chart }
-import ./steps { open_chart }
+import ./steps { drag, heading, open_chart, open_on_desktop, verdict }
 
 with test_tabs
 
@@ -37,6 +37,34 @@ test "a tag gives the verdict without relying on color" {
 test "the tags tell all six results apart" {
   expect open_chart(decided_chart()).texts(css("#sheet .tag")).join(", ")
     == "R1, D2 ✓, D3 △, D4 ✕, D5 ■, D6 ✕, D7 ✓, D8 ✓, D9 ?, R10, D11 !, D12 !, D13 ✓, R14"
+}
+
+test "the example in README.md runs as shown" {
+  set_time_limit(120s)
+  tab = open_on_desktop()
+  tab.click("Dent")
+  drag(tab, [(2500, 3500)])
+  expect heading(tab) == "Dent D14"
+  for (field, text) in [
+    ("Aft of FR1", "730"), ("Around from seam", "1750"), ("Size along", "160"),
+    ("Size around", "120"),
+  ] {
+    tab.type(field, text)
+    tab.press("enter")
+  }
+
+  expect tab.texts(css(".location strong")) == ["FR2–FR3, S2R–S1R"]
+  expect verdict(tab).starts_with("Depth missing")
+  tab.type("Depth (mm)", "1.8")
+  expect verdict(tab) == "Engineer review The dent is too deep."
+  tab.type("Engineer's name or stamp", "ENG 12")
+  tab.click(role(:button, "Repair required"))
+  tab.click(role(:tab, "Register"))
+  tab.set_printing(true)
+  expect tab.texts(css(".register-table tbody tr", showing: "D14"))[0].starts_with(
+    "D14 Repair required The dent is too deep. D14 is 1.80 mm deep (crown max 1.50). "
+      + "A repair is ordered for D14."
+  )
 }
 
 test "each screen fits a phone" {

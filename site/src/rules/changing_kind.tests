@@ -96,6 +96,15 @@ test "a dent that only joined an ordered group can be changed, and the order sta
   expect results(made, [4, 14]) == ["Repair required", "Old repair"]
 }
 
+test "a newer dent that's changed to a repair can be the patch for an ordered dent inside it" {
+  var made = example_chart()
+  order(edit made, 3)
+  _ = made.add(:dent, oval(4600, 650, 300, 200))
+  made.change_kind(14, :repair)
+  cases.mark(edit made, 3)
+  expect (line_of(made, 3).result(), line_of(made, 3).patch) == ("Repaired", "R14")
+}
+
 test "an order reopens while its dent's patch is a dent" {
   var made = decided_chart()
   made.change_kind(14, :dent)

@@ -88,6 +88,12 @@ test "a patch across the seam repairs ordered dents on both sides, and not a new
   expect (line.group, line.repair, line.to_repair) == ("Alone", "R14", 0)
 }
 
+test "a repaired dent stays repaired when its depth is edited" {
+  var made = repaired()
+  change(edit made, 5, it => it.depth = 50)
+  expect results(made, [5]) == ["Repaired"]
+}
+
 test "a repaired dent needn't be measured" {
   var made = repaired()
   change(edit made, 5, it => it.depth = none)

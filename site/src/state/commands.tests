@@ -1,5 +1,5 @@
 import test_tabs { css, open_tab, role }
-import ../steps { bounds_fields, example_totals, hold, pick, totals }
+import ../steps { Counts, bounds_fields, example_totals, hold, pick, totals }
 
 with test_tabs
 
@@ -38,4 +38,13 @@ test "keys leave the chart alone from a field, and from the register" {
   tab.click(role(:tab, "Register"))
   tab.press("delete")
   expect tab.count(css(".register-table .entry-tag")) == 13
+}
+
+test "the Delete key deletes the chosen entry even while a menu is open" {
+  tab = open_tab("/")
+  pick(tab, "D2")
+  tab.click("New")
+  tab.press("delete")
+  expect totals(tab) == Counts { review: 6, incomplete: 1, pass: 3 }
+  expect tab.is_visible("Blank chart")
 }

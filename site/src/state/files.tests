@@ -76,6 +76,17 @@ test "a saved chart that can't be read can be downloaded from its warning" {
   expect tab.downloads().map(file => file.text()) == [`{"entries": [`]
 }
 
+test "the first change takes away the warning, and Undo doesn't bring it back" {
+  tab = open_tab("/")
+  tab.store(:unsent, storage_key, "[broken")
+  tab.reload()
+  pick(tab, "D2")
+  expect tab.is_visible(css(".unreadable"))
+  tab.type("Remarks", "x")
+  tab.click("Undo")
+  expect not tab.is_visible(css(".unreadable"))
+}
+
 test "the warning's download is the very text that was refused, wherever it was saved" {
   set_time_limit(180s)
   example = json.encode(example_chart())
