@@ -4,7 +4,7 @@ import ./decision { Mark }
 import ./patches
 import ./standing { Standing }
 import ./status { Status }
-import ./survey { Group }
+import ./survey { Dent, Group }
 import ./wording
 
 // The sentences that follow a reason, if an order holds the group or an acceptance has lapsed.
@@ -15,16 +15,15 @@ pub fn on_group(group: Group, standing: Standing, entries: [Entry]) -> List<Text
     sentences.push("A repair is ordered for {wording.some_of(ordered)}.")
   }
 
+  faults = ordered.map(dent => patches.fault_in(try dent.entry.mark(), dent.entry, entries))
   for fault in patches.Fault.all {
-    marked = ordered.filter(dent => {
-      dent.entry.mark() is some(mark) and patches.fault_in(mark, dent.entry, entries) == fault
-    })
-
-    if not marked.is_empty() {
-      sentences.push(
-        "The mark on {wording.some_of(marked)} doesn't count: {why_not_counted(fault)}."
-      )
+    var marked = List<Dent>()
+    for i, dent in ordered {
+      if faults[i] == fault { marked.push(dent) }
     }
+
+    if marked.is_empty() { continue }
+    sentences.push("The mark on {wording.some_of(marked)} doesn't count: {why_not_counted(fault)}.")
   }
 
   if not standing.lapse.is_empty() {
