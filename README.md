@@ -66,8 +66,8 @@ isn't proved that the code never panics.
 - The register has one line for each entry. Every figure that's found as a cause really breaks the
   limit beside it, and no broken limit is left out.
 - An acceptance never covers damage that differs from what it recorded.
-- A dent that has a repair order is "Repair required", and so is its whole group, until it's marked
-  repaired under a patch that covers it.
+- A dent that has a repair order is "Repair required", and so is its whole group, until it's "Repaired".
+  It's that only while it's marked, and the patch that its mark names covers it.
 - No dent is "Repaired" by a patch with a lower number, or on a date before its order.
 - An entry that's changed to a repair or a dent keeps its number, center, size and remarks. No other
   entry changes, and nor do the limits.
@@ -76,9 +76,9 @@ isn't proved that the code never panics.
 
 - A gap is the shortest distance between two outlines, rounded down, or 0 if they overlap. A dent's
   clearances are its gaps to the nearest repair, and to the nearest frame, stringer, door or window.
-- A group's span is the distance between its two farthest corners, rounded up. The frames and
-  stringers that are found for an entry are the nearest on either side of it. A width that's
-  remembered is the same as one that's measured afresh.
+- A group's span is the distance between its two farthest corners, by the shorter way, rounded up.
+  The frames and stringers that are found for an entry are the nearest on either side of it. A width
+  that's remembered is the same as one that's measured afresh.
 - A group goes to an engineer if it's known to break a limit of a zone that it touches, even while a
   depth is missing. One with no fault passes once it has all its depths. Without decisions, no
   dent's result is better than that verdict.
@@ -91,8 +91,8 @@ isn't proved that the code never panics.
   have no depth.
 - Only a group that's sent to an engineer takes a decision, and only one with all its depths takes
   an acceptance. Recording or withdrawing applies to all of the group's dents, and to no others.
-- A group is "Accepted" if all of its dents have the same acceptance, and nothing that it recorded
-  has changed. Any other acceptance has lapsed, and changes no result.
+- A group is "Accepted" if all of its dents have an acceptance with the same engineer, date and
+  note, and nothing that it recorded has changed. Any other has lapsed, and changes no result.
 - A dent can be marked just when its order is open, a newer patch covers it and the date isn't
   before the order's. The mark takes the lowest-numbered such patch, keeps the order and changes no
   other entry.
@@ -166,8 +166,8 @@ hand. That a chart outlasts a crash was tried by hand, and the tests check only 
 ### Changing an entry's kind
 
 - **Change to a repair** and **Change to a dent** put right an entry that was marked with the wrong
-  tool, even on a full chart. It loses any trace, so a crease that's changed and changed back is an
-  oval, which may pass.
+  tool, even on a full chart. The entry loses any trace, so a crease that's changed and changed back
+  is an oval, which may pass.
 - A dent that has its own order can't be changed until that's withdrawn or replaced, since the
   change would close it. Nor can a repaired dent, whose order has to reopen if its patch goes.
 - A dent that only joined an ordered group can be changed, and may then be the patch by which an
@@ -177,8 +177,8 @@ hand. That a chart outlasts a crash was tried by hand, and the tests check only 
 
 ### Gaps and widths
 
-- Gaps are measured edge to edge along the skin, and to the center line of a rivet row. Like gaps,
-  widths and ratios round down to whole numbers.
+- Gaps are measured edge to edge along the skin, and to the center line of a rivet row. Widths and
+  ratios round down to whole numbers, as gaps do.
 - The edge of a door or a window counts as a rivet row, but a patch's own rivets don't. A dent
   that's anywhere on a door or a window, or less than 1 mm from it, counts as on it and measures
   0 mm. The panel names the group's lowest-numbered such dent, and one opening that it's on.
