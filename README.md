@@ -66,8 +66,8 @@ isn't proved that the code never panics.
 - The register has one line for each entry. Every figure that's found as a cause really breaks the
   limit beside it, and no broken limit is left out.
 - An acceptance never covers damage that differs from what it recorded.
-- A dent that has a repair order is "Repair required", and so is its whole group, until it's "Repaired".
-  It's that only while it's marked, and the patch that its mark names covers it.
+- A dent that has a repair order is "Repair required", and so is its whole group, until it's
+  "Repaired". It's that only while it's marked, and the patch that its mark names covers it.
 - No dent is "Repaired" by a patch with a lower number, or on a date before its order.
 - An entry that's changed to a repair or a dent keeps its number, center, size and remarks. No other
   entry changes, and nor do the limits.

@@ -1,4 +1,4 @@
-import test_tabs { BrowserTab, css, open_blank_tab, open_tab, role }
+import test_tabs { BrowserTab, css, open_tab, role }
 import ../rules/shapes { chart_of, oval }
 import ../steps {
   Counts, example_totals, open_chart, pick, save_in_another_tab, stored_chart, totals,

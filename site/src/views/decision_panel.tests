@@ -481,7 +481,7 @@ test "a move in this tab isn't taken for another tab's change to the outline" {
   expect tab.value("Depth (mm)") == "3.50" and typed(tab) == half_typed
 }
 
-test "undoing a replacement starts afresh even if both charts have the same dent, and so does Redo" {
+test "Undo or Redo of a replacement starts afresh, even if both charts have the same dent" {
   set_time_limit(120s)
   var other = example_chart()
   other.remove(2)

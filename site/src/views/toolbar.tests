@@ -1,4 +1,4 @@
-import test_tabs { BoundingBox, BrowserTab, css, open_blank_tab }
+import test_tabs { BoundingBox, BrowserTab, css }
 import ../steps { heading, open_sized }
 
 with test_tabs
